@@ -1,0 +1,61 @@
+// The table that says how a database writes its statements.
+
+// Where two rows have the same opening mark, the later one is used. So to change a row of a
+// ready-made table, push another.
+pub data Conventions {
+  quotes: List<Quote>,
+  comments: List<Comment> = [],
+
+  // Whether $$…$$ and $tag$…$tag$ are strings.
+  has_dollar_quotes: Bool = false,
+
+  // The operators of more than one character. Any other symbol stands alone.
+  operators: List<Text> = [],
+
+  // The symbols that begin a parameter, as in $1 and :name. Only ? is one by itself.
+  parameter_marks: Text = "",
+
+  // The symbols that begin a variable's name, as in @total.
+  variable_marks: Text = "",
+
+  // The symbols that a name may contain, besides _.
+  name_symbols: Text = "",
+
+  // Whether 2fa_codes is a name, and not a number followed by one.
+  names_start_with_digits: Bool = false,
+}
+
+// One way to quote a string or a name. Letters in `open` match in either case, as in N'…'.
+pub data Quote {
+  open: Text,
+  close: Text,
+  holds: Quoted = :string,
+
+  // Whether a closing mark that's written twice stands for itself.
+  has_doubling: Bool = true,
+
+  // Whether a backslash escapes the character after it.
+  has_backslashes: Bool = false,
+
+  // Whether a string that comes next, and opens with `close`, is read by this row too. PostgreSQL
+  // reads both parts of E'a' 'b\'c' with backslashes.
+  can_continue: Bool = false,
+}
+
+pub type Quoted = string | name
+
+pub data Comment {
+  open: Text,
+  close: Text = "\n",
+  holds: Commented = :text,
+
+  // Whether `open` only counts before white space, as MySQL's -- does.
+  needs_space: Bool = false,
+
+  // Whether a carriage return ends the comment too.
+  ends_at_return: Bool = false,
+}
+
+// A comment that holds `comments` nests. One that holds `code`, as MySQL's /*! … */ does, can't end
+// inside a quote.
+pub type Commented = text | comments | code

@@ -1,0 +1,59 @@
+const single = Quote { open: "'", close: "'" }
+
+fn with_quote(open: Str, close: Str) -> Conventions {
+  Conventions { quotes: [single, Quote { open, close }] }
+}
+
+test "a mark that the scanner could miss is refused" {
+  mark = each("", "‘", " '", "a b")
+  expect Dialect.new(with_quote(mark, "'")) fails :bad_mark(_)
+}
+
+test "a closing mark can't be empty or outside ASCII" {
+  expect Dialect.new(with_quote("'", each("", "’"))) fails :bad_mark(_)
+}
+
+test "a mark can't have two meanings" {
+  plain = Conventions { quotes: [single] }
+  expect Dialect.new(Conventions { ..plain, comments: [Comment { open: "'" }] }) fails :conflict(
+    "'"
+  )
+  expect Dialect.new(Conventions { ..plain, name_symbols: "$'" }) fails :conflict("'")
+  expect Dialect.new(Conventions { ..plain, variable_marks: "'" }) fails :conflict("'")
+}
+
+test "symbols and operators are punctuation" {
+  plain = Conventions { quotes: [single] }
+  expect Dialect.new(Conventions { ..plain, name_symbols: "$ " }) fails :bad_symbol("$ ")
+  expect Dialect.new(Conventions { ..plain, operators: ["<e"] }) fails :bad_symbol("<e")
+  expect Dialect.new(Conventions { ..plain, operators: [""] }) fails :bad_mark("")
+}
+
+expect "{InvalidConventions.conflict("#")}" == `the table gives "#" two meanings`
+
+test "the longest opener is found, in either case" {
+  dialect = Dialect.new(Conventions {
+    quotes: [single, Quote { open: "'''", close: "'''" }, Quote { open: "N'", close: "'" }],
+  })
+
+  expect dialect.opener("'''a")?.open() == "'''"
+  expect dialect.opener("''a")?.open() == "'"
+  expect dialect.opener("n'a")?.open() == "N'"
+  expect dialect.opener("na") is none
+  expect dialect.opener("") is none
+}
+
+test "a later row replaces an earlier one" {
+  expect Dialect.new(with_quote("'", "!")).opener("'")?.close() == "!"
+}
+
+test "the longest operator is found, but stops at a comment" {
+  dialect = Dialect.new(Conventions {
+    quotes: [],
+    comments: [Comment { open: "--" }],
+    operators: ["->", "->>", "#-"],
+  })
+
+  expect ["->>1", "->1", "-1", "#-1", "#--1"].map(text => dialect.symbol_size(text))
+    == [3, 2, 1, 2, 1]
+}
