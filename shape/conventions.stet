@@ -1,5 +1,7 @@
 // The table that says how a database writes its statements.
 
+part presets
+
 // Where two rows have the same opening mark, the later one is used. So to change a row of a
 // ready-made table, push another.
 pub data Conventions {

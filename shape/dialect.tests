@@ -57,3 +57,10 @@ test "the longest operator is found, but stops at a comment" {
   expect ["->>1", "->1", "-1", "#-1", "#--1"].map(text => dialect.symbol_size(text))
     == [3, 2, 1, 2, 1]
 }
+
+test "the ready-made tables are accepted" {
+  expect Dialect.new(Conventions.standard()) succeeds
+  expect Dialect.new(Conventions.postgres()) succeeds
+  expect Dialect.new(Conventions.mysql()) succeeds
+  expect Dialect.new(Conventions.sqlite()) succeeds
+}
