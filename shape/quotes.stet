@@ -1,0 +1,59 @@
+// Finds where a quote or a comment ends.
+
+import ./conventions { Comment, Quote }
+import ./dialect { is_letter_or_digit }
+
+// Returns the position after the closing mark of a quote whose contents begin at `from`, or none
+// if it's never closed.
+internal fn quote_end(text: [u8], from: Size, quote: Quote) -> Size? {
+  require from <= text.size, quote.close.size > 0
+
+  var at = from
+  while at < text.size {
+    if quote.has_backslashes and text[at] == '\\' {
+      at += 2
+    } else if text[at] == quote.close[0] and text[at..].starts_with(quote.close) {
+      at += quote.close.size
+      if not (quote.has_doubling and text[at..].starts_with(quote.close)) { return at }
+      at += quote.close.size
+    } else {
+      at += 1
+    }
+  }
+
+  none
+}
+
+// Returns the $$ or $tag$ that `rest` begins with.
+internal fn dollar_tag(rest: [u8]) -> [u8]? {
+  if rest.size < 2 or rest[0] != '$' or rest[1].is_digit() { return none }
+
+  var at = 1
+  while at < rest.size and is_letter_or_digit(rest[at]) { at += 1 }
+  if rest.get(at) == '$' { rest[..at + 1] } else { none }
+}
+
+// Returns the position after a comment whose contents begin at `from`. One that's never closed
+// runs to the end of the text.
+internal fn comment_end(text: [u8], from: Size, comment: Comment) -> Size {
+  require from <= text.size, comment.open.size > 0, comment.close.size > 0
+
+  var at = from, depth = 1
+  while at < text.size {
+    rest = text[at..]
+    if comment.ends_at_return and rest[0] == '\r' { return at + 1 }
+
+    if rest[0] == comment.close[0] and rest.starts_with(comment.close) {
+      at += comment.close.size
+      depth -= 1
+      if depth == 0 { return at }
+    } else if comment.holds == :comments and rest.starts_with_no_case_ascii(comment.open) {
+      at += comment.open.size
+      depth += 1
+    } else {
+      at += 1
+    }
+  }
+
+  text.size
+}

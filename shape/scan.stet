@@ -1,0 +1,164 @@
+// Splits a statement into lexemes, and drops its white space and comments.
+
+import ./conventions { Quote }
+import ./dialect { Dialect }
+import ./quotes { comment_end, dollar_tag, quote_end }
+
+// An unclosed quote is never a name, since there may be strings in the text that it takes in.
+internal type Kind = word | quoted_name | symbol | number | string | parameter | unclosed
+
+internal data Lexeme { kind: Kind, start: Size, end: Size }
+
+internal fn scan(text: [u8], dialect: Dialect) -> List<Lexeme> {
+  var lexemes = List<Lexeme>(), at: Size = 0
+  var continued: read Quote? = none  // The row of the last lexeme, if that string can continue.
+  var code_close: Str? = none        // Inside a comment that holds code, the mark that ends it.
+  while at < text.size {
+    if code_close is some(close) and text[at..].starts_with(close) {
+      at += close.size
+      code_close = none
+      continue
+    }
+
+    if is_white_space(text[at]) {
+      at += 1
+      continue
+    }
+
+    lexeme = match dialect.opener(text[at..]) {
+      some(:comment(comment)) => {
+        at += comment.open.size
+        if comment.holds == :code {
+          code_close = comment.close
+        } else {
+          at = comment_end(text, at, comment)
+        }
+
+        continue
+      }
+      some(:quote(quote)) => if continued is some(row) and quote.open == row.close {
+        quoted(text, at, at + quote.open.size, row)
+      } else {
+        continued = if quote.can_continue { quote } else { none }
+        quoted(text, at, at + quote.open.size, quote)
+      }
+      none => {
+        continued = none
+        unquoted(text, at, dialect)
+      }
+    }
+
+    if code_close is none { lexemes.push(lexeme) }
+    at = lexeme.end
+  }
+
+  lexemes
+}
+
+fn is_white_space(byte: u8) -> Bool { byte is ' ' | '\t'..='\r' }
+
+fn quoted(text: [u8], start: Size, contents: Size, quote: Quote) -> Lexeme {
+  end = quote_end(text, contents, quote)
+    else return Lexeme { kind: :unclosed, start, end: text.size }
+  Lexeme { kind: if quote.holds == :name { :quoted_name } else { :string }, start, end }
+}
+
+// Reads a lexeme that doesn't begin with one of the table's opening marks.
+fn unquoted(text: [u8], start: Size, dialect: Dialect) -> Lexeme {
+  require start < text.size
+
+  if dialect.conventions.has_dollar_quotes and dollar_tag(text[start..]) is some(tag) {
+    contents = start + tag.size
+    size = text[contents..].find_bytes(tag)
+      else return Lexeme { kind: :unclosed, start, end: text.size }
+    return Lexeme { kind: :string, start, end: contents + size + tag.size }
+  }
+
+  if number_end(text, start) is some(end) and not is_in_name(text, start, end, dialect) {
+    return Lexeme { kind: :number, start, end }
+  }
+
+  if parameter_end(text, start, dialect) is some(end) {
+    return Lexeme { kind: :parameter, start, end }
+  }
+
+  var at = start
+  while at < text.size and dialect.conventions.variable_marks.bytes.has(text[at]) { at += 1 }
+  end = word_end(text, at, dialect)
+  if end > start { return Lexeme { kind: :word, start, end } }
+
+  Lexeme { kind: :symbol, start, end: start + dialect.symbol_size(text[start..]) }
+}
+
+fn word_end(text: [u8], from: Size, dialect: Dialect) -> Size {
+  var at = from
+  while at < text.size and dialect.is_word_byte(text[at]) { at += 1 }
+  at
+}
+
+fn parameter_end(text: [u8], start: Size, dialect: Dialect) -> Size? {
+  require start < text.size
+
+  if not dialect.conventions.parameter_marks.bytes.has(text[start]) { return none }
+
+  numbered_end = digits_end(text, start + 1, 10)
+  if numbered_end > start + 1 or text[start] == '?' { return numbered_end }
+
+  named_end = word_end(text, start + 1, dialect)
+  if named_end > start + 1 { named_end } else { none }
+}
+
+// Reads 12, 1_000, 1.5, 1., .5, 1e-9, 0x1F, 0o17 or 0b11. A sign is a lexeme of its own.
+fn number_end(text: [u8], start: Size) -> Size? {
+  require start < text.size
+
+  if text[start] == '0'
+      and text.get(start + 1) is some(letter)
+      and radix_of(letter) is some(radix) {
+    end = digits_end(text, start + 2, radix)
+    if end > start + 2 { return end }
+  }
+
+  whole_end = digits_end(text, start, 10)
+  end = if text.get(whole_end) == '.' { digits_end(text, whole_end + 1, 10) } else { whole_end }
+  if whole_end == start and end <= start + 1 { return none }
+
+  if text.get(end) is not some('e' | 'E') { return end }
+  exponent = if text.get(end + 1) is some('+' | '-') { end + 2 } else { end + 1 }
+  exponent_end = digits_end(text, exponent, 10)
+  if exponent_end > exponent { exponent_end } else { end }
+}
+
+type Radix = Int where 2 <= it <= 16
+
+table radix_of(letter: u8) -> Radix? {
+  'x' or 'X' => 16
+  'o' or 'O' => 8
+  'b' or 'B' => 2
+  else       => none
+}
+
+// An underscore counts if it's between two digits.
+fn digits_end(text: [u8], from: Size, radix: Radix) -> Size {
+  var at = from
+  while is_digit_at(text, at, radix) {
+    at += if text.get(at + 1) == '_' and is_digit_at(text, at + 2, radix) { 2 } else { 1 }
+  }
+
+  at
+}
+
+fn is_digit_at(text: [u8], at: Int, radix: Radix) -> Bool {
+  text.get(at) is some(byte) and byte.to_digit(radix) is not none
+}
+
+// Whether what looks like a number is really the start of a name, as in 2fa and users.2fa.
+fn is_in_name(text: [u8], start: Size, end: Size, dialect: Dialect) -> Bool {
+  require start < end <= text.size
+
+  if not dialect.conventions.names_start_with_digits { return false }
+  if end == text.size or not dialect.is_word_byte(text[end]) { return false }
+
+  is_qualified = text[start] == '.' and start > 0 and not is_white_space(text[start - 1])
+  text[if is_qualified { start + 1 } else { start }..end].all(byte => dialect.is_word_byte(byte))
+}
