@@ -3,12 +3,31 @@
 pub module
 
 import ./shape/conventions
-import ./shape/dialect
+import ./shape/dialect as dialects
+import ./shape/line { write_line }
+import ./shape/tokens { read_tokens }
 
 pub type Conventions = conventions.Conventions
 pub type Quote = conventions.Quote
 pub type Quoted = conventions.Quoted
 pub type Comment = conventions.Comment
 pub type Commented = conventions.Commented
-pub type Dialect = dialect.Dialect
-pub type InvalidConventions = dialect.InvalidConventions
+pub type Dialect = dialects.Dialect
+pub type InvalidConventions = dialects.InvalidConventions
+pub type Keyword = conventions.Keyword
+pub type Value = tokens.Value
+pub type ValueKind = tokens.ValueKind
+
+pub data Fingerprint {
+  // The statement's shape, to group by.
+  line: Text,
+
+  // What was taken out, in the order that it was written. Unlike `line`, this is sensitive.
+  values: List<Value>,
+}
+
+// Returns the shape of a statement, which needn't be valid or complete.
+pub fn fingerprint(statement: Str, dialect: Dialect) -> Fingerprint {
+  (shape, values) = read_tokens(statement, dialect)
+  Fingerprint { line: write_line(shape, dialect.folds_names()), values }
+}

@@ -2,9 +2,10 @@
 
 part presets
 
-// Where two rows have the same opening mark, the later one is used. So to change a row of a
+// Where two rows have the same word or opening mark, the later one is used. So to change a row of a
 // ready-made table, push another.
 pub data Conventions {
+  keywords: List<Keyword> = [],
   quotes: List<Quote>,
   comments: List<Comment> = [],
 
@@ -25,7 +26,14 @@ pub data Conventions {
 
   // Whether 2fa_codes is a name, and not a number followed by one.
   names_start_with_digits: Bool = false,
+
+  // Whether names without quotes are written in lower case. If they aren't, a keyword that's
+  // missing from the table keeps its case too.
+  folds_names: Bool = true,
 }
+
+// A word that's matched in either case, and written in upper case.
+pub data Keyword { word: Text }
 
 // One way to quote a string or a name. Letters in `open` match in either case, as in N'…'.
 pub data Quote {

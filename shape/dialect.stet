@@ -1,9 +1,12 @@
 // A table of conventions that has been checked, and indexed for scanning.
 
-import ./conventions { Comment, Conventions, Quote }
+import ./conventions { Comment, Conventions, Keyword, Quote }
 
 pub type Dialect {
   internal readonly conventions: Conventions,
+
+  // The keywords, by their spelling in lower case.
+  keywords: Map<List<u8>, Keyword>,
 
   // For each byte, the openers and the operators that begin with it, longest first.
   openers: List<List<Opener>>,
@@ -16,11 +19,12 @@ pub type Dialect {
 internal type Opener = quote(Quote) | comment(Comment)
 
 // Each case holds the entry that was refused.
-pub type InvalidConventions = bad_mark(Text) | bad_symbol(Text) | conflict(Text)
+pub type InvalidConventions = bad_keyword(Text) | bad_mark(Text) | bad_symbol(Text) | conflict(Text)
 
 InvalidConventions is Shown {
   fn text(self) -> Text {
     match self {
+      :bad_keyword(word) => "the keyword \"{word}\" isn't one word"
       :bad_mark(mark) => "the mark \"{mark}\" is empty, isn't ASCII or has a misplaced space"
       :bad_symbol(symbols) => "\"{symbols}\" may only have ASCII punctuation"
       :conflict(mark) => "the table gives \"{mark}\" two meanings"
@@ -40,9 +44,18 @@ pub fn Dialect.new(take conventions: Conventions) -> Dialect fails InvalidConven
     word_bytes[byte] = is_letter_or_digit(u8(byte)) or conventions.name_symbols.bytes.has(u8(byte))
   }
 
+  var keywords = Map<List<u8>, Keyword>()
+  for keyword in conventions.keywords {
+    if keyword.word.is_empty() or not keyword.word.bytes.all(byte => word_bytes[byte]) {
+      fail :bad_keyword(keyword.word)
+    }
+
+    keywords[keyword.word.bytes.lower_ascii()] = keyword
+  }
+
   openers = index_openers(conventions)
   operators = index_operators(conventions.operators)
-  Dialect { conventions, openers, operators, word_bytes }
+  Dialect { conventions, keywords, openers, operators, word_bytes }
 }
 
 fn index_openers(conventions: Conventions) -> List<List<Opener>> fails InvalidConventions {
@@ -116,6 +129,15 @@ fn Opener.close(self) -> Str {
 }
 
 internal fn Dialect.is_word_byte(self, byte: u8) -> Bool { @word_bytes[byte] }
+
+pub fn Dialect.folds_names(self) -> Bool { @conventions.folds_names }
+
+// The caller lends `scratch`, so that a lookup needn't allocate.
+internal fn Dialect.keyword(self, word: [u8], edit scratch: List<u8>) -> read Keyword? {
+  scratch.clear()
+  for byte in word { scratch.push(byte.lower_ascii()) }
+  @keywords.get(scratch)
+}
 
 // Returns the quote or the comment that `rest` begins with.
 internal fn Dialect.opener(self, rest: [u8]) -> read Opener? {

@@ -64,3 +64,8 @@ test "the ready-made tables are accepted" {
   expect Dialect.new(Conventions.mysql()) succeeds
   expect Dialect.new(Conventions.sqlite()) succeeds
 }
+
+test "a keyword is one word" {
+  keywords: List<Keyword> = [Keyword { word: each("", "GROUP BY") }]
+  expect Dialect.new(Conventions { keywords, quotes: [] }) fails :bad_keyword(_)
+}

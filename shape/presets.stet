@@ -10,6 +10,7 @@ const common_operators: List<Text> = ["<=", ">=", "<>", "!=", "||", "<<", ">>", 
 // Standard SQL, with ? and :name as parameters. Start from this one to describe another database.
 pub fn Conventions.standard() -> Conventions {
   Conventions {
+    keywords: common_keywords(),
     quotes: with_prefixes(single_quotes, ["", "N", "X", "B", "U&"])
       + with_prefixes(double_quoted_names, ["", "U&"]),
     comments: [
@@ -39,6 +40,7 @@ pub fn Conventions.postgres() -> Conventions {
 // MySQL and MariaDB, without ANSI_QUOTES or NO_BACKSLASH_ESCAPES, as they are by default.
 pub fn Conventions.mysql() -> Conventions {
   Conventions {
+    keywords: common_keywords(),
     quotes: with_prefixes(Quote { ..single_quotes, has_backslashes: true }, ["", "N", "X", "B"])
       + [Quote { open: "\"", close: "\"", has_backslashes: true }, backquoted_names],
     comments: [
@@ -60,6 +62,7 @@ pub fn Conventions.mysql() -> Conventions {
 pub fn Conventions.sqlite() -> Conventions {
   bracketed_names = Quote { open: "[", close: "]", holds: :name, has_doubling: false }
   Conventions {
+    keywords: common_keywords(),
     quotes: with_prefixes(single_quotes, ["", "X"])
       + [double_quoted_names, backquoted_names, bracketed_names],
     comments: [Comment { open: "--" }, Comment { open: "/*", close: "*/" }],
@@ -71,4 +74,12 @@ pub fn Conventions.sqlite() -> Conventions {
 
 fn with_prefixes(quote: Quote, prefixes: [Str]) -> List<Quote> {
   prefixes.map(prefix => Quote { ..quote, open: "{prefix}{quote.open}" })
+}
+
+fn common_keywords() -> List<Keyword> {
+  """
+    SELECT FROM WHERE AND OR NOT IN IS AS ON JOIN GROUP ORDER BY HAVING LIMIT UNION INSERT INTO VALUES
+    UPDATE SET DELETE
+    """.words()
+    .map(word => Keyword { word })
 }

@@ -5,7 +5,7 @@ import ./dialect { is_letter_or_digit }
 
 // Returns the position after the closing mark of a quote whose contents begin at `from`, or none
 // if it's never closed.
-internal fn quote_end(text: [u8], from: Size, quote: Quote) -> Size? {
+pub fn quote_end(text: [u8], from: Size, quote: Quote) -> Size? {
   require from <= text.size, quote.close.size > 0
 
   var at = from
@@ -25,7 +25,7 @@ internal fn quote_end(text: [u8], from: Size, quote: Quote) -> Size? {
 }
 
 // Returns the $$ or $tag$ that `rest` begins with.
-internal fn dollar_tag(rest: [u8]) -> [u8]? {
+pub fn dollar_tag(rest: [u8]) -> [u8]? {
   if rest.size < 2 or rest[0] != '$' or rest[1].is_digit() { return none }
 
   var at = 1
@@ -35,7 +35,7 @@ internal fn dollar_tag(rest: [u8]) -> [u8]? {
 
 // Returns the position after a comment whose contents begin at `from`. One that's never closed
 // runs to the end of the text.
-internal fn comment_end(text: [u8], from: Size, comment: Comment) -> Size {
+pub fn comment_end(text: [u8], from: Size, comment: Comment) -> Size {
   require from <= text.size, comment.open.size > 0, comment.close.size > 0
 
   var at = from, depth = 1

@@ -5,11 +5,11 @@ import ./dialect { Dialect }
 import ./quotes { comment_end, dollar_tag, quote_end }
 
 // An unclosed quote is never a name, since there may be strings in the text that it takes in.
-internal type Kind = word | quoted_name | symbol | number | string | parameter | unclosed
+pub type Kind = word | quoted_name | symbol | number | string | parameter | unclosed
 
-internal data Lexeme { kind: Kind, start: Size, end: Size }
+pub data Lexeme { kind: Kind, start: Size, end: Size }
 
-internal fn scan(text: [u8], dialect: Dialect) -> List<Lexeme> {
+pub fn scan(text: [u8], dialect: Dialect) -> List<Lexeme> {
   var lexemes = List<Lexeme>(), at: Size = 0
   var continued: read Quote? = none  // The row of the last lexeme, if that string can continue.
   var code_close: Str? = none        // Inside a comment that holds code, the mark that ends it.

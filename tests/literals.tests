@@ -1,0 +1,36 @@
+import queryshape { Conventions, Dialect, Keyword, fingerprint }
+import ./helpers { mysql, postgres, sqlite, values }
+
+test postgres {
+  ""                                         => ""
+  " -- nothing\n;"                           => ""
+  "select *\nfrom Users /* c */ where id=42;" => "SELECT * FROM users WHERE id = ?"
+  "SELECT f ( a,'x' ) , t . b [ 1 ] :: text" => "SELECT f(a, ?), t.b[?]::text"
+  "SELECT a/**/b; SELECT $1"                 => "SELECT a b; SELECT ?"
+  `SELECT t.Order, "Order"`                  => `SELECT t.order, "Order"`
+  "SELECT 'it''s', E'\\'', $a$'$a$, X'0f'"   => "SELECT ?, ?, ?, ?"
+  "WHERE a = 'cut off, AND b = 1"            => "WHERE a = ?"
+  `WHERE "a = 'secret'`                      => "WHERE ?"
+  "SELECT \"a\nb\u{1b}\u{2028}\""            => `SELECT "a\u{a}b\u{1b}\u{2028}"`
+}
+
+test mysql {
+  "SELECT `A` FROM t WHERE b = \"it's\" # c" => "SELECT `A` FROM t WHERE b = ?"
+}
+
+test sqlite {
+  `SELECT [a b] FROM t WHERE "c" = :c` => `SELECT [a b] FROM t WHERE "c" = ?`
+}
+
+expect values("SELECT 'a''b', 1e3, $2, 'c") == [
+  "string 'a''b'",
+  "number 1e3",
+  "parameter $2",
+  "unclosed 'c",
+]
+
+test "a table decides what's a keyword, and whether names keep their case" {
+  keywords: List<Keyword> = [Keyword { word: "Find" }]
+  dialect = Dialect.new(Conventions { keywords, quotes: [], folds_names: false })
+  expect fingerprint("fInd Users select", dialect).line == "FIND Users select"
+}
