@@ -15,6 +15,7 @@ pub type Commented = conventions.Commented
 pub type Dialect = dialects.Dialect
 pub type InvalidConventions = dialects.InvalidConventions
 pub type Keyword = conventions.Keyword
+pub type Usage = conventions.Usage
 pub type Value = tokens.Value
 pub type ValueKind = tokens.ValueKind
 

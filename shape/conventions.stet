@@ -33,7 +33,23 @@ pub data Conventions {
 }
 
 // A word that's matched in either case, and written in upper case.
-pub data Keyword { word: Text }
+pub data Keyword { word: Text, usage: Usage = :name }
+
+// How a keyword stands among operands, which decides whether a minus after it can be subtraction.
+pub type Usage =
+  | name  // It may be an operand or a column's name. This is the safe choice for any word.
+  | prefix  // It's reserved, and never ends an operand: WHERE, AND, THEN.
+  | infix  // It's an operator after an operand, and a name anywhere else: BETWEEN, OFFSET.
+  | postfix  // It ends an operand: END.
+  | constant  // It's a literal: NULL, TRUE.
+  | test  // IS.
+  | negation  // NOT.
+  | option  // It's like a prefix, but at the start of a select list it takes an argument: ON, TOP.
+
+// Returns a row for each of `words`, which are separated by white space.
+pub fn Keyword.list(words: Str, usage: Usage = :name) -> List<Keyword> {
+  words.words().map(word => Keyword { word, usage })
+}
 
 // One way to quote a string or a name. Letters in `open` match in either case, as in N'…'.
 pub data Quote {

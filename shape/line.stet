@@ -9,7 +9,7 @@ pub fn write_line(tokens: [Token], folds_names: Bool) -> Text {
     if at > 0 and has_space_between(tokens[at - 1], token) { line.push(' ') }
 
     start = line.size
-    if token.kind == :keyword {
+    if token.kind is :keyword(_) {
       for char in token.text.chars { add_char(edit line, char.upper_ascii()) }
     } else {
       for char in token.text.chars { add_char(edit line, char) }
@@ -34,6 +34,6 @@ fn has_space_between(left: Token, right: Token) -> Bool {
   if left.kind is :open | :dot or left.text == "::" { return false }
   if right.kind is :close | :comma | :dot | :semicolon or right.text == "::" { return false }
 
-  is_call = left.kind is :name | :quoted_name
+  is_call = left.may_be_name() and (left.kind is :name | :quoted_name or left.place.wants_operand)
   not (right.kind == :open and (is_call or right.text == "["))
 }

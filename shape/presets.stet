@@ -29,6 +29,11 @@ pub fn Conventions.postgres() -> Conventions {
   operators = "~* !~ !~* ~~ ~~* !~~ !~~* @> <@ && @@ @? ?| ?& #> #>> #- <-> <=> <#> <<= >>= -|- ^@"
   Conventions {
     ..standard,
+    keywords: standard.keywords
+      + Keyword.list("SIMILAR")
+      + Keyword.list("ASYMMETRIC SYMMETRIC VARIADIC", :prefix)
+      + Keyword.list("ILIKE OVERLAPS", :infix)
+      + Keyword.list("ISNULL NOTNULL", :postfix),
     quotes: standard.quotes + [escaped],
     has_dollar_quotes: true,
     operators: standard.operators + operators.words().map(operator => "{operator}"),
@@ -40,7 +45,16 @@ pub fn Conventions.postgres() -> Conventions {
 // MySQL and MariaDB, without ANSI_QUOTES or NO_BACKSLASH_ESCAPES, as they are by default.
 pub fn Conventions.mysql() -> Conventions {
   Conventions {
-    keywords: common_keywords(),
+    keywords: common_keywords()
+      + Keyword.list(
+        "DELAYED DUPLICATE FORCE IGNORE LOCK LOW_PRIORITY MODE OUTFILE QUICK SOUNDS USE"
+      )
+      + Keyword.list("BINARY DISTINCTROW DIV HIGH_PRIORITY INTERVAL MOD RETURN XOR", :prefix)
+      + Keyword.list("SQL_BIG_RESULT SQL_BUFFER_RESULT SQL_CACHE SQL_CALC_FOUND_ROWS", :prefix)
+      + Keyword.list("SQL_NO_CACHE SQL_SMALL_RESULT", :prefix)
+      + Keyword.list("STRAIGHT_JOIN", :prefix)
+      + Keyword.list("REGEXP RLIKE", :infix)
+      + Keyword.list("VALUE"),
     quotes: with_prefixes(Quote { ..single_quotes, has_backslashes: true }, ["", "N", "X", "B"])
       + [Quote { open: "\"", close: "\"", has_backslashes: true }, backquoted_names],
     comments: [
@@ -62,7 +76,10 @@ pub fn Conventions.mysql() -> Conventions {
 pub fn Conventions.sqlite() -> Conventions {
   bracketed_names = Quote { open: "[", close: "]", holds: :name, has_doubling: false }
   Conventions {
-    keywords: common_keywords(),
+    keywords: common_keywords()
+      + Keyword.list("ABORT FAIL IGNORE INDEXED PRAGMA")
+      + Keyword.list("GLOB MATCH REGEXP", :infix)
+      + Keyword.list("ISNULL NOTNULL", :postfix),
     quotes: with_prefixes(single_quotes, ["", "X"])
       + [double_quoted_names, backquoted_names, bracketed_names],
     comments: [Comment { open: "--" }, Comment { open: "/*", close: "*/" }],
@@ -76,10 +93,40 @@ fn with_prefixes(quote: Quote, prefixes: [Str]) -> List<Quote> {
   prefixes.map(prefix => Quote { ..quote, open: "{prefix}{quote.open}" })
 }
 
+// A word is only a prefix here if all four databases reserve it.
 fn common_keywords() -> List<Keyword> {
-  """
-    SELECT FROM WHERE AND OR NOT IN IS AS ON JOIN GROUP ORDER BY HAVING LIMIT UNION INSERT INTO VALUES
-    UPDATE SET DELETE
-    """.words()
-    .map(word => Keyword { word })
+  Keyword.list(plain_words)
+    + Keyword.list("ALL AND CASE DISTINCT ELSE OR THEN TO WHEN", :prefix)
+    + Keyword.list("BETWEEN BY COLLATE DEFAULT ESCAPE FILTER LIKE OVER", :infix)
+    + Keyword.list("END", :postfix)
+    + Keyword.list("FALSE NULL TRUE", :constant)
+    + Keyword.list("IS", :test)
+    + Keyword.list("NOT", :negation)
+    + Keyword.list("IN", :prefix)
+    + Keyword.list("ARRAY")
+    + Keyword.list("VALUES")
+    + Keyword.list("AS", :prefix)
+    + Keyword.list("WITH")
+    + Keyword.list("SELECT", :prefix)
+    + Keyword.list("RETURNING", :infix)
+    + Keyword.list("INSERT MERGE UPDATE")
+    + Keyword.list("DELETE OF")
+    + Keyword.list("FROM INTO JOIN USING", :prefix)
+    + Keyword.list("ON", :option)
+    + Keyword.list("GROUP ORDER")
+    + Keyword.list("HAVING", :prefix)
+    + Keyword.list("WHERE", :prefix)
+    + Keyword.list("FOR LIMIT OFFSET", :infix)
+    + Keyword.list("DO FETCH SET WINDOW")
+    + Keyword.list("EXCEPT INTERSECT UNION")
 }
+
+const plain_words = """
+  ADD ALTER ANALYZE ANY ASC AT BEGIN CALL CASCADE CAST CHECK COLUMN COMMIT CONFLICT CONSTRAINT CREATE
+  CROSS CURRENT CURRENT_DATE CURRENT_TIME CURRENT_TIMESTAMP DATE DESC DROP EXISTS EXPLAIN FIRST
+  FOLLOWING FOREIGN FULL GRANT IF INDEX INNER INTERVAL KEY LAST LATERAL LEFT LOCKED MATCHED
+  MATERIALIZED NATURAL NEXT NOTHING NOWAIT NULLS ONLY OUTER OVERRIDING PARTITION PRECEDING PRECISION
+  PRIMARY RANGE RECURSIVE REFERENCES RELEASE REPLACE REVOKE RIGHT ROLLBACK ROW ROWS SAVEPOINT SHARE
+  SHOW SKIP SOME START TABLE TABLESAMPLE TIME TIMESTAMP TRANSACTION TRUNCATE UNBOUNDED UNIQUE UNKNOWN
+  VARYING VIEW WITHIN WITHOUT ZONE
+  """

@@ -1,20 +1,24 @@
 // Turns lexemes into tokens, and takes the values out. This is the last step that sees the
 // statement, so no later one can show a value.
 
+import ./conventions { Usage }
 import ./dialect { Dialect }
-import ./scan { Lexeme, scan }
+import ./places { Place }
+import ./scan { scan }
 
-// Something that was taken out of a statement. `text` is as it was written, with its quotes.
+// Something that was taken out of a statement. `text` is as it was written, with its quotes. A
+// number has a minus in front if the signs that it absorbed make it negative.
 pub data Value { kind: ValueKind, text: Text }
 
-// `unclosed` is a quote of any kind that runs to the end of the statement.
-pub type ValueKind = string | number | parameter | unclosed
+// A `constant` is a keyword such as NULL. `unclosed` is a quote of any kind that runs to the end of
+// the statement.
+pub type ValueKind = string | number | constant | parameter | unclosed
 
-pub data Token { kind: Kind, text: Str }
+pub data Token { kind: Kind, text: Str, place: Place }
 
 pub type Kind =
   | marker
-  | keyword
+  | keyword(Usage)
   | name
   | quoted_name
   | open
@@ -22,9 +26,18 @@ pub type Kind =
   | comma
   | dot
   | semicolon
+  | sign
   | symbol
 
-type Reader { tokens: List<Token> = [], values: List<Value> = [], scratch: List<u8> = [] }
+pub fn Token.may_be_name(self) -> Bool { @kind is :name | :quoted_name | :keyword(:name) }
+
+type Reader {
+  tokens: List<Token> = [],
+  values: List<Value> = [],
+  place: Place = :operand,     // Where the next token stands.
+  brackets: List<Place> = [],  // Where each bracket that's still open stood.
+  scratch: List<u8> = [],
+}
 
 pub fn read_tokens(statement: Str, dialect: Dialect) -> (List<Token>, List<Value>) {
   lexemes = scan(statement, dialect)
@@ -36,10 +49,10 @@ pub fn read_tokens(statement: Str, dialect: Dialect) -> (List<Token>, List<Value
       :string => reader.add_value(:string, text)
       :unclosed => reader.add_value(:unclosed, text)
       :parameter => reader.add_value(:parameter, text)
-      :number => reader.add_value(:number, text)
+      :number => reader.add_number(text)
       :word => reader.add_word(text, dialect)
-      :quoted_name => reader.tokens.push(Token { kind: :quoted_name, text })
-      :symbol => reader.tokens.push(Token { kind: symbol_kind(text), text })
+      :quoted_name => reader.add(:quoted_name, text, reader.place.after_operand())
+      :symbol => reader.add_symbol(text)
     }
   }
 
@@ -48,17 +61,66 @@ pub fn read_tokens(statement: Str, dialect: Dialect) -> (List<Token>, List<Value
   (take reader.tokens, take reader.values)
 }
 
+fn Reader.add(edit self, kind: Kind, text: Str, next: Place) {
+  from text
+
+  @tokens.push(Token { kind, text, place: @place })
+  @place = next
+}
+
 fn Reader.add_value(edit self, kind: ValueKind, take text: Text) {
-  @tokens.push(Token { kind: :marker, text: "?" })
+  @add(:marker, "?", @place.after_operand())
   @values.push(Value { kind, text })
 }
 
-// After a dot, even a reserved word is a name, as in t.order.
+// Every sign is absorbed, since x = - -5 and x = - 5 differ only in a value.
+fn Reader.add_number(edit self, digits: Str) {
+  var is_negative = false
+  while @tokens.last() is some(last) and last.kind == :sign and last.place.takes_sign {
+    if last.text == "-" { is_negative = not is_negative }
+    @place = last.place
+    _ = @tokens.pop()
+  }
+
+  @add_value(:number, if is_negative { "-{digits}" } else { digits })
+}
+
 fn Reader.add_word(edit self, text: Str, dialect: Dialect) {
   from text
 
-  is_keyword = @tokens.last()?.kind != :dot and dialect.keyword(text, edit @scratch) is not none
-  @tokens.push(Token { kind: if is_keyword { :keyword } else { :name }, text })
+  // After a dot, even a reserved word is a name, as in t.order.
+  keyword = if @tokens.last()?.kind == :dot { none } else { dialect.keyword(text, edit @scratch) }
+  match keyword?.usage {
+    none => @add(:name, text, @place.after_operand())
+    some(:constant) if @place.takes_constant() => @add_value(:constant, text)
+    some(:infix) if @place.wants_operand => @add(:keyword(:name), text, @place.after_operand())
+    some(usage) => @add(:keyword(usage), text, @place.after_keyword(usage))
+  }
+}
+
+fn Reader.add_symbol(edit self, text: Str) {
+  from text
+
+  kind = symbol_kind(text)
+  if kind == :open { @brackets.push(place_of_brackets(@place)) }
+
+  // A word before a dot is a name too, as in first.id.
+  if kind == :dot and edit @tokens.last() is some(last) and last.kind is :keyword(_) {
+    last.kind = :name
+  }
+
+  next: Place = match kind {
+    :close => @brackets.pop()?.after_operand() else :unclear
+    :symbol => @place.after_symbol(text)
+    else => :operand
+  }
+
+  @add(kind, text, next)
+}
+
+// Brackets straight after an operand are part of it, as in f(x) and a[1].
+fn place_of_brackets(place: Place) -> Place {
+  if place == :ended { :operand } else { place }
 }
 
 table symbol_kind(text: Str) -> Kind {
@@ -67,5 +129,6 @@ table symbol_kind(text: Str) -> Kind {
   ","        => :comma
   "."        => :dot
   ";"        => :semicolon
+  "+" or "-" => :sign
   else       => :symbol
 }

@@ -34,3 +34,10 @@ test "a table decides what's a keyword, and whether names keep their case" {
   dialect = Dialect.new(Conventions { keywords, quotes: [], folds_names: false })
   expect fingerprint("fInd Users select", dialect).line == "FIND Users select"
 }
+
+test "NULL, TRUE and FALSE are values, except in a fixed phrase" {
+  expect postgres("SET a = null, b = NOT True") == "SET a = ?, b = NOT ?"
+  expect postgres("a is null or b is not true") == "a IS NULL OR b IS NOT TRUE"
+  expect postgres("CREATE TABLE t (a int not null)") == "CREATE TABLE t(a int NOT NULL)"
+  expect values("a IS DISTINCT FROM Null") == ["constant Null"]
+}

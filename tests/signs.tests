@@ -1,0 +1,90 @@
+import ./helpers { mysql, postgres, sqlite, values }
+
+test "a minus after anything that may be an operand is kept" {
+  before = each(
+    "a",
+    "5",
+    "1.",
+    "'5'",
+    "$1",
+    "?",
+    `"a"`,
+    "(a)",
+    "f(a)",
+    "a[1]",
+    "a)",
+    "NULL",
+    "5!",
+    "CASE WHEN a THEN b END",
+    "CURRENT_DATE",
+    "date",
+    "interval",
+    "between",
+    "by",
+    "1 + between",
+    "DISTINCT ON (a) between",
+    "t.select",
+    "a::timestamp with time zone",
+    "a IS NULL",
+    "\{d '1'}",
+  )
+  expect postgres("SELECT {before}{each("-", " - ", "/**/-/**/")}1").ends_with(" - ?")
+}
+
+test "a minus where an operand has to start is absorbed" {
+  before = each(
+    "",
+    "SELECT",
+    "SELECT a,",
+    "f(",
+    "a[",
+    "a[1:",
+    "a =",
+    "a<",
+    "a *",
+    "a -",
+    "a AND",
+    "NOT",
+    "WHERE",
+    "CASE",
+    "WHEN a THEN",
+    "a BETWEEN",
+    "a NOT BETWEEN",
+    "ORDER BY",
+    "t LIMIT",
+    "t OFFSET",
+    "a IS DISTINCT FROM",
+    "a int DEFAULT",
+    "a;",
+    "a AND !",
+  )
+  expect postgres("{before} {each("-", "- ", "-/**/", "+", "- -")}1") == postgres("{before} 1")
+}
+
+test postgres {
+  "a=-1"     => "a = ?"
+  "a - -1"   => "a - ?"
+  "a + 1"    => "a + ?"
+  "a = -b"   => "a = - b"
+  "a = -(1)" => "a = - (?)"
+  "a = -$1"  => "a = - ?"
+  "a = -"    => "a = -"
+  "1e-5-5"   => "? - ?"
+}
+
+test mysql {
+  "SELECT 5--3"                  => "SELECT ? - ?"
+  "SELECT offset - 1, value - 1" => "SELECT OFFSET - ?, VALUE - ?"
+  "a DIV -1 + INTERVAL -1 day"   => "a DIV ? + INTERVAL ? day"
+}
+
+test sqlite {
+  "a IS -1 LIMIT -1 OFFSET -1" => "a IS ? LIMIT ? OFFSET ?"
+  "a IS like - 1, for - 1"     => "a IS LIKE - ?, FOR - ?"
+}
+
+test values {
+  "a = - 5 - 6" => ["number -5", "number 6"]
+  "a - -5"      => ["number -5"]
+  "- -5, +6"    => ["number 5", "number 6"]
+}
