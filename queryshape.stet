@@ -5,6 +5,7 @@ pub module
 import ./shape/conventions
 import ./shape/dialect as dialects
 import ./shape/line { write_line }
+import ./shape/lists { collapse }
 import ./shape/tokens { read_tokens }
 
 pub type Conventions = conventions.Conventions
@@ -16,6 +17,7 @@ pub type Dialect = dialects.Dialect
 pub type InvalidConventions = dialects.InvalidConventions
 pub type Keyword = conventions.Keyword
 pub type Usage = conventions.Usage
+pub type Role = conventions.Role
 pub type Value = tokens.Value
 pub type ValueKind = tokens.ValueKind
 
@@ -29,6 +31,7 @@ pub data Fingerprint {
 
 // Returns the shape of a statement, which needn't be valid or complete.
 pub fn fingerprint(statement: Str, dialect: Dialect) -> Fingerprint {
-  (shape, values) = read_tokens(statement, dialect)
+  (all_tokens, values) = read_tokens(statement, dialect)
+  shape = collapse(all_tokens, dialect.folds_names())
   Fingerprint { line: write_line(shape, dialect.folds_names()), values }
 }

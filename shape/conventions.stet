@@ -33,7 +33,7 @@ pub data Conventions {
 }
 
 // A word that's matched in either case, and written in upper case.
-pub data Keyword { word: Text, usage: Usage = :name }
+pub data Keyword { word: Text, usage: Usage = :name, role: Role = :other }
 
 // How a keyword stands among operands, which decides whether a minus after it can be subtraction.
 pub type Usage =
@@ -46,9 +46,16 @@ pub type Usage =
   | negation  // NOT.
   | option  // It's like a prefix, but at the start of a select list it takes an argument: ON, TOP.
 
+// What a keyword introduces.
+pub type Role =
+  | other
+  | list    // A list in brackets: IN, ARRAY.
+  | rows    // VALUES.
+  | select  // A select list: SELECT, RETURNING.
+
 // Returns a row for each of `words`, which are separated by white space.
-pub fn Keyword.list(words: Str, usage: Usage = :name) -> List<Keyword> {
-  words.words().map(word => Keyword { word, usage })
+pub fn Keyword.list(words: Str, usage: Usage = :name, role: Role = :other) -> List<Keyword> {
+  words.words().map(word => Keyword { word, usage, role })
 }
 
 // One way to quote a string or a name. Letters in `open` match in either case, as in N'…'.

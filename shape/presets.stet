@@ -54,7 +54,7 @@ pub fn Conventions.mysql() -> Conventions {
       + Keyword.list("SQL_NO_CACHE SQL_SMALL_RESULT", :prefix)
       + Keyword.list("STRAIGHT_JOIN", :prefix)
       + Keyword.list("REGEXP RLIKE", :infix)
-      + Keyword.list("VALUE"),
+      + Keyword.list("VALUE", :name, :rows),
     quotes: with_prefixes(Quote { ..single_quotes, has_backslashes: true }, ["", "N", "X", "B"])
       + [Quote { open: "\"", close: "\"", has_backslashes: true }, backquoted_names],
     comments: [
@@ -102,13 +102,13 @@ fn common_keywords() -> List<Keyword> {
     + Keyword.list("FALSE NULL TRUE", :constant)
     + Keyword.list("IS", :test)
     + Keyword.list("NOT", :negation)
-    + Keyword.list("IN", :prefix)
-    + Keyword.list("ARRAY")
-    + Keyword.list("VALUES")
+    + Keyword.list("IN", :prefix, :list)
+    + Keyword.list("ARRAY", :name, :list)
+    + Keyword.list("VALUES", :name, :rows)
     + Keyword.list("AS", :prefix)
     + Keyword.list("WITH")
-    + Keyword.list("SELECT", :prefix)
-    + Keyword.list("RETURNING", :infix)
+    + Keyword.list("SELECT", :prefix, :select)
+    + Keyword.list("RETURNING", :infix, :select)
     + Keyword.list("INSERT MERGE UPDATE")
     + Keyword.list("DELETE OF")
     + Keyword.list("FROM INTO JOIN USING", :prefix)

@@ -1,7 +1,7 @@
 // Turns lexemes into tokens, and takes the values out. This is the last step that sees the
 // statement, so no later one can show a value.
 
-import ./conventions { Usage }
+import ./conventions { Role, Usage }
 import ./dialect { Dialect }
 import ./places { Place }
 import ./scan { scan }
@@ -14,7 +14,7 @@ pub data Value { kind: ValueKind, text: Text }
 // the statement.
 pub type ValueKind = string | number | constant | parameter | unclosed
 
-pub data Token { kind: Kind, text: Str, place: Place }
+pub data Token { kind: Kind, text: Str, place: Place, role: Role = :other }
 
 pub type Kind =
   | marker
@@ -61,10 +61,10 @@ pub fn read_tokens(statement: Str, dialect: Dialect) -> (List<Token>, List<Value
   (take reader.tokens, take reader.values)
 }
 
-fn Reader.add(edit self, kind: Kind, text: Str, next: Place) {
+fn Reader.add(edit self, kind: Kind, text: Str, next: Place, role: Role = :other) {
   from text
 
-  @tokens.push(Token { kind, text, place: @place })
+  @tokens.push(Token { kind, text, place: @place, role })
   @place = next
 }
 
@@ -89,12 +89,12 @@ fn Reader.add_word(edit self, text: Str, dialect: Dialect) {
   from text
 
   // After a dot, even a reserved word is a name, as in t.order.
-  keyword = if @tokens.last()?.kind == :dot { none } else { dialect.keyword(text, edit @scratch) }
-  match keyword?.usage {
-    none => @add(:name, text, @place.after_operand())
-    some(:constant) if @place.takes_constant() => @add_value(:constant, text)
-    some(:infix) if @place.wants_operand => @add(:keyword(:name), text, @place.after_operand())
-    some(usage) => @add(:keyword(usage), text, @place.after_keyword(usage))
+  found = if @tokens.last()?.kind == :dot { none } else { dialect.keyword(text, edit @scratch) }
+  keyword = found else return @add(:name, text, @place.after_operand())
+  match keyword.usage {
+    :constant if @place.takes_constant() => @add_value(:constant, text)
+    :infix if @place.wants_operand => @add(:keyword(:name), text, @place.after_operand())
+    usage => @add(:keyword(usage), text, @place.after_keyword(usage), keyword.role)
   }
 }
 
@@ -107,6 +107,7 @@ fn Reader.add_symbol(edit self, text: Str) {
   // A word before a dot is a name too, as in first.id.
   if kind == :dot and edit @tokens.last() is some(last) and last.kind is :keyword(_) {
     last.kind = :name
+    last.role = :other
   }
 
   next: Place = match kind {

@@ -1,0 +1,48 @@
+import ./helpers { mysql, postgres, values }
+
+test "a list of any length has one shape" {
+  items = each("1", "1, 2", "-1, 'a', NULL, $1, +2")
+  expect postgres("a NOT IN ({items}) OR b = ARRAY[{items}]") == "a NOT IN (?) OR b = ARRAY[?]"
+}
+
+test "any number of rows has one shape" {
+  rows = ", (-2, NULL, Now())".repeat(each(0..4))
+  expect postgres("INSERT INTO t (a, b, c) VALUES (1, 'x', now()){rows} ON CONFLICT DO NOTHING")
+    == "INSERT INTO t(a, b, c) VALUES (?, ?, now()) ON CONFLICT DO NOTHING"
+}
+
+test postgres {
+  "(a, b) IN ((1, 2), (3, 4))"                   => "(a, b) IN ((?, ?))"
+  "a IN (1::int, 2::int, b, 3, 4)"               => "a IN (?::int, b, ?)"
+  "ARRAY[[1, 2], [3, 4, 5]]"                     => "ARRAY[[?]]"
+  "a IN (VALUES (1), (2))"                       => "a IN (VALUES(?))"
+  "t VALUES (a IN (1, 2)), (a IN (3))"           => "t VALUES (a IN (?))"
+  "t VALUES (1), (2), (DEFAULT), (default), (3)" => "t VALUES (?), (DEFAULT), (?)"
+  "a IN ()"                                      => "a IN ()"
+  "a IN (1, 2, 'cut"                             => "a IN (?"
+  "t VALUES (1, 2), (3, 4), (5"                  => "t VALUES (?, ?), (?"
+}
+
+test "what isn't a repeat in a list is kept" {
+  statement = each(
+    "SELECT ?, ?, substr(a, ?, ?) LIMIT ?, ?",
+    "SELECT (?), (?)",
+    "a IN (SELECT b, b, b FROM t)",
+    "a IN (b, c, f(?, ?))",
+    `a IN ("b", "B")`,
+    "t VALUES (?, ?), (?)",
+    "t VALUES (?) RETURNING (?), (?)",
+    "a), (b)), (b",
+  )
+
+  expect postgres(statement.replace("?", "1")) == statement
+}
+
+test mysql {
+  "t VALUES ROW(1, 2), row(3, 4)"                                         => "t VALUES ROW (?, ?)"
+  "t VALUE (1), (2) ON DUPLICATE KEY UPDATE a = VALUES(a), b = VALUES(a)" =>
+    "t VALUE (?) ON DUPLICATE KEY UPDATE a = VALUES(a), b = VALUES(a)"
+}
+
+expect values("t VALUES (1, 'a'), (-2, 'b')")
+  == ["number 1", "string 'a'", "number -2", "string 'b'"]
