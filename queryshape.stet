@@ -2,6 +2,7 @@
 
 pub module
 
+import ./shape/aliases { rename_aliases }
 import ./shape/conventions
 import ./shape/dialect as dialects
 import ./shape/line { write_line }
@@ -32,6 +33,6 @@ pub data Fingerprint {
 // Returns the shape of a statement, which needn't be valid or complete.
 pub fn fingerprint(statement: Str, dialect: Dialect) -> Fingerprint {
   (all_tokens, values) = read_tokens(statement, dialect)
-  shape = collapse(all_tokens, dialect.folds_names())
+  shape = rename_aliases(collapse(all_tokens, dialect.folds_names()))
   Fingerprint { line: write_line(shape, dialect.folds_names()), values }
 }

@@ -49,9 +49,17 @@ pub type Usage =
 // What a keyword introduces.
 pub type Role =
   | other
-  | list    // A list in brackets: IN, ARRAY.
-  | rows    // VALUES.
-  | select  // A select list: SELECT, RETURNING.
+  | list       // A list in brackets: IN, ARRAY.
+  | rows       // VALUES.
+  | select     // A select list: SELECT, RETURNING.
+  | change     // A statement that changes rows, or a part of one: INSERT, UPDATE.
+  | targets    // Tables that are named by their aliases: DELETE, OF.
+  | tables     // FROM, INTO.
+  | join       // JOIN.
+  | using      // Either a table or a join's columns: USING.
+  | condition  // A join's condition: ON.
+  | alias      // AS.
+  | clause     // Any other clause: WHERE, SET, LIMIT.
 
 // Returns a row for each of `words`, which are separated by white space.
 pub fn Keyword.list(words: Str, usage: Usage = :name, role: Role = :other) -> List<Keyword> {

@@ -9,7 +9,10 @@ pub fn write_line(tokens: [Token], folds_names: Bool) -> Text {
     if at > 0 and has_space_between(tokens[at - 1], token) { line.push(' ') }
 
     start = line.size
-    if token.kind is :keyword(_) {
+    if token.kind is :alias(alias) {
+      line.push(alias.letter)
+      line.add_int(alias.number)
+    } else if token.kind is :keyword(_) {
       for char in token.text.chars { add_char(edit line, char.upper_ascii()) }
     } else {
       for char in token.text.chars { add_char(edit line, char) }

@@ -30,7 +30,7 @@ pub fn Conventions.postgres() -> Conventions {
   Conventions {
     ..standard,
     keywords: standard.keywords
-      + Keyword.list("SIMILAR")
+      + Keyword.list("SIMILAR TEMP TEMPORARY UNLOGGED")
       + Keyword.list("ASYMMETRIC SYMMETRIC VARIADIC", :prefix)
       + Keyword.list("ILIKE OVERLAPS", :infix)
       + Keyword.list("ISNULL NOTNULL", :postfix),
@@ -52,7 +52,7 @@ pub fn Conventions.mysql() -> Conventions {
       + Keyword.list("BINARY DISTINCTROW DIV HIGH_PRIORITY INTERVAL MOD RETURN XOR", :prefix)
       + Keyword.list("SQL_BIG_RESULT SQL_BUFFER_RESULT SQL_CACHE SQL_CALC_FOUND_ROWS", :prefix)
       + Keyword.list("SQL_NO_CACHE SQL_SMALL_RESULT", :prefix)
-      + Keyword.list("STRAIGHT_JOIN", :prefix)
+      + Keyword.list("STRAIGHT_JOIN", :prefix, :join)
       + Keyword.list("REGEXP RLIKE", :infix)
       + Keyword.list("VALUE", :name, :rows),
     quotes: with_prefixes(Quote { ..single_quotes, has_backslashes: true }, ["", "N", "X", "B"])
@@ -98,27 +98,29 @@ fn common_keywords() -> List<Keyword> {
   Keyword.list(plain_words)
     + Keyword.list("ALL AND CASE DISTINCT ELSE OR THEN TO WHEN", :prefix)
     + Keyword.list("BETWEEN BY COLLATE DEFAULT ESCAPE FILTER LIKE OVER", :infix)
-    + Keyword.list("END", :postfix)
+    + Keyword.list("END ORDINALITY", :postfix)
     + Keyword.list("FALSE NULL TRUE", :constant)
     + Keyword.list("IS", :test)
     + Keyword.list("NOT", :negation)
     + Keyword.list("IN", :prefix, :list)
     + Keyword.list("ARRAY", :name, :list)
     + Keyword.list("VALUES", :name, :rows)
-    + Keyword.list("AS", :prefix)
+    + Keyword.list("AS", :prefix, :alias)
     + Keyword.list("WITH")
     + Keyword.list("SELECT", :prefix, :select)
     + Keyword.list("RETURNING", :infix, :select)
-    + Keyword.list("INSERT MERGE UPDATE")
-    + Keyword.list("DELETE OF")
-    + Keyword.list("FROM INTO JOIN USING", :prefix)
-    + Keyword.list("ON", :option)
-    + Keyword.list("GROUP ORDER")
-    + Keyword.list("HAVING", :prefix)
-    + Keyword.list("WHERE", :prefix)
-    + Keyword.list("FOR LIMIT OFFSET", :infix)
-    + Keyword.list("DO FETCH SET WINDOW")
-    + Keyword.list("EXCEPT INTERSECT UNION")
+    + Keyword.list("INSERT MERGE UPDATE", :name, :change)
+    + Keyword.list("DELETE OF", :name, :targets)
+    + Keyword.list("FROM INTO", :prefix, :tables)
+    + Keyword.list("JOIN", :prefix, :join)
+    + Keyword.list("USING", :prefix, :using)
+    + Keyword.list("ON", :option, :condition)
+    + Keyword.list("GROUP ORDER", :name, :clause)
+    + Keyword.list("HAVING", :prefix, :clause)
+    + Keyword.list("WHERE", :prefix, :clause)
+    + Keyword.list("FOR LIMIT OFFSET", :infix, :clause)
+    + Keyword.list("DO FETCH SET WINDOW", :name, :clause)
+    + Keyword.list("EXCEPT INTERSECT UNION", :name, :clause)
 }
 
 const plain_words = """

@@ -21,6 +21,7 @@ pub type Kind =
   | keyword(Usage)
   | name
   | quoted_name
+  | alias(Alias)
   | open
   | close
   | comma
@@ -28,6 +29,9 @@ pub type Kind =
   | semicolon
   | sign
   | symbol
+
+// A standard name, such as t1.
+pub data Alias { letter: Ascii, number: Int }
 
 pub fn Token.may_be_name(self) -> Bool { @kind is :name | :quoted_name | :keyword(:name) }
 

@@ -1,0 +1,66 @@
+import ./helpers { mysql, postgres, sqlite }
+
+test "the names of table aliases don't matter, and nor does AS" {
+  (a, b) = each(("u", "o"), ("o", "u"), ("t2", "t1"), (`"U"`, "Orders"))
+  as = each("", "as")
+  expect postgres(
+    "SELECT {b}.id, {a}.* FROM users {as} {a} JOIN shop.orders {as} {b} ON {a}.id = 1"
+  ) == "SELECT t1.id, t2.* FROM users AS t2 JOIN shop.orders AS t1 ON t2.id = ?"
+}
+
+test postgres {
+  "SELECT FROM t x WHERE x.a"                       => "SELECT FROM t AS t1 WHERE t1.a"
+  `SELECT U0."id" FROM "users" "u0"`                => `SELECT t1."id" FROM "users" AS t1`
+  "SELECT 1 FROM a x JOIN b y USING (id), ONLY c z" =>
+    "SELECT ? FROM a AS t1 JOIN b AS t2 USING (id), ONLY c AS t3"
+  "SELECT s.a FROM (SELECT x.a FROM t x) s"         => "SELECT t1.a FROM (SELECT t2.a FROM t AS t2) AS t1"
+  "SELECT 1 FROM (a x JOIN b y ON x.i = y.i)"       => "SELECT ? FROM (a AS t1 JOIN b AS t2 ON t1.i = t2.i)"
+  "SELECT n.a FROM unnest($1) WITH ORDINALITY n"    => "SELECT t1.a FROM unnest(?) WITH ORDINALITY AS t1"
+  "SELECT first.a FROM t AS first"                  => "SELECT t1.a FROM t AS t1"
+  "SELECT 1 FROM t x FOR UPDATE OF x"               => "SELECT ? FROM t AS t1 FOR UPDATE OF t1"
+  "UPDATE a x SET n = y.n FROM b y"                 => "UPDATE a AS t1 SET n = t2.n FROM b AS t2"
+  "DELETE FROM a x USING b y"                       => "DELETE FROM a AS t1 USING b AS t2"
+  "INSERT INTO a AS x (n) VALUES (1) ON CONFLICT (n) DO UPDATE SET n = x.n, m = 2" =>
+    "INSERT INTO a AS t1 (n) VALUES (?) ON CONFLICT(n) DO UPDATE SET n = t1.n, m = ?"
+  "MERGE INTO a x USING (SELECT 1) y ON x.i = y.i"  =>
+    "MERGE INTO a AS t1 USING (SELECT ?) AS t2 ON t1.i = t2.i"
+  "SELECT 1 FROM a x; UPDATE b y SET n = 1"         => "SELECT ? FROM a AS t1; UPDATE b AS t2 SET n = ?"
+}
+
+test mysql {
+  "DELETE y FROM a x JOIN b y"                          => "DELETE t1 FROM a AS t2 JOIN b AS t1"
+  "UPDATE IGNORE a `x`, b y SET x.n = y.n"              => "UPDATE IGNORE a AS t1, b AS t2 SET t1.n = t2.n"
+  "SELECT 1 FROM a x FORCE INDEX (i) STRAIGHT_JOIN b y" =>
+    "SELECT ? FROM a AS t1 FORCE INDEX (i) STRAIGHT_JOIN b AS t2"
+  "SELECT STRAIGHT_JOIN a, f(b) FROM t x"               => "SELECT STRAIGHT_JOIN a, f(b) FROM t AS t1"
+}
+
+test sqlite {
+  "UPDATE OR REPLACE a SET n = 1" => "UPDATE OR REPLACE a SET n = ?"
+  "SELECT 1 FROM a INDEXED BY i"  => "SELECT ? FROM a INDEXED BY i"
+}
+
+test "a standard name never collides with a real one" {
+  expect postgres("SELECT t1.a, x.a FROM t1, t2 x") == "SELECT t1.a, t3.a FROM t1, t2 AS t3"
+}
+
+test "an alias whose name has another use is left alone" {
+  statement = each(
+    "SELECT status FROM orders AS status",
+    "SELECT a.n FROM a, b WHERE EXISTS(SELECT n FROM c AS a)",
+  )
+
+  expect postgres(statement) == statement
+}
+
+test "what isn't an alias is left alone" {
+  statement = each(
+    "SELECT a IS DISTINCT FROM b, CAST(c AS int) FROM t",
+    "SELECT trim(a FROM b c) FROM t TABLESAMPLE system(n)",
+    "SELECT a FROM t NATURAL LEFT JOIN u WHERE b",
+    "CREATE TABLE t AS SELECT a INTO TEMP b FROM u",
+    "CREATE TABLE t(a int REFERENCES u ON UPDATE CASCADE, b text)",
+  )
+
+  expect postgres(statement) == statement
+}
