@@ -1,16 +1,22 @@
 // Gives aliases standard names, in order of appearance.
 
-import ./outline { Mention, find_mentions }
+import ./outline { Mention, outline_of }
+import ./references { find_column_aliases, find_table_aliases }
 import ./tokens { Alias, Token }
 
 pub fn rename_aliases(take tokens: List<Token>) -> List<Token> {
-  mentions = find_mentions(tokens)
-  if not mentions.any(mention => mention.use == :table_alias) { return tokens }
+  outline = outline_of(tokens)
+  mentions = outline.mentions
+  if not mentions.any(defines_alias) { return tokens }
 
   keys = mentions.map(mention => key_of(tokens[mention.at]))
-  rename(edit tokens, mentions, keys, find_table_aliases(mentions, keys), 't')
+  columns = find_column_aliases(outline, keys)
+  rename(edit tokens, mentions, keys, columns, 'c')
+  rename(edit tokens, mentions, keys, find_table_aliases(mentions, keys, columns), 't')
   with_every_as(tokens, mentions)
 }
+
+fn defines_alias(mention: Mention) -> Bool { mention.use is :table_alias(_) | :column_alias }
 
 // An alias is the same one whatever its case, and with or without quotes.
 fn key_of(token: Token) -> Text {
@@ -18,25 +24,10 @@ fn key_of(token: Token) -> Text {
   token.text.slice(1, token.text.size - 1)?.lower_ascii() else token.text.lower_ascii()
 }
 
-// Says which mentions are of a table's alias. An alias is left as it was written if its name also
-// stands for a table or a column, since renaming it could put different statements in one group.
-fn find_table_aliases(mentions: [Mention], keys: [Text]) -> List<Bool> {
-  var aliases = Set<Text>()
-  for index, mention in mentions {
-    if mention.use == :table_alias { aliases.add(keys[index]) }
-  }
-
-  for index, mention in mentions {
-    if mention.use is :table | :column { _ = aliases.swap_remove(keys[index]) }
-  }
-
-  List.filled_by(mentions.size, index => {
-    mentions[index].use is :table_alias | :qualifier and aliases.has(keys[index])
-  })
-}
-
 // Numbers the chosen mentions. A number is passed over if the statement has a real name like it.
 fn rename(edit tokens: [Token], mentions: [Mention], keys: [Text], chosen: [Bool], letter: Ascii) {
+  if not chosen.has(true) { return }
+
   for index, mention in mentions {
     if chosen[index] {
       tokens[mention.at].kind = :alias(Alias { letter, number: 0 })
@@ -72,7 +63,7 @@ fn number_in_name(token: Token, letter: Ascii) -> Int? {
 fn with_every_as(tokens: [Token], mentions: [Mention]) -> List<Token> {
   var complete = List<Token>(), copied: Size = 0
   for mention in mentions {
-    if mention.use != :table_alias or tokens.get(mention.at - 1)?.role == :alias { continue }
+    if not defines_alias(mention) or tokens.get(mention.at - 1)?.role == :alias { continue }
 
     complete.extend(tokens[copied..mention.at])
     complete.push(Token { kind: :keyword(:prefix), text: "AS", place: :ended, role: :alias })

@@ -59,6 +59,9 @@ pub type Role =
   | using      // Either a table or a join's columns: USING.
   | condition  // A join's condition: ON.
   | alias      // AS.
+  | sorting    // A clause that can use the select list's aliases: GROUP, HAVING, ORDER.
+  | compound   // UNION, EXCEPT.
+  | named      // Named subqueries: WITH.
   | clause     // Any other clause: WHERE, SET, LIMIT.
 
 // Returns a row for each of `words`, which are separated by white space.

@@ -2,21 +2,44 @@
 
 import ./tokens { Token }
 
-pub data Mention { at: Size, use: Use }
+pub data Outline { mentions: List<Mention>, queries: List<Query> }
+
+pub data Mention {
+  at: Size,
+  use: Use,
+  query: Size,
+  clause: Clause,
+  is_nested: Bool,  // Whether it's in brackets inside that clause.
+}
 
 pub type Use =
-  | table_alias  // FROM users u
-  | table        // A table that has no alias.
-  | qualifier    // The u of u.id, or of DELETE u.
-  | column       // A name by itself in an expression.
-  | unrelated
+  | table_alias(Size?)  // FROM users u. It holds the table's mention, or none for a subquery.
+  | column_alias        // SELECT a AS b
+  | named_subquery      // WITH recent AS (…)
+  | table
+  | qualifier  // The u of u.id, or of DELETE u.
+  | member     // The id of u.id.
+  | column     // A name by itself in an expression.
 
-type Clause =
+// One SELECT, or a statement or a part of one that changes rows.
+pub data Query {
+  is_select: Bool = false,
+  compound: Size = 0,  // The queries of one UNION have the same number here.
+  // Whether it's in a FROM or a WITH, so that others can read its columns.
+  is_source: Bool = false,
+  has_subquery: Bool = false,  // Whether its FROM has one.
+  end: Size,
+}
+
+pub type Clause =
+  | named_subqueries
   | select_list
   | targets
   | before_table
   | after_table  // An alias may come next.
   | joined       // Only another table can have an alias now.
+  | sorting
+  | next_branch
   | other
 
 // What a pair of brackets holds. Keywords begin no clause in an expression, as in TRIM(a FROM b).
@@ -26,26 +49,39 @@ type Contents = expression | joins | query
 data Frame {
   contents: Contents = :expression,
   clause: Clause = :other,
+  query: Size = 0,
+  compound: Size = 0,
+  is_source: Bool = false,
   table: Size? = none,  // The mention of the table that an alias would now be for.
 }
 
-type Walker { tokens: [Token], frame: Frame, outer: List<Frame>, mentions: List<Mention> }
+type Walker {
+  tokens: [Token],
+  frame: Frame = Frame {},
+  outer: List<Frame> = [],
+  mentions: List<Mention> = [],
+  queries: List<Query>,
+}
 
-pub fn find_mentions(tokens: [Token]) -> List<Mention> {
-  var walker = Walker { tokens, frame: Frame {}, outer: [], mentions: [] }
+pub fn outline_of(tokens: [Token]) -> Outline {
+  // The first query stands for whatever is outside the others.
+  var walker = Walker { tokens, queries: [Query { end: tokens.size }] }
   for at in 0..tokens.size { walker.visit(at) }
-  take walker.mentions
+  Outline { mentions: take walker.mentions, queries: take walker.queries }
 }
 
 fn Walker.visit(edit self, at: Size) {
-  token = @tokens[at]
-  match token.kind {
-    :open => @open()
-    :close => if @outer.pop() is some(frame) { @frame = frame }
+  match @tokens[at].kind {
+    :open => @open(at)
+    :close => if @outer.pop() is some(frame) {
+      @end_query(at)
+      @frame = frame
+    }
     :comma => if @frame.clause is :after_table | :joined { @expect_table() }
     :semicolon => {
+      @end_query(at)
       @outer.clear()
-      @frame = Frame {}
+      @frame = Frame { compound: at + 1 }
     }
     :name | :quoted_name | :keyword(_) => @visit_word(at)
     :marker | :symbol | :sign => if @frame.clause == :before_table { @frame.clause = :joined }
@@ -53,11 +89,22 @@ fn Walker.visit(edit self, at: Size) {
   }
 }
 
-fn Walker.open(edit self) {
-  var inner = Frame {}
-  if @frame.clause == :before_table {
-    @frame.clause = :after_table
-    inner = Frame { contents: :joins, clause: :before_table }
+fn Walker.open(edit self, at: Size) {
+  var inner = Frame { query: @frame.query, compound: at + 1 }
+  if @frame.clause == :next_branch or @tokens.get(at - 1)?.kind is none | some(:open | :semicolon) {
+    inner.compound = @frame.compound
+    inner.is_source = @frame.is_source
+  }
+
+  match @frame.clause {
+    :before_table => {
+      @frame.clause = :after_table
+      @queries[@frame.query].has_subquery = true
+      inner = Frame { ..inner, contents: :joins, clause: :before_table, is_source: true }
+    }
+    :named_subqueries => inner.is_source = true
+    :select_list | :sorting => inner.clause = @frame.clause
+    else => {}
   }
 
   @outer.push(replace(edit @frame, inner))
@@ -68,22 +115,45 @@ fn Walker.expect_table(edit self) {
   @frame.table = none
 }
 
+fn Walker.begin_query(edit self, at: Size, clause: Clause) {
+  @end_query(at)
+  @frame = Frame { ..@frame, contents: :query, clause, query: @queries.size, table: none }
+  @queries.push(Query {
+    is_select: clause == :select_list,
+    compound: @frame.compound,
+    is_source: @frame.is_source,
+    end: @tokens.size,
+  })
+}
+
+fn Walker.end_query(edit self, at: Size) {
+  if @frame.contents == :query { @queries[@frame.query].end = at }
+}
+
+fn Walker.mention(edit self, at: Size, use: Use) {
+  is_nested = @frame.contents == :expression
+  @mentions.push(Mention { at, use, query: @frame.query, clause: @frame.clause, is_nested })
+}
+
 fn Walker.visit_word(edit self, at: Size) {
-  token = @tokens[at]
+  is_keyword = @tokens[at].kind is :keyword(_)
   if @is_table_alias(at) {
-    if @frame.table is some(table) { @mentions[table].use = :unrelated }
-    @mentions.push(Mention { at, use: :table_alias })
+    @mention(at, :table_alias(@frame.table))
     @frame.clause = :joined
+  } else if @is_column_alias(at) {
+    @mention(at, :column_alias)
   } else if @has_role(at) {
     @follow_role(at)
+  } else if @frame.clause == :named_subqueries {
+    if @names_subquery(at) { @mention(at, :named_subquery) }
   } else if @frame.clause == :before_table {
     // This passes over keywords such as ONLY, and the schema of public.users.
-    if token.kind is :keyword(_) or @tokens.get(at + 1)?.kind == :dot { return }
+    if is_keyword or @tokens.get(at + 1)?.kind == :dot { return }
     @frame.table = @mentions.size
-    @mentions.push(Mention { at, use: :table })
+    @mention(at, :table)
     @frame.clause = :after_table
   } else if @use_in_expression(at) is some(use) {
-    @mentions.push(Mention { at, use })
+    @mention(at, use)
   }
 }
 
@@ -99,18 +169,38 @@ fn Walker.is_table_alias(self, at: Size) -> Bool {
     and before.kind is :name | :quoted_name | :close | :keyword(:postfix)
 }
 
+fn Walker.is_in_select_list(self) -> Bool {
+  @frame.clause == :select_list and @frame.contents == :query
+}
+
+// Without AS, an alias has to follow what's certainly an operand, and end its item.
+fn Walker.is_column_alias(self, at: Size) -> Bool {
+  if not @is_in_select_list() { return false }
+  if @tokens.get(at - 1)?.role == :alias { return true }
+
+  token = @tokens[at]
+  if token.kind is :keyword(_) or token.place != :ended { return false }
+
+  after = @tokens.get(at + 1) else return true
+  after.kind is :comma | :close | :semicolon
+    or after.role is :tables | :sorting | :compound | :clause
+}
+
 // Whether the word is a keyword that begins a clause here.
 fn Walker.has_role(self, at: Size) -> Bool {
   token = @tokens[at]
   before = @tokens.get(at - 1)
   is_expression = @frame.contents == :expression
-  is_in_select_list = @frame.clause == :select_list
-  if is_in_select_list and token.may_be_name() and token.place.wants_operand { return false }
+  is_in_select_list = @is_in_select_list()
+  has_expressions = @frame.clause is :select_list | :sorting
+  if has_expressions and not is_expression and token.may_be_name() and token.place.wants_operand {
+    return false
+  }
 
   match token.role {
     :other | :list | :alias => false
     :select => true
-    :rows => @tokens.get(at + 1)?.kind is some(:open | :keyword(:name)) and not is_in_select_list
+    :rows => @tokens.get(at + 1)?.kind is some(:open | :keyword(:name)) and not has_expressions
 
     // ON UPDATE and ON DELETE belong to a column's definition.
     :change | :targets => not (is_in_select_list or (is_expression and before?.role == :condition))
@@ -120,40 +210,55 @@ fn Walker.has_role(self, at: Size) -> Bool {
     :join | :using => not (is_expression or is_in_select_list)
     :condition => @frame.clause is :before_table | :after_table
 
-    // WITHIN GROUP (…) is part of an item.
-    :clause => not (is_expression or (is_in_select_list and token.may_be_name() and @is_call(at)))
+    :clause => not is_expression
+    :compound => before?.kind == :close or not is_expression
+
+    // WITHIN GROUP (…) is part of an expression.
+    :sorting => not (is_expression or (token.may_be_name() and @is_call(at)))
+
+    // WITH TIME ZONE and WITH ORDINALITY name nothing.
+    :named => @names_subquery(at + 1)
+      or (@tokens.get(at + 1)?.kind == :keyword(:name)
+        and @tokens.get(at + 2)?.kind is some(:name | :quoted_name)
+        and @names_subquery(at + 2))
   }
+}
+
+fn Walker.names_subquery(self, at: Int) -> Bool {
+  @tokens.get(at)?.may_be_name() == true and (@tokens.get(at + 1)?.role == :alias or @is_call(at))
 }
 
 fn Walker.follow_role(edit self, at: Size) {
   match @tokens[at].role {
-    :select => @begin_query(:select_list)
-    :change => @begin_query(if @frame.contents == :query { :other } else { :before_table })
-    :targets => @begin_query(:targets)
+    :select => @begin_query(at, :select_list)
+    :compound => @begin_query(at, :next_branch)
+    :change => @begin_query(at, if @frame.contents == :query { :other } else { :before_table })
+    :targets => @begin_query(at, :targets)
     :tables | :join => @expect_table()
     :using => {
       has_columns = @is_call(at) and @tokens.get(at + 2)?.kind is some(:name | :quoted_name)
       if has_columns { @frame.clause = :joined } else { @expect_table() }
     }
     :condition => @frame.clause = :joined
+    :sorting => @frame.clause = :sorting
+    :named => @frame.clause = :named_subqueries
     :rows | :clause => @frame.clause = :other
     :other | :list | :alias => {}
   }
 }
 
-fn Walker.begin_query(edit self, clause: Clause) { @frame = Frame { contents: :query, clause } }
-
-fn Walker.is_call(self, at: Size) -> Bool { @tokens.get(at + 1)?.text == "(" }
+fn Walker.is_call(self, at: Int) -> Bool { @tokens.get(at + 1)?.text == "(" }
 
 // Returns none for a keyword, a function or a type.
 fn Walker.use_in_expression(self, at: Size) -> Use? {
   token = @tokens[at]
   before = @tokens.get(at - 1)
   after = @tokens.get(at + 1)
-  if not token.may_be_name() or before?.kind == :dot { return none }
+  if not token.may_be_name() or @is_call(at) { return none }
+  if before?.kind == :dot { return :member }
   if after?.kind == :dot or @frame.clause == :targets { return :qualifier }
 
   is_type = before?.text == "::" or before?.role == :alias or after?.kind == :marker
   is_keyword = token.kind is :keyword(_) and not token.place.wants_operand
-  if is_type or is_keyword or @is_call(at) { none } else { :column }
+  if is_type or is_keyword { none } else { :column }
 }

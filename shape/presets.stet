@@ -30,7 +30,7 @@ pub fn Conventions.postgres() -> Conventions {
   Conventions {
     ..standard,
     keywords: standard.keywords
-      + Keyword.list("SIMILAR TEMP TEMPORARY UNLOGGED")
+      + Keyword.list("KEYS NORMALIZED OBJECT SCALAR SIMILAR TEMP TEMPORARY UNLOGGED")
       + Keyword.list("ASYMMETRIC SYMMETRIC VARIADIC", :prefix)
       + Keyword.list("ILIKE OVERLAPS", :infix)
       + Keyword.list("ISNULL NOTNULL", :postfix),
@@ -49,6 +49,7 @@ pub fn Conventions.mysql() -> Conventions {
       + Keyword.list(
         "DELAYED DUPLICATE FORCE IGNORE LOCK LOW_PRIORITY MODE OUTFILE QUICK SOUNDS USE"
       )
+      + Keyword.list(mysql_units)
       + Keyword.list("BINARY DISTINCTROW DIV HIGH_PRIORITY INTERVAL MOD RETURN XOR", :prefix)
       + Keyword.list("SQL_BIG_RESULT SQL_BUFFER_RESULT SQL_CACHE SQL_CALC_FOUND_ROWS", :prefix)
       + Keyword.list("SQL_NO_CACHE SQL_SMALL_RESULT", :prefix)
@@ -96,6 +97,7 @@ fn with_prefixes(quote: Quote, prefixes: [Str]) -> List<Quote> {
 // A word is only a prefix here if all four databases reserve it.
 fn common_keywords() -> List<Keyword> {
   Keyword.list(plain_words)
+    + Keyword.list("CHARACTER DAY HOUR LOCAL MINUTE MONTH SECOND YEAR")
     + Keyword.list("ALL AND CASE DISTINCT ELSE OR THEN TO WHEN", :prefix)
     + Keyword.list("BETWEEN BY COLLATE DEFAULT ESCAPE FILTER LIKE OVER", :infix)
     + Keyword.list("END ORDINALITY", :postfix)
@@ -106,25 +108,31 @@ fn common_keywords() -> List<Keyword> {
     + Keyword.list("ARRAY", :name, :list)
     + Keyword.list("VALUES", :name, :rows)
     + Keyword.list("AS", :prefix, :alias)
-    + Keyword.list("WITH")
+    + Keyword.list("WITH", :name, :named)
     + Keyword.list("SELECT", :prefix, :select)
     + Keyword.list("RETURNING", :infix, :select)
-    + Keyword.list("INSERT MERGE UPDATE", :name, :change)
+    + Keyword.list("CONFLICT INSERT MERGE UPDATE", :name, :change)
     + Keyword.list("DELETE OF", :name, :targets)
     + Keyword.list("FROM INTO", :prefix, :tables)
     + Keyword.list("JOIN", :prefix, :join)
     + Keyword.list("USING", :prefix, :using)
     + Keyword.list("ON", :option, :condition)
-    + Keyword.list("GROUP ORDER", :name, :clause)
-    + Keyword.list("HAVING", :prefix, :clause)
+    + Keyword.list("GROUP ORDER", :name, :sorting)
+    + Keyword.list("HAVING", :prefix, :sorting)
     + Keyword.list("WHERE", :prefix, :clause)
     + Keyword.list("FOR LIMIT OFFSET", :infix, :clause)
     + Keyword.list("DO FETCH SET WINDOW", :name, :clause)
-    + Keyword.list("EXCEPT INTERSECT UNION", :name, :clause)
+    + Keyword.list("EXCEPT INTERSECT UNION", :name, :compound)
 }
 
+// If these weren't keywords, the unit of SELECT a + INTERVAL 1 WEEK would look like an alias.
+const mysql_units = """
+  DAY_HOUR DAY_MICROSECOND DAY_MINUTE DAY_SECOND HOUR_MICROSECOND HOUR_MINUTE HOUR_SECOND MICROSECOND
+  MINUTE_MICROSECOND MINUTE_SECOND QUARTER SECOND_MICROSECOND WEEK YEAR_MONTH
+  """
+
 const plain_words = """
-  ADD ALTER ANALYZE ANY ASC AT BEGIN CALL CASCADE CAST CHECK COLUMN COMMIT CONFLICT CONSTRAINT CREATE
+  ADD ALTER ANALYZE ANY ASC AT BEGIN CALL CASCADE CAST CHECK COLUMN COMMIT CONSTRAINT CREATE
   CROSS CURRENT CURRENT_DATE CURRENT_TIME CURRENT_TIMESTAMP DATE DESC DROP EXISTS EXPLAIN FIRST
   FOLLOWING FOREIGN FULL GRANT IF INDEX INNER INTERVAL KEY LAST LATERAL LEFT LOCKED MATCHED
   MATERIALIZED NATURAL NEXT NOTHING NOWAIT NULLS ONLY OUTER OVERRIDING PARTITION PRECEDING PRECISION

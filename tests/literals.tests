@@ -6,7 +6,7 @@ test postgres {
   " -- nothing\n;"                           => ""
   "select *\nfrom Users /* c */ where id=42;" => "SELECT * FROM users WHERE id = ?"
   "SELECT f ( a,'x' ) , t . b [ 1 ] :: text" => "SELECT f(a, ?), t.b[?]::text"
-  "SELECT a/**/b; SELECT $1"                 => "SELECT a b; SELECT ?"
+  "SELECT a/**/b; SELECT $1"                 => "SELECT a AS c1; SELECT ?"
   `SELECT t.Order, "Order"`                  => `SELECT t.order, "Order"`
   "SELECT 'it''s', E'\\'', $a$'$a$, X'0f'"   => "SELECT ?, ?, ?, ?"
   "WHERE a = 'cut off, AND b = 1"            => "WHERE a = ?"

@@ -75,7 +75,7 @@ test postgres {
 test mysql {
   "SELECT 5--3"                  => "SELECT ? - ?"
   "SELECT offset - 1, value - 1" => "SELECT OFFSET - ?, VALUE - ?"
-  "a DIV -1 + INTERVAL -1 day"   => "a DIV ? + INTERVAL ? day"
+  "a DIV -1 + INTERVAL -1 day"   => "a DIV ? + INTERVAL ? DAY"
 }
 
 test sqlite {

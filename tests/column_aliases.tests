@@ -1,0 +1,88 @@
+import ./helpers { mysql, postgres }
+
+test "the names of column aliases don't matter, and nor does AS" {
+  (a, b) = each(("n", "total"), ("total", "n"), ("c2", "c1"), (`"N"`, "price"))
+  as = each("", "as")
+  expect postgres(
+    "SELECT count(*) {as} {a}, sum(price) {as} {b} FROM t HAVING sum(price) > 1 ORDER BY {b}, {a} DESC"
+  ) == "SELECT count(*) AS c1, sum(price) AS c2 FROM t HAVING sum(price) > ? ORDER BY c2, c1 DESC"
+}
+
+test "an alias without AS is found after any operand" {
+  operand = each(
+    "a",
+    "t.a",
+    "1",
+    "a + 1",
+    "(a)",
+    "a[1]",
+    "a::int",
+    "CASE WHEN a THEN b END",
+    "NULL",
+    "a IS NULL",
+    "date",
+    "rank() OVER (ORDER BY a)",
+    "rank() OVER w",
+    "DISTINCT ON (a) b",
+  )
+  rest = each("", ", b", " FROM t", " UNION SELECT 1")
+  expect postgres("SELECT {operand} x{rest}") == postgres("SELECT {operand} AS y{rest}")
+}
+
+test postgres {
+  "SELECT name AS name FROM t WHERE name = 1"    => "SELECT name AS c1 FROM t WHERE name = ?"
+  "SELECT c1 AS a, b AS order"                   => "SELECT c1 AS c2, b AS c3"
+  "SELECT a::date AS date FROM t GROUP BY a::date HAVING date > DATE '1'" =>
+    "SELECT a::DATE AS c1 FROM t GROUP BY a::DATE HAVING c1 > DATE ?"
+  "SELECT extract(year FROM a) AS year FROM t GROUP BY extract(year FROM a), year" =>
+    "SELECT extract(YEAR FROM a) AS c1 FROM t GROUP BY extract(YEAR FROM a), c1"
+  "SELECT a AS x FROM t ORDER BY abs(x), t.x"    => "SELECT a AS c1 FROM t ORDER BY abs(c1), t.x"
+  "SELECT mode() WITHIN GROUP (ORDER BY a) AS m" => "SELECT mode() WITHIN GROUP (ORDER BY a) AS c1"
+  "SELECT a x UNION SELECT b ORDER BY x"         => "SELECT a AS c1 UNION SELECT b ORDER BY c1"
+  "(SELECT a x) UNION (SELECT b) ORDER BY x"     => "(SELECT a AS c1) UNION (SELECT b) ORDER BY c1"
+  "SELECT a x; SELECT b FROM t ORDER BY x"       => "SELECT a AS c1; SELECT b FROM t ORDER BY x"
+  "DELETE FROM t RETURNING a AS b"               => "DELETE FROM t RETURNING a AS c1"
+}
+
+test "a subquery's aliases are followed into the query that reads it" {
+  expect postgres("SELECT n, s.n, u.n FROM (SELECT sum(n) AS n FROM t) s, users u")
+    == "SELECT c1, t1.c1, t2.n FROM (SELECT sum(n) AS c1 FROM t) AS t1, users AS t2"
+  expect postgres(
+    "WITH a AS (SELECT x AS n FROM t), b AS (SELECT n FROM a) SELECT b.n, c.n FROM b, b c"
+  )
+    == "WITH a AS (SELECT x AS c1 FROM t), b AS (SELECT c1 FROM a) SELECT b.c1, t1.c1 FROM b, b AS t1"
+  expect postgres("WITH RECURSIVE r AS (SELECT 1 n UNION ALL SELECT n + 1 FROM r) SELECT n FROM r")
+    == "WITH RECURSIVE r AS (SELECT ? AS c1 UNION ALL SELECT c1 + ? FROM r) SELECT c1 FROM r"
+}
+
+test "a real column isn't taken for a subquery's alias" {
+  expect postgres("SELECT n FROM t WHERE a IN (SELECT b AS n FROM u)")
+    == "SELECT n FROM t WHERE a IN (SELECT b AS c1 FROM u)"
+  expect postgres(
+    "INSERT INTO t (n) SELECT n FROM (SELECT a AS n) s ON CONFLICT (n) DO UPDATE SET n = 1"
+  ) == "INSERT INTO t(n) SELECT c1 FROM (SELECT a AS c1) AS t1 ON CONFLICT(n) DO UPDATE SET n = ?"
+  expect postgres("UPDATE t SET n = s.n FROM (SELECT a AS n) s")
+    == "UPDATE t SET n = t1.c1 FROM (SELECT a AS c1) AS t1"
+}
+
+test "the last word of an item isn't always an alias" {
+  statement = each(
+    "SELECT DISTINCT ON (a) b FROM t",
+    "SELECT a COLLATE b, a AT TIME ZONE b, rank() OVER w FROM t",
+    "SELECT a::double PRECISION, CAST(a AS text) FROM t",
+    "SELECT a operator(pg_catalog.+) b FROM t",
+    "SELECT a unheard_of b FROM t",
+  )
+
+  expect postgres(statement).replace(" ", "") == statement.replace(" ", "")
+}
+
+test mysql {
+  "SELECT SQL_NO_CACHE a, BINARY b, c + INTERVAL 1 week FROM t" =>
+    "SELECT SQL_NO_CACHE a, BINARY b, c + INTERVAL ? WEEK FROM t"
+  "SELECT a AS 'secret', b `X` FROM t GROUP BY x WITH ROLLUP"   =>
+    "SELECT a AS ?, b AS c1 FROM t GROUP BY c1 WITH rollup"
+}
+
+expect postgres("SELECT 1 FROM t x WHERE a::time WITH TIME ZONE > x.b")
+  == "SELECT ? FROM t AS t1 WHERE a::TIME WITH TIME ZONE > t1.b"
