@@ -56,6 +56,7 @@ pub type Role =
   | targets    // Tables that are named by their aliases: DELETE, OF.
   | tables     // FROM, INTO.
   | join       // JOIN.
+  | modifier   // A word that may come before a table's name: ONLY, IGNORE.
   | using      // Either a table or a join's columns: USING.
   | condition  // A join's condition: ON.
   | alias      // AS.

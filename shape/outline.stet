@@ -136,7 +136,6 @@ fn Walker.mention(edit self, at: Size, use: Use) {
 }
 
 fn Walker.visit_word(edit self, at: Size) {
-  is_keyword = @tokens[at].kind is :keyword(_)
   if @is_table_alias(at) {
     @mention(at, :table_alias(@frame.table))
     @frame.clause = :joined
@@ -148,7 +147,11 @@ fn Walker.visit_word(edit self, at: Size) {
     if @names_subquery(at) { @mention(at, :named_subquery) }
   } else if @frame.clause == :before_table {
     // This passes over keywords such as ONLY, and the schema of public.users.
-    if is_keyword or @tokens.get(at + 1)?.kind == :dot { return }
+    token = @tokens[at]
+    if not token.may_be_name() or token.role == :modifier or @tokens.get(at + 1)?.kind == :dot {
+      return
+    }
+
     @frame.table = @mentions.size
     @mention(at, :table)
     @frame.clause = :after_table
@@ -164,9 +167,10 @@ fn Walker.is_table_alias(self, at: Size) -> Bool {
     return @frame.clause is :before_table | :after_table and token.may_be_name()
   }
 
+  follows_name = @frame.table is some(table) and @mentions[table].at == at - 1
   @frame.clause == :after_table
     and token.kind is :name | :quoted_name
-    and before.kind is :name | :quoted_name | :close | :keyword(:postfix)
+    and (follows_name or before.kind is :close | :keyword(:postfix))
 }
 
 fn Walker.is_in_select_list(self) -> Bool {
@@ -198,7 +202,7 @@ fn Walker.has_role(self, at: Size) -> Bool {
   }
 
   match token.role {
-    :other | :list | :alias => false
+    :other | :list | :alias | :modifier => false
     :select => true
     :rows => @tokens.get(at + 1)?.kind is some(:open | :keyword(:name)) and not has_expressions
 
@@ -243,7 +247,7 @@ fn Walker.follow_role(edit self, at: Size) {
     :sorting => @frame.clause = :sorting
     :named => @frame.clause = :named_subqueries
     :rows | :clause => @frame.clause = :other
-    :other | :list | :alias => {}
+    :other | :list | :alias | :modifier => {}
   }
 }
 

@@ -30,7 +30,8 @@ pub fn Conventions.postgres() -> Conventions {
   Conventions {
     ..standard,
     keywords: standard.keywords
-      + Keyword.list("KEYS NORMALIZED OBJECT SCALAR SIMILAR TEMP TEMPORARY UNLOGGED")
+      + Keyword.list("KEYS NORMALIZED OBJECT SCALAR SIMILAR")
+      + Keyword.list("TEMP TEMPORARY UNLOGGED", :name, :modifier)
       + Keyword.list("ASYMMETRIC SYMMETRIC VARIADIC", :prefix)
       + Keyword.list("ILIKE OVERLAPS", :infix)
       + Keyword.list("ISNULL NOTNULL", :postfix),
@@ -46,9 +47,8 @@ pub fn Conventions.postgres() -> Conventions {
 pub fn Conventions.mysql() -> Conventions {
   Conventions {
     keywords: common_keywords()
-      + Keyword.list(
-        "DELAYED DUPLICATE FORCE IGNORE LOCK LOW_PRIORITY MODE OUTFILE QUICK SOUNDS USE"
-      )
+      + Keyword.list("DUPLICATE FORCE LOCK MODE QUICK SOUNDS USE")
+      + Keyword.list("DELAYED IGNORE LOW_PRIORITY OUTFILE", :name, :modifier)
       + Keyword.list(mysql_units)
       + Keyword.list("BINARY DISTINCTROW DIV HIGH_PRIORITY INTERVAL MOD RETURN XOR", :prefix)
       + Keyword.list("SQL_BIG_RESULT SQL_BUFFER_RESULT SQL_CACHE SQL_CALC_FOUND_ROWS", :prefix)
@@ -78,7 +78,8 @@ pub fn Conventions.sqlite() -> Conventions {
   bracketed_names = Quote { open: "[", close: "]", holds: :name, has_doubling: false }
   Conventions {
     keywords: common_keywords()
-      + Keyword.list("ABORT FAIL IGNORE INDEXED PRAGMA")
+      + Keyword.list("INDEXED PRAGMA")
+      + Keyword.list("ABORT FAIL IGNORE", :name, :modifier)
       + Keyword.list("GLOB MATCH REGEXP", :infix)
       + Keyword.list("ISNULL NOTNULL", :postfix),
     quotes: with_prefixes(single_quotes, ["", "X"])
@@ -97,7 +98,6 @@ fn with_prefixes(quote: Quote, prefixes: [Str]) -> List<Quote> {
 // A word is only a prefix here if all four databases reserve it.
 fn common_keywords() -> List<Keyword> {
   Keyword.list(plain_words)
-    + Keyword.list("CHARACTER DAY HOUR LOCAL MINUTE MONTH SECOND YEAR")
     + Keyword.list("ALL AND CASE DISTINCT ELSE OR THEN TO WHEN", :prefix)
     + Keyword.list("BETWEEN BY COLLATE DEFAULT ESCAPE FILTER LIKE OVER", :infix)
     + Keyword.list("END ORDINALITY", :postfix)
@@ -115,6 +115,7 @@ fn common_keywords() -> List<Keyword> {
     + Keyword.list("DELETE OF", :name, :targets)
     + Keyword.list("FROM INTO", :prefix, :tables)
     + Keyword.list("JOIN", :prefix, :join)
+    + Keyword.list("LATERAL ONLY REPLACE ROLLBACK TABLE", :name, :modifier)
     + Keyword.list("USING", :prefix, :using)
     + Keyword.list("ON", :option, :condition)
     + Keyword.list("GROUP ORDER", :name, :sorting)
@@ -132,11 +133,11 @@ const mysql_units = """
   """
 
 const plain_words = """
-  ADD ALTER ANALYZE ANY ASC AT BEGIN CALL CASCADE CAST CHECK COLUMN COMMIT CONSTRAINT CREATE
-  CROSS CURRENT CURRENT_DATE CURRENT_TIME CURRENT_TIMESTAMP DATE DESC DROP EXISTS EXPLAIN FIRST
-  FOLLOWING FOREIGN FULL GRANT IF INDEX INNER INTERVAL KEY LAST LATERAL LEFT LOCKED MATCHED
-  MATERIALIZED NATURAL NEXT NOTHING NOWAIT NULLS ONLY OUTER OVERRIDING PARTITION PRECEDING PRECISION
-  PRIMARY RANGE RECURSIVE REFERENCES RELEASE REPLACE REVOKE RIGHT ROLLBACK ROW ROWS SAVEPOINT SHARE
-  SHOW SKIP SOME START TABLE TABLESAMPLE TIME TIMESTAMP TRANSACTION TRUNCATE UNBOUNDED UNIQUE UNKNOWN
-  VARYING VIEW WITHIN WITHOUT ZONE
+  ADD ALTER ANALYZE ANY ASC AT BEGIN CALL CASCADE CAST CHARACTER CHECK COLUMN COMMIT CONSTRAINT
+  CREATE CROSS CURRENT CURRENT_DATE CURRENT_TIME CURRENT_TIMESTAMP DATE DAY DESC DROP EXISTS EXPLAIN
+  FIRST FOLLOWING FOREIGN FULL GRANT HOUR IF INDEX INNER INTERVAL KEY LAST LEFT LOCAL LOCKED MATCHED
+  MATERIALIZED MINUTE MONTH NATURAL NEXT NOTHING NOWAIT NULLS OUTER OVERRIDING PARTITION PRECEDING
+  PRECISION PRIMARY RANGE RECURSIVE REFERENCES RELEASE REVOKE RIGHT ROW ROWS SAVEPOINT SECOND SHARE
+  SHOW SKIP SOME START TABLESAMPLE TIME TIMESTAMP TRANSACTION TRUNCATE UNBOUNDED UNIQUE UNKNOWN
+  VARYING VIEW WITHIN WITHOUT YEAR ZONE
   """
