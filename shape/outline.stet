@@ -61,11 +61,18 @@ type Walker {
   outer: List<Frame> = [],
   mentions: List<Mention> = [],
   queries: List<Query>,
+  qualifying_keywords: List<Str> = [],  // Each appears once, so the table limits their number.
 }
 
 pub fn outline_of(tokens: [Token]) -> Outline {
   // The first query stands for whatever is outside the others.
   var walker = Walker { tokens, queries: [Query { end: tokens.size }] }
+  for token in tokens {
+    if token.was_keyword and not walker.is_used_as_qualifier(token) {
+      walker.qualifying_keywords.push(token.text)
+    }
+  }
+
   for at in 0..tokens.size { walker.visit(at) }
   Outline { mentions: take walker.mentions, queries: take walker.queries }
 }
@@ -169,8 +176,13 @@ fn Walker.is_table_alias(self, at: Size) -> Bool {
 
   follows_name = @frame.table is some(table) and @mentions[table].at == at - 1
   @frame.clause == :after_table
-    and token.kind is :name | :quoted_name
+    and (token.kind is :name | :quoted_name or @is_used_as_qualifier(token))
     and (follows_name or before.kind is :close | :keyword(:postfix))
+}
+
+// Tells FROM types at, where at.id appears too, from FROM types LEFT.
+fn Walker.is_used_as_qualifier(self, token: Token) -> Bool {
+  token.may_be_name() and @qualifying_keywords.any(word => word.equals_no_case_ascii(token.text))
 }
 
 fn Walker.is_in_select_list(self) -> Bool {

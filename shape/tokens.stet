@@ -14,7 +14,13 @@ pub data Value { kind: ValueKind, text: Text }
 // the statement.
 pub type ValueKind = string | number | constant | parameter | unclosed
 
-pub data Token { kind: Kind, text: Str, place: Place, role: Role = :other }
+pub data Token {
+  kind: Kind,
+  text: Str,
+  place: Place,
+  role: Role = :other,
+  was_keyword: Bool = false,  // Whether it's only a name because a dot follows it.
+}
 
 pub type Kind =
   | marker
@@ -112,6 +118,7 @@ fn Reader.add_symbol(edit self, text: Str) {
   if kind == :dot and edit @tokens.last() is some(last) and last.kind is :keyword(_) {
     last.kind = :name
     last.role = :other
+    last.was_keyword = true
   }
 
   next: Place = match kind {

@@ -9,6 +9,7 @@ test "the names of table aliases don't matter, and nor does AS" {
 }
 
 test postgres {
+  "SELECT at.a FROM t at LEFT JOIN u"               => "SELECT t1.a FROM t AS t1 LEFT JOIN u"
   "SELECT x.a FROM transaction x"                   => "SELECT t1.a FROM TRANSACTION AS t1"
   "SELECT FROM t x WHERE x.a"                       => "SELECT FROM t AS t1 WHERE t1.a"
   `SELECT U0."id" FROM "users" "u0"`                => `SELECT t1."id" FROM "users" AS t1`
