@@ -1,0 +1,63 @@
+// Runs huge and hostile statements through a built program. Any step that was quadratic, or that
+// recursed, would hang or crash here.
+
+import queryshape { Conventions, Dialect, fingerprint }
+
+const count = 300_000
+
+data Case { name: Text, statement: Text, line: Text }
+
+fn numbered(separator: Str, part: fn(Int) -> Text) -> Text {
+  List.filled_by(count, index => part(index + 1)).join(separator)
+}
+
+fn cases() -> List<Case> {
+  nested_lists = "a IN (?, ".repeat(count) + "b" + ")".repeat(count)
+  [
+    Case {
+      name: "a long list",
+      statement: "a IN ({numbered(", ", n => "-{n}")})",
+      line: "a IN (?)",
+    },
+    Case {
+      name: "many rows",
+      statement: "t VALUES {numbered(", ", n => "({n}, 'row {n}')")}",
+      line: "t VALUES (?, ?)",
+    },
+    Case { name: "nested lists", statement: nested_lists.replace("?", "1"), line: nested_lists },
+    Case {
+      name: "many aliases",
+      statement: "SELECT {numbered(", ", n => "x{n}.a y{n}")} FROM {numbered(", ", n => "t x{n}")}",
+      line: "SELECT {numbered(", ", n => "t{n}.a AS c{n}")} FROM {numbered(", ", n => "t AS t{n}")}",
+    },
+    Case {
+      name: "nested subqueries",
+      statement: "SELECT n FROM (".repeat(count) + "SELECT 1 n" + ") s".repeat(count),
+      line: "SELECT c1 FROM (".repeat(count) + "SELECT ? AS c1" + ") AS t1".repeat(count),
+    },
+    Case { name: "many signs", statement: "a = " + "- ".repeat(count) + "1", line: "a = ?" },
+    Case { name: "nested comments", statement: "a " + "/* ".repeat(count), line: "a" },
+    Case { name: "an unclosed string", statement: "a '" + "secret''".repeat(count), line: "a ?" },
+    Case {
+      name: "a long tag that never comes again",
+      statement: "a ${"x".repeat(count)}$" + "x".repeat(count * 4) + "$x".repeat(count),
+      line: "a ?",
+    },
+  ]
+}
+
+fn main() -> u8 {
+  dialect = Dialect.new(Conventions.postgres())
+  var status: u8 = 0
+  for case in cases() {
+    start = Clock.monotonic()
+    is_right = fingerprint(case.statement, dialect).line == case.line
+    verdict = if is_right { "ok" } else { "WRONG" }
+    Console.print(
+      "{verdict}: {case.name}, {case.statement.size} bytes in {Clock.monotonic() - start}"
+    )
+    if not is_right { status = 1 }
+  }
+
+  status
+}
