@@ -2,7 +2,7 @@
 
 import ./outline { Mention, outline_of }
 import ./references { find_column_aliases, find_table_aliases }
-import ./tokens { Alias, Token }
+import ./tokens { Alias, Letter, Token }
 
 pub fn rename_aliases(take tokens: List<Token>) -> List<Token> {
   outline = outline_of(tokens)
@@ -25,7 +25,7 @@ fn key_of(token: Token) -> Text {
 }
 
 // Numbers the chosen mentions. A number is passed over if the statement has a real name like it.
-fn rename(edit tokens: [Token], mentions: [Mention], keys: [Text], chosen: [Bool], letter: Ascii) {
+fn rename(edit tokens: [Token], mentions: [Mention], keys: [Text], chosen: [Bool], letter: Letter) {
   if not chosen.has(true) { return }
 
   for index, mention in mentions {
@@ -54,7 +54,7 @@ fn rename(edit tokens: [Token], mentions: [Mention], keys: [Text], chosen: [Bool
 }
 
 // Returns the 7 of a name such as t7.
-fn number_in_name(token: Token, letter: Ascii) -> Int? {
+fn number_in_name(token: Token, letter: Letter) -> Int? {
   if token.kind != :name or token.text.get(0)?.lower_ascii() != letter { return none }
   token.text.bytes[1..].parse_digits(10)
 }

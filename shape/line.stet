@@ -3,6 +3,8 @@
 import ./tokens { Token }
 
 pub fn write_line(tokens: [Token], folds_names: Bool) -> Text {
+  claim not result.has('\n') and not result.has('\r')
+
   var line = ""
   line.reserve(tokens.sum(token => token.text.size + 1))
   for at, token in tokens {

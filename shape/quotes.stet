@@ -7,9 +7,18 @@ import ./dialect { is_letter_or_digit }
 // if it's never closed.
 pub fn quote_end(text: [u8], from: Size, quote: Quote) -> Size? {
   require from <= text.size, quote.close.size > 0
+  claim result == plain_quote_end(text, from, quote)
+
+  // Nothing but a closing mark ends a quote.
+  claim if result is some(end) {
+    from + quote.close.size <= end <= text.size
+      and text[end - quote.close.size..].starts_with(quote.close)
+  }
 
   var at = from
   while at < text.size {
+    invariant at >= from and plain_quote_end(text, at, quote) == plain_quote_end(text, from, quote)
+
     if quote.has_backslashes and text[at] == '\\' {
       at += 2
     } else if text[at] == quote.close[0] and text[at..].starts_with(quote.close) {
@@ -22,6 +31,20 @@ pub fn quote_end(text: [u8], from: Size, quote: Quote) -> Size? {
   }
 
   none
+}
+
+// The rules of a quote, one at a time.
+spec fn plain_quote_end(text: [u8], at: Int, quote: Quote) -> Int? {
+  require at >= 0, quote.close.size > 0
+  decreases max(text.size - at, 0)
+
+  if at >= text.size { return none }
+  if quote.has_backslashes and text[at] == '\\' { return plain_quote_end(text, at + 2, quote) }
+  if not text[at..].starts_with(quote.close) { return plain_quote_end(text, at + 1, quote) }
+
+  after = at + quote.close.size
+  is_doubled = quote.has_doubling and text[after..].starts_with(quote.close)
+  if is_doubled { plain_quote_end(text, after + quote.close.size, quote) } else { after }
 }
 
 // Returns the $$ or $tag$ that `rest` begins with.
@@ -37,6 +60,7 @@ pub fn dollar_tag(rest: [u8]) -> [u8]? {
 // runs to the end of the text.
 pub fn comment_end(text: [u8], from: Size, comment: Comment) -> Size {
   require from <= text.size, comment.open.size > 0, comment.close.size > 0
+  claim from <= result <= text.size
 
   var at = from, depth = 1
   while at < text.size {

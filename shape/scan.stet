@@ -10,10 +10,17 @@ pub type Kind = word | quoted_name | symbol | number | string | parameter | uncl
 pub data Lexeme { kind: Kind, start: Size, end: Size }
 
 pub fn scan(text: [u8], dialect: Dialect) -> List<Lexeme> {
+  // No word or symbol has a byte in common with a string.
+  claim is_in_order(result, text.size)
+  claim every lexeme in result { hides_string(lexeme, text, dialect) }
+
   var lexemes = List<Lexeme>(), at: Size = 0
   var continued: read Quote? = none  // The row of the last lexeme, if that string can continue.
   var code_close: Str? = none        // Inside a comment that holds code, the mark that ends it.
   while at < text.size {
+    invariant at <= text.size and is_in_order(lexemes, at)
+    invariant every lexeme in lexemes { hides_string(lexeme, text, dialect) }
+
     if code_close is some(close) and text[at..].starts_with(close) {
       at += close.size
       code_close = none
@@ -36,7 +43,7 @@ pub fn scan(text: [u8], dialect: Dialect) -> List<Lexeme> {
 
         continue
       }
-      some(:quote(quote)) => if continued is some(row) and quote.open == row.close {
+      some(:quote(quote)) => if continued is some(row) and continues(quote, row) {
         quoted(text, at, at + quote.open.size, row)
       } else {
         continued = if quote.can_continue { quote } else { none }
@@ -55,9 +62,33 @@ pub fn scan(text: [u8], dialect: Dialect) -> List<Lexeme> {
   lexemes
 }
 
+spec fn is_in_order(lexemes: [Lexeme], end: Int) -> Bool {
+  (every lexeme in lexemes { lexeme.start <= lexeme.end <= end })
+    and every i in 1..lexemes.size { lexemes[i - 1].end <= lexemes[i].start }
+}
+
+// What begins with a string's opening mark is never a word, a name or a symbol.
+spec fn hides_string(lexeme: Lexeme, text: [u8], dialect: Dialect) -> Bool {
+  lexeme.start <= text.size and match dialect.opener(text[lexeme.start..]) {
+    some(:quote(quote)) if quote.holds == :string => lexeme.kind is :string | :unclosed
+    else => true
+  }
+}
+
+fn continues(quote: Quote, row: Quote) -> Bool {
+  quote.open == row.close and quote.holds == row.holds
+}
+
 fn is_white_space(byte: u8) -> Bool { byte is ' ' | '\t'..='\r' }
 
 fn quoted(text: [u8], start: Size, contents: Size, quote: Quote) -> Lexeme {
+  // A string is never taken for a name, and a quote that isn't closed takes all that's left.
+  claim if quote.holds == :string { result.kind is :string | :unclosed }
+  claim result.start == start and match quote_end(text, contents, quote) {
+    some(end) => result.end == end
+    none => result.end == text.size and result.kind == :unclosed
+  }
+
   end = quote_end(text, contents, quote)
     else return Lexeme { kind: :unclosed, start, end: text.size }
   Lexeme { kind: if quote.holds == :name { :quoted_name } else { :string }, start, end }

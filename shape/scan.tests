@@ -60,3 +60,9 @@ test "a table can have marks of several characters" {
   conventions.quotes.push(Quote { open: "'''", close: "'''", has_doubling: false })
   expect show("Q'[it's]' '''a'b''' c", conventions) == "string(Q'[it's]') string('''a'b''') c"
 }
+
+test "a string never continues a name" {
+  var conventions = Conventions.standard()
+  conventions.quotes.push(Quote { open: "I'", close: "'", holds: :name, can_continue: true })
+  expect show("I'a' 'b'", conventions) == "quoted_name(I'a') string('b')"
+}

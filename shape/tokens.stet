@@ -4,7 +4,7 @@
 import ./conventions { Role, Usage }
 import ./dialect { Dialect }
 import ./places { Place }
-import ./scan { scan }
+import ./scan { Lexeme, scan }
 
 // Something that was taken out of a statement. `text` is as it was written, with its quotes. A
 // number has a minus in front if the signs that it absorbed make it negative.
@@ -37,7 +37,8 @@ pub type Kind =
   | symbol
 
 // A standard name, such as t1.
-pub data Alias { letter: Ascii, number: Int }
+pub data Alias { letter: Letter, number: Int }
+pub type Letter = u8 where 'a' <= it <= 'z'
 
 pub fn Token.may_be_name(self) -> Bool { @kind is :name | :quoted_name | :keyword(:name) }
 
@@ -49,11 +50,40 @@ type Reader {
   scratch: List<u8> = [],
 }
 
+// Whether a minus after this token could be subtraction.
+spec fn may_end_operand(token: Token) -> Bool {
+  token.kind is :marker | :name | :quoted_name | :close | :keyword(:name | :postfix | :constant)
+}
+
+spec fn follows_operand(tokens: [Token], at: Int) -> Bool {
+  0 < at <= tokens.size and may_end_operand(tokens[at - 1])
+}
+
+// No sign that follows an operand, now or next, stands where it could be absorbed.
+spec fn Reader.knows_subtractions(self) -> Bool {
+  not (@place.takes_sign and follows_operand(@tokens, @tokens.size))
+    and every at, token in @tokens {
+      not (token.kind == :sign and token.place.takes_sign and follows_operand(@tokens, at))
+    }
+}
+
 pub fn read_tokens(statement: Str, dialect: Dialect) -> (List<Token>, List<Value>) {
+  // A token's text is a marker, or else a whole word, quoted name or symbol.
+  claim every token in result.0 {
+    may_be_shown(token.text, statement, scan(statement, dialect))
+  }
+
+  // Each marker has its value.
+  claim result.0.count(token => token.kind == :marker) == result.1.size
+
   lexemes = scan(statement, dialect)
   var reader = Reader {}
   reader.tokens.reserve(lexemes.size)
   for lexeme in lexemes {
+    invariant reader.knows_subtractions()
+    invariant every token in reader.tokens { may_be_shown(token.text, statement, lexemes) }
+    invariant reader.tokens.count(token => token.kind == :marker) == reader.values.size
+
     text = statement[lexeme.start..lexeme.end]
     match lexeme.kind {
       :string => reader.add_value(:string, text)
@@ -71,6 +101,13 @@ pub fn read_tokens(statement: Str, dialect: Dialect) -> (List<Token>, List<Value
   (take reader.tokens, take reader.values)
 }
 
+spec fn may_be_shown(text: Str, statement: Str, lexemes: [Lexeme]) -> Bool {
+  text == "?" or any lexeme in lexemes {
+    lexeme.kind is :word | :quoted_name | :symbol
+      and statement.slice(lexeme.start, lexeme.end) == text
+  }
+}
+
 fn Reader.add(edit self, kind: Kind, text: Str, next: Place, role: Role = :other) {
   from text
 
@@ -85,6 +122,17 @@ fn Reader.add_value(edit self, kind: ValueKind, take text: Text) {
 
 // Every sign is absorbed, since x = - -5 and x = - 5 differ only in a value.
 fn Reader.add_number(edit self, digits: Str) {
+  proved require @knows_subtractions()
+  claim @knows_subtractions()
+
+  // The marker takes the place of nothing but signs, and never of one that follows an operand.
+  spec before = old @tokens
+  claim 1 <= @tokens.size <= before.size + 1
+    and @tokens[..@tokens.size - 1] == before[..@tokens.size - 1]
+  claim every at in @tokens.size - 1..before.size {
+    before[at].kind == :sign and not follows_operand(before, at)
+  }
+
   var is_negative = false
   while @tokens.last() is some(last) and last.kind == :sign and last.place.takes_sign {
     if last.text == "-" { is_negative = not is_negative }
