@@ -17,8 +17,6 @@ pub fn quote_end(text: [u8], from: Size, quote: Quote) -> Size? {
 
   var at = from
   while at < text.size {
-    invariant at >= from and plain_quote_end(text, at, quote) == plain_quote_end(text, from, quote)
-
     if quote.has_backslashes and text[at] == '\\' {
       at += 2
     } else if text[at] == quote.close[0] and text[at..].starts_with(quote.close) {

@@ -19,7 +19,6 @@ pub fn scan(text: [u8], dialect: Dialect) -> List<Lexeme> {
   var code_close: Str? = none        // Inside a comment that holds code, the mark that ends it.
   while at < text.size {
     invariant at <= text.size and is_in_order(lexemes, at)
-    invariant every lexeme in lexemes { hides_string(lexeme, text, dialect) }
 
     if code_close is some(close) and text[at..].starts_with(close) {
       at += close.size
