@@ -1,3 +1,4 @@
+import queryshape { Conventions, Dialect, Keyword, fingerprint }
 import ./helpers { mysql, postgres }
 
 test "the names of column aliases don't matter, and nor does AS" {
@@ -86,3 +87,11 @@ test mysql {
 
 expect postgres("SELECT 1 FROM t x WHERE a::time WITH TIME ZONE > x.b")
   == "SELECT ? FROM t AS t1 WHERE a::TIME WITH TIME ZONE > t1.b"
+
+test "a table of one's own can have an option such as TOP" {
+  var conventions = Conventions.standard()
+  conventions.keywords.append(Keyword.list("TOP", :option))
+  top = each("5", "(5)")
+  line = fingerprint("select top {top} name from people", Dialect.new(conventions)).line
+  expect line == "SELECT TOP {top.replace("5", "?")} name FROM people"
+}
