@@ -1,7 +1,9 @@
 # Notes
 
 ## Open questions
-None yet.
+- **What wins when a minus might be subtraction?** `x = -5` and `x = 5` should share a line, but after a word that could be a column, as in `AT TIME ZONE -5`, the two rules conflict. The minus is kept, so those two statements get different lines.
+- **Are SQLite's double quotes strings?** SQLite reads `"bob"` as a string if no column has that name, which can't be known without a schema. The table takes them for names, and so shows them, since ORMs quote every name that way. If your statements use them for strings, push `Quote { open: "\"", close: "\"" }`.
+- **Does the case of a name matter?** The spec only speaks of keywords. Names without quotes are put in lower case, unless the table's `folds_names` is false.
 
 ## Rules that must always hold
 1. Nothing that I wrote inside a string shows in the fingerprint, even if the log cut the statement off.
@@ -11,3 +13,25 @@ None yet.
 5. Statements that read different tables or columns don't land in one group.
 6. Every value that was taken out comes back to me, in order.
 7. Any text at all gives one line, so a bad entry never stops my job or breaks my report.
+
+## Other rules
+Values
+- Strings, numbers, parameters, NULL, TRUE and FALSE all become `?`. The last three stay as words after `IS`, `IS NOT` and `x NOT`.
+- A word before a literal stays, as in `DATE ?` and `_binary ?`. Two strings side by side are two markers.
+- An unclosed quote of any kind, even a name's, becomes one marker. An unclosed comment is dropped.
+- A plus is absorbed wherever a minus is, and so is a run of signs. The value has the resulting sign.
+- Optimizer hints and MySQL's `/*! … */` are dropped as comments, and the values in them aren't returned.
+
+Lists
+- In `IN (…)`, `ARRAY[…]` and the rows after `VALUES`, an item is dropped if it has the same shape as the one just before it. Function arguments and select lists are never collapsed.
+
+Aliases
+- Table aliases become t1, t2… and column aliases c1, c2…, always with `AS`. A number is passed over if a real name already has it.
+- Aliases are matched by name, ignoring case and quotes. A name that's used again gets the same number.
+- A table's alias is left as written if its name also stands alone as a table, a column or a whole row, as in `row_to_json(u)`.
+- A column's alias is followed into GROUP BY, HAVING and ORDER BY, and from a subquery in FROM or WITH into the queries that read subqueries. There, a real column with the same name is renamed too. It isn't followed into its own query's WHERE.
+- The names that WITH gives, the column lists in `AS v(a, b)`, and a column's alias that's a keyword and has no `AS` are left as written.
+
+The line
+- Keywords are in upper case, and quoted names are as written, with control characters shown as `\u{a}`.
+- Semicolons at the end are dropped. A statement with nothing but comments gives an empty line.
