@@ -7,13 +7,12 @@ import ./outline { Mention, Outline }
 // An alias is left as it was written if its name also stands for a table or a column, since
 // renaming it could put different statements in one group.
 pub fn find_table_aliases(mentions: [Mention], keys: [Text], column_aliases: [Bool]) -> List<Bool> {
-  var aliases = Set<Text>(), has_alias = List.filled(mentions.size, false)
+  var aliases = Set<Text>()
   for index, mention in mentions {
-    :table_alias(table) = mention.use else continue
-    aliases.add(keys[index])
-    if table is some(aliased) { has_alias[aliased] = true }
+    if mention.use is :table_alias(_) { aliases.add(keys[index]) }
   }
 
+  has_alias = find_aliased_tables(mentions)
   for index, mention in mentions {
     if mention.use is :table | :column and not (has_alias[index] or column_aliases[index]) {
       _ = aliases.swap_remove(keys[index])
@@ -23,6 +22,15 @@ pub fn find_table_aliases(mentions: [Mention], keys: [Text], column_aliases: [Bo
   List.filled_by(mentions.size, index => {
     mentions[index].use is :table_alias(_) | :qualifier and aliases.has(keys[index])
   })
+}
+
+fn find_aliased_tables(mentions: [Mention]) -> List<Bool> {
+  var has_alias = List.filled(mentions.size, false)
+  for mention in mentions {
+    if mention.use is :table_alias(some(table)) { has_alias[table] = true }
+  }
+
+  has_alias
 }
 
 pub fn find_column_aliases(outline: Outline, keys: [Text]) -> List<Bool> {
@@ -36,7 +44,7 @@ pub fn find_column_aliases(outline: Outline, keys: [Text]) -> List<Bool> {
     match mentions[index].use {
       :column_alias => true
       :column => columns.is_own_alias(index) or columns.is_from_subquery(index)
-      :member => columns.is_qualified_by_subquery(index) and columns.is_exported(index)
+      :member => columns.is_from_subquery(index)
       else => false
     }
   })
@@ -57,19 +65,23 @@ type Columns {
   // The names and aliases of subqueries, and the queries that read a subquery by its name.
   subqueries: Set<Text> = Set(),
   readers: Set<Size> = Set(),
+
+  // For each mention, a position that a subquery has to end before if it's to supply that column.
+  horizons: List<Size>,
 }
 
+// A table or a subquery that a qualifier can name, up to the end of the query that reads it.
+data Source { query_end: Size, horizon: Size }
+
 fn Columns.new(outline: Outline, keys: [Text]) -> Columns {
-  var columns = Columns { outline, keys }
+  var columns = Columns { outline, keys, horizons: List.filled(keys.size, 0) }
   for index, mention in outline.mentions {
     key = keys[index]
     query = outline.queries[mention.query]
     match mention.use {
       :column_alias => {
         columns.defined.add((query.compound, key))
-        if query.is_source {
-          columns.exported[key] = min(columns.exported.get(key) else query.end, query.end)
-        }
+        if query.is_source { columns.offer(key, query.end) }
       }
       :column => if mention.clause == :select_list { columns.selected.add((query.compound, key)) }
       :named_subquery | :table_alias(none) => columns.subqueries.add(key)
@@ -81,7 +93,69 @@ fn Columns.new(outline: Outline, keys: [Text]) -> Columns {
     }
   }
 
+  if columns.exported.is_empty() { return columns }
+
+  columns.place_columns()
+  columns.place_members()
+  columns.pass_on()
   columns
+}
+
+fn Columns.offer(edit self, key: Str, end: Size) {
+  @exported[key] = min(@exported.get(key) else end, end)
+}
+
+// Only a SELECT counts, since the other statements name the columns that they write.
+fn Columns.place_columns(edit self) {
+  for index, mention in @outline.mentions {
+    query = @outline.queries[mention.query]
+    reads_subquery = query.is_select and (query.has_subquery or @readers.has(mention.query))
+    if mention.use == :column and reads_subquery { @horizons[index] = query.end }
+  }
+}
+
+// The n of s.n comes from the s of the nearest query around it that has one, which may be written
+// later. So this visits a query's tables before its qualifiers, and before the queries inside it.
+fn Columns.place_members(edit self) {
+  mentions = @outline.mentions
+  has_alias = find_aliased_tables(mentions)
+  var order = List.filled_by(mentions.size, index => index)
+  order.sort_by(index => (mentions[index].query, mentions[index].use == :qualifier))
+
+  var visible = Map<Text, List<Source>>()
+  for index in order {
+    mention = mentions[index]
+    if mention.use is not :table | :table_alias(_) | :qualifier or has_alias[index] { continue }
+
+    query_end = @outline.queries[mention.query].end
+    edit sources = visible.get_or_insert(@keys[index], [])
+    while sources.last() is some(source) and source.query_end < query_end { _ = sources.pop() }
+
+    if mention.use != :qualifier {
+      sources.push(Source { query_end, horizon: if @is_subquery(index) { mention.at } else { 0 } })
+    } else if mentions.get(index + 1) is some(next) and next.at == mention.at + 2 {
+      // RETURNING and the like are queries of their own, but use the tables of the one before.
+      otherwise = if @is_subquery(index) { query_end } else { 0 }
+      if next.use == :member {
+        @horizons[index + 1] = sources.last()?.horizon else otherwise
+      }
+    }
+  }
+}
+
+fn Columns.is_subquery(self, index: Size) -> Bool {
+  name = if @outline.mentions[index].use is :table_alias(some(table)) { table } else { index }
+  @subqueries.has(@keys[name])
+}
+
+// A subquery that selects another's alias offers it too, and may come first, as x does in
+// SELECT (SELECT x.n FROM (SELECT s.n) x) FROM (SELECT a AS n) s.
+fn Columns.pass_on(edit self) {
+  for index, mention in reverse @outline.mentions {
+    query = @outline.queries[mention.query]
+    is_offered = query.is_source and mention.clause == :select_list and not mention.is_nested
+    if is_offered and @is_from_subquery(index) { @offer(@keys[index], query.end) }
+  }
 }
 
 // In SELECT sum(n) AS n … HAVING sum(n) > 1 ORDER BY n, only the last n refers to the alias.
@@ -93,21 +167,6 @@ fn Columns.is_own_alias(self, index: Size) -> Bool {
   @defined.has(name) and not (mention.is_nested and @selected.has(name))
 }
 
-// Only a SELECT counts, since the other statements name the columns that they write.
 fn Columns.is_from_subquery(self, index: Size) -> Bool {
-  number = @outline.mentions[index].query
-  query = @outline.queries[number]
-  query.is_select and (query.has_subquery or @readers.has(number)) and @is_exported(index)
-}
-
-fn Columns.is_exported(self, index: Size) -> Bool {
-  query = @outline.queries[@outline.mentions[index].query]
-  @exported.get(@keys[index]) is some(end) and end < query.end
-}
-
-fn Columns.is_qualified_by_subquery(self, index: Size) -> Bool {
-  before = @outline.mentions.get(index - 1) else return false
-  before.use == :qualifier
-    and before.at + 2 == @outline.mentions[index].at
-    and @subqueries.has(@keys[index - 1])
+  @exported.get(@keys[index]) is some(end) and end < @horizons[index]
 }

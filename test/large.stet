@@ -35,6 +35,11 @@ fn cases() -> List<Case> {
       statement: "SELECT n FROM (".repeat(count) + "SELECT 1 n" + ") s".repeat(count),
       line: "SELECT c1 FROM (".repeat(count) + "SELECT ? AS c1" + ") AS t1".repeat(count),
     },
+    Case {
+      name: "references from deep inside to a subquery that comes last",
+      statement: "SELECT s.n, (".repeat(count) + "1" + ")".repeat(count) + " FROM (SELECT 1 n) s",
+      line: "SELECT t1.c1, (".repeat(count) + "?{")".repeat(count)} FROM (SELECT ? AS c1) AS t1",
+    },
     Case { name: "many signs", statement: "a = " + "- ".repeat(count) + "1", line: "a = ?" },
     Case { name: "nested comments", statement: "a " + "/* ".repeat(count), line: "a" },
     Case { name: "an unclosed string", statement: "a '" + "secret''".repeat(count), line: "a ?" },

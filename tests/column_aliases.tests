@@ -56,6 +56,29 @@ test "a subquery's aliases are followed into the query that reads it" {
     == "WITH RECURSIVE r AS (SELECT ? AS c1 UNION ALL SELECT c1 + ? FROM r) SELECT c1 FROM r"
 }
 
+test "a subquery's alias is followed into a query that's nested before it" {
+  statement = each(
+    "SELECT (SELECT count(*) FROM orders o WHERE o.user_id = s.uid) FROM (SELECT id AS uid FROM users) s",
+    "SELECT (SELECT (SELECT s.uid FROM a) FROM b) FROM (SELECT id AS uid FROM users) s",
+    "SELECT (SELECT s.uid FROM s AS x) FROM (SELECT id AS uid FROM users) s",
+    "SELECT (SELECT x.uid FROM (SELECT s.uid) x) FROM (SELECT id AS uid FROM users) s",
+    "UPDATE t SET a = (SELECT s.uid FROM b) FROM (SELECT id AS uid FROM users) s RETURNING s.uid",
+  )
+
+  expect postgres(statement) == postgres(statement.replace("uid", "owner"))
+}
+
+test "a qualifier names the table of the nearest query that has one by that name" {
+  expect postgres("SELECT (SELECT s.n FROM b s), s.n FROM (SELECT a AS n) s")
+    == "SELECT (SELECT t1.n FROM b AS t1), t1.c1 FROM (SELECT a AS c1) AS t1"
+  expect postgres("SELECT s.n FROM (SELECT a AS n) s WHERE EXISTS (SELECT s.n FROM b s) AND s.n")
+    == "SELECT t1.c1 FROM (SELECT a AS c1) AS t1 WHERE EXISTS(SELECT t1.n FROM b AS t1) AND t1.c1"
+  expect postgres("SELECT s.n FROM (SELECT sum(s.n) AS n FROM (SELECT * FROM t) s) s")
+    == "SELECT t1.c1 FROM (SELECT sum(t1.n) AS c1 FROM (SELECT * FROM t) AS t1) AS t1"
+  expect postgres("SELECT (SELECT x.n FROM (SELECT * FROM t) x) FROM (SELECT a AS n) s")
+    == "SELECT (SELECT t1.n FROM (SELECT * FROM t) AS t1) FROM (SELECT a AS c1) AS t2"
+}
+
 test "a real column isn't taken for a subquery's alias" {
   expect postgres("SELECT n FROM t WHERE a IN (SELECT b AS n FROM u)")
     == "SELECT n FROM t WHERE a IN (SELECT b AS c1 FROM u)"
