@@ -11,8 +11,17 @@ pub fn rename_aliases(take tokens: List<Token>) -> List<Token> {
 
   keys = mentions.map(mention => key_of(tokens[mention.at]))
   columns = find_column_aliases(outline, keys)
+  tables = find_table_aliases(mentions, keys, columns)
+
+  // Both kinds are set aside first, so that a table's alias c1 isn't taken for a real name.
+  for index, mention in mentions {
+    if columns[index] or tables[index] {
+      tokens[mention.at].kind = :alias(Alias { letter: 'a', number: 0 })
+    }
+  }
+
   rename(edit tokens, mentions, keys, columns, 'c')
-  rename(edit tokens, mentions, keys, find_table_aliases(mentions, keys, columns), 't')
+  rename(edit tokens, mentions, keys, tables, 't')
   with_every_as(tokens, mentions)
 }
 
@@ -27,12 +36,6 @@ fn key_of(token: Token) -> Text {
 // Numbers the chosen mentions. A number is passed over if the statement has a real name like it.
 fn rename(edit tokens: [Token], mentions: [Mention], keys: [Text], chosen: [Bool], letter: Letter) {
   if not chosen.has(true) { return }
-
-  for index, mention in mentions {
-    if chosen[index] {
-      tokens[mention.at].kind = :alias(Alias { letter, number: 0 })
-    }
-  }
 
   var taken = Set<Int>()
   for token in tokens {

@@ -46,6 +46,12 @@ test "a standard name never collides with a real one" {
   expect postgres("SELECT t1.a, x.a FROM t1, t2 x") == "SELECT t1.a, t3.a FROM t1, t2 AS t3"
 }
 
+test "a table's alias doesn't use up a column's standard name" {
+  alias = each("c1", "c2", "x")
+  expect postgres("SELECT {alias}.a n, b m FROM customers {alias}")
+    == "SELECT t1.a AS c1, b AS c2 FROM customers AS t1"
+}
+
 test "an alias whose name has another use is left alone" {
   statement = each(
     "SELECT status FROM orders AS status",
