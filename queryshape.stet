@@ -33,6 +33,9 @@ pub data Fingerprint {
 // Returns the shape of a statement, which needn't be valid or complete.
 pub fn fingerprint(statement: Str, dialect: Dialect) -> Fingerprint {
   (all_tokens, values) = read_tokens(statement, dialect)
-  shape = rename_aliases(collapse(all_tokens, dialect.folds_names()))
+  var shape = rename_aliases(collapse(all_tokens, dialect.folds_names()))
+
+  // Items that only differed in how they wrote an alias are now repeats too.
+  if shape.any(token => token.kind is :alias(_)) { shape = collapse(shape, dialect.folds_names()) }
   Fingerprint { line: write_line(shape, dialect.folds_names()), values }
 }

@@ -16,7 +16,9 @@ data Group {
 
 type Collapser { kept: List<Token>, group: Group, outer: List<Group>, folds_names: Bool }
 
-pub fn collapse(tokens: [Token], folds_names: Bool) -> List<Token> {
+pub fn collapse(take tokens: List<Token>, folds_names: Bool) -> List<Token> {
+  if not tokens.any(token => token.role is :list | :rows) { return tokens }
+
   var collapser = Collapser { kept: [], group: Group {}, outer: [], folds_names }
   collapser.kept.reserve(tokens.size)
   for token in tokens { collapser.add(token) }
@@ -103,6 +105,8 @@ fn look_alike(a: [Token], b: [Token], folds_names: Bool) -> Bool {
 }
 
 fn is_same(a: Token, b: Token, folds_names: Bool) -> Bool {
+  if a.kind is :alias(_) { return a.kind == b.kind }
+
   ignores_case = a.kind is :keyword(_) or (a.kind == :name and folds_names)
   a.kind == b.kind
     and if ignores_case { a.text.equals_no_case_ascii(b.text) } else { a.text == b.text }

@@ -23,6 +23,13 @@ test postgres {
   "t VALUES (1, 2), (3, 4), (5"                  => "t VALUES (?, ?), (?"
 }
 
+test "items that only differ in how they write an alias are repeats" {
+  expect postgres(`t VALUES ((SELECT u.a FROM users u)), ((SELECT "u".a FROM users AS U))`)
+    == "t VALUES ((SELECT t1.a FROM users AS t1))"
+  expect postgres("SELECT 1 FROM a x, b y WHERE 1 IN (x.n, y.n)")
+    == "SELECT ? FROM a AS t1, b AS t2 WHERE ? IN (t1.n, t2.n)"
+}
+
 test "what isn't a repeat in a list is kept" {
   statement = each(
     "SELECT ?, ?, substr(a, ?, ?) LIMIT ?, ?",
