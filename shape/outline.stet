@@ -38,6 +38,8 @@ pub type Clause =
   | before_table
   | after_table  // An alias may come next.
   | joined       // Only another table can have an alias now.
+  | written      // The columns that a statement writes: SET a, or INTO t (a, b).
+  | assigned     // What follows the = of SET a = b.
   | sorting
   | next_branch
   | other
@@ -52,7 +54,8 @@ data Frame {
   query: Size = 0,
   compound: Size = 0,
   is_source: Bool = false,
-  table: Size? = none,  // The mention of the table that an alias would now be for.
+  table: Size? = none,       // The mention of the table that an alias would now be for.
+  awaits_set: Bool = false,  // The first clause after UPDATE's tables is its SET.
 }
 
 type Walker {
@@ -84,14 +87,22 @@ fn Walker.visit(edit self, at: Size) {
       @end_query(at)
       @frame = frame
     }
-    :comma => if @frame.clause is :after_table | :joined { @expect_table() }
+    :comma => match @frame.clause {
+      :after_table | :joined => @expect_table()
+      :assigned => @frame.clause = :written
+      else => {}
+    }
     :semicolon => {
       @end_query(at)
       @outer.clear()
       @frame = Frame { compound: at + 1 }
     }
     :name | :quoted_name | :keyword(_) => @visit_word(at)
-    :marker | :symbol | :sign => if @frame.clause == :before_table { @frame.clause = :joined }
+    :marker | :symbol | :sign => match @frame.clause {
+      :before_table => @frame.clause = :joined
+      :written if @tokens[at].text == "=" => @frame.clause = :assigned
+      else => {}
+    }
     :dot | :alias(_) => {}
   }
 }
@@ -110,11 +121,16 @@ fn Walker.open(edit self, at: Size) {
       inner = Frame { ..inner, contents: :joins, clause: :before_table, is_source: true }
     }
     :named_subqueries => inner.is_source = true
-    :select_list | :sorting => inner.clause = @frame.clause
+    :select_list | :sorting | :written => inner.clause = @frame.clause
+    :after_table | :joined if @frame.awaits_set and @follows_table(at) => inner.clause = :written
     else => {}
   }
 
   @outer.push(replace(edit @frame, inner))
+}
+
+fn Walker.follows_table(self, at: Size) -> Bool {
+  @mentions.last() is some(last) and last.at == at - 1 and last.use is :table | :table_alias(_)
 }
 
 fn Walker.expect_table(edit self) {
@@ -125,6 +141,7 @@ fn Walker.expect_table(edit self) {
 fn Walker.begin_query(edit self, at: Size, clause: Clause) {
   @end_query(at)
   @frame = Frame { ..@frame, contents: :query, clause, query: @queries.size, table: none }
+  @frame.awaits_set = clause == :before_table
   @queries.push(Query {
     is_select: clause == :select_list,
     compound: @frame.compound,
@@ -248,7 +265,7 @@ fn Walker.follow_role(edit self, at: Size) {
   match @tokens[at].role {
     :select => @begin_query(at, :select_list)
     :compound => @begin_query(at, :next_branch)
-    :change => @begin_query(at, if @frame.contents == :query { :other } else { :before_table })
+    :change => @begin_query(at, if @frame.contents == :query { :written } else { :before_table })
     :targets => @begin_query(at, :targets)
     :tables | :join => @expect_table()
     :using => {
@@ -258,7 +275,11 @@ fn Walker.follow_role(edit self, at: Size) {
     :condition => @frame.clause = :joined
     :sorting => @frame.clause = :sorting
     :named => @frame.clause = :named_subqueries
-    :rows | :clause => @frame.clause = :other
+    :rows => @frame.clause = :other
+    :clause => {
+      @frame.clause = if @frame.awaits_set or @frame.clause == :written { :written } else { :other }
+      @frame.awaits_set = false
+    }
     :other | :list | :alias | :modifier => {}
   }
 }

@@ -105,12 +105,13 @@ fn Columns.offer(edit self, key: Str, end: Size) {
   @exported[key] = min(@exported.get(key) else end, end)
 }
 
-// Only a SELECT counts, since the other statements name the columns that they write.
+// A column that a statement writes is a real one, whatever its subqueries offer.
 fn Columns.place_columns(edit self) {
   for index, mention in @outline.mentions {
+    if mention.use != :column or mention.clause == :written { continue }
+
     query = @outline.queries[mention.query]
-    reads_subquery = query.is_select and (query.has_subquery or @readers.has(mention.query))
-    if mention.use == :column and reads_subquery { @horizons[index] = query.end }
+    if query.has_subquery or @readers.has(mention.query) { @horizons[index] = query.end }
   }
 }
 

@@ -89,6 +89,20 @@ test "a real column isn't taken for a subquery's alias" {
     == "UPDATE t SET n = t1.c1 FROM (SELECT a AS c1) AS t1"
 }
 
+test "a statement that changes rows can read a subquery's alias, but never writes one" {
+  expect postgres(
+    "UPDATE t SET n = n, (a, n) = (1, f(2, n)), n = 3 FROM (SELECT a n) s WHERE n = b"
+  ) == "UPDATE t SET n = c1, (a, n) = (?, f(?, c1)), n = ? FROM (SELECT a AS c1) AS t1 WHERE c1 = b"
+  expect mysql("UPDATE t JOIN (SELECT a n) s ON (n = b) SET offset = n, n = 1")
+    == "UPDATE t JOIN (SELECT a AS c1) AS t1 ON (c1 = b) SET OFFSET = c1, n = ?"
+  expect postgres("WITH w AS (SELECT a n) DELETE FROM t USING w WHERE n = b")
+    == "WITH w AS (SELECT a AS c1) DELETE FROM t USING w WHERE c1 = b"
+  expect postgres("WITH t AS (SELECT a n) INSERT INTO t (n) SELECT n FROM t")
+    == "WITH t AS (SELECT a AS c1) INSERT INTO t(n) SELECT c1 FROM t"
+  expect postgres("WITH t AS (SELECT a n) INSERT INTO t AS x (n) SELECT n FROM t")
+    == "WITH t AS (SELECT a AS c1) INSERT INTO t AS t1 (n) SELECT c1 FROM t"
+}
+
 test "the last word of an item isn't always an alias" {
   statement = each(
     "SELECT DISTINCT ON (a) b FROM t",
