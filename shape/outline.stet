@@ -24,9 +24,11 @@ pub type Use =
 // One SELECT, or a statement or a part of one that changes rows.
 pub data Query {
   is_select: Bool = false,
-  compound: Size = 0,  // The queries of one UNION have the same number here.
+  parent: Size? = none,  // The query around it, or the change that it's a later part of.
+  compound: Size = 0,    // The queries of one UNION have the same number here.
   // Whether it's in a FROM or a WITH, so that others can read its columns.
   is_source: Bool = false,
+  has_from: Bool = false,      // Whether it has tables or subqueries of its own.
   has_subquery: Bool = false,  // Whether its FROM has one.
   end: Size,
 }
@@ -134,16 +136,22 @@ fn Walker.follows_table(self, at: Size) -> Bool {
 }
 
 fn Walker.expect_table(edit self) {
+  @queries[@frame.query].has_from = true
   @frame.clause = :before_table
   @frame.table = none
 }
 
 fn Walker.begin_query(edit self, at: Size, clause: Clause) {
+  is_later_part = @frame.contents == :query and not @queries[@frame.query].is_select
+  parent: Size? = if is_later_part { @frame.query } else { @outer.last()?.query }
+
   @end_query(at)
   @frame = Frame { ..@frame, contents: :query, clause, query: @queries.size, table: none }
   @frame.awaits_set = clause == :before_table
   @queries.push(Query {
     is_select: clause == :select_list,
+    parent,
+    has_from: clause == :before_table,
     compound: @frame.compound,
     is_source: @frame.is_source,
     end: @tokens.size,

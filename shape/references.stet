@@ -2,7 +2,7 @@
 //
 // Each function takes a key for each mention, and returns a Bool for each.
 
-import ./outline { Mention, Outline }
+import ./outline { Mention, Outline, Query }
 
 // An alias is left as it was written if its name also stands for a table or a column, since
 // renaming it could put different statements in one group.
@@ -79,10 +79,7 @@ fn Columns.new(outline: Outline, keys: [Text]) -> Columns {
     key = keys[index]
     query = outline.queries[mention.query]
     match mention.use {
-      :column_alias => {
-        columns.defined.add((query.compound, key))
-        if query.is_source { columns.offer(key, query.end) }
-      }
+      :column_alias => columns.define(key, query)
       :column => if mention.clause == :select_list { columns.selected.add((query.compound, key)) }
       :named_subquery | :table_alias(none) => columns.subqueries.add(key)
       :table_alias(some(table)) => if columns.subqueries.has(keys[table]) {
@@ -97,22 +94,58 @@ fn Columns.new(outline: Outline, keys: [Text]) -> Columns {
 
   columns.place_columns()
   columns.place_members()
-  columns.pass_on()
+
+  // The first pass settles where each alias is first offered, and the second finds all who take it.
+  for _ in 0..2 { columns.pass_on() }
   columns
 }
 
-fn Columns.offer(edit self, key: Str, end: Size) {
-  @exported[key] = min(@exported.get(key) else end, end)
+fn Columns.define(edit self, key: Str, query: Query) {
+  @defined.add((query.compound, key))
+  if query.is_source {
+    @exported[key] = min(@exported.get(key) else query.end, query.end)
+  }
 }
 
 // A column that a statement writes is a real one, whatever its subqueries offer.
 fn Columns.place_columns(edit self) {
+  horizons = @query_horizons()
+
+  // The ORDER BY of a UNION stands in its last query, but names the columns of its first.
+  var firsts = Map<Size, Size>()
+  for number, query in @outline.queries {
+    if query.is_select { _ = firsts.get_or_insert(query.compound, horizons[number]) }
+  }
+
   for index, mention in @outline.mentions {
     if mention.use != :column or mention.clause == :written { continue }
 
-    query = @outline.queries[mention.query]
-    if query.has_subquery or @readers.has(mention.query) { @horizons[index] = query.end }
+    @horizons[index] = horizons[mention.query]
+    if mention.clause == :sorting
+        and not mention.is_nested
+        and firsts.get(@outline.queries[mention.query].compound) is some(first) {
+      @horizons[index] = max(@horizons[index], first)
+    }
   }
+}
+
+// A column with no qualifier is taken to come from the query's own FROM. If it has none, as in
+// LATERAL (SELECT n + 1) and RETURNING n, the column can only be its parent's.
+fn Columns.query_horizons(self) -> List<Size> {
+  var horizons = List<Size>()
+  for number, query in @outline.queries {
+    horizon = if query.has_subquery or @readers.has(number) {
+      query.end
+    } else if not query.has_from and query.parent is some(parent) {
+      if query.is_source { min(horizons[parent], query.end) } else { horizons[parent] }
+    } else {
+      0
+    }
+
+    horizons.push(horizon)
+  }
+
+  horizons
 }
 
 // The n of s.n comes from the s of the nearest query around it that has one, which may be written
@@ -149,13 +182,14 @@ fn Columns.is_subquery(self, index: Size) -> Bool {
   @subqueries.has(@keys[name])
 }
 
-// A subquery that selects another's alias offers it too, and may come first, as x does in
-// SELECT (SELECT x.n FROM (SELECT s.n) x) FROM (SELECT a AS n) s.
+// A query that selects a subquery's alias has it as its own too. It may be written before that
+// subquery, as x is in SELECT (SELECT x.n FROM (SELECT s.n) x) FROM (SELECT a AS n) s.
 fn Columns.pass_on(edit self) {
   for index, mention in reverse @outline.mentions {
-    query = @outline.queries[mention.query]
-    is_offered = query.is_source and mention.clause == :select_list and not mention.is_nested
-    if is_offered and @is_from_subquery(index) { @offer(@keys[index], query.end) }
+    is_selected = mention.clause == :select_list and not mention.is_nested
+    if is_selected and @is_from_subquery(index) {
+      @define(@keys[index], @outline.queries[mention.query])
+    }
   }
 }
 

@@ -103,6 +103,37 @@ test "a statement that changes rows can read a subquery's alias, but never write
     == "WITH t AS (SELECT a AS c1) INSERT INTO t AS t1 (n) SELECT c1 FROM t"
 }
 
+test "a query with no FROM reads the subqueries of the one that it belongs to" {
+  statement = each(
+    "SELECT z FROM (SELECT id AS uid FROM users) s, LATERAL (SELECT uid + 1 AS z) l",
+    "SELECT (SELECT 1 UNION SELECT (SELECT uid)) FROM (SELECT id AS uid FROM users) s",
+    "UPDATE t SET a = 1 FROM (SELECT id AS uid FROM users) s RETURNING uid",
+    "MERGE INTO t USING (SELECT id uid) s ON a WHEN MATCHED THEN UPDATE SET a = uid",
+  )
+
+  expect postgres(statement) == postgres(statement.replace("uid", "owner"))
+}
+
+test "a query with no FROM keeps its real columns" {
+  expect postgres("SELECT 1 FROM t, LATERAL (SELECT n + 1 AS n) l")
+    == "SELECT ? FROM t, LATERAL(SELECT n + ? AS c1) AS t1"
+  expect postgres("INSERT INTO t SELECT n FROM (SELECT a n) s RETURNING n")
+    == "INSERT INTO t SELECT c1 FROM (SELECT a AS c1) AS t1 RETURNING n"
+  expect postgres(
+    "MERGE INTO t USING (SELECT a n) s ON b WHEN NOT MATCHED THEN INSERT (n) VALUES (n)"
+  ) == "MERGE INTO t USING (SELECT a AS c1) AS t1 ON b WHEN NOT MATCHED THEN INSERT(n) VALUES (c1)"
+}
+
+test "an ORDER BY can name an alias that its query, or the first of its UNION, passes on" {
+  expect postgres("SELECT (SELECT s.n FROM t WHERE n ORDER BY n) FROM (SELECT a n) s")
+    == "SELECT (SELECT t1.c1 FROM t WHERE n ORDER BY c1) FROM (SELECT a AS c1) AS t1"
+  expect postgres(
+    "SELECT (SELECT 1 FROM (SELECT s.n) x, LATERAL (SELECT x.n FROM t ORDER BY n) y) FROM (SELECT a n) s"
+  ).contains("(SELECT t2.c1 FROM t ORDER BY c1)")
+  expect postgres("SELECT * FROM (SELECT a n) s UNION SELECT n FROM t WHERE n ORDER BY n")
+    == "SELECT * FROM (SELECT a AS c1) AS t1 UNION SELECT n FROM t WHERE n ORDER BY c1"
+}
+
 test "the last word of an item isn't always an alias" {
   statement = each(
     "SELECT DISTINCT ON (a) b FROM t",
