@@ -1,0 +1,118 @@
+// Tries rules 4 and 5 of NOTES.md on drawn queries that nest.
+
+import random
+import ./helpers { postgres }
+import ./queries { Part, draw_statement }
+
+// Writes a statement out, with its own choice of all that shouldn't matter.
+type Speller { rng: random.Rng, names: List<Text> }
+
+// Besides plain names, an alias can have a standard one, or one that's a keyword.
+fn Speller.new(seed: u64) -> Speller {
+  var rng = random.new(seed)
+  var names = "t1 t2 c1 c2 at date first key year zone".words().map(name => "{name}")
+  names += List.filled_by(30, index => "n{index}")
+  rng.shuffle(edit names)
+  Speller { rng, names }
+}
+
+fn Speller.name(self, number: Int) -> Text { @names.get(number) else "m{number}" }
+
+fn Speller.spell(edit self, parts: [Part]) -> Text {
+  var words = List<Text>()
+  for at, part in parts {
+    words.push(match part {
+      :word(word) => word
+      :real(number) => "r{number}"
+      :table_alias(number) | :column_alias(number) => {
+        name = @name(number)
+        [name, name, name.upper_ascii(), "\"{name}\""][@rng.below(4)]
+      }
+      :lookalike(number) => @name(number)
+      :optional_as => if @needs_as(parts[at + 1]) or @rng.below(2) == 0 { "AS" } else { "" }
+      :literal => ["1", "-2.5", "'it''s'", "$1"][@rng.below(4)]
+      :repeated(item) => List.filled_by(@rng.between(1, 3), _ => @spell(item)).join(", ")
+    })
+  }
+
+  words.join(" ")
+}
+
+fn Speller.needs_as(self, alias: Part) -> Bool {
+  alias is :table_alias(number) | :column_alias(number)
+    and not @name(number).bytes.any(byte => byte.is_digit())
+}
+
+fn flattened(parts: [Part]) -> List<Part> {
+  parts.flat_map(part => if part is :repeated(item) { flattened(item) } else { [part] })
+}
+
+// The line that NOTES.md describes, apart from its spaces and its case.
+fn expected_line(statement: [Part], speller: Speller) -> Text {
+  parts = flattened(statement)
+  real = parts.filter_map(part => if part is :lookalike(n) { speller.name(n) } else { none })
+  var standard = Map<Int, Text>(), line = ""
+  for part in parts {
+    line.add(match part {
+      :word(word) => word.lower_ascii()
+      :real(number) => "r{number}"
+      :table_alias(number) => standard_name(edit standard, number, "t", real)
+      :column_alias(number) => standard_name(edit standard, number, "c", real)
+      :lookalike(number) => speller.name(number)
+      :optional_as => "as"
+      :literal => "?"
+      :repeated(_) => panic("the parts were flattened")
+    })
+  }
+
+  line
+}
+
+fn standard_name(edit given: Map<Int, Text>, alias: Int, letter: Str, real: [Text]) -> Text {
+  if given.get(alias) is some(name) { return name }
+
+  used = Set.of(given.values() + real)
+  var number = 1
+  while used.has("{letter}{number}") { number += 1 }
+  given[alias] = "{letter}{number}"
+  given[alias]
+}
+
+test "every alias gets its standard name, and every real name is kept" (seeds: [u64; 4]) {
+  for seed in seeds {
+    parts = draw_statement(seed)
+    var speller = Speller(seed)
+    statement = speller.spell(parts)
+    line = postgres(statement).replace(" ", "").lower_ascii()
+
+    // The statement is in the comparison so that a failure shows it.
+    expect (statement, line) == (statement, expected_line(parts, speller))
+  }
+}
+
+// A lookalike is a real name, so it would have to stay the same while the aliases change.
+fn without_lookalikes(parts: [Part]) -> List<Part> {
+  parts.map(part => match part {
+    :lookalike(_) => Part.real(0)
+    :repeated(item) => Part.repeated(without_lookalikes(item))
+    else => part
+  })
+}
+
+test "the names of aliases and the lengths of lists don't split a group" (seed: u64) {
+  parts = without_lookalikes(draw_statement(seed))
+  var first = Speller(seed), second = Speller(seed +% 1)
+  expect postgres(first.spell(parts)) == postgres(second.spell(parts))
+}
+
+test "another table or column in any one place makes another group" (seed: u64) {
+  parts = flattened(draw_statement(seed))
+  var speller = Speller(seed)
+  line = postgres(speller.spell(parts))
+  places = List.filled_by(parts.size, at => at).filter(at => parts[at] is :real(_) | :lookalike(_))
+  for at in speller.rng.sample(places, min(places.size, 3)) {
+    var changed = copy parts
+    changed[at] = :real(0)
+    expect postgres(speller.spell(changed)) != line
+  }
+}

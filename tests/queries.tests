@@ -1,0 +1,243 @@
+// Draws queries that nest. It follows SQL's rules of scope as it writes one, so it knows what each
+// name stands for without asking the package.
+
+import random
+
+pub type Part =
+  | word(Text)  // A keyword or a symbol.
+  | real(Int)   // A table or a column, by a number that no other has.
+  | table_alias(Int)
+  | column_alias(Int)
+  | lookalike(Int)  // A real column that has this column alias's name, where it can't be seen.
+  | optional_as
+  | literal
+  | repeated(List<Part>)  // A list's item or a row, which may be written any number of times.
+
+// Something in a FROM. A real table's columns aren't known, so it has none here.
+data Source { name: Part, columns: List<Part> = [], is_table: Bool = false }
+
+data Scope {
+  own: List<Source> = [],
+  outer: List<Source> = [],
+  parent: List<Source> = [],  // Those of `outer` that belong to the query just around this one.
+  named: List<Source> = [],  // What WITH has defined.
+  reads_only_tables: Bool = false,  // Whether its FROM is complete, and has no subquery.
+  depth: Int,
+}
+
+data Query { parts: List<Part>, columns: List<Part> }
+
+type Author { rng: random.Rng, names: Int = 0, column_aliases: List<Int> = [] }
+
+pub fn draw_statement(seed: u64) -> List<Part> {
+  var author = Author { rng: random.new(seed) }
+  author.statement(Scope { depth: author.rng.between(1, 3) })
+}
+
+fn words(text: Str) -> List<Part> { text.words().map(word => Part.word(word)) }
+
+// Puts each of `fillers` in place of the next _ of `form`.
+fn fill(form: Str, fillers: [List<Part>]) -> List<Part> {
+  var parts = List<Part>(), used = 0
+  for word in form.words() {
+    if word == "_" {
+      parts.extend(fillers[used])
+      used += 1
+    } else {
+      parts.push(:word(word))
+    }
+  }
+
+  parts
+}
+
+fn Scope.inside(self) -> Scope {
+  Scope { outer: @outer + @own, parent: @own, named: @named, depth: @depth - 1 }
+}
+
+fn Author.one_in(edit self, count: Int) -> Bool { @rng.below(count) == 0 }
+
+fn Author.number(edit self) -> Int {
+  @names += 1
+  @names
+}
+
+fn Author.real(edit self) -> List<Part> { [:real(@number())] }
+
+fn Author.statement(edit self, take scope: Scope) -> List<Part> {
+  kind = @rng.below(8)
+  if kind > 3 { return @query(scope).parts }
+  if kind == 3 {
+    return fill("INSERT INTO _ ( _ ) _", [@real(), @real(), @query(scope).parts])
+  }
+
+  if kind == 2 {
+    row = fill("( _ , _ )", [[:literal], @expression(scope)])
+    return fill("INSERT INTO _ VALUES _", [@real(), [:repeated(row)]])
+  }
+
+  alias = Part.table_alias(@number())
+  target = @real() + [:optional_as, alias]
+  scope.own.push(Source { name: alias, is_table: true })
+  tables = @tables(edit scope)
+  start = if kind == 1 {
+    fill("UPDATE _ SET _ = _ FROM _", [target, [@lookalike()], @expression(scope), tables])
+  } else {
+    fill("DELETE FROM _ USING _ , _", [target, @real(), tables])
+  }
+
+  fill("_ WHERE _ RETURNING _", [start, @condition(scope), @column(scope)])
+}
+
+fn Author.query(edit self, take scope: Scope) -> Query {
+  var parts = List<Part>()
+  while scope.depth > 0 and scope.named.size < 3 and @one_in(4) {
+    name = Part.real(@number())
+    named = @query(scope.inside())
+    parts += fill("{if parts.is_empty() { "WITH" } else { "," }} _ AS ( _ )", [[name], named.parts])
+    scope.named.push(Source { name, columns: named.columns })
+  }
+
+  first = @select(scope)
+  parts += first.parts
+  if @one_in(5) { parts += words("UNION ALL") + @select(scope).parts }
+  if @rng.choice(first.columns) is some(column) and @one_in(2) {
+    parts += fill("ORDER BY _ DESC LIMIT _", [[column], [:literal]])
+  }
+
+  Query { parts, columns: first.columns }
+}
+
+fn Author.select(edit self, take scope: Scope) -> Query {
+  has_from = scope.parent.is_empty() or not @one_in(5)
+  var tables = List<Part>()
+  if has_from {
+    tables = words("FROM") + @tables(edit scope)
+    scope.reads_only_tables = scope.own.all(source => source.is_table)
+  } else {
+    scope.own = scope.parent
+  }
+
+  var parts = words("SELECT"), columns = List<Part>(), groups = List<Part>()
+  for index in 0..@rng.between(1, 3) {
+    if index > 0 { parts += words(",") }
+    match @rng.below(6) {
+      0 if has_from => {
+        source = scope.own[@rng.below(scope.own.size)]
+        parts += fill("_ . *", [[source.name]])
+        columns += source.columns
+      }
+      1 | 2 => {
+        column = @column(scope)
+        parts += column
+        columns.push(column[column.size - 1])
+      }
+      else => {
+        number = @number()
+        parts += @expression(scope) + [:optional_as, :column_alias(number)]
+        columns.push(:column_alias(number))
+        groups.push(:column_alias(number))
+        @column_aliases.push(number)
+      }
+    }
+  }
+
+  parts += tables
+  if @one_in(2) { parts += words("WHERE") + @condition(scope) }
+  if @rng.choice(groups) is some(group) and @one_in(3) {
+    parts += fill("GROUP BY _ , _ HAVING abs ( _ ) > _", [
+      [group],
+      @column(scope),
+      [group],
+      [:literal],
+    ])
+  }
+
+  Query { parts, columns }
+}
+
+fn Author.tables(edit self, edit scope: Scope) -> List<Part> {
+  var parts = @source(edit scope)
+  for _ in 0..@rng.below(3) {
+    source = @source(edit scope)
+    parts += match @rng.below(3) {
+      0 => words(",") + source
+      1 => fill("LEFT JOIN _ ON _", [source, @condition(scope)])
+      else => fill("JOIN _ USING ( _ )", [source, @real()])
+    }
+  }
+
+  parts
+}
+
+fn Author.source(edit self, edit scope: Scope) -> List<Part> {
+  alias = Part.table_alias(@number())
+  if scope.depth > 0 and @one_in(2) {
+    is_lateral = @one_in(3)
+    query = @query(if is_lateral { scope.inside() } else { Scope { ..scope, own: [] }.inside() })
+    scope.own.push(Source { name: alias, columns: query.columns })
+    return fill(if is_lateral { "LATERAL ( _ ) _" } else { "( _ ) _" }, [
+      query.parts,
+      [:optional_as, alias],
+    ])
+  }
+
+  table = if @rng.choice(scope.named) is some(named) and @one_in(2) {
+    named
+  } else {
+    Source { name: :real(@number()), is_table: true }
+  }
+
+  if @one_in(3) and not scope.own.any(source => source.name == table.name) {
+    scope.own.push(table)
+    return [table.name]
+  }
+
+  scope.own.push(Source { ..table, name: alias })
+  [table.name, :optional_as, alias]
+}
+
+// Only a column of the nearest FROM goes without a qualifier.
+fn Author.column(edit self, scope: Scope) -> List<Part> {
+  sources = scope.own + scope.outer
+  if sources.is_empty() { return @real() }
+
+  at = @rng.below(sources.size)
+  column = @rng.choice(sources[at].columns) else Part.real(@number())
+  if at < scope.own.size and @one_in(2) { [column] } else { [sources[at].name, :word("."), column] }
+}
+
+fn Author.expression(edit self, scope: Scope) -> List<Part> {
+  match @rng.below(if scope.depth > 0 { 9 } else { 6 }) {
+    0 => [:literal]
+    1 => fill("coalesce ( _ , _ )", [@column(scope), [:literal]])
+    2 => fill("_ - _", [@column(scope), @column(scope)])
+    3 => fill("CASE WHEN _ IS NULL THEN _ END", [@column(scope), @column(scope)])
+    4 => fill("rank ( ) OVER ( PARTITION BY _ ORDER BY _ )", [@column(scope), @column(scope)])
+    5 => @column(scope)
+    else => fill("( _ )", [@query(scope.inside()).parts])
+  }
+}
+
+fn Author.condition(edit self, scope: Scope) -> List<Part> {
+  match @rng.below(if scope.depth > 0 { 6 } else { 4 }) {
+    0 => fill("_ = _", [@column(scope), @expression(scope)])
+    1 => fill("_ IN ( _ )", [@column(scope), [:repeated([:literal])]])
+    2 | 3 => fill("_ > _", [@real_column(scope), @column(scope)])
+    4 => fill("NOT EXISTS ( _ )", [@query(scope.inside()).parts])
+    else => fill("_ IN ( _ )", [@column(scope), @query(scope.inside()).parts])
+  }
+}
+
+// Returns a column that can only be a real table's.
+fn Author.real_column(edit self, scope: Scope) -> List<Part> {
+  if scope.reads_only_tables and @one_in(2) { return [@lookalike()] }
+
+  table =
+    @rng.choice((scope.own + scope.outer).filter(source => source.is_table)) else return @real()
+  [table.name, :word("."), @lookalike()]
+}
+
+fn Author.lookalike(edit self) -> Part {
+  if @rng.choice(@column_aliases) is some(number) { :lookalike(number) } else { :real(@number()) }
+}
