@@ -68,7 +68,10 @@ fn index_openers(conventions: Conventions) -> List<List<Opener>> fails InvalidCo
       fail :conflict(comment.open)
     }
 
-    openers.push(:comment(comment))
+    // A row that needs a space mustn't fall back on one that it replaced.
+    if not openers.any(later => later.open().equals_no_case_ascii(comment.open)) {
+      openers.push(:comment(comment))
+    }
   }
 
   for opener in openers {

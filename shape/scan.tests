@@ -1,4 +1,4 @@
-import ./conventions { Conventions }
+import ./conventions { Comment, Conventions }
 
 // Shows each lexeme, with its kind unless it's a word or a symbol.
 fn show(text: Str, conventions: Conventions) -> Text {
@@ -59,6 +59,13 @@ test "a table can have marks of several characters" {
   conventions.quotes.push(Quote { open: "q'[", close: "]'", has_doubling: false })
   conventions.quotes.push(Quote { open: "'''", close: "'''", has_doubling: false })
   expect show("Q'[it's]' '''a'b''' c", conventions) == "string(Q'[it's]') string('''a'b''') c"
+}
+
+test "a comment's row is replaced even by one that needs a space" {
+  var conventions = Conventions.standard()
+  conventions.comments.push(Comment { open: "--", needs_space: true })
+  expect show("5--3, 'a\nsecret' -- b", conventions)
+    == "number(5) - - number(3) , string('a\nsecret')"
 }
 
 test "a string never continues a name" {
