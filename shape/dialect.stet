@@ -1,6 +1,7 @@
 // A table of conventions that has been checked, and indexed for scanning.
 
 import ./conventions { Comment, Conventions, Keyword, Quote }
+import ./quotes { dollar_tag }
 
 pub type Dialect {
   internal readonly conventions: Conventions,
@@ -83,6 +84,10 @@ fn index_openers(conventions: Conventions) -> List<List<Opener>> fails InvalidCo
     if conventions.name_symbols.bytes.has(first) or conventions.variable_marks.bytes.has(first) {
       fail :conflict(opener.open())
     }
+
+    // Such a mark would be found in place of $$ or $tag$.
+    starts_tag = first == '$' and opener.open().bytes[1..].all(is_letter_or_digit)
+    if conventions.has_dollar_quotes and starts_tag { fail :conflict(opener.open()) }
   }
 
   // The sort is stable, so later rows stay ahead of earlier ones.
@@ -161,10 +166,14 @@ internal fn Dialect.symbol_size(self, rest: [u8]) -> Size {
   require not rest.is_empty()
 
   for operator in @operators[rest[0]] {
-    if rest.starts_with(operator) and every at in 1..operator.size { @opener(rest[at..]) is none } {
+    if rest.starts_with(operator) and every at in 1..operator.size { not @has_mark(rest[at..]) } {
       return operator.size
     }
   }
 
   1
+}
+
+fn Dialect.has_mark(self, rest: [u8]) -> Bool {
+  @opener(rest) is not none or (@conventions.has_dollar_quotes and dollar_tag(rest) is not none)
 }

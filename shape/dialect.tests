@@ -22,6 +22,17 @@ test "a mark can't have two meanings" {
   expect Dialect.new(Conventions { ..plain, variable_marks: "'" }) fails :conflict("'")
 }
 
+test "a mark can't be the start of a dollar quote's" {
+  mark = each("$", "$x")
+  expect Dialect.new(with_quote(mark, "'")) succeeds
+  expect Dialect.new(Conventions {
+    ..with_quote(mark, "'"),
+    has_dollar_quotes: true,
+  }) fails :conflict(_)
+
+  expect Dialect.new(Conventions { ..with_quote("{mark}'", "'"), has_dollar_quotes: true }) succeeds
+}
+
 test "symbols and operators are punctuation" {
   plain = Conventions { quotes: [single] }
   expect Dialect.new(Conventions { ..plain, name_symbols: "$ " }) fails :bad_symbol("$ ")

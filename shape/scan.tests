@@ -68,6 +68,11 @@ test "a comment's row is replaced even by one that needs a space" {
     == "number(5) - - number(3) , string('a\nsecret')"
 }
 
+test "an operator never takes in the start of a dollar quote" {
+  conventions = Conventions { quotes: [], operators: ["=$"], has_dollar_quotes: true }
+  expect show("a=$$my secret$$ =$ b", conventions) == "a = string($$my secret$$) =$ b"
+}
+
 test "a string never continues a name" {
   var conventions = Conventions.standard()
   conventions.quotes.push(Quote { open: "I'", close: "'", holds: :name, can_continue: true })
