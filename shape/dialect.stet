@@ -1,6 +1,7 @@
 // A table of conventions that has been checked, and indexed for scanning.
 
 import ./conventions { Comment, Conventions, Keyword, Quote }
+import ./meaning { current_rows, longest_row, opens, row_at, rows_of }
 import ./quotes { dollar_tag }
 
 pub type Dialect {
@@ -9,13 +10,19 @@ pub type Dialect {
   // The keywords, by their spelling in lower case.
   keywords: Map<List<u8>, Keyword>,
 
-  // For each byte, the openers and the operators that begin with it, longest first.
+  // For each byte, the openers that begin with it.
   openers: List<List<Opener>>,
+
+  // For each byte, the operators that begin with it, longest first.
   operators: List<List<Text>>,
 
   // For each byte, whether a word may contain it.
   word_bytes: [Bool; 256],
 } where openers.size == 256 and operators.size == 256
+  claim every row in rows_of(@conventions) { is_usable(row, @conventions) }
+  claim every byte in 0..256 {
+    @openers[byte] == rows_of(@conventions).filter(row => starts_with_byte(row, u8(byte)))
+  }
 
 internal type Opener = quote(Quote) | comment(Comment)
 
@@ -35,6 +42,8 @@ InvalidConventions is Shown {
 
 // Refuses a table that the scanner couldn't follow, since it might then miss a string.
 pub fn Dialect.new(take conventions: Conventions) -> Dialect fails InvalidConventions {
+  claim if succeeds { result.conventions == old conventions }
+
   symbols = [conventions.parameter_marks, conventions.variable_marks, conventions.name_symbols]
   if symbols.first_where(list => not list.bytes.all(is_punctuation)) is some(list) {
     fail :bad_symbol(list)
@@ -54,47 +63,68 @@ pub fn Dialect.new(take conventions: Conventions) -> Dialect fails InvalidConven
     keywords[keyword.word.bytes.lower_ascii()] = keyword
   }
 
-  openers = index_openers(conventions)
+  rows = list_openers(conventions)
+  openers = List.filled_by(256, byte => rows.filter(row => starts_with_byte(row, u8(byte))))
   operators = index_operators(conventions.operators)
   Dialect { conventions, keywords, openers, operators, word_bytes }
 }
 
-fn index_openers(conventions: Conventions) -> List<List<Opener>> fails InvalidConventions {
-  claim if succeeds { result.size == 256 }
+fn list_openers(conventions: Conventions) -> List<Opener> fails InvalidConventions {
+  claim if succeeds { result == rows_of(conventions) }
+  claim if succeeds {
+    every row in result { is_usable(row, conventions) }
+  }
 
-  var openers = List<Opener>()
-  for quote in reverse conventions.quotes { openers.push(:quote(quote)) }
-  for comment in reverse conventions.comments {
-    if conventions.quotes.any(quote => quote.open.equals_no_case_ascii(comment.open)) {
+  rows = conventions.quotes.map(quote => Opener.quote(quote))
+    + conventions.comments.map(comment => Opener.comment(comment))
+  var current = List<Opener>()
+  for at, row in rows {
+    invariant current == current_rows(rows[..at])
+
+    if row is :comment(comment)
+        and conventions.quotes.any(quote => quote.open.equals_no_case_ascii(comment.open)) {
       fail :conflict(comment.open)
     }
 
-    // A row that needs a space mustn't fall back on one that it replaced.
-    if not openers.any(later => later.open().equals_no_case_ascii(comment.open)) {
-      openers.push(:comment(comment))
-    }
+    check_opener(row, conventions)
+    current.retain(earlier => not earlier.open().bytes.equals_no_case_ascii(row.open()))
+    current.push(row)
   }
 
-  for opener in openers {
-    check_mark(opener.open())
-    if opener.close().is_empty() or not opener.close().is_ascii() { fail :bad_mark(opener.close()) }
+  current
+}
 
-    // A word would run on through such a mark, and into what it quotes.
-    first = opener.open()[0]
-    if conventions.name_symbols.bytes.has(first) or conventions.variable_marks.bytes.has(first) {
-      fail :conflict(opener.open())
-    }
+// What the scanner relies on in each row.
+internal spec fn is_usable(row: Opener, conventions: Conventions) -> Bool {
+  is_ascii_mark(row.open())
+    and is_ascii_mark(row.close())
+    and not conventions.name_symbols.bytes.has(row.open()[0])
+    and not conventions.variable_marks.bytes.has(row.open()[0])
+}
 
-    // Such a mark would be found in place of $$ or $tag$.
-    starts_tag = first == '$' and opener.open().bytes[1..].all(is_letter_or_digit)
-    if conventions.has_dollar_quotes and starts_tag { fail :conflict(opener.open()) }
+internal spec fn is_ascii_mark(mark: [u8]) -> Bool {
+  mark.size > 0 and every byte in mark { byte < 128 }
+}
+
+fn check_opener(opener: Opener, conventions: Conventions) fails InvalidConventions {
+  claim if succeeds { is_usable(opener, conventions) }
+
+  check_mark(opener.open())
+  if opener.close().is_empty() or not opener.close().is_ascii() { fail :bad_mark(opener.close()) }
+
+  // A word would run on through such a mark, and into what it quotes.
+  first = opener.open()[0]
+  if conventions.name_symbols.bytes.has(first) or conventions.variable_marks.bytes.has(first) {
+    fail :conflict(opener.open())
   }
 
-  // The sort is stable, so later rows stay ahead of earlier ones.
-  openers.sort_by(opener => -opener.open().size)
-  List.filled_by(256, byte => {
-    openers.filter(opener => opener.open().get(0)?.lower_ascii() == u8.of(byte)?.lower_ascii())
-  })
+  // Such a mark would be found in place of $$ or $tag$.
+  starts_tag = first == '$' and opener.open().bytes[1..].all(is_letter_or_digit)
+  if conventions.has_dollar_quotes and starts_tag { fail :conflict(opener.open()) }
+}
+
+fn starts_with_byte(opener: Opener, byte: u8) -> Bool {
+  opener.open().get(0) is some(first) and first.lower_ascii() == byte.lower_ascii()
 }
 
 fn index_operators(operators: [Text]) -> List<List<Text>> fails InvalidConventions {
@@ -110,7 +140,7 @@ fn index_operators(operators: [Text]) -> List<List<Text>> fails InvalidConventio
 }
 
 fn check_mark(mark: Str) fails InvalidConventions {
-  claim if succeeds { mark.size > 0 }
+  claim if succeeds { is_ascii_mark(mark) }
 
   if mark.is_empty() or not mark.bytes.all(byte => byte is '!'..='~') { fail :bad_mark(mark) }
 }
@@ -149,10 +179,32 @@ internal fn Dialect.keyword(self, word: [u8], edit scratch: List<u8>) -> read Ke
 
 // Returns the quote or the comment that `rest` begins with.
 internal fn Dialect.opener(self, rest: [u8]) -> read Opener? {
-  @openers[try rest.first()].first_where(opener => opener.begins(rest))
+  claim result == row_at(@conventions, rest)
+
+  first = try rest.first()
+  proof only_first_byte_counts(rows_of(@conventions), rest)
+
+  candidates = @openers[first]
+  var longest: read Opener? = none
+  for at, opener in candidates {
+    invariant longest == longest_row(candidates[..at], rest)
+
+    is_longer = not (longest is some(found) and found.open().size >= opener.open().size)
+    if is_longer and opener.begins(rest) { longest = opener }
+  }
+
+  longest
+}
+
+proof fn only_first_byte_counts(rows: [Opener], rest: [u8]) {
+  require rest.size > 0, every row in rows { row.open().size > 0 }
+  claim longest_row(rows.filter(row => starts_with_byte(row, rest[0])), rest)
+    == longest_row(rows, rest)
 }
 
 fn Opener.begins(self, rest: [u8]) -> Bool {
+  claim result == opens(self, rest)
+
   if not rest.starts_with_no_case_ascii(@open()) { return false }
 
   // MySQL takes any control character for white space here.
