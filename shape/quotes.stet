@@ -2,6 +2,7 @@
 
 import ./conventions { Comment, Quote }
 import ./dialect { is_letter_or_digit }
+import ./meaning { plain_comment_end, plain_dollar_tag, plain_quote_end }
 
 // Returns the position after the closing mark of a quote whose contents begin at `from`, or none
 // if it's never closed.
@@ -31,22 +32,10 @@ pub fn quote_end(text: [u8], from: Size, quote: Quote) -> Size? {
   none
 }
 
-// The rules of a quote, one at a time.
-spec fn plain_quote_end(text: [u8], at: Int, quote: Quote) -> Int? {
-  require at >= 0, quote.close.size > 0
-  decreases max(text.size - at, 0)
-
-  if at >= text.size { return none }
-  if quote.has_backslashes and text[at] == '\\' { return plain_quote_end(text, at + 2, quote) }
-  if not text[at..].starts_with(quote.close) { return plain_quote_end(text, at + 1, quote) }
-
-  after = at + quote.close.size
-  is_doubled = quote.has_doubling and text[after..].starts_with(quote.close)
-  if is_doubled { plain_quote_end(text, after + quote.close.size, quote) } else { after }
-}
-
 // Returns the $$ or $tag$ that `rest` begins with.
 pub fn dollar_tag(rest: [u8]) -> [u8]? {
+  claim result == plain_dollar_tag(rest)
+
   if rest.size < 2 or rest[0] != '$' or rest[1].is_digit() { return none }
 
   var at = 1
@@ -58,10 +47,15 @@ pub fn dollar_tag(rest: [u8]) -> [u8]? {
 // runs to the end of the text.
 pub fn comment_end(text: [u8], from: Size, comment: Comment) -> Size {
   require from <= text.size, comment.open.size > 0, comment.close.size > 0
+  claim result == plain_comment_end(text, from, 1, comment)
   claim from <= result <= text.size
 
   var at = from, depth = 1
   while at < text.size {
+    invariant depth > 0 and at <= text.size
+    invariant plain_comment_end(text, at, depth, comment)
+      == plain_comment_end(text, from, 1, comment)
+
     rest = text[at..]
     if comment.ends_at_return and rest[0] == '\r' { return at + 1 }
 
