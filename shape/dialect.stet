@@ -20,6 +20,9 @@ pub type Dialect {
   word_bytes: [Bool; 256],
 } where openers.size == 256 and operators.size == 256
   claim every row in rows_of(@conventions) { is_usable(row, @conventions) }
+  claim every list in @operators {
+    every operator in list { is_ascii_mark(operator) }
+  }
   claim every byte in 0..256 {
     @openers[byte] == rows_of(@conventions).filter(row => starts_with_byte(row, u8(byte)))
   }
@@ -129,6 +132,11 @@ fn starts_with_byte(opener: Opener, byte: u8) -> Bool {
 
 fn index_operators(operators: [Text]) -> List<List<Text>> fails InvalidConventions {
   claim if succeeds { result.size == 256 }
+  claim if succeeds {
+    every list in result {
+      every operator in list { is_ascii_mark(operator) }
+    }
+  }
 
   for operator in operators {
     check_mark(operator)
@@ -216,6 +224,7 @@ fn Opener.begins(self, rest: [u8]) -> Bool {
 // An operator never takes in the start of a comment or a quote, so #-- is # and a comment.
 internal fn Dialect.symbol_size(self, rest: [u8]) -> Size {
   require not rest.is_empty()
+  claim 0 < result <= rest.size
 
   for operator in @operators[rest[0]] {
     if rest.starts_with(operator) and every at in 1..operator.size { not @has_mark(rest[at..]) } {

@@ -2,7 +2,99 @@
 // it, and none of the indexes that a Dialect keeps.
 
 import ./conventions { Comment, Conventions, Quote }
-import ./dialect { Opener }
+import ./dialect { Dialect, Opener }
+import ./scan { Lexeme, bare }
+
+// The lexemes from `at` on. `continued` is the row of a string that the next one may continue, and
+// `code_close` is the mark that ends a comment which holds code, if `at` is inside one.
+pub spec fn plain_scan(
+  text: [u8],
+  at: Int,
+  continued: Quote?,
+  code_close: [u8]?,
+  dialect: Dialect,
+) -> [Lexeme] {
+  require 0 <= at <= text.size <= 1 << 48
+  require if continued is some(row) { row.close.size > 0 }
+  require if code_close is some(close) { close.size > 0 }
+  decreases text.size - at
+
+  if at == text.size { return [] }
+  if code_close is some(close) and text[at..].starts_with(close) {
+    return plain_scan(text, at + close.size, continued, none, dialect)
+  }
+
+  if text[at] is ' ' | '\t' | '\n' | 11 | 12 | '\r' {
+    return plain_scan(text, at + 1, continued, code_close, dialect)
+  }
+
+  match row_at(dialect.conventions, text[at..]) {
+    some(:comment(comment)) if comment.holds == :code =>
+      plain_scan(text, at + comment.open.size, continued, comment.close.bytes, dialect)
+    some(:comment(comment)) => {
+      end = plain_comment_end(text, at + comment.open.size, 1, comment)
+      plain_scan(text, end, continued, code_close, dialect)
+    }
+    some(:quote(quote)) => {
+      row = row_to_follow(quote, continued)
+      lexeme = plain_quoted(text, at, at + quote.open.size, row)
+      next = if row.can_continue { some(row) } else { none }
+      unless_in_code(lexeme, code_close) + plain_scan(text, lexeme.end, next, code_close, dialect)
+    }
+    none => {
+      lexeme = plain_unquoted(text, at, dialect)
+      unless_in_code(lexeme, code_close) + plain_scan(text, lexeme.end, none, code_close, dialect)
+    }
+  }
+}
+
+pub spec fn unless_in_code(lexeme: Lexeme, code_close: [u8]?) -> [Lexeme] {
+  if code_close is none { [lexeme] } else { [] }
+}
+
+spec fn row_to_follow(quote: Quote, continued: Quote?) -> Quote {
+  row = continued else return quote
+  if row.close == quote.open and row.holds == quote.holds { row } else { quote }
+}
+
+pub spec fn plain_quoted(text: [u8], start: Int, contents: Int, quote: Quote) -> Lexeme {
+  opaque
+
+  require 0 <= start <= contents <= text.size <= 1 << 48, quote.close.size > 0
+  claim result.start == start and contents <= result.end <= text.size
+
+  match plain_quote_end(text, contents, quote) {
+    some(end) if quote.holds == :name => Lexeme { kind: :quoted_name, start, end }
+    some(end) => Lexeme { kind: :string, start, end }
+    none => Lexeme { kind: :unclosed, start, end: text.size }
+  }
+}
+
+// A dollar quote ends where its tag first comes again. Anything else is left to the scanner's own
+// `bare`, whose claims say that it takes in no string.
+pub spec fn plain_unquoted(text: [u8], start: Int, dialect: Dialect) -> Lexeme {
+  opaque
+
+  require 0 <= start < text.size <= 1 << 48
+  claim result.start == start and start < result.end <= text.size
+
+  tag = tag_at(dialect.conventions, text[start..]) else return bare(text, start, dialect)
+  match text[start + tag.size..].find_bytes(tag) {
+    some(size) => Lexeme { kind: :string, start, end: start + tag.size + size + tag.size }
+    none => Lexeme { kind: :unclosed, start, end: text.size }
+  }
+}
+
+pub spec fn tag_at(conventions: Conventions, rest: [u8]) -> [u8]? {
+  if conventions.has_dollar_quotes { plain_dollar_tag(rest) } else { none }
+}
+
+pub spec fn opens_string(conventions: Conventions, rest: [u8]) -> Bool {
+  match row_at(conventions, rest) {
+    some(row) => row is :quote(quote) and quote.holds == :string
+    none => tag_at(conventions, rest) is not none
+  }
+}
 
 // The table's quotes and comments, without those that were replaced.
 pub spec fn rows_of(conventions: Conventions) -> [Opener] { current_rows(all_rows(conventions)) }

@@ -1,7 +1,8 @@
 // Splits a statement into lexemes, and drops its white space and comments.
 
-import ./conventions { Quote }
-import ./dialect { Dialect }
+import ./conventions { Conventions, Quote }
+import ./dialect { Dialect, is_ascii_mark }
+import ./meaning { opens_string, plain_quoted, plain_scan, plain_unquoted, unless_in_code }
 import ./quotes { comment_end, dollar_tag, quote_end }
 
 // An unclosed quote is never a name, since there may be strings in the text that it takes in.
@@ -10,55 +11,98 @@ pub type Kind = word | quoted_name | symbol | number | string | parameter | uncl
 pub data Lexeme { kind: Kind, start: Size, end: Size }
 
 pub fn scan(text: [u8], dialect: Dialect) -> List<Lexeme> {
+  // It follows the table, and drops nothing but white space and comments.
+  claim result == plain_scan(text, 0, none, none, dialect)
+
   // No word or symbol has a byte in common with a string.
   claim is_in_order(result, text.size)
-  claim every lexeme in result { hides_string(lexeme, text, dialect) }
+  claim every lexeme in result { hides_string(lexeme, text, dialect.conventions) }
 
-  var lexemes = List<Lexeme>(), at: Size = 0
-  var continued: read Quote? = none  // The row of the last lexeme, if that string can continue.
-  var code_close: Str? = none        // Inside a comment that holds code, the mark that ends it.
-  while at < text.size {
-    invariant at <= text.size and is_in_order(lexemes, at)
+  var lexemes = List<Lexeme>(), scanner = Scanner { text, dialect }
+  while scanner.at < text.size {
+    invariant scanner.text == text and identical(scanner.dialect, dialect)
+    invariant is_in_order(lexemes, scanner.at)
+    invariant every lexeme in lexemes { hides_string(lexeme, text, dialect.conventions) }
+    invariant lexemes + scanner.remaining() == plain_scan(text, 0, none, none, dialect)
 
-    if code_close is some(close) and text[at..].starts_with(close) {
-      at += close.size
-      code_close = none
-      continue
-    }
-
-    if is_white_space(text[at]) {
-      at += 1
-      continue
-    }
-
-    lexeme = match dialect.opener(text[at..]) {
-      some(:comment(comment)) => {
-        at += comment.open.size
-        if comment.holds == :code {
-          code_close = comment.close
-        } else {
-          at = comment_end(text, at, comment)
-        }
-
-        continue
-      }
-      some(:quote(quote)) => if continued is some(row) and continues(quote, row) {
-        quoted(text, at, at + quote.open.size, row)
-      } else {
-        continued = if quote.can_continue { quote } else { none }
-        quoted(text, at, at + quote.open.size, quote)
-      }
-      none => {
-        continued = none
-        unquoted(text, at, dialect)
-      }
-    }
-
-    if code_close is none { lexemes.push(lexeme) }
-    at = lexeme.end
+    if scanner.step() is some(lexeme) { lexemes.push(lexeme) }
   }
 
   lexemes
+}
+
+type Scanner {
+  text: [u8],
+  dialect: read Dialect,
+  at: Size = 0,
+  continued: read Quote? = none,  // The row of the last lexeme, if that string can continue.
+  code_close: Str? = none,        // Inside a comment that holds code, the mark that ends it.
+} where at <= text.size
+  claim if @continued is some(row) { row.can_continue and is_ascii_mark(row.close) }
+  claim if @code_close is some(close) { is_ascii_mark(close) }
+
+spec fn Scanner.remaining(self) -> [Lexeme] {
+  plain_scan(@text, @at, @continued, @code_close, @dialect)
+}
+
+// Moves past a lexeme, a space, a comment, or one of the marks of a comment that holds code.
+fn Scanner.step(edit self) -> Lexeme? {
+  require @at < @text.size
+  claim @at > old @at and @text == old @text and identical(@dialect, old @dialect)
+  claim match result {
+    some(lexeme) => (old self).remaining() == [lexeme] + @remaining()
+    none => (old self).remaining() == @remaining()
+  }
+
+  claim if result is some(lexeme) {
+    lexeme.start == old @at
+      and lexeme.end == @at
+      and hides_string(lexeme, @text, @dialect.conventions)
+  }
+
+  (text, at) = (@text, @at)
+  if @code_close is some(close) and text[at..].starts_with(close) {
+    @at += close.size
+    @code_close = none
+    return none
+  }
+
+  if is_white_space(text[at]) {
+    @at += 1
+    return none
+  }
+
+  lexeme = match @dialect.opener(text[at..]) {
+    some(:comment(comment)) => {
+      @at += comment.open.size
+      if comment.holds == :code {
+        @code_close = comment.close
+      } else {
+        @at = comment_end(text, @at, comment)
+      }
+
+      return none
+    }
+    some(:quote(quote)) => if @continued is some(row) and continues(quote, row) {
+      quoted(text, at, at + quote.open.size, row)
+    } else {
+      @continued = if quote.can_continue { quote } else { none }
+      quoted(text, at, at + quote.open.size, quote)
+    }
+    none => {
+      @continued = none
+      unquoted(text, at, @dialect)
+    }
+  }
+
+  @at = lexeme.end
+  prove (old self).remaining()
+      == unless_in_code(lexeme, @code_close)
+        + plain_scan(text, lexeme.end, @continued, @code_close, @dialect) by {
+    unfold plain_scan(text, at, old @continued, @code_close, @dialect) 1
+  }
+
+  if @code_close is none { lexeme } else { none }
 }
 
 spec fn is_in_order(lexemes: [Lexeme], end: Int) -> Bool {
@@ -67,11 +111,9 @@ spec fn is_in_order(lexemes: [Lexeme], end: Int) -> Bool {
 }
 
 // What begins with a string's opening mark is never a word, a name or a symbol.
-spec fn hides_string(lexeme: Lexeme, text: [u8], dialect: Dialect) -> Bool {
-  lexeme.start <= text.size and match dialect.opener(text[lexeme.start..]) {
-    some(:quote(quote)) if quote.holds == :string => lexeme.kind is :string | :unclosed
-    else => true
-  }
+spec fn hides_string(lexeme: Lexeme, text: [u8], conventions: Conventions) -> Bool {
+  lexeme.start <= text.size
+    and (lexeme.kind is :string | :unclosed or not opens_string(conventions, text[lexeme.start..]))
 }
 
 fn continues(quote: Quote, row: Quote) -> Bool {
@@ -81,6 +123,9 @@ fn continues(quote: Quote, row: Quote) -> Bool {
 fn is_white_space(byte: u8) -> Bool { byte is ' ' | '\t'..='\r' }
 
 fn quoted(text: [u8], start: Size, contents: Size, quote: Quote) -> Lexeme {
+  require start <= contents <= text.size, quote.close.size > 0
+  claim result == plain_quoted(text, start, contents, quote)
+
   // A string is never taken for a name, and a quote that isn't closed takes all that's left.
   claim if quote.holds == :string { result.kind is :string | :unclosed }
   claim result.start == start and match quote_end(text, contents, quote) {
@@ -96,6 +141,7 @@ fn quoted(text: [u8], start: Size, contents: Size, quote: Quote) -> Lexeme {
 // Reads a lexeme that doesn't begin with one of the table's opening marks.
 fn unquoted(text: [u8], start: Size, dialect: Dialect) -> Lexeme {
   require start < text.size
+  claim result == plain_unquoted(text, start, dialect)
 
   if dialect.conventions.has_dollar_quotes and dollar_tag(text[start..]) is some(tag) {
     contents = start + tag.size
@@ -103,6 +149,16 @@ fn unquoted(text: [u8], start: Size, dialect: Dialect) -> Lexeme {
       else return Lexeme { kind: :unclosed, start, end: text.size }
     return Lexeme { kind: :string, start, end: contents + size + tag.size }
   }
+
+  bare(text, start, dialect)
+}
+
+// Reads a number, a parameter, a word or a symbol.
+pub fn bare(text: [u8], start: Size, dialect: Dialect) -> Lexeme {
+  require start < text.size
+  claim never panics
+  claim terminates
+  claim result.start == start and start < result.end <= text.size
 
   if number_end(text, start) is some(end) and not is_in_name(text, start, end, dialect) {
     return Lexeme { kind: :number, start, end }
