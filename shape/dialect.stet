@@ -1,7 +1,7 @@
 // A table of conventions that has been checked, and indexed for scanning.
 
 import ./conventions { Comment, Conventions, Keyword, Quote }
-import ./meaning { current_rows, longest_row, opens, row_at, rows_of }
+import ./meaning { current_rows, has_mark, is_in_any_name, longest_row, opens, row_at, rows_of }
 import ./quotes { dollar_tag }
 
 pub type Dialect {
@@ -20,6 +20,9 @@ pub type Dialect {
   word_bytes: [Bool; 256],
 } where openers.size == 256 and operators.size == 256
   claim every row in rows_of(@conventions) { is_usable(row, @conventions) }
+  claim every byte in 0..256 {
+    @word_bytes[byte] == (is_in_any_name(u8(byte)) or @conventions.name_symbols.bytes.has(u8(byte)))
+  }
   claim every list in @operators {
     every operator in list { is_ascii_mark(operator) }
   }
@@ -225,6 +228,7 @@ fn Opener.begins(self, rest: [u8]) -> Bool {
 internal fn Dialect.symbol_size(self, rest: [u8]) -> Size {
   require not rest.is_empty()
   claim 0 < result <= rest.size
+  claim every at in 1..result { not has_mark(@conventions, rest[at..]) }
 
   for operator in @operators[rest[0]] {
     if rest.starts_with(operator) and every at in 1..operator.size { not @has_mark(rest[at..]) } {

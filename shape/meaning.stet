@@ -89,6 +89,10 @@ pub spec fn tag_at(conventions: Conventions, rest: [u8]) -> [u8]? {
   if conventions.has_dollar_quotes { plain_dollar_tag(rest) } else { none }
 }
 
+pub spec fn has_mark(conventions: Conventions, rest: [u8]) -> Bool {
+  row_at(conventions, rest) is not none or tag_at(conventions, rest) is not none
+}
+
 pub spec fn opens_string(conventions: Conventions, rest: [u8]) -> Bool {
   match row_at(conventions, rest) {
     some(row) => row is :quote(quote) and quote.holds == :string

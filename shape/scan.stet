@@ -2,7 +2,9 @@
 
 import ./conventions { Conventions, Quote }
 import ./dialect { Dialect, is_ascii_mark }
-import ./meaning { opens_string, plain_quoted, plain_scan, plain_unquoted, unless_in_code }
+import ./meaning {
+  has_mark, is_in_any_name, opens_string, plain_quoted, plain_scan, plain_unquoted, unless_in_code,
+}
 import ./quotes { comment_end, dollar_tag, quote_end }
 
 // An unclosed quote is never a name, since there may be strings in the text that it takes in.
@@ -17,12 +19,14 @@ pub fn scan(text: [u8], dialect: Dialect) -> List<Lexeme> {
   // No word or symbol has a byte in common with a string.
   claim is_in_order(result, text.size)
   claim every lexeme in result { hides_string(lexeme, text, dialect.conventions) }
+  claim every lexeme in result { misses_no_mark(lexeme, text, dialect.conventions) }
 
   var lexemes = List<Lexeme>(), scanner = Scanner { text, dialect }
   while scanner.at < text.size {
     invariant scanner.text == text and identical(scanner.dialect, dialect)
     invariant is_in_order(lexemes, scanner.at)
     invariant every lexeme in lexemes { hides_string(lexeme, text, dialect.conventions) }
+    invariant every lexeme in lexemes { misses_no_mark(lexeme, text, dialect.conventions) }
     invariant lexemes + scanner.remaining() == plain_scan(text, 0, none, none, dialect)
 
     if scanner.step() is some(lexeme) { lexemes.push(lexeme) }
@@ -59,6 +63,8 @@ fn Scanner.step(edit self) -> Lexeme? {
       and lexeme.end == @at
       and hides_string(lexeme, @text, @dialect.conventions)
   }
+
+  claim if result is some(lexeme) { misses_no_mark(lexeme, @text, @dialect.conventions) }
 
   (text, at) = (@text, @at)
   if @code_close is some(close) and text[at..].starts_with(close) {
@@ -116,6 +122,31 @@ spec fn hides_string(lexeme: Lexeme, text: [u8], conventions: Conventions) -> Bo
     and (lexeme.kind is :string | :unclosed or not opens_string(conventions, text[lexeme.start..]))
 }
 
+// Outside quotes, a lexeme only runs over an opening mark that begins like more of the same word or
+// number, as LIKE'a' runs over E'.
+spec fn misses_no_mark(lexeme: Lexeme, text: [u8], conventions: Conventions) -> Bool {
+  opaque
+
+  lexeme.end <= text.size
+    and (lexeme.kind is :string | :unclosed | :quoted_name
+      or every at in lexeme.start + 1..lexeme.end {
+        may_go_on(lexeme.kind, text[at], conventions) or not has_mark(conventions, text[at..])
+      })
+}
+
+spec fn may_go_on(kind: Kind, byte: u8, conventions: Conventions) -> Bool {
+  names_have_dollars = conventions.name_symbols.has('$') or conventions.variable_marks.has('$')
+  match kind {
+    :word | :parameter => is_in_any_name(byte) or (byte == '$' and names_have_dollars)
+    :number => is_in_number(byte)
+    else => false
+  }
+}
+
+spec fn is_in_number(byte: u8) -> Bool {
+  byte is '0'..='9' | 'a'..='z' | 'A'..='Z' | '_' | '.' | '+' | '-'
+}
+
 fn continues(quote: Quote, row: Quote) -> Bool {
   quote.open == row.close and quote.holds == row.holds
 }
@@ -125,6 +156,7 @@ fn is_white_space(byte: u8) -> Bool { byte is ' ' | '\t'..='\r' }
 fn quoted(text: [u8], start: Size, contents: Size, quote: Quote) -> Lexeme {
   require start <= contents <= text.size, quote.close.size > 0
   claim result == plain_quoted(text, start, contents, quote)
+  claim result.kind is :string | :unclosed | :quoted_name
 
   // A string is never taken for a name, and a quote that isn't closed takes all that's left.
   claim if quote.holds == :string { result.kind is :string | :unclosed }
@@ -142,6 +174,7 @@ fn quoted(text: [u8], start: Size, contents: Size, quote: Quote) -> Lexeme {
 fn unquoted(text: [u8], start: Size, dialect: Dialect) -> Lexeme {
   require start < text.size
   claim result == plain_unquoted(text, start, dialect)
+  claim misses_no_mark(result, text, dialect.conventions)
 
   if dialect.conventions.has_dollar_quotes and dollar_tag(text[start..]) is some(tag) {
     contents = start + tag.size
@@ -159,6 +192,7 @@ pub fn bare(text: [u8], start: Size, dialect: Dialect) -> Lexeme {
   claim never panics
   claim terminates
   claim result.start == start and start < result.end <= text.size
+  claim misses_no_mark(result, text, dialect.conventions)
 
   if number_end(text, start) is some(end) and not is_in_name(text, start, end, dialect) {
     return Lexeme { kind: :number, start, end }
@@ -177,6 +211,9 @@ pub fn bare(text: [u8], start: Size, dialect: Dialect) -> Lexeme {
 }
 
 fn word_end(text: [u8], from: Size, dialect: Dialect) -> Size {
+  require from <= text.size
+  claim from <= result <= text.size and every at in from..result { dialect.is_word_byte(text[at]) }
+
   var at = from
   while at < text.size and dialect.is_word_byte(text[at]) { at += 1 }
   at
@@ -197,6 +234,9 @@ fn parameter_end(text: [u8], start: Size, dialect: Dialect) -> Size? {
 // Reads 12, 1_000, 1.5, 1., .5, 1e-9, 0x1F, 0o17 or 0b11. A sign is a lexeme of its own.
 fn number_end(text: [u8], start: Size) -> Size? {
   require start < text.size
+  claim if result is some(end) {
+    start < end <= text.size and every at in start..end { is_in_number(text[at]) }
+  }
 
   if text[start] == '0'
       and text.get(start + 1) is some(letter)
@@ -226,6 +266,10 @@ table radix_of(letter: u8) -> Radix? {
 
 // An underscore counts if it's between two digits.
 fn digits_end(text: [u8], from: Size, radix: Radix) -> Size {
+  require from <= text.size
+  claim from <= result <= text.size
+    and every at in from..result { text[at] < 128 and is_in_any_name(text[at]) }
+
   var at = from
   while is_digit_at(text, at, radix) {
     at += if text.get(at + 1) == '_' and is_digit_at(text, at + 2, radix) { 2 } else { 1 }
