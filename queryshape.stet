@@ -7,7 +7,9 @@ import ./shape/conventions
 import ./shape/dialect as dialects
 import ./shape/line { write_line }
 import ./shape/lists { collapse }
-import ./shape/tokens { read_tokens }
+import ./shape/scan { scan }
+import ./shape/tokens { Token, read_tokens }
+import ./shape/values { conceal, values_of }
 
 pub type Conventions = conventions.Conventions
 pub type Quote = conventions.Quote
@@ -19,8 +21,8 @@ pub type InvalidConventions = dialects.InvalidConventions
 pub type Keyword = conventions.Keyword
 pub type Usage = conventions.Usage
 pub type Role = conventions.Role
-pub type Value = tokens.Value
-pub type ValueKind = tokens.ValueKind
+pub type Value = values.Value
+pub type ValueKind = values.ValueKind
 
 pub data Fingerprint {
   // The statement's shape, to group by.
@@ -32,10 +34,16 @@ pub data Fingerprint {
 
 // Returns the shape of a statement, which needn't be valid or complete.
 pub fn fingerprint(statement: Str, dialect: Dialect) -> Fingerprint {
-  (all_tokens, values) = read_tokens(statement, dialect)
-  var shape = rename_aliases(collapse(all_tokens, dialect.folds_names()))
+  lexemes = scan(statement, dialect)
+  (tokens, fates) = read_tokens(conceal(statement, lexemes), dialect)
+  line = line_of(tokens, dialect.folds_names())
+  Fingerprint { line, values: values_of(statement, lexemes, fates) }
+}
+
+fn line_of(take tokens: List<Token>, folds_names: Bool) -> Text {
+  var shape = rename_aliases(collapse(tokens, folds_names))
 
   // Items that only differed in how they wrote an alias are now repeats too.
-  if shape.any(token => token.kind is :alias(_)) { shape = collapse(shape, dialect.folds_names()) }
-  Fingerprint { line: write_line(shape, dialect.folds_names()), values }
+  if shape.any(token => token.kind is :alias(_)) { shape = collapse(shape, folds_names) }
+  write_line(shape, folds_names)
 }

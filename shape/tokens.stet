@@ -1,18 +1,9 @@
-// Turns lexemes into tokens, and takes the values out. This is the last step that sees the
-// statement, so no later one can show a value.
+// Turns pieces into tokens, with a marker in place of each value.
 
 import ./conventions { Role, Usage }
 import ./dialect { Dialect }
 import ./places { Place }
-import ./scan { Lexeme, scan }
-
-// Something that was taken out of a statement. `text` is as it was written, with its quotes. A
-// number has a minus in front if the signs that it absorbed make it negative.
-pub data Value { kind: ValueKind, text: Text }
-
-// A `constant` is a keyword such as NULL. `unclosed` is a quote of any kind that runs to the end of
-// the statement.
-pub type ValueKind = string | number | constant | parameter | unclosed
+import ./values { Fate, Piece }
 
 pub data Token {
   kind: Kind,
@@ -44,7 +35,6 @@ pub fn Token.may_be_name(self) -> Bool { @kind is :name | :quoted_name | :keywor
 
 type Reader {
   tokens: List<Token> = [],
-  values: List<Value> = [],
   place: Place = :operand,     // Where the next token stands.
   brackets: List<Place> = [],  // Where each bracket that's still open stood.
   scratch: List<u8> = [],
@@ -67,61 +57,68 @@ spec fn Reader.knows_subtractions(self) -> Bool {
     }
 }
 
-pub fn read_tokens(statement: Str, dialect: Dialect) -> (List<Token>, List<Value>) {
+// Returns the tokens, and what became of each piece.
+pub fn read_tokens(pieces: [Piece], dialect: Dialect) -> (List<Token>, List<Fate>) {
   // A token's text is a marker, or else a whole word, quoted name or symbol.
-  claim every token in result.0 {
-    may_be_shown(token.text, statement, scan(statement, dialect))
-  }
+  claim every token in result.0 { may_be_shown(token.text, pieces) }
 
   // Each marker has its value.
-  claim result.0.count(token => token.kind == :marker) == result.1.size
+  claim result.1.size == pieces.size
+  claim result.0.count(token => token.kind == :marker) == result.1.count(fate => fate != :kept)
+  claim every at in 0..pieces.size { can_become(pieces[at], result.1[at]) }
 
-  lexemes = scan(statement, dialect)
   var reader = Reader {}
-  reader.tokens.reserve(lexemes.size)
-  for lexeme in lexemes {
+  reader.tokens.reserve(pieces.size)
+  var fates = List<Fate>()
+  fates.reserve(pieces.size)
+  for done, piece in pieces {
     invariant reader.knows_subtractions()
-    invariant every token in reader.tokens { may_be_shown(token.text, statement, lexemes) }
-    invariant reader.tokens.count(token => token.kind == :marker) == reader.values.size
+    invariant every token in reader.tokens { may_be_shown(token.text, pieces) }
+    invariant reader.tokens.count(token => token.kind == :marker)
+      == fates.count(fate => fate != :kept)
+    invariant fates.size == done and every at in 0..done { can_become(pieces[at], fates[at]) }
 
-    text = statement[lexeme.start..lexeme.end]
-    match lexeme.kind {
-      :string => reader.add_value(:string, text)
-      :unclosed => reader.add_value(:unclosed, text)
-      :parameter => reader.add_value(:parameter, text)
-      :number => reader.add_number(text)
-      :word => reader.add_word(text, dialect)
-      :quoted_name => reader.add(:quoted_name, text, reader.place.after_operand())
-      :symbol => reader.add_symbol(text)
-    }
+    fates.push(match piece {
+      :value => reader.add_marker()
+      :number => reader.add_number()
+      :word(text) => reader.add_word(text, dialect)
+      :quoted_name(text) => reader.add(:quoted_name, text, reader.place.after_operand())
+      :symbol(text) => reader.add_symbol(text)
+    })
   }
 
   while reader.tokens.last()?.kind == :semicolon { _ = reader.tokens.pop() }
 
-  (take reader.tokens, take reader.values)
+  (take reader.tokens, fates)
 }
 
-spec fn may_be_shown(text: Str, statement: Str, lexemes: [Lexeme]) -> Bool {
-  text == "?" or any lexeme in lexemes {
-    lexeme.kind is :word | :quoted_name | :symbol
-      and statement.slice(lexeme.start, lexeme.end) == text
+spec fn may_be_shown(text: Str, pieces: [Piece]) -> Bool {
+  text == "?" or any piece in pieces {
+    piece is :word(shown) | :quoted_name(shown) | :symbol(shown) and shown == text
   }
 }
 
-fn Reader.add(edit self, kind: Kind, text: Str, next: Place, role: Role = :other) {
+spec fn can_become(piece: Piece, fate: Fate) -> Bool {
+  match piece {
+    :value => fate == :taken
+    :number => fate != :kept
+    :word(_) => fate != :negated
+    :quoted_name(_) | :symbol(_) => fate == :kept
+  }
+}
+
+fn Reader.add(edit self, kind: Kind, text: Str, next: Place, role: Role = :other) -> Fate {
   from text
 
   @tokens.push(Token { kind, text, place: @place, role })
   @place = next
+  if kind == :marker { :taken } else { :kept }
 }
 
-fn Reader.add_value(edit self, kind: ValueKind, take text: Text) {
-  @add(:marker, "?", @place.after_operand())
-  @values.push(Value { kind, text })
-}
+fn Reader.add_marker(edit self) -> Fate { @add(:marker, "?", @place.after_operand()) }
 
 // Every sign is absorbed, since x = - -5 and x = - 5 differ only in a value.
-fn Reader.add_number(edit self, digits: Str) {
+fn Reader.add_number(edit self) -> Fate {
   proved require @knows_subtractions()
   claim @knows_subtractions()
 
@@ -140,23 +137,24 @@ fn Reader.add_number(edit self, digits: Str) {
     _ = @tokens.pop()
   }
 
-  @add_value(:number, if is_negative { "-{digits}" } else { digits })
+  _ = @add_marker()
+  if is_negative { :negated } else { :taken }
 }
 
-fn Reader.add_word(edit self, text: Str, dialect: Dialect) {
+fn Reader.add_word(edit self, text: Str, dialect: Dialect) -> Fate {
   from text
 
   // After a dot, even a reserved word is a name, as in t.order.
   found = if @tokens.last()?.kind == :dot { none } else { dialect.keyword(text, edit @scratch) }
   keyword = found else return @add(:name, text, @place.after_operand())
   match keyword.usage {
-    :constant if @place.takes_constant() => @add_value(:constant, text)
+    :constant if @place.takes_constant() => @add_marker()
     :infix if @place.wants_operand => @add(:keyword(:name), text, @place.after_operand())
     usage => @add(:keyword(usage), text, @place.after_keyword(usage), keyword.role)
   }
 }
 
-fn Reader.add_symbol(edit self, text: Str) {
+fn Reader.add_symbol(edit self, text: Str) -> Fate {
   from text
 
   kind = symbol_kind(text)
