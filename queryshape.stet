@@ -7,9 +7,10 @@ import ./shape/conventions
 import ./shape/dialect as dialects
 import ./shape/line { write_line }
 import ./shape/lists { collapse }
+import ./shape/meaning { plain_scan }
 import ./shape/scan { scan }
 import ./shape/tokens { Token, read_tokens }
-import ./shape/values { conceal, values_of }
+import ./shape/values { Piece, conceal, hidden_texts, is_verbatim, values_of }
 
 pub type Conventions = conventions.Conventions
 pub type Quote = conventions.Quote
@@ -34,13 +35,27 @@ pub data Fingerprint {
 
 // Returns the shape of a statement, which needn't be valid or complete.
 pub fn fingerprint(statement: Str, dialect: Dialect) -> Fingerprint {
+  // The line comes from the concealed statement alone.
+  claim result.line == line_of(conceal(statement, scan(statement, dialect)), dialect)
+
+  // It has no line break, nor any other of ASCII's control characters.
+  claim every byte in result.line.bytes { byte >= ' ' and byte != 127 }
+
+  // Every string and parameter comes back, as it was written and in order.
+  claim result.values.filter(is_verbatim).map(value => value.text.bytes)
+    == hidden_texts(plain_scan(statement, 0, none, none, dialect), statement)
+
   lexemes = scan(statement, dialect)
   (tokens, fates) = read_tokens(conceal(statement, lexemes), dialect)
-  line = line_of(tokens, dialect.folds_names())
+  line = write_shape(tokens, dialect.folds_names())
   Fingerprint { line, values: values_of(statement, lexemes, fates) }
 }
 
-fn line_of(take tokens: List<Token>, folds_names: Bool) -> Text {
+internal fn line_of(pieces: [Piece], dialect: Dialect) -> Text {
+  write_shape(read_tokens(pieces, dialect).0, dialect.folds_names())
+}
+
+fn write_shape(take tokens: List<Token>, folds_names: Bool) -> Text {
   var shape = rename_aliases(collapse(tokens, folds_names))
 
   // Items that only differed in how they wrote an alias are now repeats too.

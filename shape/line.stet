@@ -4,6 +4,7 @@ import ./tokens { Token }
 
 pub fn write_line(tokens: [Token], folds_names: Bool) -> Text {
   claim not result.has('\n') and not result.has('\r')
+  claim every byte in result.bytes { byte >= ' ' and byte != 127 }
 
   var line = ""
   line.reserve(tokens.sum(token => token.text.size + 1))

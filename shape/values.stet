@@ -50,11 +50,16 @@ pub spec fn text_of(lexeme: Lexeme, statement: [u8]) -> [u8] {
 
 pub fn values_of(statement: Str, lexemes: [Lexeme], fates: [Fate]) -> List<Value> {
   require fates.size == lexemes.size
+  proved require every at, lexeme in lexemes { not is_hidden(lexeme) or fates[at] == :taken }
   claim result.size == fates.count(fate => fate != :kept)
+  claim result.filter(is_verbatim).map(value => value.text.bytes)
+    == hidden_texts(lexemes, statement)
 
   var values = List<Value>()
   for at, lexeme in lexemes {
     invariant values.size == fates[..at].count(fate => fate != :kept)
+    invariant values.filter(is_verbatim).map(value => value.text.bytes)
+      == hidden_texts(lexemes[..at], statement)
 
     if fates[at] == :kept { continue }
 
@@ -71,4 +76,13 @@ pub fn values_of(statement: Str, lexemes: [Lexeme], fates: [Fate]) -> List<Value
   }
 
   values
+}
+
+// A number may gain a sign, and a constant is only a value in some places.
+pub spec fn is_verbatim(value: Value) -> Bool { value.kind is :string | :unclosed | :parameter }
+
+spec fn is_hidden(lexeme: Lexeme) -> Bool { lexeme.kind is :string | :unclosed | :parameter }
+
+pub spec fn hidden_texts(lexemes: [Lexeme], statement: [u8]) -> [[u8]] {
+  lexemes.filter(is_hidden).map(lexeme => text_of(lexeme, statement))
 }
