@@ -2,7 +2,26 @@
 
 import ./tokens { Token }
 
-pub data Outline { mentions: List<Mention>, queries: List<Query> }
+pub type Outline { pub readonly mentions: List<Mention>, pub readonly queries: List<Query> }
+  claim are_linked(@mentions, @queries)
+
+// Each number that a mention or a query holds leads to another one.
+spec fn are_linked(mentions: [Mention], queries: [Query]) -> Bool {
+  has_tables(mentions)
+    and (every mention in mentions { mention.query < queries.size })
+    and every number, query in queries { not (query.parent is some(parent) and parent >= number) }
+}
+
+pub spec fn has_tables(mentions: [Mention]) -> Bool {
+  every mention in mentions {
+    not (mention.use is :table_alias(some(table)) and table >= mentions.size)
+  }
+}
+
+pub spec fn are_in_order(mentions: [Mention], end: Int) -> Bool {
+  (every mention in mentions { mention.at < end })
+    and every i in 1..mentions.size { mentions[i - 1].at <= mentions[i].at }
+}
 
 pub data Mention {
   at: Size,
@@ -68,8 +87,18 @@ type Walker {
   queries: List<Query>,
   qualifying_keywords: List<Str> = [],  // Each appears once, so the table limits their number.
 }
+  claim are_linked(@mentions, @queries) and @queries.size > 0
+  claim @frame.fits(@mentions.size, @queries.size)
+    and every frame in @outer { frame.fits(@mentions.size, @queries.size) }
+
+spec fn Frame.fits(self, mentions: Int, queries: Int) -> Bool {
+  @query < queries and not (@table is some(table) and table >= mentions)
+}
 
 pub fn outline_of(tokens: [Token]) -> Outline {
+  claim never panics
+  claim are_in_order(result.mentions, tokens.size)
+
   // The first query stands for whatever is outside the others.
   var walker = Walker { tokens, queries: [Query { end: tokens.size }] }
   for token in tokens {
@@ -78,11 +107,20 @@ pub fn outline_of(tokens: [Token]) -> Outline {
     }
   }
 
-  for at in 0..tokens.size { walker.visit(at) }
+  for at in 0..tokens.size {
+    invariant identical(walker.tokens, tokens) and are_in_order(walker.mentions, at)
+
+    walker.visit(at)
+  }
+
   Outline { mentions: take walker.mentions, queries: take walker.queries }
 }
 
 fn Walker.visit(edit self, at: Size) {
+  require at < @tokens.size
+  claim identical(@tokens, old @tokens)
+  claim if are_in_order(old @mentions, at) { are_in_order(@mentions, at + 1) }
+
   match @tokens[at].kind {
     :open => @open(at)
     :close => if @outer.pop() is some(frame) {
@@ -163,6 +201,8 @@ fn Walker.end_query(edit self, at: Size) {
 }
 
 fn Walker.mention(edit self, at: Size, use: Use) {
+  proved require not (use is :table_alias(some(table)) and table >= @mentions.size)
+
   is_nested = @frame.contents == :expression
   @mentions.push(Mention { at, use, query: @frame.query, clause: @frame.clause, is_nested })
 }
@@ -184,8 +224,8 @@ fn Walker.visit_word(edit self, at: Size) {
       return
     }
 
-    @frame.table = @mentions.size
     @mention(at, :table)
+    @frame.table = @mentions.size - 1
     @frame.clause = :after_table
   } else if @use_in_expression(at) is some(use) {
     @mention(at, use)
