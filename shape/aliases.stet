@@ -1,10 +1,13 @@
 // Gives aliases standard names, in order of appearance.
 
-import ./outline { Mention, outline_of }
+import ./outline { Mention, are_in_order, outline_of }
 import ./references { find_column_aliases, find_table_aliases }
 import ./tokens { Alias, Letter, Token }
 
 pub fn rename_aliases(take tokens: List<Token>) -> List<Token> {
+  claim never panics
+  claim terminates
+
   outline = outline_of(tokens)
   mentions = outline.mentions
   if not mentions.any(defines_alias) { return tokens }
@@ -35,20 +38,26 @@ fn key_of(token: Token) -> Text {
 
 // Numbers the chosen mentions. A number is passed over if the statement has a real name like it.
 fn rename(edit tokens: [Token], mentions: [Mention], keys: [Text], chosen: [Bool], letter: Letter) {
+  require keys.size == mentions.size, chosen.size == mentions.size
+  proved require are_in_order(mentions, tokens.size)
+
   if not chosen.has(true) { return }
 
-  var taken = Set<Int>()
-  for token in tokens {
-    if number_in_name(token, letter) is some(number) { taken.add(number) }
-  }
+  var taken = tokens.filter_map(token => number_in_name(token, letter))
+  taken.sort()
 
-  var numbers = Map<Text, Int>(), last = 0
+  var numbers = Map<Text, Int>(), last = 0, passed = 0
   for index, mention in mentions {
+    invariant 0 <= passed <= taken.size and 0 <= last <= index + passed
+
     if not chosen[index] { continue }
 
     if not numbers.has(keys[index]) {
       last += 1
-      while taken.has(last) { last += 1 }
+      while passed < taken.size and taken[passed] <= last {
+        if taken[passed] == last { last += 1 }
+        passed += 1
+      }
     }
 
     number = numbers.get_or_insert(keys[index], last)
@@ -64,6 +73,8 @@ fn number_in_name(token: Token, letter: Letter) -> Int? {
 
 // Puts AS before each alias that was defined without it.
 fn with_every_as(tokens: [Token], mentions: [Mention]) -> List<Token> {
+  proved require are_in_order(mentions, tokens.size)
+
   var complete = List<Token>(), copied: Size = 0
   for mention in mentions {
     if not defines_alias(mention) or tokens.get(mention.at - 1)?.role == :alias { continue }

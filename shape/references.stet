@@ -2,11 +2,15 @@
 //
 // Each function takes a key for each mention, and returns a Bool for each.
 
-import ./outline { Mention, Outline, Query }
+import ./outline { Mention, Outline, Query, has_tables }
 
 // An alias is left as it was written if its name also stands for a table or a column, since
 // renaming it could put different statements in one group.
 pub fn find_table_aliases(mentions: [Mention], keys: [Text], column_aliases: [Bool]) -> List<Bool> {
+  require keys.size == mentions.size, column_aliases.size == mentions.size
+  proved require has_tables(mentions)
+  claim result.size == mentions.size
+
   var aliases = Set<Text>()
   for index, mention in mentions {
     if mention.use is :table_alias(_) { aliases.add(keys[index]) }
@@ -25,6 +29,9 @@ pub fn find_table_aliases(mentions: [Mention], keys: [Text], column_aliases: [Bo
 }
 
 fn find_aliased_tables(mentions: [Mention]) -> List<Bool> {
+  proved require has_tables(mentions)
+  claim result.size == mentions.size
+
   var has_alias = List.filled(mentions.size, false)
   for mention in mentions {
     if mention.use is :table_alias(some(table)) { has_alias[table] = true }
@@ -34,6 +41,9 @@ fn find_aliased_tables(mentions: [Mention]) -> List<Bool> {
 }
 
 pub fn find_column_aliases(outline: Outline, keys: [Text]) -> List<Bool> {
+  require keys.size == outline.mentions.size
+  claim result.size == keys.size
+
   mentions = outline.mentions
   if not mentions.any(mention => mention.use == :column_alias) {
     return List.filled(mentions.size, false)
@@ -68,12 +78,15 @@ type Columns {
 
   // For each mention, a position that a subquery has to end before if it's to supply that column.
   horizons: List<Size>,
-}
+} where keys.size == outline.mentions.size and horizons.size == keys.size
 
 // A table or a subquery that a qualifier can name, up to the end of the query that reads it.
 data Source { query_end: Size, horizon: Size }
 
 fn Columns.new(outline: Outline, keys: [Text]) -> Columns {
+  require keys.size == outline.mentions.size
+  claim result.keys.size == keys.size
+
   var columns = Columns { outline, keys, horizons: List.filled(keys.size, 0) }
   for index, mention in outline.mentions {
     key = keys[index]
@@ -132,6 +145,8 @@ fn Columns.place_columns(edit self) {
 // A column with no qualifier is taken to come from the query's own FROM. If it has none, as in
 // LATERAL (SELECT n + 1) and RETURNING n, the column can only be its parent's.
 fn Columns.query_horizons(self) -> List<Size> {
+  claim result.size == @outline.queries.size
+
   var horizons = List<Size>()
   for number, query in @outline.queries {
     horizon = if query.has_subquery or @readers.has(number) {

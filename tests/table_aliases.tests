@@ -44,6 +44,8 @@ test sqlite {
 
 test "a standard name never collides with a real one" {
   expect postgres("SELECT t1.a, x.a FROM t1, t2 x") == "SELECT t1.a, t3.a FROM t1, t2 AS t3"
+  expect postgres("SELECT 1 FROM t4, t2, T1, t2, t0, a x, b y")
+    == "SELECT ? FROM t4, t2, t1, t2, t0, a AS t3, b AS t5"
 }
 
 test "a table's alias doesn't use up a column's standard name" {
