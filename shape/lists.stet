@@ -3,10 +3,11 @@
 import ./tokens { Token }
 
 // A range of the tokens that have been kept.
-data Span { start: Size, end: Size }
+data Span { start: Size, end: Size } where start <= end
 
 // What's known about a pair of brackets that's still open, or about the statement around them.
 data Group {
+  start: Size = 0,  // The position after its opening bracket.
   is_list: Bool = false,
   item_start: Size = 0,
   last_item: Span? = none,
@@ -15,8 +16,22 @@ data Group {
 }
 
 type Collapser { kept: List<Token>, group: Group, outer: List<Group>, folds_names: Bool }
+  // Only what's inside the innermost group is ever dropped, so the others' positions stay good.
+  claim @group.item_start <= @kept.size and @group.is_sound()
+  claim every group in @outer { group.is_sound() }
+  claim every at in 0..@outer.size {
+    @outer[at].item_start <= if at + 1 < @outer.size { @outer[at + 1].start } else { @group.start }
+  }
+
+spec fn Group.is_sound(self) -> Bool {
+  (@row_start else 0) <= @start <= @item_start and @holds(@last_item) and @holds(@last_row)
+}
+
+spec fn Group.holds(self, span: Span?) -> Bool { (span?.end else @start) >= @start }
 
 pub fn collapse(take tokens: List<Token>, folds_names: Bool) -> List<Token> {
+  claim never panics
+
   if not tokens.any(token => token.role is :list | :rows) { return tokens }
 
   var collapser = Collapser { kept: [], group: Group {}, outer: [], folds_names }
@@ -52,7 +67,8 @@ fn Collapser.open(edit self, bracket: Token) {
 
   is_inner_array = bracket.text == "[" and @group.is_list and @group.item_start == @kept.size
   is_list = is_inner_array or @kept.last()?.role == :list
-  inner = Group { is_list, item_start: @kept.size + 1, row_start: @row_start() }
+  start = @kept.size + 1
+  inner = Group { start, is_list, item_start: start, row_start: @row_start() }
   @outer.push(replace(edit @group, inner))
   @kept.push(bracket)
 }
@@ -89,11 +105,15 @@ fn Collapser.end_item(edit self) {
 // Drops the tokens from `start` on, and their comma, if they repeat `previous`. Returns whichever
 // of the two is now last.
 fn Collapser.drop_repeat(edit self, previous: Span?, start: Size) -> Span {
+  require start <= @kept.size
+  proved require @group.holds(previous)
+
   if previous is some(span)
       and span.end + 1 == start
       and @kept[span.end].kind == :comma
       and look_alike(@kept[span.start..span.end], @kept[start..], @folds_names) {
     @kept.truncate(span.end)
+    @group.item_start = min(@group.item_start, span.end)
     return span
   }
 
