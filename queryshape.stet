@@ -2,6 +2,10 @@
 
 pub module
 
+// No statement and no table may stop a caller's job, or hang it.
+must not panic
+must terminate
+
 import ./shape/aliases { rename_aliases }
 import ./shape/conventions
 import ./shape/dialect as dialects
@@ -35,6 +39,9 @@ pub data Fingerprint {
 
 // Returns the shape of a statement, which needn't be valid or complete.
 pub fn fingerprint(statement: Str, dialect: Dialect) -> Fingerprint {
+  claim never panics
+  claim terminates
+
   // The line comes from the concealed statement alone.
   claim result.line == line_of(conceal(statement, scan(statement, dialect)), dialect)
 

@@ -5,9 +5,6 @@ import ./references { find_column_aliases, find_table_aliases }
 import ./tokens { Alias, Letter, Token }
 
 pub fn rename_aliases(take tokens: List<Token>) -> List<Token> {
-  claim never panics
-  claim terminates
-
   outline = outline_of(tokens)
   mentions = outline.mentions
   if not mentions.any(defines_alias) { return tokens }

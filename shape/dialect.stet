@@ -227,7 +227,7 @@ fn Opener.begins(self, rest: [u8]) -> Bool {
 // An operator never takes in the start of a comment or a quote, so #-- is # and a comment.
 internal fn Dialect.symbol_size(self, rest: [u8]) -> Size {
   require not rest.is_empty()
-  claim 0 < result <= rest.size
+  claim 0 < result <= rest.size and (result == 1 or rest[result - 1] < 128)
   claim every at in 1..result { not has_mark(@conventions, rest[at..]) }
 
   for operator in @operators[rest[0]] {

@@ -7,7 +7,7 @@ pub fn write_line(tokens: [Token], folds_names: Bool) -> Text {
   claim every byte in result.bytes { byte >= ' ' and byte != 127 }
 
   var line = ""
-  line.reserve(tokens.sum(token => token.text.size + 1))
+  line.reserve(tokens.size * 8)
   for at, token in tokens {
     if at > 0 and has_space_between(tokens[at - 1], token) { line.push(' ') }
 

@@ -30,8 +30,6 @@ spec fn Group.is_sound(self) -> Bool {
 spec fn Group.holds(self, span: Span?) -> Bool { (span?.end else @start) >= @start }
 
 pub fn collapse(take tokens: List<Token>, folds_names: Bool) -> List<Token> {
-  claim never panics
-
   if not tokens.any(token => token.role is :list | :rows) { return tokens }
 
   var collapser = Collapser { kept: [], group: Group {}, outer: [], folds_names }

@@ -96,7 +96,6 @@ spec fn Frame.fits(self, mentions: Int, queries: Int) -> Bool {
 }
 
 pub fn outline_of(tokens: [Token]) -> Outline {
-  claim never panics
   claim are_in_order(result.mentions, tokens.size)
 
   // The first query stands for whatever is outside the others.
@@ -148,6 +147,8 @@ fn Walker.visit(edit self, at: Size) {
 }
 
 fn Walker.open(edit self, at: Size) {
+  require at < @tokens.size
+
   var inner = Frame { query: @frame.query, compound: at + 1 }
   if @frame.clause == :next_branch or @tokens.get(at - 1)?.kind is none | some(:open | :semicolon) {
     inner.compound = @frame.compound
@@ -208,6 +209,8 @@ fn Walker.mention(edit self, at: Size, use: Use) {
 }
 
 fn Walker.visit_word(edit self, at: Size) {
+  require at < @tokens.size
+
   if @is_table_alias(at) {
     @mention(at, :table_alias(@frame.table))
     @frame.clause = :joined
@@ -233,6 +236,8 @@ fn Walker.visit_word(edit self, at: Size) {
 }
 
 fn Walker.is_table_alias(self, at: Size) -> Bool {
+  require at < @tokens.size
+
   token = @tokens[at]
   before = @tokens.get(at - 1) else return false
   if before.role == :alias {
@@ -256,6 +261,8 @@ fn Walker.is_in_select_list(self) -> Bool {
 
 // Without AS, an alias has to follow what's certainly an operand, and end its item.
 fn Walker.is_column_alias(self, at: Size) -> Bool {
+  require at < @tokens.size
+
   if not @is_in_select_list() { return false }
   if @tokens.get(at - 1)?.role == :alias { return true }
 
@@ -269,6 +276,8 @@ fn Walker.is_column_alias(self, at: Size) -> Bool {
 
 // Whether the word is a keyword that begins a clause here.
 fn Walker.has_role(self, at: Size) -> Bool {
+  require at < @tokens.size
+
   token = @tokens[at]
   before = @tokens.get(at - 1)
   is_expression = @frame.contents == :expression
@@ -305,11 +314,13 @@ fn Walker.has_role(self, at: Size) -> Bool {
   }
 }
 
-fn Walker.names_subquery(self, at: Int) -> Bool {
+fn Walker.names_subquery(self, at: Size) -> Bool {
   @tokens.get(at)?.may_be_name() == true and (@tokens.get(at + 1)?.role == :alias or @is_call(at))
 }
 
 fn Walker.follow_role(edit self, at: Size) {
+  require at < @tokens.size
+
   match @tokens[at].role {
     :select => @begin_query(at, :select_list)
     :compound => @begin_query(at, :next_branch)
@@ -332,10 +343,12 @@ fn Walker.follow_role(edit self, at: Size) {
   }
 }
 
-fn Walker.is_call(self, at: Int) -> Bool { @tokens.get(at + 1)?.text == "(" }
+fn Walker.is_call(self, at: Size) -> Bool { @tokens.get(at + 1)?.text == "(" }
 
 // Returns none for a keyword, a function or a type.
 fn Walker.use_in_expression(self, at: Size) -> Use? {
+  require at < @tokens.size
+
   token = @tokens[at]
   before = @tokens.get(at - 1)
   after = @tokens.get(at + 1)

@@ -1,7 +1,7 @@
 // Finds where a quote or a comment ends.
 
 import ./conventions { Comment, Quote }
-import ./dialect { is_letter_or_digit }
+import ./dialect { is_ascii_mark, is_letter_or_digit }
 import ./meaning { plain_comment_end, plain_dollar_tag, plain_quote_end }
 
 // Returns the position after the closing mark of a quote whose contents begin at `from`, or none
@@ -49,6 +49,9 @@ pub fn comment_end(text: [u8], from: Size, comment: Comment) -> Size {
   require from <= text.size, comment.open.size > 0, comment.close.size > 0
   claim result == plain_comment_end(text, from, 1, comment)
   claim from <= result <= text.size
+  claim if is_ascii_mark(comment.close) {
+    result == text.size or (result > 0 and text[result - 1] < 128)
+  }
 
   var at = from, depth = 1
   while at < text.size {

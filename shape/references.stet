@@ -193,6 +193,8 @@ fn Columns.place_members(edit self) {
 }
 
 fn Columns.is_subquery(self, index: Size) -> Bool {
+  require index < @keys.size
+
   name = if @outline.mentions[index].use is :table_alias(some(table)) { table } else { index }
   @subqueries.has(@keys[name])
 }
@@ -210,6 +212,8 @@ fn Columns.pass_on(edit self) {
 
 // In SELECT sum(n) AS n … HAVING sum(n) > 1 ORDER BY n, only the last n refers to the alias.
 fn Columns.is_own_alias(self, index: Size) -> Bool {
+  require index < @keys.size
+
   mention = @outline.mentions[index]
   if mention.clause != :sorting { return false }
 
@@ -218,5 +222,7 @@ fn Columns.is_own_alias(self, index: Size) -> Bool {
 }
 
 fn Columns.is_from_subquery(self, index: Size) -> Bool {
+  require index < @keys.size
+
   @exported.get(@keys[index]) is some(end) and end < @horizons[index]
 }

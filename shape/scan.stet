@@ -20,15 +20,21 @@ pub fn scan(text: [u8], dialect: Dialect) -> List<Lexeme> {
   claim is_in_order(result, text.size)
   claim every lexeme in result { hides_string(lexeme, text, dialect.conventions) }
   claim every lexeme in result { misses_no_mark(lexeme, text, dialect.conventions) }
+  claim are_whole(result, text)
 
   var lexemes = List<Lexeme>(), scanner = Scanner { text, dialect }
-  while scanner.at < text.size {
+
+  // Each step takes at least one byte, so this many always reach the end.
+  for steps in 0..text.size {
+    invariant steps <= scanner.at
     invariant scanner.text == text and identical(scanner.dialect, dialect)
     invariant is_in_order(lexemes, scanner.at)
     invariant every lexeme in lexemes { hides_string(lexeme, text, dialect.conventions) }
     invariant every lexeme in lexemes { misses_no_mark(lexeme, text, dialect.conventions) }
+    invariant are_whole(lexemes, text)
     invariant lexemes + scanner.remaining() == plain_scan(text, 0, none, none, dialect)
 
+    if scanner.at == text.size { break }
     if scanner.step() is some(lexeme) { lexemes.push(lexeme) }
   }
 
@@ -42,6 +48,7 @@ type Scanner {
   continued: read Quote? = none,  // The row of the last lexeme, if that string can continue.
   code_close: Str? = none,        // Inside a comment that holds code, the mark that ends it.
 } where at <= text.size
+  claim is_beside_ascii(@text, @at)
   claim if @continued is some(row) { row.can_continue and is_ascii_mark(row.close) }
   claim if @code_close is some(close) { is_ascii_mark(close) }
 
@@ -52,7 +59,8 @@ spec fn Scanner.remaining(self) -> [Lexeme] {
 // Moves past a lexeme, a space, a comment, or one of the marks of a comment that holds code.
 fn Scanner.step(edit self) -> Lexeme? {
   require @at < @text.size
-  claim @at > old @at and @text == old @text and identical(@dialect, old @dialect)
+  claim @at > old @at
+  claim @text == old @text and identical(@dialect, old @dialect)
   claim match result {
     some(lexeme) => (old self).remaining() == [lexeme] + @remaining()
     none => (old self).remaining() == @remaining()
@@ -111,6 +119,19 @@ fn Scanner.step(edit self) -> Lexeme? {
   if @code_close is none { lexeme } else { none }
 }
 
+// No lexeme begins or ends inside a character.
+pub spec fn are_whole(lexemes: [Lexeme], text: [u8]) -> Bool {
+  every lexeme in lexemes {
+    lexeme.start <= lexeme.end
+      and is_beside_ascii(text, lexeme.start)
+      and is_beside_ascii(text, lexeme.end)
+  }
+}
+
+pub spec fn is_beside_ascii(text: [u8], at: Int) -> Bool {
+  at == 0 or at == text.size or (0 < at < text.size and (text[at - 1] < 128 or text[at] < 128))
+}
+
 spec fn is_in_order(lexemes: [Lexeme], end: Int) -> Bool {
   (every lexeme in lexemes { lexeme.start <= lexeme.end <= end })
     and every i in 1..lexemes.size { lexemes[i - 1].end <= lexemes[i].start }
@@ -157,6 +178,7 @@ fn quoted(text: [u8], start: Size, contents: Size, quote: Quote) -> Lexeme {
   require start <= contents <= text.size, quote.close.size > 0
   claim result == plain_quoted(text, start, contents, quote)
   claim result.kind is :string | :unclosed | :quoted_name
+  claim if is_ascii_mark(quote.close) { is_beside_ascii(text, result.end) }
 
   // A string is never taken for a name, and a quote that isn't closed takes all that's left.
   claim if quote.holds == :string { result.kind is :string | :unclosed }
@@ -173,7 +195,7 @@ fn quoted(text: [u8], start: Size, contents: Size, quote: Quote) -> Lexeme {
 // Reads a lexeme that doesn't begin with one of the table's opening marks.
 fn unquoted(text: [u8], start: Size, dialect: Dialect) -> Lexeme {
   require start < text.size
-  claim result == plain_unquoted(text, start, dialect)
+  claim result == plain_unquoted(text, start, dialect) and is_beside_ascii(text, result.end)
   claim misses_no_mark(result, text, dialect.conventions)
 
   if dialect.conventions.has_dollar_quotes and dollar_tag(text[start..]) is some(tag) {
@@ -192,6 +214,7 @@ pub fn bare(text: [u8], start: Size, dialect: Dialect) -> Lexeme {
   claim never panics
   claim terminates
   claim result.start == start and start < result.end <= text.size
+  claim is_beside_ascii(text, result.end)
   claim misses_no_mark(result, text, dialect.conventions)
 
   if number_end(text, start) is some(end) and not is_in_name(text, start, end, dialect) {
@@ -213,6 +236,7 @@ pub fn bare(text: [u8], start: Size, dialect: Dialect) -> Lexeme {
 fn word_end(text: [u8], from: Size, dialect: Dialect) -> Size {
   require from <= text.size
   claim from <= result <= text.size and every at in from..result { dialect.is_word_byte(text[at]) }
+  claim result == text.size or text[result] < 128
 
   var at = from
   while at < text.size and dialect.is_word_byte(text[at]) { at += 1 }

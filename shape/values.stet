@@ -1,7 +1,7 @@
 // Takes the values out of a statement. This is the last step that sees the statement, so no later
 // one can show a value.
 
-import ./scan { Lexeme }
+import ./scan { Lexeme, are_whole }
 
 // Something that was taken out of a statement. `text` is as it was written, with its quotes. A
 // number has a minus in front if the signs that it absorbed make it negative.
@@ -18,6 +18,7 @@ pub type Piece = word(Str) | quoted_name(Str) | symbol(Str) | number | value
 pub type Fate = kept | taken | negated
 
 pub fn conceal(statement: Str, lexemes: [Lexeme]) -> List<Piece> {
+  proved require are_whole(lexemes, statement)
   claim result.size == lexemes.size
   claim every at in 0..lexemes.size { stands_for(result[at], lexemes[at], statement) }
 
@@ -50,6 +51,7 @@ pub spec fn text_of(lexeme: Lexeme, statement: [u8]) -> [u8] {
 
 pub fn values_of(statement: Str, lexemes: [Lexeme], fates: [Fate]) -> List<Value> {
   require fates.size == lexemes.size
+  proved require are_whole(lexemes, statement)
   proved require every at, lexeme in lexemes { not is_hidden(lexeme) or fates[at] == :taken }
   claim result.size == fates.count(fate => fate != :kept)
   claim result.filter(is_verbatim).map(value => value.text.bytes)
