@@ -42,7 +42,7 @@ pub fn fingerprint(statement: Str, dialect: Dialect) -> Fingerprint {
   claim never panics
   claim terminates
 
-  // The line comes from the concealed statement alone.
+  // The line comes from the concealed statement alone. proved.stet says what follows from that.
   claim result.line == line_of(conceal(statement, scan(statement, dialect)), dialect)
 
   // It has no line break, nor any other of ASCII's control characters.
