@@ -196,6 +196,8 @@ internal fn Dialect.opener(self, rest: [u8]) -> read Opener? {
   proof only_first_byte_counts(rows_of(@conventions), rest)
 
   candidates = @openers[first]
+  if candidates.is_empty() { return none }
+
   var longest: read Opener? = none
   for at, opener in candidates {
     invariant longest == longest_row(candidates[..at], rest)

@@ -15,6 +15,13 @@ pub fn write_line(tokens: [Token], folds_names: Bool) -> Text {
     if token.kind is :alias(alias) {
       line.push(alias.letter)
       line.add_int(alias.number)
+    } else if token.text.bytes.all(byte => byte is ' '..='~') {
+      // Nearly every token is like this, and has nothing to decode or escape.
+      if token.kind is :keyword(_) {
+        for byte in token.text.bytes { line.push(byte.upper_ascii()) }
+      } else {
+        line.add(token.text)
+      }
     } else if token.kind is :keyword(_) {
       for char in token.text.chars { add_char(edit line, char.upper_ascii()) }
     } else {

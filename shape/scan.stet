@@ -23,6 +23,7 @@ pub fn scan(text: [u8], dialect: Dialect) -> List<Lexeme> {
   claim are_whole(result, text)
 
   var lexemes = List<Lexeme>(), scanner = Scanner { text, dialect }
+  lexemes.reserve(min(text.size / 2, 256))  // This is room for most statements.
 
   // Each step takes at least one byte, so this many always reach the end.
   for steps in 0..text.size {

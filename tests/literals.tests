@@ -35,6 +35,11 @@ test "a table decides what's a keyword, and whether names keep their case" {
   expect fingerprint("fInd Users select", dialect).line == "FIND Users select"
 }
 
+test "only ASCII letters change their case" {
+  dialect = Dialect.new(Conventions { keywords: Keyword.list("où"), quotes: [] })
+  expect fingerprint("où ÉtÉ Tôt", dialect).line == "Où ÉtÉ tôt"
+}
+
 test "NULL, TRUE and FALSE are values, except in a fixed phrase" {
   expect postgres("SET a = null, b = NOT True") == "SET a = ?, b = NOT ?"
   expect postgres("a is null or b is not true") == "a IS NULL OR b IS NOT TRUE"
