@@ -60,10 +60,11 @@ pub type Role =
   | using      // Either a table or a join's columns: USING.
   | condition  // A join's condition: ON.
   | alias      // AS.
-  | sorting    // A clause that can use the select list's aliases: GROUP, HAVING, ORDER.
+  | sorting    // A clause that can use the aliases of each select list in a UNION: ORDER.
   | compound   // UNION, EXCEPT.
   | named      // Named subqueries: WITH.
   | clause     // Any other clause: WHERE, SET, LIMIT.
+  | grouping   // A clause that can use the aliases of its own select list: GROUP, HAVING.
 
 // Returns a row for each of `words`, which are separated by white space.
 pub fn Keyword.list(words: Str, usage: Usage = :name, role: Role = :other) -> List<Keyword> {

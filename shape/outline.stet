@@ -61,6 +61,7 @@ pub type Clause =
   | joined       // Only another table can have an alias now.
   | written      // The columns that a statement writes: SET a, or INTO t (a, b).
   | assigned     // What follows the = of SET a = b.
+  | grouping
   | sorting
   | next_branch
   | other
@@ -162,7 +163,7 @@ fn Walker.open(edit self, at: Size) {
       inner = Frame { ..inner, contents: :joins, clause: :before_table, is_source: true }
     }
     :named_subqueries => inner.is_source = true
-    :select_list | :sorting | :written => inner.clause = @frame.clause
+    :select_list | :grouping | :sorting | :written => inner.clause = @frame.clause
     :after_table | :joined if @frame.awaits_set and @follows_table(at) => inner.clause = :written
     else => {}
   }
@@ -271,7 +272,7 @@ fn Walker.is_column_alias(self, at: Size) -> Bool {
 
   after = @tokens.get(at + 1) else return true
   after.kind is :comma | :close | :semicolon
-    or after.role is :tables | :sorting | :compound | :clause
+    or after.role is :tables | :grouping | :sorting | :compound | :clause
 }
 
 // Whether the word is a keyword that begins a clause here.
@@ -282,7 +283,7 @@ fn Walker.has_role(self, at: Size) -> Bool {
   before = @tokens.get(at - 1)
   is_expression = @frame.contents == :expression
   is_in_select_list = @is_in_select_list()
-  has_expressions = @frame.clause is :select_list | :sorting
+  has_expressions = @frame.clause is :select_list | :grouping | :sorting
   if has_expressions and not is_expression and token.may_be_name() and token.place.wants_operand {
     return false
   }
@@ -304,7 +305,7 @@ fn Walker.has_role(self, at: Size) -> Bool {
     :compound => before?.kind == :close or not is_expression
 
     // WITHIN GROUP (…) is part of an expression.
-    :sorting => not (is_expression or (token.may_be_name() and @is_call(at)))
+    :grouping | :sorting => not (is_expression or (token.may_be_name() and @is_call(at)))
 
     // WITH TIME ZONE and WITH ORDINALITY name nothing.
     :named => @names_subquery(at + 1)
@@ -332,6 +333,7 @@ fn Walker.follow_role(edit self, at: Size) {
       if has_columns { @frame.clause = :joined } else { @expect_table() }
     }
     :condition => @frame.clause = :joined
+    :grouping => @frame.clause = :grouping
     :sorting => @frame.clause = :sorting
     :named => @frame.clause = :named_subqueries
     :rows => @frame.clause = :other

@@ -118,8 +118,9 @@ fn common_keywords() -> List<Keyword> {
     + Keyword.list("LATERAL ONLY REPLACE ROLLBACK TABLE", :name, :modifier)
     + Keyword.list("USING", :prefix, :using)
     + Keyword.list("ON", :option, :condition)
-    + Keyword.list("GROUP ORDER", :name, :sorting)
-    + Keyword.list("HAVING", :prefix, :sorting)
+    + Keyword.list("GROUP", :name, :grouping)
+    + Keyword.list("HAVING", :prefix, :grouping)
+    + Keyword.list("ORDER", :name, :sorting)
     + Keyword.list("WHERE", :prefix, :clause)
     + Keyword.list("FOR LIMIT OFFSET", :infix, :clause)
     + Keyword.list("DO FETCH SET WINDOW", :name, :clause)

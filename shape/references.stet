@@ -2,7 +2,7 @@
 //
 // Each function takes a key for each mention, and returns a Bool for each.
 
-import ./outline { Mention, Outline, Query, has_tables }
+import ./outline { Mention, Outline, has_tables }
 
 // An alias is left as it was written if its name also stands for a table or a column, since
 // renaming it could put different statements in one group.
@@ -65,9 +65,9 @@ type Columns {
   outline: read Outline,
   keys: [Text],
 
-  // The aliases that each compound's select lists define, and the columns that they read.
-  defined: Set<(Size, Text)> = Set(),
-  selected: Set<(Size, Text)> = Set(),
+  // The aliases that the select lists of each scope define, and the columns that they read.
+  defined: Set<(Scope, Text)> = Set(),
+  selected: Set<(Scope, Text)> = Set(),
 
   // For each alias that a subquery offers to others, where the first such subquery ends.
   exported: Map<Text, Size> = Map(),
@@ -79,6 +79,9 @@ type Columns {
   // For each mention, a position that a subquery has to end before if it's to supply that column.
   horizons: List<Size>,
 } where keys.size == outline.mentions.size and horizons.size == keys.size
+
+// A GROUP BY sees its own query's select list, and an ORDER BY those of its whole UNION.
+type Scope = query(Size) | compound(Size)
 
 // A table or a subquery that a qualifier can name, up to the end of the query that reads it.
 data Source { query_end: Size, horizon: Size }
@@ -92,8 +95,11 @@ fn Columns.new(outline: Outline, keys: [Text]) -> Columns {
     key = keys[index]
     query = outline.queries[mention.query]
     match mention.use {
-      :column_alias => columns.define(key, query)
-      :column => if mention.clause == :select_list { columns.selected.add((query.compound, key)) }
+      :column_alias => columns.define(key, mention.query)
+      :column => if mention.clause == :select_list {
+        columns.selected.add((:query(mention.query), key))
+        columns.selected.add((:compound(query.compound), key))
+      }
       :named_subquery | :table_alias(none) => columns.subqueries.add(key)
       :table_alias(some(table)) => if columns.subqueries.has(keys[table]) {
         columns.subqueries.add(key)
@@ -113,8 +119,12 @@ fn Columns.new(outline: Outline, keys: [Text]) -> Columns {
   columns
 }
 
-fn Columns.define(edit self, key: Str, query: Query) {
-  @defined.add((query.compound, key))
+fn Columns.define(edit self, key: Str, number: Size) {
+  require number < @outline.queries.size
+
+  query = @outline.queries[number]
+  @defined.add((:query(number), key))
+  @defined.add((:compound(query.compound), key))
   if query.is_source {
     @exported[key] = min(@exported.get(key) else query.end, query.end)
   }
@@ -204,9 +214,7 @@ fn Columns.is_subquery(self, index: Size) -> Bool {
 fn Columns.pass_on(edit self) {
   for index, mention in reverse @outline.mentions {
     is_selected = mention.clause == :select_list and not mention.is_nested
-    if is_selected and @is_from_subquery(index) {
-      @define(@keys[index], @outline.queries[mention.query])
-    }
+    if is_selected and @is_from_subquery(index) { @define(@keys[index], mention.query) }
   }
 }
 
@@ -215,9 +223,13 @@ fn Columns.is_own_alias(self, index: Size) -> Bool {
   require index < @keys.size
 
   mention = @outline.mentions[index]
-  if mention.clause != :sorting { return false }
+  scope: Scope = match mention.clause {
+    :grouping => :query(mention.query)
+    :sorting => :compound(@outline.queries[mention.query].compound)
+    else => return false
+  }
 
-  name = (@outline.queries[mention.query].compound, @keys[index])
+  name = (scope, @keys[index])
   @defined.has(name) and not (mention.is_nested and @selected.has(name))
 }
 

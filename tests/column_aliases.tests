@@ -134,6 +134,15 @@ test "an ORDER BY can name an alias that its query, or the first of its UNION, p
     == "SELECT * FROM (SELECT a AS c1) AS t1 UNION SELECT n FROM t WHERE n ORDER BY c1"
 }
 
+test "a GROUP BY doesn't see the aliases of another query in its UNION" {
+  expect postgres(
+    "SELECT a n FROM t GROUP BY n UNION SELECT max(b) FROM u GROUP BY n HAVING n ORDER BY n"
+  )
+    == "SELECT a AS c1 FROM t GROUP BY c1 UNION SELECT max(b) FROM u GROUP BY n HAVING n ORDER BY c1"
+  expect postgres("SELECT a n FROM t HAVING abs(n) UNION SELECT n FROM u")
+    == "SELECT a AS c1 FROM t HAVING abs(c1) UNION SELECT n FROM u"
+}
+
 test "the last word of an item isn't always an alias" {
   statement = each(
     "SELECT DISTINCT ON (a) b FROM t",

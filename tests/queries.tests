@@ -145,9 +145,12 @@ fn Author.select(edit self, take scope: Scope) -> Query {
   parts += tables
   if @one_in(2) { parts += words("WHERE") + @condition(scope) }
   if @rng.choice(groups) is some(group) and @one_in(3) {
+    other = @lookalike()
+    is_unseen =
+      scope.reads_only_tables and other is :lookalike(n) and not parts.has(:column_alias(n))
     parts += fill("GROUP BY _ , _ HAVING abs ( _ ) > _", [
       [group],
-      @column(scope),
+      if is_unseen { [other] } else { @column(scope) },
       [group],
       [:literal],
     ])
