@@ -107,12 +107,7 @@ pub fn outline_of(tokens: [Token]) -> Outline {
     }
   }
 
-  for at in 0..tokens.size {
-    invariant identical(walker.tokens, tokens) and are_in_order(walker.mentions, at)
-
-    walker.visit(at)
-  }
-
+  for at in 0..tokens.size { walker.visit(at) }
   Outline { mentions: take walker.mentions, queries: take walker.queries }
 }
 

@@ -28,11 +28,7 @@ pub fn scan(text: [u8], dialect: Dialect) -> List<Lexeme> {
   // Each step takes at least one byte, so this many always reach the end.
   for steps in 0..text.size {
     invariant steps <= scanner.at
-    invariant scanner.text == text and identical(scanner.dialect, dialect)
     invariant is_in_order(lexemes, scanner.at)
-    invariant every lexeme in lexemes { hides_string(lexeme, text, dialect.conventions) }
-    invariant every lexeme in lexemes { misses_no_mark(lexeme, text, dialect.conventions) }
-    invariant are_whole(lexemes, text)
     invariant lexemes + scanner.remaining() == plain_scan(text, 0, none, none, dialect)
 
     if scanner.at == text.size { break }

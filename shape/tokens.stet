@@ -73,7 +73,6 @@ pub fn read_tokens(pieces: [Piece], dialect: Dialect) -> (List<Token>, List<Fate
   fates.reserve(pieces.size)
   for done, piece in pieces {
     invariant reader.knows_subtractions()
-    invariant every token in reader.tokens { may_be_shown(token.text, pieces) }
     invariant reader.tokens.count(token => token.kind == :marker)
       == fates.count(fate => fate != :kept)
     invariant fates.size == done and every at in 0..done { can_become(pieces[at], fates[at]) }

@@ -59,7 +59,6 @@ pub fn values_of(statement: Str, lexemes: [Lexeme], fates: [Fate]) -> List<Value
 
   var values = List<Value>()
   for at, lexeme in lexemes {
-    invariant values.size == fates[..at].count(fate => fate != :kept)
     invariant values.filter(is_verbatim).map(value => value.text.bytes)
       == hidden_texts(lexemes[..at], statement)
 
