@@ -78,3 +78,10 @@ test "a string never continues a name" {
   conventions.quotes.push(Quote { open: "I'", close: "'", holds: :name, can_continue: true })
   expect show("I'a' 'b'", conventions) == "quoted_name(I'a') string('b')"
 }
+
+test "a parameter or a variable never begins with the start of a string" {
+  conventions = Conventions { ..Conventions.postgres(), parameter_marks: "$:", variable_marks: "@" }
+  mark = each(":", "@", "@@")
+  literal = each("$$my secret$$", `E'it\'s secret'`)
+  expect show("{mark}{literal} b", conventions) == "{mark} string({literal}) b"
+}
