@@ -141,21 +141,23 @@ spec fn hides_string(lexeme: Lexeme, text: [u8], conventions: Conventions) -> Bo
 }
 
 // Outside quotes, a lexeme only runs over an opening mark that begins like more of the same word or
-// number, as LIKE'a' runs over E'.
+// number, as LIKE'a' runs over E'. Symbols aren't yet a word, so :$$a$$ doesn't run over $$.
 spec fn misses_no_mark(lexeme: Lexeme, text: [u8], conventions: Conventions) -> Bool {
   opaque
 
   lexeme.end <= text.size
     and (lexeme.kind is :string | :unclosed | :quoted_name
       or every at in lexeme.start + 1..lexeme.end {
-        may_go_on(lexeme.kind, text[at], conventions) or not has_mark(conventions, text[at..])
+        may_go_on(lexeme.kind, text[lexeme.start..at], text[at], conventions)
+          or not has_mark(conventions, text[at..])
       })
 }
 
-spec fn may_go_on(kind: Kind, byte: u8, conventions: Conventions) -> Bool {
+spec fn may_go_on(kind: Kind, so_far: [u8], byte: u8, conventions: Conventions) -> Bool {
   names_have_dollars = conventions.name_symbols.has('$') or conventions.variable_marks.has('$')
   match kind {
-    :word | :parameter => is_in_any_name(byte) or (byte == '$' and names_have_dollars)
+    :word | :parameter =>
+      so_far.any(is_in_any_name) and (is_in_any_name(byte) or (byte == '$' and names_have_dollars))
     :number => is_in_number(byte)
     else => false
   }
