@@ -241,6 +241,7 @@ internal fn Dialect.symbol_size(self, rest: [u8]) -> Size {
   1
 }
 
-fn Dialect.has_mark(self, rest: [u8]) -> Bool {
+// Whether `rest` begins with a quote, a dollar quote or a comment.
+internal fn Dialect.has_mark(self, rest: [u8]) -> Bool {
   @opener(rest) is not none or (@conventions.has_dollar_quotes and dollar_tag(rest) is not none)
 }

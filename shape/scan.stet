@@ -1,7 +1,7 @@
 // Splits a statement into lexemes, and drops its white space and comments.
 
 import ./conventions { Conventions, Quote }
-import ./dialect { Dialect, is_ascii_mark }
+import ./dialect { Dialect, is_ascii_mark, is_letter_or_digit }
 import ./meaning {
   has_mark, is_in_any_name, opens_string, plain_quoted, plain_scan, plain_unquoted, unless_in_code,
 }
@@ -225,19 +225,37 @@ pub fn bare(text: [u8], start: Size, dialect: Dialect) -> Lexeme {
   }
 
   var at = start
-  while at < text.size and dialect.conventions.variable_marks.bytes.has(text[at]) { at += 1 }
-  end = word_end(text, at, dialect)
+  while at < text.size and dialect.conventions.variable_marks.bytes.has(text[at]) {
+    invariant every before in start + 1..at { not has_mark(dialect.conventions, text[before..]) }
+
+    if at > start and dialect.has_mark(text[at..]) { break }
+    at += 1
+  }
+
+  end = word_end(text, start, at, dialect)
   if end > start { return Lexeme { kind: :word, start, end } }
 
   Lexeme { kind: :symbol, start, end: start + dialect.symbol_size(text[start..]) }
 }
 
-fn word_end(text: [u8], from: Size, dialect: Dialect) -> Size {
-  require from <= text.size
+// Reads on from `from`, in a lexeme that began at `start`. Until it has had a letter or a digit, it
+// stops before an opening mark.
+fn word_end(text: [u8], start: Size, from: Size, dialect: Dialect) -> Size {
+  require start <= from <= text.size
   claim from <= result <= text.size and every at in from..result { dialect.is_word_byte(text[at]) }
   claim result == text.size or text[result] < 128
+  claim every at in max(from, start + 1)..result {
+    text[start..at].any(is_in_any_name) or not has_mark(dialect.conventions, text[at..])
+  }
 
   var at = from
+  while at < text.size and dialect.is_word_byte(text[at]) {
+    if at > start and dialect.has_mark(text[at..]) { return at }
+
+    at += 1
+    if is_letter_or_digit(text[at - 1]) { break }
+  }
+
   while at < text.size and dialect.is_word_byte(text[at]) { at += 1 }
   at
 }
@@ -247,10 +265,11 @@ fn parameter_end(text: [u8], start: Size, dialect: Dialect) -> Size? {
 
   if not dialect.conventions.parameter_marks.bytes.has(text[start]) { return none }
 
-  numbered_end = digits_end(text, start + 1, 10)
+  is_cut_short = dialect.has_mark(text[start + 1..])
+  numbered_end = if is_cut_short { start + 1 } else { digits_end(text, start + 1, 10) }
   if numbered_end > start + 1 or text[start] == '?' { return numbered_end }
 
-  named_end = word_end(text, start + 1, dialect)
+  named_end = word_end(text, start, start + 1, dialect)
   if named_end > start + 1 { named_end } else { none }
 }
 
