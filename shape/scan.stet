@@ -213,6 +213,7 @@ pub fn bare(text: [u8], start: Size, dialect: Dialect) -> Lexeme {
   claim never panics
   claim terminates
   claim result.start == start and start < result.end <= text.size
+  claim result.kind is :number | :parameter | :word | :symbol
   claim is_beside_ascii(text, result.end)
   claim misses_no_mark(result, text, dialect.conventions)
 
