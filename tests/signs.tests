@@ -72,6 +72,11 @@ test postgres {
   "1e-5-5"   => "? - ?"
 }
 
+test "PostgreSQL's # and @ are operators like any other" {
+  expect postgres("SELECT flags # filter - 1") == "SELECT flags # FILTER - ?"
+  expect postgres("SELECT flags # -1, @ -5") == "SELECT flags # ?, @ ?"
+}
+
 test mysql {
   "SELECT 5--3"                  => "SELECT ? - ?"
   "SELECT offset - 1, value - 1" => "SELECT OFFSET - ?, VALUE - ?"
