@@ -1,4 +1,5 @@
-import ./helpers { mysql, postgres, sqlite, values }
+import queryshape { Conventions, fingerprint }
+import ./helpers { mysql, postgres, sqlite, standard_dialect, values }
 
 test "a minus after anything that may be an operand is kept" {
   before = each(
@@ -92,4 +93,27 @@ test values {
   "a = - 5 - 6" => ["number -5", "number 6"]
   "a - -5"      => ["number -5"]
   "- -5, +6"    => ["number 5", "number 6"]
+}
+
+// A symbol that a table doesn't know may be an operator too.
+test "no operator makes the column after it lose a subtraction" {
+  symbols = "+-*/%^&|~<>=!#@?\\\{}".char_list().map(symbol => "{symbol}")
+  operator = each(symbols + Conventions.postgres().operators)
+  for keyword in Conventions.postgres().keywords {
+    if keyword.usage is not :name | :infix | :postfix { continue }
+
+    statement = "SELECT a {operator} {keyword.word} - 1"
+    expect (statement, postgres(statement).last_bytes(4)) == (statement, " - ?")
+
+    // The standard table has ? for a parameter.
+    if operator.ends_with("?") { continue }
+    expect fingerprint(statement, standard_dialect).line.ends_with(" - ?")
+  }
+}
+
+// A log may have ? for a parameter, and 5! was once a factorial, so those two can end an operand.
+test "a number's sign doesn't matter after any of PostgreSQL's operators" {
+  symbols = "+-*/%^&|~<>=#@".char_list().map(symbol => "{symbol}")
+  operator = each((symbols + Conventions.postgres().operators).filter(it => not it.ends_with("?")))
+  expect postgres("SELECT a {operator} -1") == postgres("SELECT a {operator} 1")
 }
