@@ -15,6 +15,10 @@ pub data Conventions {
   // The operators of more than one character. Any other symbol stands alone.
   operators: List<Text> = [],
 
+  // The symbols that an operand always follows, besides + - * / % ^ & | ~ < > = and :. A minus
+  // after one of them is a number's sign.
+  operator_symbols: Text = "",
+
   // The symbols that begin a parameter, as in $1 and :name. Only ? is one by itself.
   parameter_marks: Text = "",
 

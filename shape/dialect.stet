@@ -50,7 +50,12 @@ InvalidConventions is Shown {
 pub fn Dialect.new(take conventions: Conventions) -> Dialect fails InvalidConventions {
   claim if succeeds { result.conventions == old conventions }
 
-  symbols = [conventions.parameter_marks, conventions.variable_marks, conventions.name_symbols]
+  symbols = [
+    conventions.parameter_marks,
+    conventions.variable_marks,
+    conventions.name_symbols,
+    conventions.operator_symbols,
+  ]
   if symbols.first_where(list => not list.bytes.all(is_punctuation)) is some(list) {
     fail :bad_symbol(list)
   }

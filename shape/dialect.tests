@@ -36,6 +36,7 @@ test "a mark can't be the start of a dollar quote's" {
 test "symbols and operators are punctuation" {
   plain = Conventions { quotes: [single] }
   expect Dialect.new(Conventions { ..plain, name_symbols: "$ " }) fails :bad_symbol("$ ")
+  expect Dialect.new(Conventions { ..plain, operator_symbols: "#a" }) fails :bad_symbol("#a")
   expect Dialect.new(Conventions { ..plain, operators: ["<e"] }) fails :bad_symbol("<e")
   expect Dialect.new(Conventions { ..plain, operators: [""] }) fails :bad_mark("")
 }

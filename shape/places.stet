@@ -12,6 +12,7 @@ pub table Place | wants_operand: Bool | takes_sign: Bool {
   negated       | false               | true   // After x NOT.
   ended         | false               | false  // After an operand.
   unclear       | false               | false  // After what may be an operand or an operator.
+  after_unknown | false               | false  // After a symbol that may be either.
 }
 
 // The place after a name, a value or a pair of brackets that stands at this one.
@@ -22,7 +23,10 @@ pub fn Place.after_operand(self) -> Place {
 pub fn Place.after_keyword(self, usage: Usage) -> Place {
   match usage {
     :name => @after_operand()
-    :prefix | :infix => :operand
+    :prefix => :operand
+
+    // If that symbol is an operator then this word is a name, as in a # filter - 1.
+    :infix => if self == :after_unknown { :after_option } else { :operand }
     :postfix | :constant => :ended
     :test => :test
     :negation => if self == :test { :test } else if @wants_operand { :operand } else { :negated }
@@ -33,9 +37,11 @@ pub fn Place.after_keyword(self, usage: Usage) -> Place {
 const operator_ends = ascii_set("+-*/%^&|~<>=:")
 
 // An unknown symbol may end an operand, as in {d '2027-01-07'} - 1, and so may the ! of 5! - 1.
-pub fn Place.after_symbol(self, symbol: Str) -> Place {
-  if symbol.bytes.last() is some(last) and operator_ends.has(last) { return :operand }
-  if symbol == "!" and @takes_sign { :operand } else { :unclear }
+pub fn Place.after_symbol(self, symbol: Str, operator_symbols: Str) -> Place {
+  is_operator = symbol.bytes.last() is some(last)
+    and (operator_ends.has(last) or operator_symbols.bytes.has(last))
+  if is_operator { return :operand }
+  if symbol == "!" and @takes_sign { :operand } else { :after_unknown }
 }
 
 // NULL and TRUE are values, except in the fixed phrases IS TRUE, IS NOT NULL and x NOT NULL.

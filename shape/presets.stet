@@ -38,6 +38,7 @@ pub fn Conventions.postgres() -> Conventions {
     quotes: standard.quotes + [escaped],
     has_dollar_quotes: true,
     operators: standard.operators + operators.words().map(operator => "{operator}"),
+    operator_symbols: "#@",
     parameter_marks: "$",
     name_symbols: "$",
   }

@@ -82,7 +82,7 @@ pub fn read_tokens(pieces: [Piece], dialect: Dialect) -> (List<Token>, List<Fate
       :number => reader.add_number()
       :word(text) => reader.add_word(text, dialect)
       :quoted_name(text) => reader.add(:quoted_name, text, reader.place.after_operand())
-      :symbol(text) => reader.add_symbol(text)
+      :symbol(text) => reader.add_symbol(text, dialect)
     })
   }
 
@@ -153,7 +153,7 @@ fn Reader.add_word(edit self, text: Str, dialect: Dialect) -> Fate {
   }
 }
 
-fn Reader.add_symbol(edit self, text: Str) -> Fate {
+fn Reader.add_symbol(edit self, text: Str, dialect: Dialect) -> Fate {
   from text
 
   kind = symbol_kind(text)
@@ -168,7 +168,7 @@ fn Reader.add_symbol(edit self, text: Str) -> Fate {
 
   next: Place = match kind {
     :close => @brackets.pop()?.after_operand() else :unclear
-    :symbol => @place.after_symbol(text)
+    :symbol => @place.after_symbol(text, dialect.conventions.operator_symbols)
     else => :operand
   }
 
