@@ -46,3 +46,9 @@ test "NULL, TRUE and FALSE are values, except in a fixed phrase" {
   expect postgres("CREATE TABLE t (a int not null)") == "CREATE TABLE t(a int NOT NULL)"
   expect values("a IS DISTINCT FROM Null") == ["constant Null"]
 }
+
+test "a number ends where its database ends it" {
+  expect mysql("SELECT * FROM logs.2027_01, 2027_02") == "SELECT * FROM logs.2027_01, 2027_02"
+  expect mysql("WHERE a=.5AND b") == "WHERE a = ? AND b"
+  expect postgres("WHERE a = 0x_FF") == "WHERE a = ?"
+}
