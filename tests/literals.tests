@@ -52,3 +52,27 @@ test "a number ends where its database ends it" {
   expect mysql("WHERE a=.5AND b") == "WHERE a = ? AND b"
   expect postgres("WHERE a = 0x_FF") == "WHERE a = ?"
 }
+
+test "in MySQL, a word that starts with a digit is a name unless it's all digits" {
+  rest = List.filled_by(3, _ => each("", "0", "7", "_", "a", "$")).join("")
+  word = "2{rest}"
+  if word.bytes.all(byte => byte.is_digit()) {
+    expect mysql("WHERE a = {word}") == "WHERE a = ?"
+  } else {
+    statement = "WHERE {word} = t.{word} + `t`.{word}"
+    expect mysql(statement) == statement
+  }
+}
+
+test "a number is hidden whole, with or without spaces around it" {
+  before = each("a =", "a <", "a *", "a -", "f(", "f(a,", "a AND/**/")
+  after = each("", ")", "+a", "AND b", "OR b")
+  for number in ["1.5", ".5", "5.", ".5e-3", "1.5E3"] {
+    expect mysql("{before}{number}{after}") == mysql("{before} 1 {after}")
+  }
+
+  if after.ends_with("b") { return }
+  for number in ["1_000", "1_0.0_1", "0xF_F", "0x_FF", "0o_7", "0b_1_0"] {
+    expect postgres("{before}{number}{after}") == postgres("{before} 1 {after}")
+  }
+}
