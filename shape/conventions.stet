@@ -31,6 +31,9 @@ pub data Conventions {
   // Whether 2fa_codes is a name, and not a number followed by one.
   names_start_with_digits: Bool = false,
 
+  // Whether 1_000 is one number.
+  has_digit_separators: Bool = true,
+
   // Whether names without quotes are written in lower case. If they aren't, a keyword that's
   // missing from the table keeps its case too.
   folds_names: Bool = true,

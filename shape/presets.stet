@@ -71,6 +71,7 @@ pub fn Conventions.mysql() -> Conventions {
     variable_marks: "@",
     name_symbols: "$",
     names_start_with_digits: true,
+    has_digit_separators: false,
   }
 }
 

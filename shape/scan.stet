@@ -217,7 +217,8 @@ pub fn bare(text: [u8], start: Size, dialect: Dialect) -> Lexeme {
   claim is_beside_ascii(text, result.end)
   claim misses_no_mark(result, text, dialect.conventions)
 
-  if number_end(text, start) is some(end) and not is_in_name(text, start, end, dialect) {
+  if number_end(text, start, dialect.conventions.has_digit_separators) is some(end)
+      and not is_in_name(text, start, end, dialect) {
     return Lexeme { kind: :number, start, end }
   }
 
@@ -267,15 +268,20 @@ fn parameter_end(text: [u8], start: Size, dialect: Dialect) -> Size? {
   if not dialect.conventions.parameter_marks.bytes.has(text[start]) { return none }
 
   is_cut_short = dialect.has_mark(text[start + 1..])
-  numbered_end = if is_cut_short { start + 1 } else { digits_end(text, start + 1, 10) }
+  numbered_end = if is_cut_short {
+    start + 1
+  } else {
+    digits_end(text, start + 1, 10, dialect.conventions.has_digit_separators)
+  }
+
   if numbered_end > start + 1 or text[start] == '?' { return numbered_end }
 
   named_end = word_end(text, start, start + 1, dialect)
   if named_end > start + 1 { named_end } else { none }
 }
 
-// Reads 12, 1_000, 1.5, 1., .5, 1e-9, 0x1F, 0o17 or 0b11. A sign is a lexeme of its own.
-fn number_end(text: [u8], start: Size) -> Size? {
+// Reads 12, 1_000, 1.5, 1., .5, 1e-9, 0x1F, 0x_1F, 0o17 or 0b11. A sign is a lexeme of its own.
+fn number_end(text: [u8], start: Size, has_separators: Bool) -> Size? {
   require start < text.size
   claim if result is some(end) {
     start < end <= text.size and every at in start..end { is_in_number(text[at]) }
@@ -284,17 +290,23 @@ fn number_end(text: [u8], start: Size) -> Size? {
   if text[start] == '0'
       and text.get(start + 1) is some(letter)
       and radix_of(letter) is some(radix) {
-    end = digits_end(text, start + 2, radix)
-    if end > start + 2 { return end }
+    first = if has_separators and text.get(start + 2) == '_' { start + 3 } else { start + 2 }
+    end = digits_end(text, first, radix, has_separators)
+    if end > first { return end }
   }
 
-  whole_end = digits_end(text, start, 10)
-  end = if text.get(whole_end) == '.' { digits_end(text, whole_end + 1, 10) } else { whole_end }
+  whole_end = digits_end(text, start, 10, has_separators)
+  end = if text.get(whole_end) == '.' {
+    digits_end(text, whole_end + 1, 10, has_separators)
+  } else {
+    whole_end
+  }
+
   if whole_end == start and end <= start + 1 { return none }
 
   if text.get(end) is not some('e' | 'E') { return end }
   exponent = if text.get(end + 1) is some('+' | '-') { end + 2 } else { end + 1 }
-  exponent_end = digits_end(text, exponent, 10)
+  exponent_end = digits_end(text, exponent, 10, has_separators)
   if exponent_end > exponent { exponent_end } else { end }
 }
 
@@ -307,15 +319,16 @@ table radix_of(letter: u8) -> Radix? {
   else       => none
 }
 
-// An underscore counts if it's between two digits.
-fn digits_end(text: [u8], from: Size, radix: Radix) -> Size {
+// A separator is an underscore between two digits.
+fn digits_end(text: [u8], from: Size, radix: Radix, has_separators: Bool) -> Size {
   require from <= text.size
   claim from <= result <= text.size
     and every at in from..result { text[at] < 128 and is_in_any_name(text[at]) }
 
   var at = from
   while is_digit_at(text, at, radix) {
-    at += if text.get(at + 1) == '_' and is_digit_at(text, at + 2, radix) { 2 } else { 1 }
+    at += 1
+    if has_separators and text.get(at) == '_' and is_digit_at(text, at + 1, radix) { at += 1 }
   }
 
   at
@@ -332,6 +345,12 @@ fn is_in_name(text: [u8], start: Size, end: Size, dialect: Dialect) -> Bool {
   if not dialect.conventions.names_start_with_digits { return false }
   if end == text.size or not dialect.is_word_byte(text[end]) { return false }
 
-  is_qualified = text[start] == '.' and start > 0 and not is_white_space(text[start - 1])
+  is_qualified = text[start] == '.' and ends_with_name(text[..start], dialect)
   text[if is_qualified { start + 1 } else { start }..end].all(byte => dialect.is_word_byte(byte))
+}
+
+fn ends_with_name(text: [u8], dialect: Dialect) -> Bool {
+  last = text.last() else return false
+  dialect.is_word_byte(last)
+    or dialect.conventions.quotes.any(quote => quote.holds == :name and text.ends_with(quote.close))
 }
