@@ -47,7 +47,7 @@ pub type Usage =
   | name  // It may be an operand or a column's name. This is the safe choice for any word.
   | prefix  // It's reserved, and never ends an operand: WHERE, AND, THEN.
   | infix  // It's an operator after an operand, and a name anywhere else: BETWEEN, OFFSET.
-  | postfix  // It ends an operand: END.
+  | postfix  // It ends the operand before it, and is a name anywhere else: END.
   | constant  // It's a literal: NULL, TRUE.
   | test  // IS.
   | negation  // NOT.
@@ -56,22 +56,23 @@ pub type Usage =
 // What a keyword introduces.
 pub type Role =
   | other
-  | list       // A list in brackets: IN, ARRAY.
-  | rows       // VALUES.
-  | select     // A select list: SELECT, RETURNING.
-  | change     // A statement that changes rows, or a part of one: INSERT, UPDATE.
-  | targets    // Tables that are named by their aliases: DELETE, OF.
-  | tables     // FROM, INTO.
-  | join       // JOIN.
-  | modifier   // A word that may come before a table's name: ONLY, IGNORE.
-  | using      // Either a table or a join's columns: USING.
-  | condition  // A join's condition: ON.
-  | alias      // AS.
-  | sorting    // A clause that can use the aliases of each select list in a UNION: ORDER.
-  | compound   // UNION, EXCEPT.
-  | named      // Named subqueries: WITH.
-  | clause     // Any other clause: WHERE, SET, LIMIT.
-  | grouping   // A clause that can use the aliases of its own select list: GROUP, HAVING.
+  | list         // A list in brackets: IN, ARRAY.
+  | rows         // VALUES.
+  | select       // A select list: SELECT, RETURNING.
+  | change       // A statement that changes rows, or a part of one: INSERT, UPDATE.
+  | targets      // Tables that are named by their aliases: DELETE, OF.
+  | tables       // FROM.
+  | join         // JOIN.
+  | modifier     // A word that may come before a table's name: ONLY, IGNORE.
+  | using        // Either a table or a join's columns: USING.
+  | condition    // A join's condition: ON.
+  | alias        // AS.
+  | sorting      // A clause that can use the aliases of each select list in a UNION: ORDER.
+  | compound     // UNION, EXCEPT.
+  | named        // Named subqueries: WITH.
+  | clause       // Any other clause: WHERE, SET, LIMIT.
+  | grouping     // A clause that can use the aliases of its own select list: GROUP, HAVING.
+  | destination  // The table of an INSERT, or where a SELECT puts its rows: INTO.
 
 // Returns a row for each of `words`, which are separated by white space.
 pub fn Keyword.list(words: Str, usage: Usage = :name, role: Role = :other) -> List<Keyword> {

@@ -54,7 +54,7 @@ fn Collapser.add(edit self, token: Token) {
     }
     else => {
       // What looked like a list is a subquery.
-      if token.role is :select | :rows { @group.is_list = false }
+      if token.role == :select { @group.is_list = false }
       @kept.push(token)
     }
   }
@@ -67,6 +67,9 @@ fn Collapser.open(edit self, bracket: Token) {
   is_list = is_inner_array or @kept.last()?.role == :list
   start = @kept.size + 1
   inner = Group { start, is_list, item_start: start, row_start: @row_start() }
+
+  // What looked like a list is a VALUES.
+  if inner.row_start is not none { @group.is_list = false }
   @outer.push(replace(edit @group, inner))
   @kept.push(bracket)
 }

@@ -59,7 +59,7 @@ pub type Clause =
   | before_table
   | after_table  // An alias may come next.
   | joined       // Only another table can have an alias now.
-  | written      // The columns that a statement writes: SET a, or INTO t (a, b).
+  | written      // The columns that a statement writes: SET a, INTO t (a, b), or INTO a.
   | assigned     // What follows the = of SET a = b.
   | grouping
   | sorting
@@ -219,7 +219,7 @@ fn Walker.visit_word(edit self, at: Size) {
   } else if @frame.clause == :before_table {
     // This passes over keywords such as ONLY, and the schema of public.users.
     token = @tokens[at]
-    if not token.may_be_name() or token.role == :modifier or @tokens.get(at + 1)?.kind == :dot {
+    if not token.is_unreserved() or token.role == :modifier or @tokens.get(at + 1)?.kind == :dot {
       return
     }
 
@@ -267,7 +267,7 @@ fn Walker.is_column_alias(self, at: Size) -> Bool {
 
   after = @tokens.get(at + 1) else return true
   after.kind is :comma | :close | :semicolon
-    or after.role is :tables | :grouping | :sorting | :compound | :clause
+    or after.role is :tables | :destination | :grouping | :sorting | :compound | :clause
 }
 
 // Whether the word is a keyword that begins a clause here.
@@ -279,16 +279,15 @@ fn Walker.has_role(self, at: Size) -> Bool {
   is_expression = @frame.contents == :expression
   is_in_select_list = @is_in_select_list()
   has_expressions = @frame.clause is :select_list | :grouping | :sorting
-  if has_expressions and not is_expression and token.may_be_name() and token.place.wants_operand {
-    return false
-  }
+  if token.role == :other or @stands_as_name(at) { return false }
 
   match token.role {
     :other | :list | :alias | :modifier => false
     :select => true
     :rows => @tokens.get(at + 1)?.kind is some(:open | :keyword(:name)) and not has_expressions
 
-    // ON UPDATE and ON DELETE belong to a column's definition.
+    // MEMBER OF (…) is an operator, and ON UPDATE and ON DELETE belong to a column's definition.
+    :targets if @is_call(at) => false
     :change | :targets => not (is_in_select_list or (is_expression and before?.role == :condition))
 
     // IS DISTINCT FROM is an operator, and SELECT STRAIGHT_JOIN is an option.
@@ -296,7 +295,7 @@ fn Walker.has_role(self, at: Size) -> Bool {
     :join | :using => not (is_expression or is_in_select_list)
     :condition => @frame.clause is :before_table | :after_table
 
-    :clause => not is_expression
+    :clause | :destination => not is_expression
     :compound => before?.kind == :close or not is_expression
 
     // WITHIN GROUP (…) is part of an expression.
@@ -305,13 +304,53 @@ fn Walker.has_role(self, at: Size) -> Bool {
     // WITH TIME ZONE and WITH ORDINALITY name nothing.
     :named => @names_subquery(at + 1)
       or (@tokens.get(at + 1)?.kind == :keyword(:name)
-        and @tokens.get(at + 2)?.kind is some(:name | :quoted_name)
-        and @names_subquery(at + 2))
+        and @names_subquery(at + 2)
+        and (@is_plain_name(at + 2) or @precedes_brackets(at + 2)))
   }
 }
 
+// Whether a keyword that isn't reserved is a name here, as in FROM window and WHERE conflict = 1.
+fn Walker.stands_as_name(self, at: Size) -> Bool {
+  require at < @tokens.size
+
+  token = @tokens[at]
+  before = @tokens.get(at - 1) else return false
+  if @frame.clause == :named_subqueries { return before.kind != :close and @names_subquery(at) }
+  if not (token.may_be_name() and token.place.wants_operand) { return false }
+
+  is_expression = @frame.contents == :expression
+  match @frame.clause {
+    :select_list | :grouping | :sorting if not is_expression => true
+    :before_table => before.kind != :open
+    _ if token.role is not :change | :targets | :clause => false
+    _ if is_expression => not (@outer.is_empty() or (before.kind == :open and @leads_on(at)))
+
+    // The UPDATE of FOR UPDATE may come last.
+    else => not (@leads_on(at) or (before.role == :clause and before.kind == :keyword(:infix)))
+  }
+}
+
+// Whether what comes next could follow UPDATE or SET, but not a column.
+fn Walker.leads_on(self, at: Size) -> Bool {
+  after = @tokens.get(at + 1) else return false
+  after.kind == :open
+    or after.role is :tables | :destination
+    or (after.may_be_name() and after.role is not :grouping | :sorting | :compound)
+}
+
 fn Walker.names_subquery(self, at: Size) -> Bool {
-  @tokens.get(at)?.may_be_name() == true and (@tokens.get(at + 1)?.role == :alias or @is_call(at))
+  token = @tokens.get(at) else return false
+  (token.may_be_name() and @tokens.get(at + 1)?.role == :alias)
+    or (token.is_unreserved() and @precedes_brackets(at))
+}
+
+// Whether ( or AS ( comes next.
+fn Walker.precedes_brackets(self, at: Size) -> Bool {
+  @is_call(at) or (@tokens.get(at + 1)?.role == :alias and @is_call(at + 1))
+}
+
+fn Walker.is_plain_name(self, at: Size) -> Bool {
+  @tokens.get(at)?.kind is some(:name | :quoted_name)
 }
 
 fn Walker.follow_role(edit self, at: Size) {
@@ -323,8 +362,14 @@ fn Walker.follow_role(edit self, at: Size) {
     :change => @begin_query(at, if @frame.contents == :query { :written } else { :before_table })
     :targets => @begin_query(at, :targets)
     :tables | :join => @expect_table()
+    :destination => if @queries[@frame.query].is_select {
+      @frame.clause = :written
+    } else {
+      @expect_table()
+    }
     :using => {
-      has_columns = @is_call(at) and @tokens.get(at + 2)?.kind is some(:name | :quoted_name)
+      is_one_word = @tokens.get(at + 3)?.kind is some(:comma | :close)
+      has_columns = @is_call(at) and (@is_plain_name(at + 2) or is_one_word)
       if has_columns { @frame.clause = :joined } else { @expect_table() }
     }
     :condition => @frame.clause = :joined

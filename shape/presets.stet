@@ -30,8 +30,7 @@ pub fn Conventions.postgres() -> Conventions {
   Conventions {
     ..standard,
     keywords: standard.keywords
-      + Keyword.list("KEYS NORMALIZED OBJECT SCALAR SIMILAR")
-      + Keyword.list("TEMP TEMPORARY UNLOGGED", :name, :modifier)
+      + Keyword.list("KEYS NORMALIZED OBJECT SCALAR SIMILAR TEMP TEMPORARY UNLOGGED")
       + Keyword.list("ASYMMETRIC SYMMETRIC VARIADIC", :prefix)
       + Keyword.list("ILIKE OVERLAPS", :infix)
       + Keyword.list("ISNULL NOTNULL", :postfix),
@@ -48,8 +47,8 @@ pub fn Conventions.postgres() -> Conventions {
 pub fn Conventions.mysql() -> Conventions {
   Conventions {
     keywords: common_keywords()
-      + Keyword.list("DUPLICATE FORCE LOCK MODE QUICK SOUNDS USE")
-      + Keyword.list("DELAYED IGNORE LOW_PRIORITY OUTFILE", :name, :modifier)
+      + Keyword.list("DUPLICATE FORCE LOCK MODE OUTFILE QUICK SOUNDS USE")
+      + Keyword.list("DELAYED IGNORE LOW_PRIORITY", :name, :modifier)
       + Keyword.list(mysql_units)
       + Keyword.list("BINARY DISTINCTROW DIV HIGH_PRIORITY INTERVAL MOD RETURN XOR", :prefix)
       + Keyword.list("SQL_BIG_RESULT SQL_BUFFER_RESULT SQL_CACHE SQL_CALC_FOUND_ROWS", :prefix)
@@ -115,7 +114,8 @@ fn common_keywords() -> List<Keyword> {
     + Keyword.list("RETURNING", :infix, :select)
     + Keyword.list("CONFLICT INSERT MERGE UPDATE", :name, :change)
     + Keyword.list("DELETE OF", :name, :targets)
-    + Keyword.list("FROM INTO", :prefix, :tables)
+    + Keyword.list("FROM", :prefix, :tables)
+    + Keyword.list("INTO", :prefix, :destination)
     + Keyword.list("JOIN", :prefix, :join)
     + Keyword.list("LATERAL ONLY REPLACE ROLLBACK TABLE", :name, :modifier)
     + Keyword.list("USING", :prefix, :using)

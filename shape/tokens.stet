@@ -33,6 +33,9 @@ pub type Letter = u8 where 'a' <= it <= 'z'
 
 pub fn Token.may_be_name(self) -> Bool { @kind is :name | :quoted_name | :keyword(:name) }
 
+// FILTER in WITH filter AS (…) follows what looks like an operand, but is a name all the same.
+pub fn Token.is_unreserved(self) -> Bool { @may_be_name() or @kind is :keyword(:infix | :postfix) }
+
 type Reader {
   tokens: List<Token> = [],
   place: Place = :operand,     // Where the next token stands.
@@ -148,7 +151,7 @@ fn Reader.add_word(edit self, text: Str, dialect: Dialect) -> Fate {
   keyword = found else return @add(:name, text, @place.after_operand())
   match keyword.usage {
     :constant if @place.takes_constant() => @add_marker()
-    :infix if @place.wants_operand => @add(:keyword(:name), text, @place.after_operand())
+    :infix | :postfix if @place.wants_operand => @add(:keyword(:name), text, @place.after_operand())
     usage => @add(:keyword(usage), text, @place.after_keyword(usage), keyword.role)
   }
 }

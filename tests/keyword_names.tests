@@ -21,7 +21,7 @@ test mysql {
 }
 
 // The table can't tell that these are reserved, but PostgreSQL, MySQL and SQLite all reserve them.
-const reserved = "GROUP LIMIT ORDER TABLE UNION"
+const reserved = "EXCEPT GROUP INTERSECT LIMIT ORDER TABLE UNION"
 
 // Puts each keyword that may be a name in place of the _s, apart from `skipped`. The line has to be
 // the one that a plain name gives, but for its case and spaces.
