@@ -172,3 +172,8 @@ test "a table of one's own can have an option such as TOP" {
   line = fingerprint("select top {top} name from people", Dialect.new(conventions)).line
   expect line == "SELECT TOP {top.replace("5", "?")} name FROM people"
 }
+
+test "a unit or an argument's name isn't an alias" {
+  statement = "SELECT extract(month FROM a), f(days => Y), X FROM (SELECT a, b AS X, c AS Y) s"
+  expect postgres(statement.replace("X", "month").replace("Y", "days")) == postgres(statement)
+}
