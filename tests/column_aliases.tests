@@ -1,5 +1,5 @@
 import queryshape { Conventions, Dialect, Keyword, fingerprint }
-import ./helpers { mysql, postgres }
+import ./helpers { mysql, mysql_dialect, postgres, postgres_dialect }
 
 test "the names of column aliases don't matter, and nor does AS" {
   (a, b) = each(("n", "total"), ("total", "n"), ("c2", "c1"), (`"N"`, "price"))
@@ -176,4 +176,42 @@ test "a table of one's own can have an option such as TOP" {
 test "a unit or an argument's name isn't an alias" {
   statement = "SELECT extract(month FROM a), f(days => Y), X FROM (SELECT a, b AS X, c AS Y) s"
   expect postgres(statement.replace("X", "month").replace("Y", "days")) == postgres(statement)
+}
+
+// Only a and b are columns. An alias takes the name of each other word in turn.
+fn expect_no_other_column(expression: Str, dialect: Dialect, quote: Str) {
+  template = each(
+    "SELECT {expression} FROM (SELECT a, b, c AS X FROM t) s",
+    "SELECT c AS X FROM t ORDER BY {expression}",
+  )
+
+  plain = fingerprint(template.replace(" X ", " plain "), dialect).line
+  for word in expression.split_in(ascii_set(" (),:=>'")) {
+    if word is "" | "a" | "b" or word[0].is_digit() { continue }
+    expect fingerprint(template.replace(" X ", " {quote}{word}{quote} "), dialect).line == plain
+  }
+}
+
+test "no word of an expression's own syntax is taken for an alias" {
+  expression = each(
+    "extract(month FROM a)",
+    "extract(epoch FROM a)",
+    "make_interval(days => a, hours := b)",
+    "sum(a) OVER w",
+    "sum(a) OVER (w ORDER BY b DESC NULLS LAST)",
+    "sum(a) OVER (PARTITION BY b ROWS BETWEEN UNBOUNDED PRECEDING AND CURRENT ROW)",
+    "sum(a) OVER (RANGE BETWEEN CURRENT ROW AND UNBOUNDED FOLLOWING)",
+    "mode() WITHIN GROUP (ORDER BY a)",
+    "a COLLATE nocase",
+    "a AT TIME ZONE '1' - INTERVAL '1' DAY",
+    "CAST(a AS date) = b::text",
+    "trim(LEADING '1' FROM a)",
+  )
+
+  expect_no_other_column(expression, postgres_dialect, "\"")
+}
+
+test "no unit of MySQL's is taken for an alias" {
+  expression = each("timestampdiff(DAY, a, b)", "timestampadd(WEEK, 1, a)", "a + INTERVAL b MONTH")
+  expect_no_other_column(expression, mysql_dialect, "`")
 }
