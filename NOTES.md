@@ -36,6 +36,7 @@ Aliases
 - Aliases are matched by name, ignoring case and quotes. A name that's used again gets the same number.
 - A table's alias is left as written if its name also stands alone as a table, a column or a whole row, as in `row_to_json(u)`.
 - A column's alias is followed into GROUP BY, HAVING and ORDER BY, and from a subquery in FROM or WITH into the queries that read subqueries, including UPDATE, DELETE and MERGE. It isn't followed into its own query's WHERE or DISTINCT ON, or into the columns that a statement writes.
+- A unit, a window's name, a collation and an argument's name are never taken for an alias, as in `EXTRACT(month FROM a)` and `f(days => 1)`.
 - In `s.n`, `s` is the nearest query's table of that name, however deep the reference is. A column with no qualifier belongs to its own query's FROM, or to the query around it if it has none. A UNION's ORDER BY sees the aliases of all its queries, and a GROUP BY only its own.
 - A table may be named like a keyword. But one that's named like a word which can come before a table (ONLY, LATERAL, REPLACE, ROLLBACK, and SQLite's ABORT, FAIL and IGNORE), or like a clause straight after UPDATE, may keep its alias as written.
 - The names that WITH gives, the column lists in `AS v(a, b)`, and a column's alias that's a keyword and has no `AS` are left as written.

@@ -73,6 +73,8 @@ pub type Role =
   | clause       // Any other clause: WHERE, SET, LIMIT.
   | grouping     // A clause that can use the aliases of its own select list: GROUP, HAVING.
   | destination  // The table of an INSERT, or where a SELECT puts its rows: INTO.
+  | label        // A word that isn't a column, perhaps after a bracket: COLLATE, OVER, EXTRACT.
+  | phrase       // The rest of a phrase, so the keyword before it isn't a column: BY, ROW.
 
 // Returns a row for each of `words`, which are separated by white space.
 pub fn Keyword.list(words: Str, usage: Usage = :name, role: Role = :other) -> List<Keyword> {

@@ -282,7 +282,7 @@ fn Walker.has_role(self, at: Size) -> Bool {
   if token.role == :other or @stands_as_name(at) { return false }
 
   match token.role {
-    :other | :list | :alias | :modifier => false
+    :other | :list | :alias | :modifier | :label | :phrase => false
     :select => true
     :rows => @tokens.get(at + 1)?.kind is some(:open | :keyword(:name)) and not has_expressions
 
@@ -381,13 +381,13 @@ fn Walker.follow_role(edit self, at: Size) {
       @frame.clause = if @frame.awaits_set or @frame.clause == :written { :written } else { :other }
       @frame.awaits_set = false
     }
-    :other | :list | :alias | :modifier => {}
+    :other | :list | :alias | :modifier | :label | :phrase => {}
   }
 }
 
 fn Walker.is_call(self, at: Size) -> Bool { @tokens.get(at + 1)?.text == "(" }
 
-// Returns none for a keyword, a function or a type.
+// Returns none for a keyword, a function, a type, or a label such as a unit or an argument's name.
 fn Walker.use_in_expression(self, at: Size) -> Use? {
   require at < @tokens.size
 
@@ -399,6 +399,10 @@ fn Walker.use_in_expression(self, at: Size) -> Use? {
   if after?.kind == :dot or @frame.clause == :targets { return :qualifier }
 
   is_type = before?.text == "::" or before?.role == :alias or after?.kind == :marker
-  is_keyword = token.kind is :keyword(_) and not token.place.wants_operand
-  if is_type or is_keyword { none } else { :column }
+  is_keyword =
+    token.kind is :keyword(_) and (not token.place.wants_operand or after?.role == :phrase)
+  is_label = after?.text is some("=>" | ":=")
+    or before?.role == :label
+    or (before?.text == "(" and @tokens.get(at - 2)?.role == :label)
+  if is_type or is_keyword or is_label { none } else { :column }
 }

@@ -50,6 +50,7 @@ pub fn Conventions.mysql() -> Conventions {
       + Keyword.list("DUPLICATE FORCE LOCK MODE OUTFILE QUICK SOUNDS USE")
       + Keyword.list("DELAYED IGNORE LOW_PRIORITY", :name, :modifier)
       + Keyword.list(mysql_units)
+      + Keyword.list("TIMESTAMPADD TIMESTAMPDIFF", :name, :label)
       + Keyword.list("BINARY DISTINCTROW DIV HIGH_PRIORITY INTERVAL MOD RETURN XOR", :prefix)
       + Keyword.list("SQL_BIG_RESULT SQL_BUFFER_RESULT SQL_CACHE SQL_CALC_FOUND_ROWS", :prefix)
       + Keyword.list("SQL_NO_CACHE SQL_SMALL_RESULT", :prefix)
@@ -100,7 +101,11 @@ fn with_prefixes(quote: Quote, prefixes: [Str]) -> List<Quote> {
 fn common_keywords() -> List<Keyword> {
   Keyword.list(plain_words)
     + Keyword.list("ALL AND CASE DISTINCT ELSE OR THEN TO WHEN", :prefix)
-    + Keyword.list("BETWEEN BY COLLATE DEFAULT ESCAPE FILTER LIKE OVER", :infix)
+    + Keyword.list("BETWEEN DEFAULT ESCAPE FILTER LIKE", :infix)
+    + Keyword.list("COLLATE OVER", :infix, :label)
+    + Keyword.list("EXTRACT", :name, :label)
+    + Keyword.list("BY", :infix, :phrase)
+    + Keyword.list("FOLLOWING PRECEDING ROW", :name, :phrase)
     + Keyword.list("END ORDINALITY", :postfix)
     + Keyword.list("FALSE NULL TRUE", :constant)
     + Keyword.list("IS", :test)
@@ -138,9 +143,9 @@ const mysql_units = """
 const plain_words = """
   ADD ALTER ANALYZE ANY ASC AT BEGIN CALL CASCADE CAST CHARACTER CHECK COLUMN COMMIT CONSTRAINT
   CREATE CROSS CURRENT CURRENT_DATE CURRENT_TIME CURRENT_TIMESTAMP DATE DAY DESC DROP EXISTS EXPLAIN
-  FIRST FOLLOWING FOREIGN FULL GRANT HOUR IF INDEX INNER INTERVAL KEY LAST LEFT LOCAL LOCKED MATCHED
-  MATERIALIZED MINUTE MONTH NATURAL NEXT NOTHING NOWAIT NULLS OUTER OVERRIDING PARTITION PRECEDING
-  PRECISION PRIMARY RANGE RECURSIVE REFERENCES RELEASE REVOKE RIGHT ROW ROWS SAVEPOINT SECOND SHARE
-  SHOW SKIP SOME START TABLESAMPLE TIME TIMESTAMP TRANSACTION TRUNCATE UNBOUNDED UNIQUE UNKNOWN
-  VARYING VIEW WITHIN WITHOUT YEAR ZONE
+  FIRST FOREIGN FULL GRANT HOUR IF INDEX INNER INTERVAL KEY LAST LEFT LOCAL LOCKED MATCHED
+  MATERIALIZED MINUTE MONTH NATURAL NEXT NOTHING NOWAIT NULLS OUTER OVERRIDING PARTITION PRECISION
+  PRIMARY RANGE RECURSIVE REFERENCES RELEASE REVOKE RIGHT ROWS SAVEPOINT SECOND SHARE SHOW SKIP SOME
+  START TABLESAMPLE TIME TIMESTAMP TRANSACTION TRUNCATE UNBOUNDED UNIQUE UNKNOWN VARYING VIEW WITHIN
+  WITHOUT YEAR ZONE
   """

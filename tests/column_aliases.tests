@@ -36,7 +36,7 @@ test postgres {
   "SELECT a::date AS date FROM t GROUP BY a::date HAVING date > DATE '1'" =>
     "SELECT a::DATE AS c1 FROM t GROUP BY a::DATE HAVING c1 > DATE ?"
   "SELECT extract(year FROM a) AS year FROM t GROUP BY extract(year FROM a), year" =>
-    "SELECT extract(YEAR FROM a) AS c1 FROM t GROUP BY extract(YEAR FROM a), c1"
+    "SELECT EXTRACT(YEAR FROM a) AS c1 FROM t GROUP BY EXTRACT(YEAR FROM a), c1"
   "SELECT a AS x FROM t ORDER BY abs(x), t.x"    => "SELECT a AS c1 FROM t ORDER BY abs(c1), t.x"
   "SELECT mode() WITHIN GROUP (ORDER BY a) AS m" => "SELECT mode() WITHIN GROUP (ORDER BY a) AS c1"
   "SELECT a x UNION SELECT b ORDER BY x"         => "SELECT a AS c1 UNION SELECT b ORDER BY c1"
