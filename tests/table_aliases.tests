@@ -74,3 +74,12 @@ test "what isn't an alias is left alone" {
 
   expect postgres(statement) == statement
 }
+
+test "a real name at the end of what looks like a select list is kept" {
+  statement = each(
+    "REVOKE SELECT, INSERT ON TABLE users FROM bob",
+    "INSERT INTO t SELECT a ON CONFLICT ON CONSTRAINT t_pkey DO NOTHING",
+  )
+
+  expect postgres(statement) == statement
+}
