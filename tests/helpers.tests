@@ -16,3 +16,6 @@ pub fn sqlite(statement: Str) -> Text { fingerprint(statement, sqlite_dialect).l
 pub fn values(statement: Str) -> List<Text> {
   fingerprint(statement, postgres_dialect).values.map(value => "{value.kind.name} {value.text}")
 }
+
+// For comparing lines apart from their spaces and their case.
+pub fn squeezed(line: Str) -> Text { line.replace(" ", "").lower_ascii() }

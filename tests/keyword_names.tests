@@ -1,7 +1,7 @@
 // Most keywords aren't reserved, and so may be the name of a table, a column or an alias.
 
 import queryshape { Conventions, Dialect, fingerprint }
-import ./helpers { mysql, postgres }
+import ./helpers { mysql, postgres, squeezed }
 
 test postgres {
   "SELECT 1 FROM (SELECT a AS month) s JOIN (SELECT b AS month) u USING (month)" =>
@@ -38,8 +38,6 @@ fn expect_like_plain_name(template: Str, skipped: Str = "") {
     expect squeezed(line) == squeezed(plain.replace("plain", word))
   }
 }
-
-fn squeezed(line: Str) -> Text { line.replace(" ", "").lower_ascii() }
 
 test "a keyword can be an alias" {
   expect_like_plain_name(

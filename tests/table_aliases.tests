@@ -1,4 +1,4 @@
-import ./helpers { mysql, postgres, sqlite }
+import ./helpers { mysql, postgres, sqlite, squeezed }
 
 test "the names of table aliases don't matter, and nor does AS" {
   (a, b) = each(("u", "o"), ("o", "u"), ("t2", "t1"), (`"U"`, "Orders"))
@@ -83,3 +83,42 @@ test "a real name at the end of what looks like a select list is kept" {
 
   expect postgres(statement) == statement
 }
+
+fn expect_every_word_kept(statement: Str) {
+  expect squeezed(postgres(statement)) == squeezed(statement)
+}
+
+test "a grant has no aliases" {
+  privileges = each("SELECT", "SELECT (a), UPDATE (b)", "SELECT, INSERT", "DELETE, UPDATE", "ALL")
+  object = each("t", "t, u", "TABLE t", "SEQUENCE s", "ALL TABLES IN SCHEMA s")
+  grantee = each("bob", "GROUP staff", "ROLE a, ROLE b", "bob GRANTED BY ann")
+  start = each("", "BEGIN; ", "ALTER DEFAULT PRIVILEGES ")
+  expect_every_word_kept("{start}GRANT {privileges} ON {object} TO {grantee}")
+  expect_every_word_kept("{start}REVOKE {privileges} ON {object} FROM {grantee}")
+}
+
+test "a query with no aliases keeps every word, whatever follows it" {
+  query = each(
+    "SELECT a",
+    "SELECT DISTINCT ON (a) b, c",
+    "SELECT a FROM t",
+    "SELECT a FROM t TABLESAMPLE system (b) REPEATABLE (c)",
+    "SELECT a FROM t JOIN u USING (b)",
+    "SELECT a FROM t ORDER BY b",
+    "VALUES (a, b)",
+  )
+
+  rest = each(
+    "",
+    "ON CONFLICT ON CONSTRAINT t_pkey DO NOTHING",
+    "ON CONFLICT (a) DO UPDATE SET a = b, c = d RETURNING e",
+    "ON DUPLICATE KEY UPDATE a = b, c = d",
+    "FOR NO KEY UPDATE OF t SKIP LOCKED",
+    "RETURNING a, b",
+  )
+
+  expect_every_word_kept("INSERT INTO v {query} {rest}")
+}
+
+expect postgres("GRANT SELECT ON t TO bob; SELECT a n")
+  == "GRANT SELECT ON t TO bob; SELECT a AS c1"
