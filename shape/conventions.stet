@@ -75,6 +75,7 @@ pub type Role =
   | destination  // The table of an INSERT, or where a SELECT puts its rows: INTO.
   | label        // A word that isn't a column, perhaps after a bracket: COLLATE, OVER, EXTRACT.
   | phrase       // The rest of a phrase, so the keyword before it isn't a column: BY, ROW.
+  | privileges   // A statement in which SELECT and UPDATE begin nothing: GRANT, REVOKE.
 
 // Returns a row for each of `words`, which are separated by white space.
 pub fn Keyword.list(words: Str, usage: Usage = :name, role: Role = :other) -> List<Keyword> {

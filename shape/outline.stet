@@ -64,6 +64,7 @@ pub type Clause =
   | grouping
   | sorting
   | next_branch
+  | privileges  // The rest of a GRANT, which has no aliases.
   | other
 
 // What a pair of brackets holds. Keywords begin no clause in an expression, as in TRIM(a FROM b).
@@ -132,7 +133,7 @@ fn Walker.visit(edit self, at: Size) {
       @outer.clear()
       @frame = Frame { compound: at + 1 }
     }
-    :name | :quoted_name | :keyword(_) => @visit_word(at)
+    :name | :quoted_name | :keyword(_) => if @frame.clause != :privileges { @visit_word(at) }
     :marker | :symbol | :sign => match @frame.clause {
       :before_table => @frame.clause = :joined
       :written if @tokens[at].text == "=" => @frame.clause = :assigned
@@ -267,7 +268,8 @@ fn Walker.is_column_alias(self, at: Size) -> Bool {
 
   after = @tokens.get(at + 1) else return true
   after.kind is :comma | :close | :semicolon
-    or after.role is :tables | :destination | :grouping | :sorting | :compound | :clause
+    or after.role is :tables | :destination | :condition | :grouping | :sorting | :compound
+      | :clause
 }
 
 // Whether the word is a keyword that begins a clause here.
@@ -293,7 +295,12 @@ fn Walker.has_role(self, at: Size) -> Bool {
     // IS DISTINCT FROM is an operator, and SELECT STRAIGHT_JOIN is an option.
     :tables => not (is_expression or (before?.place == :test and token.place == :operand))
     :join | :using => not (is_expression or is_in_select_list)
+
+    // ON CONFLICT ends a select list, but DISTINCT ON doesn't.
     :condition => @frame.clause is :before_table | :after_table
+      or (is_in_select_list and not token.place.wants_operand)
+
+    :privileges => is_expression and @outer.is_empty()
 
     :clause | :destination => not is_expression
     :compound => before?.kind == :close or not is_expression
@@ -377,6 +384,7 @@ fn Walker.follow_role(edit self, at: Size) {
     :sorting => @frame.clause = :sorting
     :named => @frame.clause = :named_subqueries
     :rows => @frame.clause = :other
+    :privileges => @frame.clause = :privileges
     :clause => {
       @frame.clause = if @frame.awaits_set or @frame.clause == :written { :written } else { :other }
       @frame.awaits_set = false

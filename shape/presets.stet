@@ -119,6 +119,7 @@ fn common_keywords() -> List<Keyword> {
     + Keyword.list("RETURNING", :infix, :select)
     + Keyword.list("CONFLICT INSERT MERGE UPDATE", :name, :change)
     + Keyword.list("DELETE OF", :name, :targets)
+    + Keyword.list("GRANT REVOKE", :name, :privileges)
     + Keyword.list("FROM", :prefix, :tables)
     + Keyword.list("INTO", :prefix, :destination)
     + Keyword.list("JOIN", :prefix, :join)
@@ -143,9 +144,9 @@ const mysql_units = """
 const plain_words = """
   ADD ALTER ANALYZE ANY ASC AT BEGIN CALL CASCADE CAST CHARACTER CHECK COLUMN COMMIT CONSTRAINT
   CREATE CROSS CURRENT CURRENT_DATE CURRENT_TIME CURRENT_TIMESTAMP DATE DAY DESC DROP EXISTS EXPLAIN
-  FIRST FOREIGN FULL GRANT HOUR IF INDEX INNER INTERVAL KEY LAST LEFT LOCAL LOCKED MATCHED
-  MATERIALIZED MINUTE MONTH NATURAL NEXT NOTHING NOWAIT NULLS OUTER OVERRIDING PARTITION PRECISION
-  PRIMARY RANGE RECURSIVE REFERENCES RELEASE REVOKE RIGHT ROWS SAVEPOINT SECOND SHARE SHOW SKIP SOME
-  START TABLESAMPLE TIME TIMESTAMP TRANSACTION TRUNCATE UNBOUNDED UNIQUE UNKNOWN VARYING VIEW WITHIN
+  FIRST FOREIGN FULL HOUR IF INDEX INNER INTERVAL KEY LAST LEFT LOCAL LOCKED MATCHED MATERIALIZED
+  MINUTE MONTH NATURAL NEXT NOTHING NOWAIT NULLS OUTER OVERRIDING PARTITION PRECISION PRIMARY RANGE
+  RECURSIVE REFERENCES RELEASE REPEATABLE RIGHT ROWS SAVEPOINT SECOND SHARE SHOW SKIP SOME START
+  TABLESAMPLE TIME TIMESTAMP TRANSACTION TRUNCATE UNBOUNDED UNIQUE UNKNOWN VARYING VIEW WITHIN
   WITHOUT YEAR ZONE
   """

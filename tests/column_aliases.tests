@@ -26,7 +26,7 @@ test "an alias without AS is found after any operand" {
     "rank() OVER w",
     "DISTINCT ON (a) b",
   )
-  rest = each("", ", b", " FROM t", " UNION SELECT 1")
+  rest = each("", ", b", " FROM t", " UNION SELECT 1", " ON CONFLICT DO NOTHING")
   expect postgres("SELECT {operand} x{rest}") == postgres("SELECT {operand} AS y{rest}")
 }
 
