@@ -215,3 +215,18 @@ test "no unit of MySQL's is taken for an alias" {
   expression = each("timestampdiff(DAY, a, b)", "timestampadd(WEEK, 1, a)", "a + INTERVAL b MONTH")
   expect_no_other_column(expression, mysql_dialect, "`")
 }
+
+test "an alias is followed into DISTINCT ON, and into the ORDER BY after its brackets" {
+  statement = each(
+    "SELECT DISTINCT ON (uid) lower(a) AS uid FROM t ORDER BY uid",
+    "(SELECT a AS uid FROM t) ORDER BY uid",
+    "INSERT INTO v (SELECT a AS uid FROM t) UNION (SELECT b FROM u) ORDER BY uid",
+  )
+
+  expect postgres(statement) == postgres(statement.replace("uid", "owner"))
+}
+
+test "an ORDER BY in brackets doesn't see the aliases of the UNION around it" {
+  expect postgres("SELECT a n FROM t UNION (SELECT b FROM u ORDER BY n LIMIT 1) ORDER BY n")
+    == "SELECT a AS c1 FROM t UNION (SELECT b FROM u ORDER BY n LIMIT ?) ORDER BY c1"
+}

@@ -122,3 +122,12 @@ test "a query with no aliases keeps every word, whatever follows it" {
 
 expect postgres("GRANT SELECT ON t TO bob; SELECT a n")
   == "GRANT SELECT ON t TO bob; SELECT a AS c1"
+
+test "a new row or a join can have an alias" {
+  expect mysql("INSERT INTO t VALUES (1), (2) AS new ON DUPLICATE KEY UPDATE a = new.a")
+    == "INSERT INTO t VALUES (?) AS t1 ON DUPLICATE KEY UPDATE a = t1.a"
+  expect mysql("INSERT INTO t SET a = 1 AS new ON DUPLICATE KEY UPDATE a = new.a")
+    == "INSERT INTO t SET a = ? AS t1 ON DUPLICATE KEY UPDATE a = t1.a"
+  expect postgres("SELECT j.id FROM a JOIN b USING (id) AS j")
+    == "SELECT t1.id FROM a JOIN b USING (id) AS t1"
+}
