@@ -73,7 +73,11 @@ fn Author.statement(edit self, take scope: Scope) -> List<Part> {
 
   if kind == 2 {
     row = fill("( _ , _ )", [[:literal], @expression(scope)])
-    return fill("INSERT INTO _ VALUES _", [@real(), [:repeated(row)]])
+    insert = fill("INSERT INTO _ VALUES _", [@real(), [:repeated(row)]])
+    if @one_in(2) { return insert }
+
+    new = [Part.table_alias(@number())]
+    return fill("_ AS _ ON DUPLICATE KEY UPDATE _ = _ . _", [insert, new, @real(), new, @real()])
   }
 
   alias = Part.table_alias(@number())
@@ -98,9 +102,12 @@ fn Author.query(edit self, take scope: Scope) -> Query {
     scope.named.push(Source { name, columns: named.columns })
   }
 
-  first = @select(scope)
+  first = @select(scope, is_bracketed: @one_in(5))
   parts += first.parts
-  if @one_in(5) { parts += words("UNION ALL") + @select(scope).parts }
+  if @one_in(5) {
+    parts += words("UNION ALL") + @select(scope, is_bracketed: @one_in(2)).parts
+  }
+
   if @rng.choice(first.columns) is some(column) and @one_in(2) {
     parts += fill("ORDER BY _ DESC LIMIT _", [[column], [:literal]])
   }
@@ -108,7 +115,7 @@ fn Author.query(edit self, take scope: Scope) -> Query {
   Query { parts, columns: first.columns }
 }
 
-fn Author.select(edit self, take scope: Scope) -> Query {
+fn Author.select(edit self, take scope: Scope, is_bracketed: Bool) -> Query {
   has_from = scope.parent.is_empty() or not @one_in(5)
   var tables = List<Part>()
   if has_from {
@@ -142,21 +149,29 @@ fn Author.select(edit self, take scope: Scope) -> Query {
     }
   }
 
+  if @rng.choice(groups) is some(group) and @one_in(5) {
+    parts = fill("SELECT DISTINCT ON ( _ , _ ) _", [[group], @column(scope), copy parts[1..]])
+  }
+
   parts += tables
   if @one_in(2) { parts += words("WHERE") + @condition(scope) }
   if @rng.choice(groups) is some(group) and @one_in(3) {
-    other = @lookalike()
-    is_unseen =
-      scope.reads_only_tables and other is :lookalike(n) and not parts.has(:column_alias(n))
-    parts += fill("GROUP BY _ , _ HAVING abs ( _ ) > _", [
-      [group],
-      if is_unseen { [other] } else { @column(scope) },
-      [group],
-      [:literal],
-    ])
+    other = @other_column(scope, parts)
+    parts += fill("GROUP BY _ , _ HAVING abs ( _ ) > _", [[group], other, [group], [:literal]])
+  }
+
+  if is_bracketed {
+    parts = fill("( _ ORDER BY _ )", [parts, @other_column(scope, parts)])
   }
 
   Query { parts, columns }
+}
+
+// Where it can, this has the name of an alias that the query so far doesn't have.
+fn Author.other_column(edit self, scope: Scope, query: [Part]) -> List<Part> {
+  other = @lookalike()
+  is_unseen = scope.reads_only_tables and other is :lookalike(n) and not query.has(:column_alias(n))
+  if is_unseen { [other] } else { @column(scope) }
 }
 
 fn Author.tables(edit self, edit scope: Scope) -> List<Part> {
@@ -167,6 +182,7 @@ fn Author.tables(edit self, edit scope: Scope) -> List<Part> {
       0 => words(",") + source
       1 => fill("LEFT JOIN _ ON _", [source, @condition(scope)])
       else => fill("JOIN _ USING ( _ )", [source, @real()])
+        + if @one_in(4) { fill("AS _", [[:table_alias(@number())]]) } else { [] }
     }
   }
 
