@@ -1,7 +1,7 @@
 # Notes
 
 ## Open questions
-- **What wins when a minus might be subtraction?** `x = -5` and `x = 5` should share a line, but after a word that could be a column, as in `AT TIME ZONE -5`, the two rules conflict. The minus is kept, so those two statements get different lines.
+- **What wins when a minus might be subtraction?** `x = -5` and `x = 5` should share a line, but after a word that could be a column, as in `AT TIME ZONE -5`, the two rules conflict. The minus is kept, so those two statements get different lines. It's kept in `DISTINCT ON (a) -5` too, although that can't be subtraction, since absorbing it would need an exception to the proved rule about closing brackets.
 - **Are SQLite's double quotes strings?** SQLite reads `"bob"` as a string if no column has that name, which can't be known without a schema. The table takes them for names, and so shows them, since ORMs quote every name that way. If your statements use them for strings, push `Quote { open: "\"", close: "\"" }`.
 - **Does the case of a name matter?** The spec only speaks of keywords. Names without quotes are put in lower case, unless the table's `folds_names` is false.
 - **Which of rules 4 and 5 wins when a name could be an alias or a real column?** In `(SELECT … FROM orders WHERE user_id = uid)`, only a schema could say whether `uid` is a column of `orders` or an outer subquery's alias. It's kept, so renaming that alias splits the group, while `s.uid` is followed. In a query that reads a subquery the guess goes the other way: a real column is renamed if some subquery's alias has its name, so two such statements that read different columns can share a line.
@@ -35,9 +35,9 @@ Aliases
 - Table aliases become t1, t2… and column aliases c1, c2…, always with `AS`. A number is passed over if a real name already has it.
 - Aliases are matched by name, ignoring case and quotes. A name that's used again gets the same number.
 - A table's alias is left as written if its name also stands alone as a table, a column or a whole row, as in `row_to_json(u)`.
-- A column's alias is followed into GROUP BY, HAVING and ORDER BY, and from a subquery in FROM or WITH into the queries that read subqueries, including UPDATE, DELETE and MERGE. It isn't followed into its own query's WHERE or DISTINCT ON, or into the columns that a statement writes.
+- A column's alias is followed into DISTINCT ON, GROUP BY, HAVING and ORDER BY, and from a subquery in FROM or WITH into the queries that read subqueries, including UPDATE, DELETE and MERGE. It isn't followed into its own query's WHERE, or into the columns that a statement writes.
 - A unit, a window's name, a collation and an argument's name are never taken for an alias, as in `EXTRACT(month FROM a)` and `f(days => 1)`.
-- In `s.n`, `s` is the nearest query's table of that name, however deep the reference is. A column with no qualifier belongs to its own query's FROM, or to the query around it if it has none. A UNION's ORDER BY sees the aliases of all its queries, and a GROUP BY only its own.
+- In `s.n`, `s` is the nearest query's table of that name, however deep the reference is. A column with no qualifier belongs to its own query's FROM, or to the query around it if it has none. A UNION's ORDER BY sees the aliases of all its queries, apart from later ones in brackets. An ORDER BY in brackets, and a GROUP BY, see only their own.
 - A table may be named like a keyword. But one that's named like a word which can come before a table (ONLY, LATERAL, REPLACE, ROLLBACK, and SQLite's ABORT, FAIL and IGNORE), or like a clause straight after UPDATE, may keep its alias as written.
 - The names that WITH gives, the column lists in `AS v(a, b)`, and a column's alias that's a keyword and has no `AS` are left as written.
 

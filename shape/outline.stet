@@ -61,6 +61,7 @@ pub type Clause =
   | joined       // Only another table can have an alias now.
   | written      // The columns that a statement writes: SET a, INTO t (a, b), or INTO a.
   | assigned     // What follows the = of SET a = b.
+  | distinct     // Straight inside DISTINCT ON (…). Deeper brackets are like a GROUP BY's.
   | grouping
   | sorting
   | next_branch
@@ -121,7 +122,11 @@ fn Walker.visit(edit self, at: Size) {
     :open => @open(at)
     :close => if @outer.pop() is some(frame) {
       @end_query(at)
-      @frame = frame
+      inner = replace(edit @frame, frame)
+      if inner.contents == :query and @continues_query(at + 1) {
+        @frame.compound = inner.compound
+        @begin_query(at, :next_branch)
+      }
     }
     :comma => match @frame.clause {
       :after_table | :joined => @expect_table()
@@ -148,7 +153,6 @@ fn Walker.open(edit self, at: Size) {
 
   var inner = Frame { query: @frame.query, compound: at + 1 }
   if @frame.clause == :next_branch or @tokens.get(at - 1)?.kind is none | some(:open | :semicolon) {
-    inner.compound = @frame.compound
     inner.is_source = @frame.is_source
   }
 
@@ -158,13 +162,26 @@ fn Walker.open(edit self, at: Size) {
       @queries[@frame.query].has_subquery = true
       inner = Frame { ..inner, contents: :joins, clause: :before_table, is_source: true }
     }
-    :named_subqueries => inner.is_source = true
+
+    // The brackets that follow WITH w AS (…) hold the query itself.
+    :named_subqueries => inner.is_source = @frame.is_source or @tokens.get(at - 1)?.kind != :close
+    :select_list if @tokens.get(at - 1)?.role == :condition => inner.clause = :distinct
+    :distinct => inner.clause = :grouping
     :select_list | :grouping | :sorting | :written => inner.clause = @frame.clause
     :after_table | :joined if @frame.awaits_set and @follows_table(at) => inner.clause = :written
     else => {}
   }
 
   @outer.push(replace(edit @frame, inner))
+}
+
+// Whether the query in the brackets that just closed goes on, as in (SELECT a) ORDER BY a. One
+// that's an operand, a source or a later part of a UNION doesn't.
+fn Walker.continues_query(self, at: Size) -> Bool {
+  if @tokens.get(at)?.role is not some(:compound | :sorting) { return false }
+
+  is_inserted = @frame.awaits_set and @frame.clause is :after_table | :joined
+  @frame.contents != :query or is_inserted or @frame.clause == :named_subqueries
 }
 
 fn Walker.follows_table(self, at: Size) -> Bool {
@@ -201,7 +218,7 @@ fn Walker.end_query(edit self, at: Size) {
 fn Walker.mention(edit self, at: Size, use: Use) {
   proved require not (use is :table_alias(some(table)) and table >= @mentions.size)
 
-  is_nested = @frame.contents == :expression
+  is_nested = @frame.contents == :expression and @frame.clause != :distinct
   @mentions.push(Mention { at, use, query: @frame.query, clause: @frame.clause, is_nested })
 }
 
@@ -211,6 +228,8 @@ fn Walker.visit_word(edit self, at: Size) {
   if @is_table_alias(at) {
     @mention(at, :table_alias(@frame.table))
     @frame.clause = :joined
+  } else if @is_rows_alias(at) {
+    @mention(at, :table_alias(none))
   } else if @is_column_alias(at) {
     @mention(at, :column_alias)
   } else if @has_role(at) {
@@ -245,6 +264,19 @@ fn Walker.is_table_alias(self, at: Size) -> Bool {
   @frame.clause == :after_table
     and (token.kind is :name | :quoted_name or @is_used_as_qualifier(token))
     and (follows_name or before.kind is :close | :keyword(:postfix))
+}
+
+// Finds the alias of VALUES (…) AS new, of SET a = 1 AS new, and of USING (a) AS j.
+fn Walker.is_rows_alias(self, at: Size) -> Bool {
+  require at < @tokens.size
+
+  token = @tokens[at]
+  if @tokens.get(at - 1)?.role != :alias or not token.may_be_name() or token.role == :targets {
+    return false
+  }
+
+  follows_brackets = @tokens.get(at - 2)?.kind == :close and @frame.clause is :joined | :other
+  @frame.contents != :expression and (follows_brackets or @frame.clause == :assigned)
 }
 
 // Tells FROM types at, where at.id appears too, from FROM types LEFT.

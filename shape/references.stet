@@ -65,8 +65,9 @@ type Columns {
   outline: read Outline,
   keys: [Text],
 
-  // The aliases that the select lists of each scope define, and the columns that they read.
-  defined: Set<(Scope, Text)> = Set(),
+  // The aliases that the select lists of each scope define, with the first query that does, and the
+  // columns that they read.
+  defined: Map<(Scope, Text), Size> = Map(),
   selected: Set<(Scope, Text)> = Set(),
 
   // For each alias that a subquery offers to others, where the first such subquery ends.
@@ -123,8 +124,9 @@ fn Columns.define(edit self, key: Str, number: Size) {
   require number < @outline.queries.size
 
   query = @outline.queries[number]
-  @defined.add((:query(number), key))
-  @defined.add((:compound(query.compound), key))
+  @defined[(:query(number), key)] = number
+  edit first = @defined.get_or_insert((:compound(query.compound), key), number)
+  first = min(first, number)
   if query.is_source {
     @exported[key] = min(@exported.get(key) else query.end, query.end)
   }
@@ -224,13 +226,16 @@ fn Columns.is_own_alias(self, index: Size) -> Bool {
 
   mention = @outline.mentions[index]
   scope: Scope = match mention.clause {
-    :grouping => :query(mention.query)
+    :grouping | :distinct => :query(mention.query)
     :sorting => :compound(@outline.queries[mention.query].compound)
     else => return false
   }
 
   name = (scope, @keys[index])
-  @defined.has(name) and not (mention.is_nested and @selected.has(name))
+
+  // The ORDER BY of (SELECT … ORDER BY n) UNION SELECT a AS n comes too early to see that alias.
+  is_defined = @defined.get(name) is some(first) and first <= mention.query
+  is_defined and not (mention.is_nested and @selected.has(name))
 }
 
 fn Columns.is_from_subquery(self, index: Size) -> Bool {

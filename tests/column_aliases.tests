@@ -221,6 +221,7 @@ test "an alias is followed into DISTINCT ON, and into the ORDER BY after its bra
     "SELECT DISTINCT ON (uid) lower(a) AS uid FROM t ORDER BY uid",
     "(SELECT a AS uid FROM t) ORDER BY uid",
     "INSERT INTO v (SELECT a AS uid FROM t) UNION (SELECT b FROM u) ORDER BY uid",
+    "SELECT (WITH w AS (SELECT 1) (SELECT 2 ORDER BY uid)) FROM (SELECT a AS uid) s",
   )
 
   expect postgres(statement) == postgres(statement.replace("uid", "owner"))
@@ -229,4 +230,6 @@ test "an alias is followed into DISTINCT ON, and into the ORDER BY after its bra
 test "an ORDER BY in brackets doesn't see the aliases of the UNION around it" {
   expect postgres("SELECT a n FROM t UNION (SELECT b FROM u ORDER BY n LIMIT 1) ORDER BY n")
     == "SELECT a AS c1 FROM t UNION (SELECT b FROM u ORDER BY n LIMIT ?) ORDER BY c1"
+  expect postgres("(SELECT b FROM u ORDER BY n) UNION SELECT a n FROM t")
+    == "(SELECT b FROM u ORDER BY n) UNION SELECT a AS c1 FROM t"
 }

@@ -150,7 +150,10 @@ fn Author.select(edit self, take scope: Scope, is_bracketed: Bool) -> Query {
   }
 
   if @rng.choice(groups) is some(group) and @one_in(5) {
-    parts = fill("SELECT DISTINCT ON ( _ , _ ) _", [[group], @column(scope), copy parts[1..]])
+    // A minus after a closing bracket is always kept, so a literal there gets one in every
+    // spelling.
+    items = if parts[1] == :literal { words("-") + parts[1..] } else { copy parts[1..] }
+    parts = fill("SELECT DISTINCT ON ( _ , _ ) _", [[group], @column(scope), items])
   }
 
   parts += tables

@@ -73,6 +73,9 @@ test postgres {
   "1e-5-5"   => "? - ?"
 }
 
+// This isn't a subtraction. NOTES.md asks whether it's worth an exception to what's proved.
+expect postgres("SELECT DISTINCT ON (a) -2.5") == "SELECT DISTINCT ON (a) - ?"
+
 test "PostgreSQL's # and @ are operators like any other" {
   expect postgres("SELECT flags # filter - 1") == "SELECT flags # FILTER - ?"
   expect postgres("SELECT flags # -1, @ -5") == "SELECT flags # ?, @ ?"
