@@ -53,15 +53,15 @@ $ tmp/demo postgres < demo/sample.log
 For any statement and any table, unless memory runs out, and trusting Stet's standard library:
 - **Every call ends, and none panics.** That covers `Dialect.new` too. The line has no line feed, carriage return or other ASCII control character.
 - **The statement is split as your table says.** [shape/meaning.stet](shape/meaning.stet) spells that out from the table itself: which row a mark opens, and where each quote, dollar quote and comment ends. An unclosed one takes the rest of the statement, and nothing is dropped but white space and comments.
-- **No string is missed.** No word, name, number or symbol begins where a string opens. None but a quoted name runs over an opening mark, unless the mark begins like more of the same word or number, as `E'` does in `LIKE'a'`. Just where a word, number, parameter or operator ends, and which of them it is, is only tested.
-- **Nothing about a string reaches the line,** not even its length. Two statements get the same line if they split into the same words, names and symbols, with numbers in the same places, and strings or parameters in the same places. So the spacing and comments between them don't matter either. That the line then shows the right things is only tested.
+- **No string is missed.** No word, name, number or symbol begins where a string opens. None but a quoted name runs over an opening mark, unless the mark begins like more of the same number, or of a word that already has a letter or a digit, as `E'` does in `LIKE'a'`. Just where a word, number, parameter or operator ends, and which of them it is, is only tested.
+- **Nothing about a string reaches the line,** not even its length. Two statements get the same line if they split into the same words, names and symbols, with numbers in the same places, and strings or parameters in the same places. So spacing and comments don't matter either, unless they change that split. That the line then shows the right things is only tested.
 - **Every string, parameter and unclosed quote comes back,** as it was written and in order. Before lists are collapsed, there's one marker for each value.
-- **A number absorbs nothing but signs,** and never one that follows a value, a name, a closing bracket, or a keyword that may be a name or end an operand. Telling which tokens those are is only tested, and so is absorbing a sign where it should be.
+- **A number absorbs nothing but signs,** and never one that follows a value, a name, a closing bracket, or a keyword that may be a name or end an operand. Telling which tokens those are is only tested, and can go wrong for a column named like a keyword, as [NOTES.md](NOTES.md) says. Absorbing a sign where it should be is only tested too.
 
 ## What's only tested
 - That a string written by a table's rules is read back whole, and stays hidden wherever it's cut off. This is tried with the ready-made tables, and with drawn tables of one's own.
 - That keyword case, a number's sign, and a number or NULL in place of a string don't change the line, and that numbers and constants come back as written. These are tried on drawn statements and written cases.
-- That the names of aliases and the lengths of lists don't split a group, and that another table or column does. These are tried on drawn queries that nest, and on written cases. They have limits, which are at the top of [NOTES.md](NOTES.md).
+- That the names of aliases and the lengths of lists don't split a group, and that another table or column does. These are tried on drawn queries that nest, with each keyword that may be a name, and on written cases. They have limits, which are at the top of [NOTES.md](NOTES.md).
 - That the four ready-made tables match their databases, on written cases.
 - That Unicode's own line separators and control characters are escaped too.
 - That a call is quick. The tests include statements of several megabytes that nest 300,000 deep.
