@@ -76,3 +76,11 @@ test "a number is hidden whole, with or without spaces around it" {
     expect postgres("{before}{number}{after}") == postgres("{before} 1 {after}")
   }
 }
+
+test "a string after an E string is hidden, even if PostgreSQL wouldn't join the two" {
+  statement = `SELECT E'a' 'b\', 'secret' FROM t`
+  expect postgres(statement) == "SELECT ? ?"
+  expect values(statement) == ["string E'a'", `unclosed 'b\', 'secret' FROM t`]
+  expect postgres("SELECT E'a' 'b' FROM t") == "SELECT ? ? FROM t"
+  expect postgres("SELECT E'a'\n'b\\', c' FROM t") == "SELECT ? ? FROM t"
+}
