@@ -13,8 +13,8 @@ pub proof fn only_the_shape_reaches_the_line(a: Str, b: Str, dialect: Dialect) {
 }
 
 spec fn have_one_shape(a: Str, b: Str, dialect: Dialect) -> Bool {
-  left = plain_scan(a, 0, none, none, dialect)
-  right = plain_scan(b, 0, none, none, dialect)
+  left = plain_scan(a, 0, none, :parted, none, dialect)
+  right = plain_scan(b, 0, none, :parted, none, dialect)
   left.size == right.size and every at in 0..left.size { are_alike(left[at], a, right[at], b) }
 }
 

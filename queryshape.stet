@@ -50,7 +50,7 @@ pub fn fingerprint(statement: Str, dialect: Dialect) -> Fingerprint {
 
   // Every string and parameter comes back, as it was written and in order.
   claim result.values.filter(is_verbatim).map(value => value.text.bytes)
-    == hidden_texts(plain_scan(statement, 0, none, none, dialect), statement)
+    == hidden_texts(plain_scan(statement, 0, none, :parted, none, dialect), statement)
 
   lexemes = scan(statement, dialect)
   (tokens, fates) = read_tokens(conceal(statement, lexemes), dialect)

@@ -95,7 +95,8 @@ pub data Quote {
   has_backslashes: Bool = false,
 
   // Whether a string that comes next, and opens with `close`, is read by this row too. PostgreSQL
-  // reads both parts of E'a' 'b\'c' with backslashes.
+  // reads both E'a' and 'b\'c' with backslashes if a line break joins them. Past a gap that has
+  // none, or has a block comment, a string that its own row would end elsewhere counts as unclosed.
   can_continue: Bool = false,
 }
 

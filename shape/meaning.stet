@@ -3,14 +3,16 @@
 
 import ./conventions { Comment, Conventions, Quote }
 import ./dialect { Dialect, Opener }
-import ./scan { Lexeme, bare }
+import ./scan { Gap, Lexeme, bare }
 
 // The lexemes from `at` on. `continued` is the row of a string that the next one may continue, and
-// `code_close` is the mark that ends a comment which holds code, if `at` is inside one.
+// `gap` is what has come between them. `code_close` is the mark that ends a comment which holds
+// code, if `at` is inside one.
 pub spec fn plain_scan(
   text: [u8],
   at: Int,
   continued: Quote?,
+  gap: Gap,
   code_close: [u8]?,
   dialect: Dialect,
 ) -> [Lexeme] {
@@ -21,29 +23,43 @@ pub spec fn plain_scan(
 
   if at == text.size { return [] }
   if code_close is some(close) and text[at..].starts_with(close) {
-    return plain_scan(text, at + close.size, continued, none, dialect)
+    return plain_scan(text, at + close.size, continued, gap, none, dialect)
   }
 
   if text[at] is ' ' | '\t' | '\n' | 11 | 12 | '\r' {
-    return plain_scan(text, at + 1, continued, code_close, dialect)
+    next = if text[at] is '\n' | '\r' { after_line_break(gap) } else { gap }
+    return plain_scan(text, at + 1, continued, next, code_close, dialect)
   }
 
   match row_at(dialect.conventions, text[at..]) {
     some(:comment(comment)) if comment.holds == :code =>
-      plain_scan(text, at + comment.open.size, continued, comment.close.bytes, dialect)
+      plain_scan(text, at + comment.open.size, continued, :parted, comment.close.bytes, dialect)
     some(:comment(comment)) => {
       end = plain_comment_end(text, at + comment.open.size, 1, comment)
-      plain_scan(text, end, continued, code_close, dialect)
+      next = if comment.close == "\n" { after_line_break(gap) } else { Gap.parted }
+      plain_scan(text, end, continued, next, code_close, dialect)
     }
     some(:quote(quote)) => {
-      row = row_to_follow(quote, continued)
-      lexeme = plain_quoted(text, at, at + quote.open.size, row)
+      earlier = row_continued(quote, continued)
+      row = earlier else quote
+      is_parted = earlier is not none and gap != :joined
+      contents = at + quote.open.size
+      has_two_ends = plain_quote_end(text, contents, row) != plain_quote_end(text, contents, quote)
+      lexeme = if is_parted and has_two_ends {
+        Lexeme { kind: :unclosed, start: at, end: text.size }
+      } else {
+        plain_quoted(text, at, contents, row)
+      }
+
       next = if row.can_continue { some(row) } else { none }
-      unless_in_code(lexeme, code_close) + plain_scan(text, lexeme.end, next, code_close, dialect)
+      next_gap: Gap = if is_parted { :parted } else { :same_line }
+      unless_in_code(lexeme, code_close)
+        + plain_scan(text, lexeme.end, next, next_gap, code_close, dialect)
     }
     none => {
       lexeme = plain_unquoted(text, at, dialect)
-      unless_in_code(lexeme, code_close) + plain_scan(text, lexeme.end, none, code_close, dialect)
+      unless_in_code(lexeme, code_close)
+        + plain_scan(text, lexeme.end, none, gap, code_close, dialect)
     }
   }
 }
@@ -52,9 +68,13 @@ pub spec fn unless_in_code(lexeme: Lexeme, code_close: [u8]?) -> [Lexeme] {
   if code_close is none { [lexeme] } else { [] }
 }
 
-spec fn row_to_follow(quote: Quote, continued: Quote?) -> Quote {
-  row = continued else return quote
-  if row.close == quote.open and row.holds == quote.holds { row } else { quote }
+spec fn after_line_break(gap: Gap) -> Gap {
+  if gap == :parted { :parted } else { :joined }
+}
+
+spec fn row_continued(quote: Quote, continued: Quote?) -> Quote? {
+  row = try continued
+  if row.close == quote.open and row.holds == quote.holds { row } else { none }
 }
 
 pub spec fn plain_quoted(text: [u8], start: Int, contents: Int, quote: Quote) -> Lexeme {

@@ -1,6 +1,6 @@
 // Splits a statement into lexemes, and drops its white space and comments.
 
-import ./conventions { Conventions, Quote }
+import ./conventions { Comment, Conventions, Quote }
 import ./dialect { Dialect, is_ascii_mark, is_letter_or_digit }
 import ./meaning {
   has_mark, is_in_any_name, opens_string, plain_quoted, plain_scan, plain_unquoted, unless_in_code,
@@ -12,9 +12,15 @@ pub type Kind = word | quoted_name | symbol | number | string | parameter | uncl
 
 pub data Lexeme { kind: Kind, start: Size, end: Size }
 
+// What has come between the strings that may continue a quote.
+pub type Gap =
+  | same_line  // Line breaks have joined them so far, but the last has had none after it yet.
+  | joined     // The last has had one too.
+  | parted     // Two of them have a block comment between them, or no line break.
+
 pub fn scan(text: [u8], dialect: Dialect) -> List<Lexeme> {
   // It follows the table, and drops nothing but white space and comments.
-  claim result == plain_scan(text, 0, none, none, dialect)
+  claim result == plain_scan(text, 0, none, :parted, none, dialect)
 
   // No word or symbol has a byte in common with a string.
   claim is_in_order(result, text.size)
@@ -29,7 +35,7 @@ pub fn scan(text: [u8], dialect: Dialect) -> List<Lexeme> {
   for steps in 0..text.size {
     invariant steps <= scanner.at
     invariant is_in_order(lexemes, scanner.at)
-    invariant lexemes + scanner.remaining() == plain_scan(text, 0, none, none, dialect)
+    invariant lexemes + scanner.remaining() == plain_scan(text, 0, none, :parted, none, dialect)
 
     if scanner.at == text.size { break }
     if scanner.step() is some(lexeme) { lexemes.push(lexeme) }
@@ -43,14 +49,15 @@ type Scanner {
   dialect: read Dialect,
   at: Size = 0,
   continued: read Quote? = none,  // The row of the last lexeme, if that string can continue.
-  code_close: Str? = none,        // Inside a comment that holds code, the mark that ends it.
+  gap: Gap = :parted,
+  code_close: Str? = none,  // Inside a comment that holds code, the mark that ends it.
 } where at <= text.size
   claim is_beside_ascii(@text, @at)
   claim if @continued is some(row) { row.can_continue and is_ascii_mark(row.close) }
   claim if @code_close is some(close) { is_ascii_mark(close) }
 
 spec fn Scanner.remaining(self) -> [Lexeme] {
-  plain_scan(@text, @at, @continued, @code_close, @dialect)
+  plain_scan(@text, @at, @continued, @gap, @code_close, @dialect)
 }
 
 // Moves past a lexeme, a space, a comment, or one of the marks of a comment that holds code.
@@ -79,6 +86,7 @@ fn Scanner.step(edit self) -> Lexeme? {
   }
 
   if is_white_space(text[at]) {
+    if @gap == :same_line and text[at] is '\n' | '\r' { @gap = :joined }
     @at += 1
     return none
   }
@@ -86,6 +94,7 @@ fn Scanner.step(edit self) -> Lexeme? {
   lexeme = match @dialect.opener(text[at..]) {
     some(:comment(comment)) => {
       @at += comment.open.size
+      @gap = if @gap != :parted and is_line_comment(comment) { :joined } else { :parted }
       if comment.holds == :code {
         @code_close = comment.close
       } else {
@@ -95,8 +104,17 @@ fn Scanner.step(edit self) -> Lexeme? {
       return none
     }
     some(:quote(quote)) => if @continued is some(row) and continues(quote, row) {
-      quoted(text, at, at + quote.open.size, row)
+      @gap = if @gap == :joined { :same_line } else { :parted }
+      contents = at + quote.open.size
+
+      // Nobody can say where such a string was meant to end, and a wrong guess would show the next.
+      if @gap == :parted and quote_end(text, contents, row) != quote_end(text, contents, quote) {
+        Lexeme { kind: :unclosed, start: at, end: text.size }
+      } else {
+        quoted(text, at, contents, row)
+      }
     } else {
+      @gap = :same_line
       @continued = if quote.can_continue { quote } else { none }
       quoted(text, at, at + quote.open.size, quote)
     }
@@ -109,8 +127,8 @@ fn Scanner.step(edit self) -> Lexeme? {
   @at = lexeme.end
   prove (old self).remaining()
       == unless_in_code(lexeme, @code_close)
-        + plain_scan(text, lexeme.end, @continued, @code_close, @dialect) by {
-    unfold plain_scan(text, at, old @continued, @code_close, @dialect) 1
+        + plain_scan(text, lexeme.end, @continued, @gap, @code_close, @dialect) by {
+    unfold plain_scan(text, at, old @continued, old @gap, @code_close, @dialect) 1
   }
 
   if @code_close is none { lexeme } else { none }
@@ -170,6 +188,8 @@ spec fn is_in_number(byte: u8) -> Bool {
 fn continues(quote: Quote, row: Quote) -> Bool {
   quote.open == row.close and quote.holds == row.holds
 }
+
+fn is_line_comment(comment: Comment) -> Bool { comment.close == "\n" and comment.holds != :code }
 
 fn is_white_space(byte: u8) -> Bool { byte is ' ' | '\t'..='\r' }
 

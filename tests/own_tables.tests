@@ -68,6 +68,7 @@ type Writer {
   strings: List<Text> = [],
   names: Int = 0,
   continued: Quote? = none,
+  is_parted: Bool = false,  // Whether a block comment has come since that row's first string.
 }
 
 fn Writer.marks(self) -> List<Text> {
@@ -113,8 +114,16 @@ fn Writer.add_quote(edit self) {
     @conventions.quotes.last_where(row => row.open.equals_no_case_ascii(drawn.open)) else drawn
   open = @in_any_case(row.open)
   if @continued is some(earlier) and earlier.close == row.open and earlier.holds == row.holds {
-    row = earlier
+    // Only a line break joins two strings, so past a block comment a symbol keeps them apart.
+    if @is_parted {
+      @text.add(", ")
+    } else {
+      @text.add("\n")
+      row = earlier
+    }
   }
+
+  @is_parted = false
 
   if row.holds == :name {
     @add_quoted("{open}{@escaped(row).replace(secret, "n")}kept{row.close}")
@@ -167,6 +176,7 @@ fn Writer.add_comment(edit self) {
   }
 
   @text.add("{open} {inside}{close} ")
+  if row.close != "\n" { @is_parted = true }
 
   // The database runs that code, so a quote after it doesn't come next.
   if row.holds == :code { @continued = none }
