@@ -1,5 +1,7 @@
 import queryshape { Conventions, fingerprint }
-import ./helpers { mysql, postgres, sqlite, standard_dialect, values }
+import ./helpers {
+  mysql, mysql_dialect, postgres, postgres_dialect, sqlite, standard_dialect, values,
+}
 
 test "a minus after anything that may be an operand is kept" {
   before = each(
@@ -119,4 +121,22 @@ test "a number's sign doesn't matter after any of PostgreSQL's operators" {
   symbols = "+-*/%^&|~<>=#@".char_list().map(symbol => "{symbol}")
   operator = each((symbols + Conventions.postgres().operators).filter(it => not it.ends_with("?")))
   expect postgres("SELECT a {operator} -1") == postgres("SELECT a {operator} 1")
+}
+
+test "a column that's named like an operator or an option keeps its subtraction" {
+  (statement, dialect) = each(
+    ("DO offset - 1", mysql_dialect),
+    ("SELECT a, sql_cache - 1 FROM t", mysql_dialect),
+    ("SELECT a OPERATOR(pg_catalog.+) filter - 1", postgres_dialect),
+    ("SELECT a AT TIME ZONE filter - 1", postgres_dialect),
+  )
+
+  shape = fingerprint(statement, dialect)
+  expect shape.line.contains("- ?") and shape.values.map(value => value.text) == ["1"]
+}
+
+test "an operator that may be a column's name still absorbs a sign" {
+  statement = "SELECT a FROM t WHERE x BETWEEN -1 AND 5 LIMIT 5 OFFSET -1"
+  expect postgres(statement) == "SELECT a FROM t WHERE x BETWEEN ? AND ? LIMIT ? OFFSET ?"
+  expect values(statement) == ["number -1", "number 5", "number 5", "number -1"]
 }
