@@ -2,7 +2,6 @@
 
 ## Open questions
 - **What wins when a minus might be subtraction?** `x = -5` and `x = 5` should share a line, but after a word that could be a column, as in `AT TIME ZONE -5`, the two rules conflict. The minus is kept, so those two statements get different lines. It's kept in `DISTINCT ON (a) -5` too, although that can't be subtraction, since absorbing it would need an exception to the proved rule about closing brackets.
-- **Should a table list every word that can come before an operand?** After one that it doesn't list as a prefix, a column that's named like an operator is taken for that operator, against rule 3. So MySQL's `DO offset - 1` and PostgreSQL's `a OPERATOR(pg_catalog.+) filter - 1` lose their minus, since they look like `a BETWEEN -1`. So does a column named like one of MySQL's `SQL_…` options. Keeping those would split `BETWEEN -1` from `BETWEEN 1`.
 - **Are SQLite's double quotes strings?** SQLite reads `"bob"` as a string if no column has that name, which can't be known without a schema. The table takes them for names, and so shows them, since ORMs quote every name that way. If your statements use them for strings, push `Quote { open: "\"", close: "\"" }`.
 - **Does the case of a name matter?** The spec only speaks of keywords. Names without quotes are put in lower case, unless the table's `folds_names` is false.
 - **Which of rules 4 and 5 wins when a name could be an alias or a real column?** In `(SELECT … FROM orders WHERE user_id = uid)`, only a schema could say whether `uid` is a column of `orders` or an outer subquery's alias. It's kept, so renaming that alias splits the group, while `s.uid` is followed. In a query that reads a subquery the guess goes the other way: a real column is renamed if some subquery's alias has its name, so two such statements that read different columns can share a line. That happens even where the statement shows which is meant, as with `b.n` in `FROM (SELECT x AS n FROM t) a, (SELECT * FROM u) b`, since aliases are matched by name across the whole text.
@@ -28,6 +27,7 @@ Values
 - Strings that follow an E string are read with its backslashes while line breaks join them. As in PostgreSQL, a gap that has a block comment never joins. Past a gap that doesn't, the first string whose end depends on whether backslashes count is one unclosed value, with the rest of the statement. A table's own `can_continue` rows work the same way.
 - An unclosed quote of any kind, even a name's, becomes one marker. An unclosed comment is dropped.
 - A minus is kept after a symbol that the table doesn't know for an operator, and after a keyword such as BETWEEN that follows one. PostgreSQL's `?` and `!` are such symbols.
+- A minus is kept after such a keyword where it may be a column, as in `DO offset - 1` and `a AT TIME ZONE escape - 1`. A table's `doubtful_phrases` say where that is. One is always kept after FILTER, OVER and COLLATE, and after MySQL's SQL_CACHE, SQL_NO_CACHE and SQL_BUFFER_RESULT. Its `SQL_…` options are names anywhere but before a select list's first item.
 - A plus is absorbed wherever a minus is, and so is a run of signs. The value has the resulting sign.
 - Optimizer hints and MySQL's `/*! … */` are dropped as comments, and the values in them aren't returned.
 

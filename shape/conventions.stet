@@ -19,6 +19,13 @@ pub data Conventions {
   // after one of them is a number's sign.
   operator_symbols: Text = "",
 
+  // The phrases after which a keyword such as OFFSET may be a column, or that may end with one. A
+  // minus is kept after such a keyword. Their words and symbols are separated by spaces, and
+  // needn't be keywords. () stands for brackets and what's in them, as in "OPERATOR ()". A _ in
+  // front stands for an operand or the start of a statement, so "_ DO" isn't found in WHERE do
+  // BETWEEN -1.
+  doubtful_phrases: List<Text> = [],
+
   // The symbols that begin a parameter, as in $1 and :name. Only ? is one by itself.
   parameter_marks: Text = "",
 
@@ -52,6 +59,7 @@ pub type Usage =
   | test  // IS.
   | negation  // NOT.
   | option  // It's like a prefix, but at the start of a select list it takes an argument: ON, TOP.
+  | hint  // It's a prefix before a select list's first item, and a name anywhere else: SQL_CACHE.
 
 // What a keyword introduces.
 pub type Role =

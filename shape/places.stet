@@ -23,10 +23,7 @@ pub fn Place.after_operand(self) -> Place {
 pub fn Place.after_keyword(self, usage: Usage) -> Place {
   match usage {
     :name => @after_operand()
-    :prefix => :operand
-
-    // If that symbol is an operator then this word is a name, as in a # filter - 1.
-    :infix => if self == :after_unknown { :after_option } else { :operand }
+    :prefix | :infix | :hint => :operand
     :postfix | :constant => :ended
     :test => :test
     :negation => if self == :test { :test } else if @wants_operand { :operand } else { :negated }

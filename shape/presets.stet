@@ -7,6 +7,10 @@ const double_quoted_names = Quote { open: "\"", close: "\"", holds: :name }
 const backquoted_names = Quote { open: "`", close: "`", holds: :name }
 const common_operators: List<Text> = ["<=", ">=", "<>", "!=", "||", "<<", ">>", "->", "->>"]
 
+// No number ever follows these three.
+const common_doubts: List<Text> = ["COLLATE", "FILTER", "OVER"]
+const trim_doubts: List<Text> = ["TRIM ( BOTH", "TRIM ( LEADING", "TRIM ( TRAILING"]
+
 // Standard SQL, with ? and :name as parameters. Start from this one to describe another database.
 pub fn Conventions.standard() -> Conventions {
   Conventions {
@@ -18,6 +22,15 @@ pub fn Conventions.standard() -> Conventions {
       Comment { open: "/*", close: "*/", holds: :comments },
     ],
     operators: common_operators + ["::", ":=", "=>"],
+    doubtful_phrases: common_doubts
+      + trim_doubts
+      + ["AT TIME ZONE", "_ PASSING", "_ PLACING", "_ RETURN"]
+      + [
+        "XMLPARSE ( CONTENT",
+        "XMLPARSE ( DOCUMENT",
+        "XMLSERIALIZE ( CONTENT",
+        "XMLSERIALIZE ( DOCUMENT",
+      ],
     parameter_marks: "?:",
   }
 }
@@ -38,6 +51,7 @@ pub fn Conventions.postgres() -> Conventions {
     has_dollar_quotes: true,
     operators: standard.operators + operators.words().map(operator => "{operator}"),
     operator_symbols: "#@",
+    doubtful_phrases: standard.doubtful_phrases + ["LIMIT ALL", "OPERATOR ()"],
     parameter_marks: "$",
     name_symbols: "$",
   }
@@ -52,8 +66,8 @@ pub fn Conventions.mysql() -> Conventions {
       + Keyword.list(mysql_units)
       + Keyword.list("TIMESTAMPADD TIMESTAMPDIFF", :name, :label)
       + Keyword.list("BINARY DISTINCTROW DIV HIGH_PRIORITY INTERVAL MOD RETURN XOR", :prefix)
-      + Keyword.list("SQL_BIG_RESULT SQL_BUFFER_RESULT SQL_CACHE SQL_CALC_FOUND_ROWS", :prefix)
-      + Keyword.list("SQL_NO_CACHE SQL_SMALL_RESULT", :prefix)
+      + Keyword.list("SQL_BIG_RESULT SQL_BUFFER_RESULT SQL_CACHE SQL_CALC_FOUND_ROWS", :hint)
+      + Keyword.list("SQL_NO_CACHE SQL_SMALL_RESULT", :hint)
       + Keyword.list("STRAIGHT_JOIN", :prefix, :join)
       + Keyword.list("REGEXP RLIKE", :infix)
       + Keyword.list("VALUE", :name, :rows),
@@ -67,6 +81,10 @@ pub fn Conventions.mysql() -> Conventions {
       Comment { open: "/*M!", close: "*/", holds: :code },
     ],
     operators: common_operators + ["<=>", "&&", ":="],
+    doubtful_phrases: common_doubts
+      + trim_doubts
+      + ["_ DO", "THEN DO", "ELSE DO", "IF", "ELSEIF", "WHILE", "_ UNTIL"]
+      + ["COLLATE BINARY", "SQL_BUFFER_RESULT", "SQL_CACHE", "SQL_NO_CACHE"],
     parameter_marks: "?",
     variable_marks: "@",
     name_symbols: "$",
@@ -88,6 +106,8 @@ pub fn Conventions.sqlite() -> Conventions {
       + [double_quoted_names, backquoted_names, bracketed_names],
     comments: [Comment { open: "--" }, Comment { open: "/*", close: "*/" }],
     operators: common_operators + ["=="],
+    doubtful_phrases: common_doubts
+      + ["_ ATTACH", "ATTACH DATABASE", "_ DETACH", "DETACH DATABASE"],
     parameter_marks: "?:@$",
     name_symbols: "$",
   }

@@ -2,6 +2,7 @@
 
 import ./conventions { Role, Usage }
 import ./dialect { Dialect }
+import ./doubts { may_end_with_column }
 import ./places { Place }
 import ./values { Fate, Piece }
 
@@ -40,6 +41,7 @@ type Reader {
   tokens: List<Token> = [],
   place: Place = :operand,     // Where the next token stands.
   brackets: List<Place> = [],  // Where each bracket that's still open stood.
+  list_start: Size? = none,    // Where the last select list starts, past words such as DISTINCT.
   scratch: List<u8> = [],
 }
 
@@ -149,9 +151,15 @@ fn Reader.add_word(edit self, text: Str, dialect: Dialect) -> Fate {
   // After a dot, even a reserved word is a name, as in t.order.
   found = if @tokens.last()?.kind == :dot { none } else { dialect.keyword(text, edit @scratch) }
   keyword = found else return @add(:name, text, @place.after_operand())
+  starts_list = @list_start == @tokens.size
+  if keyword.role == :select or (starts_list and keyword.usage is :prefix | :hint) {
+    @list_start = @tokens.size + 1
+  }
+
   match keyword.usage {
     :constant if @place.takes_constant() => @add_marker()
     :infix | :postfix if @place.wants_operand => @add(:keyword(:name), text, @place.after_operand())
+    :hint if not starts_list => @add(:keyword(:name), text, @place.after_operand())
     usage => @add(:keyword(usage), text, @place.after_keyword(usage), keyword.role)
   }
 }
@@ -161,6 +169,9 @@ fn Reader.add_symbol(edit self, text: Str, dialect: Dialect) -> Fate {
 
   kind = symbol_kind(text)
   if kind == :open { @brackets.push(place_of_brackets(@place)) }
+  if kind == :sign and @place.takes_sign and may_end_with_column(@tokens, dialect, edit @scratch) {
+    @place = :unclear
+  }
 
   // A word before a dot is a name too, as in first.id.
   if kind == :dot and edit @tokens.last() is some(last) and last.kind is :keyword(_) {

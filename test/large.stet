@@ -41,6 +41,11 @@ fn cases() -> List<Case> {
       line: "SELECT t1.c1, (".repeat(count) + "?{")".repeat(count)} FROM (SELECT ? AS c1) AS t1",
     },
     Case { name: "many signs", statement: "a = " + "- ".repeat(count) + "1", line: "a = ?" },
+    Case {
+      name: "many signs in doubt",
+      statement: "a" + " OPERATOR(+) escape NOT LIKE escape - 1".repeat(count),
+      line: "a" + " operator(+) ESCAPE NOT LIKE ESCAPE - ?".repeat(count),
+    },
     Case { name: "nested comments", statement: "a " + "/* ".repeat(count), line: "a" },
     Case { name: "an unclosed string", statement: "a '" + "secret''".repeat(count), line: "a ?" },
     Case {

@@ -89,7 +89,7 @@ test "wherever an operand starts, an operator after a plain column absorbs a sig
 }
 
 test "a word that can come before an operand is a column like any other elsewhere" {
-  (_, dialect, _) = any_database()
+  (_, dialect, starts) = any_database()
   column = each(
     "at",
     "content",
@@ -108,6 +108,9 @@ test "a word that can come before an operand is a column like any other elsewher
     "a::time with time zone",
   )
 
+  // MySQL reserves this one.
+  if column == "return" and starts == mysql_starts { return }
+
   for start in ["SELECT a,", "SELECT f(", "SELECT a WHERE", "SELECT a WHERE b AND"] {
     expect_last_value("{start} {column} - 1", dialect, "1")
     expect_last_value("{start} {column} BETWEEN -1", dialect, "-1")
@@ -123,4 +126,12 @@ test "a word that takes no number is a column if a sign follows it" {
 test "only an option that MySQL reserves absorbs a sign, and only before the select list" {
   expect_last_value("SELECT DISTINCT SQL_CALC_FOUND_ROWS -1", mysql_dialect, "-1")
   expect_last_value("SELECT a, sql_calc_found_rows - 1", mysql_dialect, "1")
+}
+
+test "a phrase is found only as a whole, and not in a qualified name" {
+  expect_last_value("SELECT a COLLATE binary - 1", mysql_dialect, "1")
+  expect_last_value("SELECT BINARY -1", mysql_dialect, "-1")
+  expect_last_value("SELECT t.while BETWEEN -1", mysql_dialect, "-1")
+  expect_last_value("IF NOT -1", mysql_dialect, "-1")
+  expect_last_value("SELECT operator + f((a)) BETWEEN -1", postgres_dialect, "-1")
 }

@@ -75,7 +75,7 @@ test postgres {
   "1e-5-5"   => "? - ?"
 }
 
-// This isn't a subtraction. NOTES.md asks whether it's worth an exception to what's proved.
+// This isn't a subtraction. But it's proved that no sign after a closing bracket is absorbed.
 expect postgres("SELECT DISTINCT ON (a) -2.5") == "SELECT DISTINCT ON (a) - ?"
 
 test "PostgreSQL's # and @ are operators like any other" {
