@@ -1,5 +1,8 @@
 import queryshape { Conventions, Dialect, Keyword, fingerprint }
-import ./helpers { mysql, postgres, sqlite, values }
+import ./helpers {
+  mysql, mysql_dialect, postgres, postgres_dialect, sqlite, sqlite_dialect, standard_dialect,
+  values,
+}
 
 test postgres {
   ""                                         => ""
@@ -83,4 +86,51 @@ test "a string after an E string is hidden, even if PostgreSQL wouldn't join the
   expect values(statement) == ["string E'a'", `unclosed 'b\', 'secret' FROM t`]
   expect postgres("SELECT E'a' 'b' FROM t") == "SELECT ? ? FROM t"
   expect postgres("SELECT E'a'\n'b\\', c' FROM t") == "SELECT ? ? FROM t"
+}
+
+fn expect_one_number(number: Str, dialect: Dialect) {
+  shape = fingerprint("SELECT {number},-{number}-2,{number}+a", dialect)
+  expect (number, shape.line) == (number, "SELECT ?, ? - ?, ? + a")
+  expect shape.values.map(value => value.text) == [number, "-{number}", "2", number]
+}
+
+test "every way to write a decimal number is one value" {
+  dialect = each(postgres_dialect, mysql_dialect, sqlite_dialect, standard_dialect)
+  for digits in ["0", "007", "1234567890", "1.", ".5", "0.09", "12.345"] {
+    expect_one_number(digits, dialect)
+    for exponent in ["e", "E", "e+", "E+", "e-", "E-"] {
+      for power in ["0", "06", "308"] { expect_one_number("{digits}{exponent}{power}", dialect) }
+    }
+  }
+}
+
+test "a number in another base, or with separators, is one value" {
+  lower = "0x0123456789 0xabcdef 0xABCDEF 0x1e 0x1E 0b01 0b1"
+  for number in lower.words() { expect_one_number(number, mysql_dialect) }
+
+  dialect = each(postgres_dialect, sqlite_dialect, standard_dialect)
+  for number in "{lower} 0o01234567 0x_f_F 0o_1_7 0b_1_0 1_000_0 1_0.0_1e+1_0".words() {
+    expect_one_number(number, dialect)
+    expect_one_number(number.upper_ascii(), dialect)
+  }
+}
+
+test "each of a database's parameters and constants is one value, after any white space" {
+  (dialect, parameters) = each(
+    (postgres_dialect, "$1 $90"),
+    (mysql_dialect, "?"),
+    (sqlite_dialect, "? ?90 :a_1 @a_1 $a_1"),
+    (standard_dialect, "? :1 :a_1"),
+  )
+
+  space = each(" ", "\t", "\n", "\u{b}", "\u{c}", "\r")
+  for value in "{parameters} NULL true False".words() {
+    shape = fingerprint("SELECT{space}{value}{space}", dialect)
+    expect shape.line == "SELECT ?" and shape.values.map(found => found.text) == [value]
+  }
+}
+
+test "an exponent may have a plus, and 0X a capital" {
+  shape = fingerprint("SELECT 1e+06, 0X1F", each(postgres_dialect, sqlite_dialect))
+  expect shape.line == "SELECT ?, ?" and shape.values.map(value => value.text) == ["1e+06", "0X1F"]
 }
