@@ -1,7 +1,7 @@
 // Tries rule 3 wherever a database's grammar begins an operand without a symbol in front of it.
 
 import queryshape { Conventions, Dialect, fingerprint }
-import ./helpers { mysql_dialect, postgres_dialect, sqlite_dialect, standard_dialect }
+import ./helpers { mysql_dialect, postgres_dialect, sqlite, sqlite_dialect, standard_dialect }
 
 const common_starts: List<Text> = [
   "SELECT",
@@ -135,3 +135,34 @@ test "a phrase is found only as a whole, and not in a qualified name" {
   expect_last_value("IF NOT -1", mysql_dialect, "-1")
   expect_last_value("SELECT operator + f((a)) BETWEEN -1", postgres_dialect, "-1")
 }
+
+// These lists come from the databases, so that a wrong usage in a table can't hide itself. No
+// column can have one of the first words for its name, and the second are operators after an
+// operand.
+const common_reserved = """
+  ALL AND AS CASE DISTINCT ELSE FROM HAVING IN INTO IS JOIN NOT ON OR SELECT THEN TO USING WHEN WHERE
+  """
+
+const common_operators = "BETWEEN BY DEFAULT ESCAPE FOR LIKE LIMIT OFFSET RETURNING"
+
+test "a keyword absorbs the sign after it only if it's reserved, or an operator after an operand" {
+  mysql_reserved = "BINARY DISTINCTROW DIV HIGH_PRIORITY INTERVAL MOD RETURN STRAIGHT_JOIN XOR"
+  (dialect, reserved, operators) = each(
+    (standard_dialect, "", ""),
+    (postgres_dialect, "ASYMMETRIC SYMMETRIC VARIADIC", "ILIKE OVERLAPS"),
+    (mysql_dialect, mysql_reserved, "REGEXP RLIKE"),
+    (sqlite_dialect, "", "GLOB MATCH REGEXP"),
+  )
+
+  tables = [Conventions.postgres(), Conventions.mysql(), Conventions.sqlite()]
+  keywords = tables.flat_map(conventions => conventions.keywords.map(keyword => keyword.word))
+  for word in "{keywords.join(" ")} {common_reserved} {reserved} {common_operators} {operators}".words() {
+    is_reserved = "{common_reserved} {reserved}".words().has(word)
+    is_operator = is_reserved or "{common_operators} {operators}".words().has(word)
+    expect_last_value("SELECT a, {word} - 1", dialect, if is_reserved { "-1" } else { "1" })
+
+    expect_last_value("SELECT a {word} - 1", dialect, if is_operator { "-1" } else { "1" })
+  }
+}
+
+expect sqlite("SELECT match - 1 FROM games") == "SELECT MATCH - ? FROM games"
