@@ -1,11 +1,11 @@
 // Tries rules 4 and 5 of NOTES.md on drawn queries that nest.
 
 import random
-import ./helpers { postgres }
-import ./queries { Part, draw_statement }
+import ./helpers { postgres, squeezed }
+import ./queries { Part, Statement, alias_number, draw_statement }
 
 // Writes a statement out, with its own choice of all that shouldn't matter.
-type Speller { rng: random.Rng, names: List<Text> }
+type Speller { rng: random.Rng, names: List<Text>, chosen: Map<Int, Text> = Map() }
 
 // Besides plain names, an alias can have a standard one, or one that's a keyword.
 fn Speller.new(seed: u64) -> Speller {
@@ -16,7 +16,38 @@ fn Speller.new(seed: u64) -> Speller {
   Speller { rng, names }
 }
 
-fn Speller.name(self, number: Int) -> Text { @names.get(number) else "m{number}" }
+fn Speller.name(self, number: Int) -> Text {
+  @chosen.get(number) else @names.get(number) else "m{number}"
+}
+
+// Gives each alias the first name that leaves the statement's meaning as it is.
+fn Speller.reuse_names(edit self, statement: Statement) {
+  var numbers = Set.of(flattened(statement.parts).filter_map(alias_number)).keys()
+  @rng.shuffle(edit numbers)
+  for number in numbers {
+    taken = @chosen.filter_map((other, name) => if statement.clashes.has((number, other)) {
+      some(name)
+    } else {
+      none
+    })
+
+    @chosen[number] = @names.first_where(name => not taken.has(name)) else "m{number}"
+  }
+}
+
+// Writes a repeat, in which some of the item's own aliases have new names.
+fn Speller.spell_again(edit self, item: [Part]) -> Text {
+  before = copy @chosen
+  for at, part in item {
+    if part == :optional_as and alias_number(item[at + 1]) is some(number) and @rng.chance(0.5) {
+      @chosen[number] = "again{number}"
+    }
+  }
+
+  text = @spell(item)
+  @chosen = before
+  text
+}
 
 fn Speller.spell(edit self, parts: [Part]) -> Text {
   var words = List<Text>()
@@ -31,7 +62,8 @@ fn Speller.spell(edit self, parts: [Part]) -> Text {
       :lookalike(number) => @name(number)
       :optional_as => if @needs_as(parts[at + 1]) or @rng.below(2) == 0 { "AS" } else { "" }
       :literal => ["1", "-2.5", "'it''s'", "$1"][@rng.below(4)]
-      :repeated(item) => List.filled_by(@rng.between(1, 3), _ => @spell(item)).join(", ")
+      :repeated(item) =>
+        @spell(item) + List.filled_by(@rng.below(3), _ => ", {@spell_again(item)}").join("")
     })
   }
 
@@ -80,7 +112,7 @@ fn standard_name(edit given: Map<Int, Text>, alias: Int, letter: Str, real: [Tex
 
 test "every alias gets its standard name, and every real name is kept" (seeds: [u64; 4]) {
   for seed in seeds {
-    parts = draw_statement(seed)
+    parts = draw_statement(seed).parts
     var speller = Speller(seed)
     statement = speller.spell(parts)
     line = postgres(statement).replace(" ", "").lower_ascii()
@@ -100,13 +132,24 @@ fn without_lookalikes(parts: [Part]) -> List<Part> {
 }
 
 test "the names of aliases and the lengths of lists don't split a group" (seed: u64) {
-  parts = without_lookalikes(draw_statement(seed))
+  parts = without_lookalikes(draw_statement(seed).parts)
   var first = Speller(seed), second = Speller(seed +% 1)
   expect postgres(first.spell(parts)) == postgres(second.spell(parts))
 }
 
+test "an alias has its own number, however many others have its name" (seeds: [u64; 4]) {
+  for seed in seeds {
+    drawn = draw_statement(seed)
+    parts = without_lookalikes(drawn.parts)
+    var speller = Speller(seed)
+    speller.reuse_names(drawn)
+    statement = speller.spell(parts)
+    expect (statement, squeezed(postgres(statement))) == (statement, expected_line(parts, speller))
+  }
+}
+
 test "another table or column in any one place makes another group" (seed: u64) {
-  parts = flattened(draw_statement(seed))
+  parts = flattened(draw_statement(seed).parts)
   var speller = Speller(seed)
   line = postgres(speller.spell(parts))
   places = List.filled_by(parts.size, at => at).filter(at => parts[at] is :real(_) | :lookalike(_))

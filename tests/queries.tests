@@ -27,11 +27,20 @@ data Scope {
 
 data Query { parts: List<Part>, columns: List<Part> }
 
-type Author { rng: random.Rng, names: Int = 0, column_aliases: List<Int> = [] }
+// `clashes` has the pairs of aliases that can't have one name without changing what's meant.
+pub data Statement { parts: List<Part>, clashes: Set<(Int, Int)> }
 
-pub fn draw_statement(seed: u64) -> List<Part> {
+type Author {
+  rng: random.Rng,
+  names: Int = 0,
+  column_aliases: List<Int> = [],
+  clashes: Set<(Int, Int)> = Set(),
+}
+
+pub fn draw_statement(seed: u64) -> Statement {
   var author = Author { rng: random.new(seed) }
-  author.statement(Scope { depth: author.rng.between(1, 3) })
+  parts = author.statement(Scope { depth: author.rng.between(1, 3) })
+  Statement { parts, clashes: author.clashes }
 }
 
 fn words(text: Str) -> List<Part> { text.words().map(word => Part.word(word)) }
@@ -64,6 +73,34 @@ fn Author.number(edit self) -> Int {
 
 fn Author.real(edit self) -> List<Part> { [:real(@number())] }
 
+pub fn alias_number(part: Part) -> Int? {
+  if part is :table_alias(number) | :column_alias(number) { number } else { none }
+}
+
+fn Author.keep_apart(edit self, part: Part, others: [Part]) {
+  number = alias_number(part) else return
+  for other in others.filter_map(alias_number) {
+    if other != number { @clashes.extend([(number, other), (other, number)]) }
+  }
+}
+
+// The name has to differ from those of the other tables in its FROM, and of any nearer query's.
+fn Author.qualifier(edit self, scope: Scope, name: Part) -> List<Part> {
+  var nearer = scope.own.map(source => source.name)
+  if not nearer.has(name) {
+    at = scope.outer.find_where(source => source.name == name) else panic("it's in scope")
+    nearer += scope.outer[at..].map(source => source.name)
+  }
+
+  @keep_apart(name, nearer)
+  [name, :word(".")]
+}
+
+fn Author.add_source(edit self, edit scope: Scope, take source: Source) {
+  @keep_apart(source.name, scope.own.map(other => other.name))
+  scope.own.push(source)
+}
+
 fn Author.statement(edit self, take scope: Scope) -> List<Part> {
   kind = @rng.below(8)
   if kind > 3 { return @query(scope).parts }
@@ -82,7 +119,7 @@ fn Author.statement(edit self, take scope: Scope) -> List<Part> {
 
   alias = Part.table_alias(@number())
   target = @real() + [:optional_as, alias]
-  scope.own.push(Source { name: alias, is_table: true })
+  @add_source(edit scope, Source { name: alias, is_table: true })
   tables = @tables(edit scope)
   start = if kind == 1 {
     fill("UPDATE _ SET _ = _ FROM _", [target, [@lookalike()], @expression(scope), tables])
@@ -109,6 +146,7 @@ fn Author.query(edit self, take scope: Scope) -> Query {
   }
 
   if @rng.choice(first.columns) is some(column) and @one_in(2) {
+    @keep_apart(column, first.columns)
     parts += fill("ORDER BY _ DESC LIMIT _", [[column], [:literal]])
   }
 
@@ -131,8 +169,12 @@ fn Author.select(edit self, take scope: Scope, is_bracketed: Bool) -> Query {
     match @rng.below(6) {
       0 if has_from => {
         source = scope.own[@rng.below(scope.own.size)]
-        parts += fill("_ . *", [[source.name]])
+        parts += @qualifier(scope, source.name) + words("*")
         columns += source.columns
+      }
+      3 if has_from and @one_in(2) => {
+        parts += words("*")
+        columns += scope.own.flat_map(source => source.columns)
       }
       1 | 2 => {
         column = @column(scope)
@@ -149,25 +191,36 @@ fn Author.select(edit self, take scope: Scope, is_bracketed: Bool) -> Query {
     }
   }
 
+  items = copy parts
   if @rng.choice(groups) is some(group) and @one_in(5) {
     // A minus after a closing bracket is always kept, so a literal there gets one in every
     // spelling.
-    items = if parts[1] == :literal { words("-") + parts[1..] } else { copy parts[1..] }
-    parts = fill("SELECT DISTINCT ON ( _ , _ ) _", [[group], @column(scope), items])
+    list = if parts[1] == :literal { words("-") + parts[1..] } else { copy parts[1..] }
+    other = @beside_aliases(@column(scope), columns)
+    parts = fill("SELECT DISTINCT ON ( _ , _ ) _", [@beside_aliases([group], columns), other, list])
   }
 
   parts += tables
   if @one_in(2) { parts += words("WHERE") + @condition(scope) }
   if @rng.choice(groups) is some(group) and @one_in(3) {
-    other = @other_column(scope, parts)
+    other = @beside_aliases(@other_column(scope, parts), columns)
+
+    // In brackets, the name would mean a column that the select list reads, if it had one.
+    @keep_apart(group, columns + items)
     parts += fill("GROUP BY _ , _ HAVING abs ( _ ) > _", [[group], other, [group], [:literal]])
   }
 
   if is_bracketed {
-    parts = fill("( _ ORDER BY _ )", [parts, @other_column(scope, parts)])
+    parts = fill("( _ ORDER BY _ )", [parts, @beside_aliases(@other_column(scope, parts), columns)])
   }
 
   Query { parts, columns }
+}
+
+// For the clauses that look in the select list first.
+fn Author.beside_aliases(edit self, take column: List<Part>, selected: [Part]) -> List<Part> {
+  if column is [name] { @keep_apart(name, selected) }
+  column
 }
 
 // Where it can, this has the name of an alias that the query so far doesn't have.
@@ -185,11 +238,21 @@ fn Author.tables(edit self, edit scope: Scope) -> List<Part> {
       0 => words(",") + source
       1 => fill("LEFT JOIN _ ON _", [source, @condition(scope)])
       else => fill("JOIN _ USING ( _ )", [source, @real()])
-        + if @one_in(4) { fill("AS _", [[:table_alias(@number())]]) } else { [] }
+        + if @one_in(4) { fill("AS _", [[@joins_alias(edit scope)]]) } else { [] }
     }
   }
 
   parts
+}
+
+fn Author.joins_alias(edit self, edit scope: Scope) -> Part {
+  alias = Part.table_alias(@number())
+  @add_source(edit scope, Source {
+    name: alias,
+    is_table: scope.own.all(source => source.is_table),
+  })
+
+  alias
 }
 
 fn Author.source(edit self, edit scope: Scope) -> List<Part> {
@@ -197,7 +260,7 @@ fn Author.source(edit self, edit scope: Scope) -> List<Part> {
   if scope.depth > 0 and @one_in(2) {
     is_lateral = @one_in(3)
     query = @query(if is_lateral { scope.inside() } else { Scope { ..scope, own: [] }.inside() })
-    scope.own.push(Source { name: alias, columns: query.columns })
+    @add_source(edit scope, Source { name: alias, columns: query.columns })
     return fill(if is_lateral { "LATERAL ( _ ) _" } else { "( _ ) _" }, [
       query.parts,
       [:optional_as, alias],
@@ -215,7 +278,7 @@ fn Author.source(edit self, edit scope: Scope) -> List<Part> {
     return [table.name]
   }
 
-  scope.own.push(Source { ..table, name: alias })
+  @add_source(edit scope, Source { ..table, name: alias })
   [table.name, :optional_as, alias]
 }
 
@@ -226,7 +289,13 @@ fn Author.column(edit self, scope: Scope) -> List<Part> {
 
   at = @rng.below(sources.size)
   column = @rng.choice(sources[at].columns) else Part.real(@number())
-  if at < scope.own.size and @one_in(2) { [column] } else { [sources[at].name, :word("."), column] }
+  if at < scope.own.size and @one_in(2) {
+    @keep_apart(column, scope.own.flat_map(source => source.columns))
+    return [column]
+  }
+
+  @keep_apart(column, sources[at].columns)
+  @qualifier(scope, sources[at].name) + [column]
 }
 
 fn Author.expression(edit self, scope: Scope) -> List<Part> {
@@ -242,11 +311,15 @@ fn Author.expression(edit self, scope: Scope) -> List<Part> {
 }
 
 fn Author.condition(edit self, scope: Scope) -> List<Part> {
-  match @rng.below(if scope.depth > 0 { 6 } else { 4 }) {
+  match @rng.below(if scope.depth > 0 { 7 } else { 4 }) {
     0 => fill("_ = _", [@column(scope), @expression(scope)])
     1 => fill("_ IN ( _ )", [@column(scope), [:repeated([:literal])]])
     2 | 3 => fill("_ > _", [@real_column(scope), @column(scope)])
     4 => fill("NOT EXISTS ( _ )", [@query(scope.inside()).parts])
+    5 => fill("_ IN ( _ )", [
+      @column(scope),
+      [:repeated(fill("( _ )", [@query(scope.inside()).parts]))],
+    ])
     else => fill("_ IN ( _ )", [@column(scope), @query(scope.inside()).parts])
   }
 }
@@ -257,7 +330,7 @@ fn Author.real_column(edit self, scope: Scope) -> List<Part> {
 
   table =
     @rng.choice((scope.own + scope.outer).filter(source => source.is_table)) else return @real()
-  [table.name, :word("."), @lookalike()]
+  @qualifier(scope, table.name) + [@lookalike()]
 }
 
 fn Author.lookalike(edit self) -> Part {
