@@ -247,11 +247,9 @@ fn Author.tables(edit self, edit scope: Scope) -> List<Part> {
 
 fn Author.joins_alias(edit self, edit scope: Scope) -> Part {
   alias = Part.table_alias(@number())
-  @add_source(edit scope, Source {
-    name: alias,
-    is_table: scope.own.all(source => source.is_table),
-  })
-
+  columns = scope.own.flat_map(source => source.columns)
+  is_table = scope.own.all(source => source.is_table)
+  @add_source(edit scope, Source { name: alias, columns, is_table })
   alias
 }
 
@@ -324,13 +322,14 @@ fn Author.condition(edit self, scope: Scope) -> List<Part> {
   }
 }
 
-// Returns a column that can only be a real table's.
+// Returns a column that can only be a real one, since its table or subquery offers no such alias.
 fn Author.real_column(edit self, scope: Scope) -> List<Part> {
-  if scope.reads_only_tables and @one_in(2) { return [@lookalike()] }
+  column = @lookalike()
+  if scope.reads_only_tables and @one_in(2) { return [column] }
 
-  table =
-    @rng.choice((scope.own + scope.outer).filter(source => source.is_table)) else return @real()
-  @qualifier(scope, table.name) + [@lookalike()]
+  source = @rng.choice(scope.own + scope.outer) else return @real()
+  if column is :lookalike(number) and source.columns.has(:column_alias(number)) { return @real() }
+  @qualifier(scope, source.name) + [column]
 }
 
 fn Author.lookalike(edit self) -> Part {
