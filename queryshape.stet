@@ -6,7 +6,7 @@ pub module
 must not panic
 must terminate
 
-import ./shape/aliases { rename_aliases }
+import ./shape/aliases { mark_aliases, number_aliases }
 import ./shape/conventions
 import ./shape/dialect as dialects
 import ./shape/line { write_line }
@@ -63,9 +63,15 @@ internal fn line_of(pieces: [Piece], dialect: Dialect) -> Text {
 }
 
 fn write_shape(take tokens: List<Token>, folds_names: Bool) -> Text {
-  var shape = rename_aliases(collapse(tokens, folds_names))
+  // Only exact repeats can go at first, since A.id and a.id may belong to different aliases.
+  marked = mark_aliases(collapse(tokens, folds_names: false))
+  var shape = collapse(marked, folds_names)
 
-  // Items that only differed in how they wrote an alias are now repeats too.
-  if shape.any(token => token.kind is :alias(_)) { shape = collapse(shape, folds_names) }
+  // This comes last, so that the items which were dropped use up no numbers.
+  if shape.any(token => token.kind is :alias(_)) {
+    number_aliases(edit shape, 'c')
+    number_aliases(edit shape, 't')
+  }
+
   write_line(shape, folds_names)
 }

@@ -1,55 +1,45 @@
 // Gives aliases standard names, in order of appearance.
 
+import ./names { names_of }
 import ./outline { Mention, are_in_order, outline_of }
 import ./references { find_column_aliases, find_table_aliases }
 import ./tokens { Alias, Letter, Token }
 
-pub fn rename_aliases(take tokens: List<Token>) -> List<Token> {
+// Finds each alias and its references. Their numbers only tell them apart until `number_aliases`.
+pub fn mark_aliases(take tokens: List<Token>) -> List<Token> {
   outline = outline_of(tokens)
   mentions = outline.mentions
   if not mentions.any(defines_alias) { return tokens }
 
-  keys = mentions.map(mention => key_of(tokens[mention.at]))
+  keys = names_of(tokens, mentions).map(name => name.word)
   columns = find_column_aliases(outline, keys)
   tables = find_table_aliases(mentions, keys, columns)
-
-  // Both kinds are set aside first, so that a table's alias c1 isn't taken for a real name.
   for index, mention in mentions {
-    if columns[index] or tables[index] {
-      tokens[mention.at].kind = :alias(Alias { letter: 'a', number: 0 })
-    }
+    if not (columns[index] or tables[index]) { continue }
+
+    letter: Letter = if columns[index] { 'c' } else { 't' }
+    tokens[mention.at].kind = :alias(Alias { letter, number: keys[index] })
+    tokens[mention.at].defines_alias = defines_alias(mention)
   }
 
-  rename(edit tokens, mentions, keys, columns, 'c')
-  rename(edit tokens, mentions, keys, tables, 't')
   with_every_as(tokens, mentions)
 }
 
 fn defines_alias(mention: Mention) -> Bool { mention.use is :table_alias(_) | :column_alias }
 
-// An alias is the same one whatever its case, and with or without quotes.
-fn key_of(token: Token) -> Text {
-  if token.kind != :quoted_name { return token.text.lower_ascii() }
-  token.text.slice(1, token.text.size - 1)?.lower_ascii() else token.text.lower_ascii()
-}
-
-// Numbers the chosen mentions. A number is passed over if the statement has a real name like it.
-fn rename(edit tokens: [Token], mentions: [Mention], keys: [Text], chosen: [Bool], letter: Letter) {
-  require keys.size == mentions.size, chosen.size == mentions.size
-  proved require are_in_order(mentions, tokens.size)
-
-  if not chosen.has(true) { return }
-
+// Numbers the aliases that have this letter. A number is passed over if a real name is like it.
+pub fn number_aliases(edit tokens: [Token], letter: Letter) {
   var taken = tokens.filter_map(token => number_in_name(token, letter))
   taken.sort()
 
-  var numbers = Map<Text, Int>(), last = 0, passed = 0
-  for index, mention in mentions {
-    invariant 0 <= passed <= taken.size and 0 <= last <= index + passed
+  var numbers = Map<Int, Int>(), last = 0, passed = 0
+  for at in 0..tokens.size {
+    invariant 0 <= passed <= taken.size and 0 <= last <= at + passed
 
-    if not chosen[index] { continue }
+    :alias(alias) = tokens[at].kind else continue
+    if alias.letter != letter { continue }
 
-    if not numbers.has(keys[index]) {
+    if not numbers.has(alias.number) {
       last += 1
       while passed < taken.size and taken[passed] <= last {
         if taken[passed] == last { last += 1 }
@@ -57,8 +47,7 @@ fn rename(edit tokens: [Token], mentions: [Mention], keys: [Text], chosen: [Bool
       }
     }
 
-    number = numbers.get_or_insert(keys[index], last)
-    tokens[mention.at].kind = :alias(Alias { letter, number })
+    tokens[at].kind = :alias(Alias { letter, number: numbers.get_or_insert(alias.number, last) })
   }
 }
 

@@ -1,6 +1,6 @@
 // Drops each item of a list, and each row, that has the same shape as the one before it.
 
-import ./tokens { Token }
+import ./tokens { Alias, Token }
 
 // A range of the tokens that have been kept.
 data Span { start: Size, end: Size } where start <= end
@@ -121,12 +121,27 @@ fn Collapser.drop_repeat(edit self, previous: Span?, start: Size) -> Span {
   Span { start, end: @kept.size }
 }
 
+// Each alias that one defines stands for the alias that the other defines in the same place.
 fn look_alike(a: [Token], b: [Token], folds_names: Bool) -> Bool {
-  a.size == b.size and every at in 0..a.size { is_same(a[at], b[at], folds_names) }
+  if a.size != b.size { return false }
+
+  var counterparts = Map<Alias, Alias>()
+  for at, token in a {
+    if not is_same(token, b[at], folds_names) { return false }
+    if token.defines_alias and token.kind is :alias(own) and b[at].kind is :alias(other) {
+      counterparts[own] = other
+    }
+  }
+
+  every at, token in a {
+    not (token.kind is :alias(alias) and b[at].kind != :alias(counterparts.get(alias) else alias))
+  }
 }
 
 fn is_same(a: Token, b: Token, folds_names: Bool) -> Bool {
-  if a.kind is :alias(_) { return a.kind == b.kind }
+  if a.kind is :alias(_) {
+    return b.kind is :alias(_) and a.defines_alias == b.defines_alias
+  }
 
   ignores_case = a.kind is :keyword(_) or (a.kind == :name and folds_names)
   a.kind == b.kind

@@ -6,12 +6,12 @@ import ./outline { Mention, Outline, has_tables }
 
 // An alias is left as it was written if its name also stands for a table or a column, since
 // renaming it could put different statements in one group.
-pub fn find_table_aliases(mentions: [Mention], keys: [Text], column_aliases: [Bool]) -> List<Bool> {
+pub fn find_table_aliases(mentions: [Mention], keys: [Size], column_aliases: [Bool]) -> List<Bool> {
   require keys.size == mentions.size, column_aliases.size == mentions.size
   proved require has_tables(mentions)
   claim result.size == mentions.size
 
-  var aliases = Set<Text>()
+  var aliases = Set<Size>()
   for index, mention in mentions {
     if mention.use is :table_alias(_) { aliases.add(keys[index]) }
   }
@@ -40,7 +40,7 @@ fn find_aliased_tables(mentions: [Mention]) -> List<Bool> {
   has_alias
 }
 
-pub fn find_column_aliases(outline: Outline, keys: [Text]) -> List<Bool> {
+pub fn find_column_aliases(outline: Outline, keys: [Size]) -> List<Bool> {
   require keys.size == outline.mentions.size
   claim result.size == keys.size
 
@@ -63,18 +63,18 @@ pub fn find_column_aliases(outline: Outline, keys: [Text]) -> List<Bool> {
 // What a statement's select lists define, and who can see it.
 type Columns {
   outline: read Outline,
-  keys: [Text],
+  keys: [Size],
 
   // The aliases that the select lists of each scope define, with the first query that does, and the
   // columns that they read.
-  defined: Map<(Scope, Text), Size> = Map(),
-  selected: Set<(Scope, Text)> = Set(),
+  defined: Map<(Scope, Size), Size> = Map(),
+  selected: Set<(Scope, Size)> = Set(),
 
   // For each alias that a subquery offers to others, where the first such subquery ends.
-  exported: Map<Text, Size> = Map(),
+  exported: Map<Size, Size> = Map(),
 
   // The names and aliases of subqueries, and the queries that read a subquery by its name.
-  subqueries: Set<Text> = Set(),
+  subqueries: Set<Size> = Set(),
   readers: Set<Size> = Set(),
 
   // For each mention, a position that a subquery has to end before if it's to supply that column.
@@ -87,7 +87,7 @@ type Scope = query(Size) | compound(Size)
 // A table or a subquery that a qualifier can name, up to the end of the query that reads it.
 data Source { query_end: Size, horizon: Size }
 
-fn Columns.new(outline: Outline, keys: [Text]) -> Columns {
+fn Columns.new(outline: Outline, keys: [Size]) -> Columns {
   require keys.size == outline.mentions.size
   claim result.keys.size == keys.size
 
@@ -120,7 +120,7 @@ fn Columns.new(outline: Outline, keys: [Text]) -> Columns {
   columns
 }
 
-fn Columns.define(edit self, key: Str, number: Size) {
+fn Columns.define(edit self, key: Size, number: Size) {
   require number < @outline.queries.size
 
   query = @outline.queries[number]
@@ -183,7 +183,7 @@ fn Columns.place_members(edit self) {
   var order = List.filled_by(mentions.size, index => index)
   order.sort_by(index => (mentions[index].query, mentions[index].use == :qualifier))
 
-  var visible = Map<Text, List<Source>>()
+  var visible = Map<Size, List<Source>>()
   for index in order {
     mention = mentions[index]
     if mention.use is not :table | :table_alias(_) | :qualifier or has_alias[index] { continue }

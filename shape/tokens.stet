@@ -11,7 +11,8 @@ pub data Token {
   text: Str,
   place: Place,
   role: Role = :other,
-  was_keyword: Bool = false,  // Whether it's only a name because a dot follows it.
+  was_keyword: Bool = false,    // Whether it's only a name because a dot follows it.
+  defines_alias: Bool = false,  // Whether it's an alias, and not just a reference to one.
 }
 
 pub type Kind =
