@@ -3,6 +3,7 @@
 import ./names { names_of }
 import ./outline { Mention, are_in_order, outline_of }
 import ./references { find_column_aliases, find_table_aliases }
+import ./scopes { resolve }
 import ./tokens { Alias, Letter, Token }
 
 // Finds each alias and its references. Their numbers only tell them apart until `number_aliases`.
@@ -11,14 +12,17 @@ pub fn mark_aliases(take tokens: List<Token>) -> List<Token> {
   mentions = outline.mentions
   if not mentions.any(defines_alias) { return tokens }
 
-  keys = names_of(tokens, mentions).map(name => name.word)
+  names = names_of(tokens, mentions)
+  keys = names.map(name => name.word)
+  meanings = resolve(outline, names)
   columns = find_column_aliases(outline, keys)
   tables = find_table_aliases(mentions, keys, columns)
   for index, mention in mentions {
     if not (columns[index] or tables[index]) { continue }
 
     letter: Letter = if columns[index] { 'c' } else { 't' }
-    tokens[mention.at].kind = :alias(Alias { letter, number: keys[index] })
+    number = if columns[index] { keys[index] } else { meanings[index] else continue }
+    tokens[mention.at].kind = :alias(Alias { letter, number })
     tokens[mention.at].defines_alias = defines_alias(mention)
   }
 

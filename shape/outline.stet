@@ -9,7 +9,11 @@ pub type Outline { pub readonly mentions: List<Mention>, pub readonly queries: L
 spec fn are_linked(mentions: [Mention], queries: [Query]) -> Bool {
   has_tables(mentions)
     and (every mention in mentions { mention.query < queries.size })
-    and every number, query in queries { not (query.parent is some(parent) and parent >= number) }
+    and every number, query in queries { query.follows_its_links(number) }
+}
+
+spec fn Query.follows_its_links(self, number: Int) -> Bool {
+  (@parent else -1) < number and @around <= number and @previous <= number and @head <= number
 }
 
 pub spec fn has_tables(mentions: [Mention]) -> Bool {
@@ -28,7 +32,8 @@ pub data Mention {
   use: Use,
   query: Size,
   clause: Clause,
-  is_nested: Bool,  // Whether it's in brackets inside that clause.
+  is_nested: Bool,           // Whether it's in brackets inside that clause.
+  is_in_from: Bool = false,  // If it is, it only sees the tables that come before it.
 }
 
 pub type Use =
@@ -40,7 +45,8 @@ pub type Use =
   | member     // The id of u.id.
   | column     // A name by itself in an expression.
 
-// One SELECT, or a statement or a part of one that changes rows.
+// One SELECT, or a statement or a part of one that changes rows. Query 0 stands for whatever is
+// outside the others. It has no tables, so a link to it adds nothing.
 pub data Query {
   is_select: Bool = false,
   parent: Size? = none,  // The query around it, or the change that it's a later part of.
@@ -49,6 +55,16 @@ pub data Query {
   is_source: Bool = false,
   has_from: Bool = false,      // Whether it has tables or subqueries of its own.
   has_subquery: Bool = false,  // Whether its FROM has one.
+
+  // The query whose tables it sees behind its own. A subquery in FROM that isn't LATERAL skips one.
+  around: Size = 0,
+  previous: Size = 0,  // The query before it in its UNION, or the part before it in its change.
+  head: Size = 0,  // The query whose tables it takes for its own, as RETURNING and FOR UPDATE do.
+
+  // A query is resolved together with its FROM and WITH. Any other subquery has a later turn, since
+  // it may see tables that are written after it.
+  turn: Size = 0,
+  start: Size = 0,
   end: Size,
 }
 
@@ -78,6 +94,9 @@ data Frame {
   query: Size = 0,
   compound: Size = 0,
   is_source: Bool = false,
+  around: Size = 0,  // This and `turn` are for the queries that begin here.
+  turn: Size = 0,
+  change: Size? = none,      // The INSERT, UPDATE or DELETE that these brackets began with.
   table: Size? = none,       // The mention of the table that an alias would now be for.
   awaits_set: Bool = false,  // The first clause after UPDATE's tables is its SET.
 }
@@ -95,13 +114,15 @@ type Walker {
     and every frame in @outer { frame.fits(@mentions.size, @queries.size) }
 
 spec fn Frame.fits(self, mentions: Int, queries: Int) -> Bool {
-  @query < queries and not (@table is some(table) and table >= mentions)
+  @query < queries
+    and @around < queries
+    and (@change else 0) < queries
+    and not (@table is some(table) and table >= mentions)
 }
 
 pub fn outline_of(tokens: [Token]) -> Outline {
   claim are_in_order(result.mentions, tokens.size)
 
-  // The first query stands for whatever is outside the others.
   var walker = Walker { tokens, queries: [Query { end: tokens.size }] }
   for token in tokens {
     if token.was_keyword and not walker.is_used_as_qualifier(token) {
@@ -126,6 +147,7 @@ fn Walker.visit(edit self, at: Size) {
       if inner.contents == :query and @continues_query(at + 1) {
         @frame.compound = inner.compound
         @begin_query(at, :next_branch)
+        @queries[@frame.query].previous = inner.query
       }
     }
     :comma => match @frame.clause {
@@ -151,7 +173,8 @@ fn Walker.visit(edit self, at: Size) {
 fn Walker.open(edit self, at: Size) {
   require at < @tokens.size
 
-  var inner = Frame { query: @frame.query, compound: at + 1 }
+  around = if @shows_tables(at) { @frame.query } else { @frame.around }
+  var inner = Frame { query: @frame.query, compound: at + 1, around, turn: @turn_at(at) }
   if @frame.clause == :next_branch or @tokens.get(at - 1)?.kind is none | some(:open | :semicolon) {
     inner.is_source = @frame.is_source
   }
@@ -173,6 +196,18 @@ fn Walker.open(edit self, at: Size) {
   }
 
   @outer.push(replace(edit @frame, inner))
+}
+
+// Whether a subquery in the brackets that open here would see the tables of the current query.
+fn Walker.shows_tables(self, at: Size) -> Bool {
+  if @frame.clause == :before_table { return @tokens.get(at - 1)?.role == :modifier }
+  @frame.contents != :expression and @frame.clause != :named_subqueries
+}
+
+fn Walker.turn_at(self, at: Size) -> Size {
+  is_with_tables =
+    @frame.clause is :named_subqueries | :before_table | :after_table | :joined | :next_branch
+  if @frame.contents != :query or is_with_tables { @frame.turn } else { at }
 }
 
 // Whether the query in the brackets that just closed goes on, as in (SELECT a) ORDER BY a. One
@@ -198,6 +233,14 @@ fn Walker.begin_query(edit self, at: Size, clause: Clause) {
   is_later_part = @frame.contents == :query and not @queries[@frame.query].is_select
   parent: Size? = if is_later_part { @frame.query } else { @outer.last()?.query }
 
+  previous: Size = if @frame.contents == :query { @frame.query } else { 0 }
+
+  // ON CONFLICT, RETURNING and FOR UPDATE go on with the tables that there are.
+  is_returning = clause == :select_list and @tokens.get(at)?.kind == :keyword(:infix)
+  goes_on = previous != 0 and (is_returning or clause is :written | :targets)
+  head: Size = if goes_on { @frame.change else previous } else { 0 }
+  if previous == 0 and clause is :before_table | :targets { @frame.change = @queries.size }
+
   @end_query(at)
   @frame = Frame { ..@frame, contents: :query, clause, query: @queries.size, table: none }
   @frame.awaits_set = clause == :before_table
@@ -207,6 +250,11 @@ fn Walker.begin_query(edit self, at: Size, clause: Clause) {
     has_from: clause == :before_table,
     compound: @frame.compound,
     is_source: @frame.is_source,
+    around: if goes_on { previous } else { @frame.around },
+    previous,
+    head,
+    turn: @frame.turn,
+    start: at,
     end: @tokens.size,
   })
 }
@@ -219,7 +267,15 @@ fn Walker.mention(edit self, at: Size, use: Use) {
   proved require not (use is :table_alias(some(table)) and table >= @mentions.size)
 
   is_nested = @frame.contents == :expression and @frame.clause != :distinct
-  @mentions.push(Mention { at, use, query: @frame.query, clause: @frame.clause, is_nested })
+  is_in_from = use is :table_alias(_) or @turn_at(at) == @queries[@frame.query].turn
+  @mentions.push(Mention {
+    at,
+    use,
+    query: @frame.query,
+    clause: @frame.clause,
+    is_nested,
+    is_in_from,
+  })
 }
 
 fn Walker.visit_word(edit self, at: Size) {

@@ -28,7 +28,7 @@ pub fn find_table_aliases(mentions: [Mention], keys: [Size], column_aliases: [Bo
   })
 }
 
-fn find_aliased_tables(mentions: [Mention]) -> List<Bool> {
+pub fn find_aliased_tables(mentions: [Mention]) -> List<Bool> {
   proved require has_tables(mentions)
   claim result.size == mentions.size
 

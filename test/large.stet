@@ -33,7 +33,7 @@ fn cases() -> List<Case> {
     Case {
       name: "nested subqueries",
       statement: "SELECT n FROM (".repeat(count) + "SELECT 1 n" + ") s".repeat(count),
-      line: "SELECT c1 FROM (".repeat(count) + "SELECT ? AS c1" + ") AS t1".repeat(count),
+      line: "SELECT c1 FROM (".repeat(count) + "SELECT ? AS c1" + numbered("", n => ") AS t{n}"),
     },
     Case {
       name: "references from deep inside to a subquery that comes last",

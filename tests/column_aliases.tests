@@ -70,11 +70,11 @@ test "a subquery's alias is followed into a query that's nested before it" {
 
 test "a qualifier names the table of the nearest query that has one by that name" {
   expect postgres("SELECT (SELECT s.n FROM b s), s.n FROM (SELECT a AS n) s")
-    == "SELECT (SELECT t1.n FROM b AS t1), t1.c1 FROM (SELECT a AS c1) AS t1"
+    == "SELECT (SELECT t1.n FROM b AS t1), t2.c1 FROM (SELECT a AS c1) AS t2"
   expect postgres("SELECT s.n FROM (SELECT a AS n) s WHERE EXISTS (SELECT s.n FROM b s) AND s.n")
-    == "SELECT t1.c1 FROM (SELECT a AS c1) AS t1 WHERE EXISTS(SELECT t1.n FROM b AS t1) AND t1.c1"
+    == "SELECT t1.c1 FROM (SELECT a AS c1) AS t1 WHERE EXISTS(SELECT t2.n FROM b AS t2) AND t1.c1"
   expect postgres("SELECT s.n FROM (SELECT sum(s.n) AS n FROM (SELECT * FROM t) s) s")
-    == "SELECT t1.c1 FROM (SELECT sum(t1.n) AS c1 FROM (SELECT * FROM t) AS t1) AS t1"
+    == "SELECT t1.c1 FROM (SELECT sum(t2.n) AS c1 FROM (SELECT * FROM t) AS t2) AS t1"
   expect postgres("SELECT (SELECT x.n FROM (SELECT * FROM t) x) FROM (SELECT a AS n) s")
     == "SELECT (SELECT t1.n FROM (SELECT * FROM t) AS t1) FROM (SELECT a AS c1) AS t2"
 }
