@@ -1,8 +1,7 @@
 // Gives aliases standard names, in order of appearance.
 
-import ./names { names_of }
-import ./outline { Mention, are_in_order, outline_of }
-import ./references { find_column_aliases, find_table_aliases }
+import ./names { Name, fit, names_of }
+import ./outline { Mention, are_in_order, find_aliased_tables, has_tables, outline_of }
 import ./scopes { resolve }
 import ./tokens { Alias, Letter, Token }
 
@@ -13,16 +12,14 @@ pub fn mark_aliases(take tokens: List<Token>) -> List<Token> {
   if not mentions.any(defines_alias) { return tokens }
 
   names = names_of(tokens, mentions)
-  keys = names.map(name => name.word)
   meanings = resolve(outline, names)
-  columns = find_column_aliases(outline, keys)
-  tables = find_table_aliases(mentions, keys, columns)
+  stands_alone = find_words_that_stand_alone(mentions, names, meanings)
   for index, mention in mentions {
-    if not (columns[index] or tables[index]) { continue }
+    number = meanings[index] else continue
+    is_table = mention.use is :table_alias(_) | :qualifier
+    if is_table and stands_alone[names[index].word] { continue }
 
-    letter: Letter = if columns[index] { 'c' } else { 't' }
-    number = if columns[index] { keys[index] } else { meanings[index] else continue }
-    tokens[mention.at].kind = :alias(Alias { letter, number })
+    tokens[mention.at].kind = :alias(Alias { letter: if is_table { 't' } else { 'c' }, number })
     tokens[mention.at].defines_alias = defines_alias(mention)
   }
 
@@ -30,6 +27,28 @@ pub fn mark_aliases(take tokens: List<Token>) -> List<Token> {
 }
 
 fn defines_alias(mention: Mention) -> Bool { mention.use is :table_alias(_) | :column_alias }
+
+// A table's alias is left as it was written if its name also stands for a table or a column, since
+// renaming it could put different statements in one group.
+fn find_words_that_stand_alone(
+  mentions: [Mention],
+  names: [Name],
+  meanings: [Size?],
+) -> List<Bool> {
+  require meanings.size == mentions.size
+  proved require has_tables(mentions), fit(names, mentions)
+  claim result.size == mentions.size
+
+  has_alias = find_aliased_tables(mentions)
+  var stands_alone = List.filled(mentions.size, false)
+  for index, mention in mentions {
+    if mention.use is :table | :column and not has_alias[index] and meanings[index] is none {
+      stands_alone[names[index].word] = true
+    }
+  }
+
+  stands_alone
+}
 
 // Numbers the aliases that have this letter. A number is passed over if a real name is like it.
 pub fn number_aliases(edit tokens: [Token], letter: Letter) {

@@ -9,6 +9,7 @@ pub type Outline { pub readonly mentions: List<Mention>, pub readonly queries: L
 spec fn are_linked(mentions: [Mention], queries: [Query]) -> Bool {
   has_tables(mentions)
     and (every mention in mentions { mention.query < queries.size })
+    and (every query in queries { (query.owner else -1) < mentions.size })
     and every number, query in queries { query.follows_its_links(number) }
 }
 
@@ -18,7 +19,7 @@ spec fn Query.follows_its_links(self, number: Int) -> Bool {
 
 pub spec fn has_tables(mentions: [Mention]) -> Bool {
   every mention in mentions {
-    not (mention.use is :table_alias(some(table)) and table >= mentions.size)
+    not (mention.use is :table_alias(some(table)) | :closing(table) and table >= mentions.size)
   }
 }
 
@@ -32,18 +33,23 @@ pub data Mention {
   use: Use,
   query: Size,
   clause: Clause,
-  is_nested: Bool,           // Whether it's in brackets inside that clause.
-  is_in_from: Bool = false,  // If it is, it only sees the tables that come before it.
+  is_nested: Bool,             // Whether it's in brackets inside that clause.
+  is_in_from: Bool = false,    // If it is, it only sees the tables that come before it.
+  is_qualified: Bool = false,  // Whether a dot comes before it.
+  is_item: Bool = false,       // Whether its select list offers it to others, under this name.
 }
 
 pub type Use =
-  | table_alias(Size?)  // FROM users u. It holds the table's mention, or none for a subquery.
+  | table_alias(Size?)  // FROM users u. It holds the table's mention, or none after USING (a).
   | column_alias        // SELECT a AS b
   | named_subquery      // WITH recent AS (…)
   | table
-  | qualifier  // The u of u.id, or of DELETE u.
-  | member     // The id of u.id.
-  | column     // A name by itself in an expression.
+  | brackets       // A subquery or some joins in a FROM, which stand for a table.
+  | closing(Size)  // The end of those. It holds the brackets whose columns can now be read.
+  | star           // The * of SELECT * or of SELECT u.*.
+  | qualifier      // The u of u.id, or of DELETE u.
+  | member         // The id of u.id.
+  | column         // A name by itself in an expression.
 
 // One SELECT, or a statement or a part of one that changes rows. Query 0 stands for whatever is
 // outside the others. It has no tables, so a link to it adds nothing.
@@ -53,6 +59,7 @@ pub data Query {
   compound: Size = 0,    // The queries of one UNION have the same number here.
   // Whether it's in a FROM or a WITH, so that others can read its columns.
   is_source: Bool = false,
+  owner: Size? = none,         // The brackets or the name in a WITH whose columns are this query's.
   has_from: Bool = false,      // Whether it has tables or subqueries of its own.
   has_subquery: Bool = false,  // Whether its FROM has one.
 
@@ -96,8 +103,13 @@ data Frame {
   is_source: Bool = false,
   around: Size = 0,  // This and `turn` are for the queries that begin here.
   turn: Size = 0,
-  change: Size? = none,      // The INSERT, UPDATE or DELETE that these brackets began with.
-  table: Size? = none,       // The mention of the table that an alias would now be for.
+  owner: Size? = none,
+  brackets: Size? = none,  // In a FROM, the mention that these brackets will close.
+  item_start: Size = 0,    // Where the select list's current item begins.
+  item: Size? = none,      // The column that gives that item its name, unless an alias does.
+  change: Size? = none,    // The INSERT, UPDATE or DELETE that these brackets began with.
+  // The mention of the table that an alias would now be for, or WITH's last name.
+  table: Size? = none,
   awaits_set: Bool = false,  // The first clause after UPDATE's tables is its SET.
 }
 
@@ -114,10 +126,9 @@ type Walker {
     and every frame in @outer { frame.fits(@mentions.size, @queries.size) }
 
 spec fn Frame.fits(self, mentions: Int, queries: Int) -> Bool {
-  @query < queries
-    and @around < queries
-    and (@change else 0) < queries
-    and not (@table is some(table) and table >= mentions)
+  max(@query, max(@around, @change else 0)) < queries
+    and max(@table else -1, @owner else -1) < mentions
+    and max(@brackets else -1, @item else -1) < mentions
 }
 
 pub fn outline_of(tokens: [Token]) -> Outline {
@@ -134,6 +145,19 @@ pub fn outline_of(tokens: [Token]) -> Outline {
   Outline { mentions: take walker.mentions, queries: take walker.queries }
 }
 
+// For each mention, whether it's a table that has an alias.
+pub fn find_aliased_tables(mentions: [Mention]) -> List<Bool> {
+  proved require has_tables(mentions)
+  claim result.size == mentions.size
+
+  var has_alias = List.filled(mentions.size, false)
+  for mention in mentions {
+    if mention.use is :table_alias(some(table)) { has_alias[table] = true }
+  }
+
+  has_alias
+}
+
 fn Walker.visit(edit self, at: Size) {
   require at < @tokens.size
   claim identical(@tokens, old @tokens)
@@ -141,18 +165,14 @@ fn Walker.visit(edit self, at: Size) {
 
   match @tokens[at].kind {
     :open => @open(at)
-    :close => if @outer.pop() is some(frame) {
-      @end_query(at)
-      inner = replace(edit @frame, frame)
-      if inner.contents == :query and @continues_query(at + 1) {
-        @frame.compound = inner.compound
-        @begin_query(at, :next_branch)
-        @queries[@frame.query].previous = inner.query
-      }
-    }
+    :close => @close(at)
     :comma => match @frame.clause {
       :after_table | :joined => @expect_table()
       :assigned => @frame.clause = :written
+      :select_list if @frame.contents == :query => {
+        @frame.item_start = at + 1
+        @frame.item = none
+      }
       else => {}
     }
     :semicolon => {
@@ -164,6 +184,7 @@ fn Walker.visit(edit self, at: Size) {
     :marker | :symbol | :sign => match @frame.clause {
       :before_table => @frame.clause = :joined
       :written if @tokens[at].text == "=" => @frame.clause = :assigned
+      :select_list if @is_star(at) => @mention(at, :star, is_item: true)
       else => {}
     }
     :dot | :alias(_) => {}
@@ -174,20 +195,39 @@ fn Walker.open(edit self, at: Size) {
   require at < @tokens.size
 
   around = if @shows_tables(at) { @frame.query } else { @frame.around }
-  var inner = Frame { query: @frame.query, compound: at + 1, around, turn: @turn_at(at) }
+  var inner = Frame {
+    query: @frame.query,
+    compound: at + 1,
+    around,
+    turn: @turn_at(at),
+    item_start: @frame.item_start,
+  }
+
   if @frame.clause == :next_branch or @tokens.get(at - 1)?.kind is none | some(:open | :semicolon) {
     inner.is_source = @frame.is_source
+    inner.owner = @frame.owner
   }
 
   match @frame.clause {
     :before_table => {
-      @frame.clause = :after_table
+      @mention_table(at, :brackets)
       @queries[@frame.query].has_subquery = true
-      inner = Frame { ..inner, contents: :joins, clause: :before_table, is_source: true }
+      inner = Frame {
+        ..inner,
+        contents: :joins,
+        clause: :before_table,
+        is_source: true,
+        owner: @frame.table,
+        brackets: @frame.table,
+      }
     }
 
     // The brackets that follow WITH w AS (…) hold the query itself.
-    :named_subqueries => inner.is_source = @frame.is_source or @tokens.get(at - 1)?.kind != :close
+    :named_subqueries => {
+      is_named = @tokens.get(at - 1)?.kind != :close
+      inner.is_source = @frame.is_source or is_named
+      inner.owner = if is_named { @frame.table } else { @frame.owner }
+    }
     :select_list if @tokens.get(at - 1)?.role == :condition => inner.clause = :distinct
     :distinct => inner.clause = :grouping
     :select_list | :grouping | :sorting | :written => inner.clause = @frame.clause
@@ -196,6 +236,22 @@ fn Walker.open(edit self, at: Size) {
   }
 
   @outer.push(replace(edit @frame, inner))
+}
+
+fn Walker.close(edit self, at: Size) {
+  frame = @outer.pop() else return
+  @end_query(at)
+  inner = replace(edit @frame, frame)
+  if inner.contents == :expression { @frame.item = inner.item else @frame.item }
+
+  if inner.contents == :query and @continues_query(at + 1) {
+    @frame.compound = inner.compound
+    @frame.brackets = inner.brackets else @frame.brackets
+    @begin_query(at, :next_branch)
+    @queries[@frame.query].previous = inner.query
+  } else if inner.brackets is some(brackets) {
+    @mention(at, :closing(brackets))
+  }
 }
 
 // Whether a subquery in the brackets that open here would see the tables of the current query.
@@ -241,8 +297,20 @@ fn Walker.begin_query(edit self, at: Size, clause: Clause) {
   head: Size = if goes_on { @frame.change else previous } else { 0 }
   if previous == 0 and clause is :before_table | :targets { @frame.change = @queries.size }
 
+  // A UNION's columns have the names that its first query gives.
+  if clause == :next_branch { @frame.owner = none }
+
   @end_query(at)
-  @frame = Frame { ..@frame, contents: :query, clause, query: @queries.size, table: none }
+  @frame = Frame {
+    ..@frame,
+    contents: :query,
+    clause,
+    query: @queries.size,
+    table: none,
+    item_start: at + 1,
+    item: none,
+  }
+
   @frame.awaits_set = clause == :before_table
   @queries.push(Query {
     is_select: clause == :select_list,
@@ -250,6 +318,7 @@ fn Walker.begin_query(edit self, at: Size, clause: Clause) {
     has_from: clause == :before_table,
     compound: @frame.compound,
     is_source: @frame.is_source,
+    owner: if goes_on { @queries[head].owner } else { @frame.owner },
     around: if goes_on { previous } else { @frame.around },
     previous,
     head,
@@ -263,19 +332,36 @@ fn Walker.end_query(edit self, at: Size) {
   if @frame.contents == :query { @queries[@frame.query].end = at }
 }
 
-fn Walker.mention(edit self, at: Size, use: Use) {
-  proved require not (use is :table_alias(some(table)) and table >= @mentions.size)
+// A WITH gets a query of its own, which holds its names for all that follows in these brackets.
+fn Walker.begin_with(edit self, at: Size) {
+  @queries.push(Query { around: @frame.around, turn: @frame.turn, start: at, end: @tokens.size })
+  @frame.around = @queries.size - 1
+  @frame.clause = :named_subqueries
+}
 
-  is_nested = @frame.contents == :expression and @frame.clause != :distinct
-  is_in_from = use is :table_alias(_) or @turn_at(at) == @queries[@frame.query].turn
+fn Walker.mention(edit self, at: Size, use: Use, is_item: Bool = false) {
+  proved require not (use is :table_alias(some(table)) | :closing(table)
+    and table >= @mentions.size)
+
+  query = if use == :named_subquery { @frame.around } else { @frame.query }
   @mentions.push(Mention {
     at,
     use,
-    query: @frame.query,
+    query,
     clause: @frame.clause,
-    is_nested,
-    is_in_from,
+    is_nested: @frame.contents == :expression and @frame.clause != :distinct,
+    is_in_from: use is :table_alias(_) or @turn_at(at) == @queries[query].turn,
+    is_qualified: @tokens.get(at - 1)?.kind == :dot,
+    is_item,
   })
+}
+
+fn Walker.mention_table(edit self, at: Size, use: Use) {
+  proved require use is :table | :brackets | :named_subquery
+
+  @mention(at, use)
+  @frame.table = @mentions.size - 1
+  if use != :named_subquery { @frame.clause = :after_table }
 }
 
 fn Walker.visit_word(edit self, at: Size) {
@@ -287,11 +373,12 @@ fn Walker.visit_word(edit self, at: Size) {
   } else if @is_rows_alias(at) {
     @mention(at, :table_alias(none))
   } else if @is_column_alias(at) {
-    @mention(at, :column_alias)
+    if @frame.item is some(column) { @mentions[column].is_item = false }
+    @mention(at, :column_alias, is_item: true)
   } else if @has_role(at) {
     @follow_role(at)
   } else if @frame.clause == :named_subqueries {
-    if @names_subquery(at) { @mention(at, :named_subquery) }
+    if @names_subquery(at) { @mention_table(at, :named_subquery) }
   } else if @frame.clause == :before_table {
     // This passes over keywords such as ONLY, and the schema of public.users.
     token = @tokens[at]
@@ -299,11 +386,11 @@ fn Walker.visit_word(edit self, at: Size) {
       return
     }
 
-    @mention(at, :table)
-    @frame.table = @mentions.size - 1
-    @frame.clause = :after_table
+    @mention_table(at, :table)
   } else if @use_in_expression(at) is some(use) {
-    @mention(at, use)
+    is_item = use != :qualifier and @names_item(at)
+    @mention(at, use, is_item)
+    if is_item { @frame.item = @mentions.size - 1 }
   }
 }
 
@@ -352,12 +439,45 @@ fn Walker.is_column_alias(self, at: Size) -> Bool {
   if @tokens.get(at - 1)?.role == :alias { return true }
 
   token = @tokens[at]
-  if token.kind is :keyword(_) or token.place != :ended { return false }
+  token.kind is not :keyword(_) and token.place == :ended and @ends_item(at)
+}
 
+fn Walker.ends_item(self, at: Size) -> Bool {
   after = @tokens.get(at + 1) else return true
   after.kind is :comma | :close | :semicolon
     or after.role is :tables | :destination | :condition | :grouping | :sorting | :compound
       | :clause
+}
+
+fn Walker.is_star(self, at: Size) -> Bool {
+  require at < @tokens.size
+
+  @is_in_select_list() and @tokens[at].text == "*" and @tokens[at].place.wants_operand
+}
+
+// Whether this column is a whole item of a select list, but for brackets, a cast, a subscript or a
+// collation. Such an item has the column's name.
+fn Walker.names_item(self, at: Size) -> Bool {
+  if @frame.clause != :select_list { return false }
+
+  after = @tokens.get(at + 1)
+  is_cast = after?.role == :alias and @frame.contents == :expression
+  if not (@ends_item(at) or is_cast or after?.text is some("::" | "[") or after?.role == :label) {
+    return false
+  }
+
+  // This goes back over its qualifiers, its brackets, and words such as DISTINCT.
+  for start in reverse @frame.item_start..at {
+    before = @tokens.get(start) else break
+    if @tokens.get(start + 1)?.place == :after_option { break }
+
+    leads_in = before.kind is :dot | :open | :keyword(:prefix | :hint)
+      or @tokens.get(start + 1)?.kind == :dot
+      or (is_cast and before.kind == :keyword(:name))
+    if not leads_in { return false }
+  }
+
+  true
 }
 
 // Whether the word is a keyword that begins a clause here.
@@ -470,7 +590,7 @@ fn Walker.follow_role(edit self, at: Size) {
     :condition => @frame.clause = :joined
     :grouping => @frame.clause = :grouping
     :sorting => @frame.clause = :sorting
-    :named => @frame.clause = :named_subqueries
+    :named => @begin_with(at)
     :rows => @frame.clause = :other
     :privileges => @frame.clause = :privileges
     :clause => {

@@ -1,30 +1,56 @@
 // Follows each reference to the table or the alias that it means, by SQL's rules of scope.
 
 import ./directories { Directories, Directory, empty }
+import ./guesses { Guesses }
 import ./names { Name, fit }
-import ./outline { Outline }
-import ./references { find_aliased_tables }
+import ./outline { Outline, find_aliased_tables }
 
-// What a query can see so far.
+// What a query can see so far. A column leads to its alias, or to a select list's real column.
 data Scope {
+  named: Directory = empty,  // What WITH has defined.
   tables: Directory = empty,
   outer_tables: Directory = empty,
-  union_tables: Directory = empty,  // Those of each SELECT in its UNION, up to this one.
+  columns: Directory = empty,  // What its own tables offer.
+  outer_columns: Directory = empty,
+  aliases: Directory = empty,  // Those that its select list defines.
+  offered: Directory = empty,  // All that its select list offers.
+
+  // The tables and the offers of each SELECT in its UNION, up to this one.
+  union_tables: Directory = empty,
+  union_offered: Directory = empty,
 }
+
+// A table or some brackets in a FROM, with what they offer.
+data Source { mention: Size, columns: Directory }
 
 type Resolver {
   outline: read Outline,
   names: [Name],
+  guesses: Guesses,
+  directories: Directories,
+
+  // These have an item for each query.
+  scopes: List<Scope>,
+  sources: List<List<Source>>,  // Only those that offer something.
+
+  // These have an item for each mention.
   has_alias: List<Bool>,
   namesakes: List<Size?>,
-  directories: Directories,
-  scopes: List<Scope>,  // One for each query.
+  results: List<Size?>,  // For brackets or a name in a WITH, the query that gives their columns.
+  columns: List<Directory>,  // For a table or its alias, what it offers.
 }
+  where scopes.size == outline.queries.size
+    and sources.size == scopes.size
+    and names.size == outline.mentions.size
+    and has_alias.size == names.size
+    and namesakes.size == names.size
+    and results.size == names.size
+    and columns.size == names.size
 
 // Each holds the number of a query or of a mention.
-type Step = begin(Size) | read_from(Size) | finish(Size)
+type Step = begin(Size) | read_from(Size) | select(Size) | finish(Size)
 
-// Returns the mention that defines what each one stands for, if it's an alias or a qualifier.
+// For each mention, returns the one that defines the alias or the table that it stands for.
 pub fn resolve(outline: Outline, names: [Name]) -> List<Size?> {
   proved require fit(names, outline.mentions)
   claim result.size == names.size
@@ -32,21 +58,26 @@ pub fn resolve(outline: Outline, names: [Name]) -> List<Size?> {
   var resolver = Resolver {
     outline,
     names,
-    has_alias: find_aliased_tables(outline.mentions),
-    namesakes: find_namesakes(outline, names),
+    guesses: Guesses(outline, names),
     directories: Directories(names),
     scopes: List.filled(outline.queries.size, Scope {}),
+    sources: List.filled(outline.queries.size, []),
+    has_alias: find_aliased_tables(outline.mentions),
+    namesakes: find_namesakes(outline, names),
+    results: find_results(outline),
+    columns: List.filled(names.size, empty),
   }
 
   var meanings = List<Size?>.filled(names.size, none)
   for step in steps_of(outline) {
     match step {
       :begin(query) => resolver.begin(query)
-      :finish(query) => resolver.finish(query)
       :read_from(index) => {
         meanings[index] = resolver.meaning(index)
-        resolver.add_table(index)
+        resolver.read_from(index)
       }
+      :select(index) => resolver.select(index)
+      :finish(query) => resolver.finish(query)
     }
   }
 
@@ -60,22 +91,36 @@ pub fn resolve(outline: Outline, names: [Name]) -> List<Size?> {
 
 // Puts the steps in an order in which each finds all that it can see, and nothing more.
 fn steps_of(outline: Outline) -> List<Step> {
-  var steps = List<((Size, Size, Int), Step)>()
-  for number, query in outline.queries {
-    steps.push(((query.turn, query.start, 1), :begin(number)))
+  var steps = List<((Size, Size), Step)>()
 
-    // If the statement was cut off, several queries end together, and the innermost goes first.
-    steps.push(((query.turn, query.end, -number), :finish(number)))
+  // Steps that have one position stay in the order of these loops.
+  for index, mention in outline.mentions {
+    query = outline.queries[mention.query]
+    if mention.is_item { steps.push(((query.turn, query.end), :select(index))) }
+  }
+
+  for number, query in outline.queries {
+    steps.push(((query.turn, query.start), :begin(number)))
+    steps.push(((query.turn, query.end), :finish(number)))
   }
 
   for index, mention in outline.mentions {
-    if mention.is_in_from {
-      steps.push(((outline.queries[mention.query].turn, mention.at, 2), :read_from(index)))
-    }
+    turn = outline.queries[mention.query].turn
+    if mention.is_in_from { steps.push(((turn, mention.at), :read_from(index))) }
   }
 
   steps.sort_by(step => step.0)
   steps.map(step => step.1)
+}
+
+// The last query wins, as the RETURNING does in (INSERT INTO t SELECT a RETURNING b).
+fn find_results(outline: Outline) -> List<Size?> {
+  var results = List<Size?>.filled(outline.mentions.size, none)
+  for number, query in outline.queries {
+    if query.is_select and query.owner is some(owner) { results[owner] = number }
+  }
+
+  results
 }
 
 // For each mention, the last table alias before it that has its name, or else the first after it.
@@ -98,41 +143,182 @@ fn find_namesakes(outline: Outline, names: [Name]) -> List<Size?> {
 }
 
 fn Resolver.begin(edit self, number: Size) {
+  require number < @scopes.size
+
   query = @outline.queries[number]
-  around = @scopes[query.around]
+  (around, head) = (@scopes[query.around], @scopes[query.head])
+
+  // A column in a query with no FROM, as in LATERAL (SELECT n + 1), can only be from further out.
+  borrowed = if query.has_from { empty } else { around.columns }
   @scopes[number] = Scope {
-    tables: @scopes[query.head].tables,
+    named: around.named,
+    tables: head.tables,
     outer_tables: @directories.layered(around.tables, around.outer_tables),
+    columns: if query.head == 0 { borrowed } else { head.columns },
+    outer_columns: @directories.layered(around.columns, around.outer_columns),
   }
 }
 
-fn Resolver.add_table(edit self, index: Size) {
+fn Resolver.read_from(edit self, index: Size) {
+  require index < @names.size
+
   mention = @outline.mentions[index]
-  if mention.use is not :table | :table_alias(_) or @has_alias[index] { return }
+  scope = @scopes[mention.query]
+  match mention.use {
+    :named_subquery => {
+      // Until its own query has ended, the name means what it did before.
+      @columns[index] = @columns_named(index)
+      @scopes[mention.query].named = @directories.layered(@entry(index), scope.named)
+      return
+    }
+    :table => {
+      @columns[index] = @columns_named(index)
+      @add_source(index, @columns[index])
+      if @has_alias[index] { return }
+    }
+    :closing(brackets) => {
+      if @results[brackets] is some(query) { @add_source(brackets, @scopes[query].offered) }
+      return
+    }
+    :table_alias(some(table)) => @columns[index] = @gather_sources(table)
+    :table_alias(none) => @columns[index] = scope.columns
+    else => return
+  }
+
+  @scopes[mention.query].tables = @directories.merged(scope.tables, @entry(index))
+}
+
+fn Resolver.entry(edit self, index: Size) -> Directory {
+  require index < @names.size
+
+  @directories.single(@names[index], index)
+}
+
+// Returns what the WITH query of this name offers, if there is one.
+fn Resolver.columns_named(self, index: Size) -> Directory {
+  require index < @names.size
+
+  mention = @outline.mentions[index]
+  if mention.is_qualified { return empty }
+
+  named = @directories.find(@scopes[mention.query].named, @names[index]) else return empty
+  if @results[named] is some(query) and @outline.queries[query].end < mention.at {
+    @scopes[query].offered
+  } else {
+    @columns[named]
+  }
+}
+
+fn Resolver.add_source(edit self, index: Size, columns: Directory) {
+  require index < @names.size
+
+  if columns == empty { return }
+
+  query = @outline.mentions[index].query
+  @sources[query].push(Source { mention: index, columns })
+  @scopes[query].columns = @directories.merged(@scopes[query].columns, columns)
+}
+
+// Makes one source of this table and those after it, since an alias covers all that's in brackets.
+fn Resolver.gather_sources(edit self, table: Size) -> Directory {
+  require table < @names.size
+
+  edit sources = @sources[@outline.mentions[table].query]
+  var columns = empty
+  while sources.last() is some(source) and source.mention >= table {
+    columns = @directories.merged(source.columns, columns)
+    _ = sources.pop()
+  }
+
+  if columns != empty { sources.push(Source { mention: table, columns }) }
+  columns
+}
+
+fn Resolver.select(edit self, index: Size) {
+  require index < @names.size
+
+  mention = @outline.mentions[index]
+  columns = match mention.use {
+    :star if mention.is_qualified => @qualifiers_columns(index)
+    :star => @scopes[mention.query].columns
+    _ if not @guesses.may_refer_to_alias(@names[index]) => return
+    else => @directories.single(@names[index], @meaning(index) else index)
+  }
 
   edit scope = @scopes[mention.query]
-  scope.tables = @directories.merged(scope.tables, @directories.single(@names[index], index))
+  if mention.use == :column_alias {
+    scope.aliases = @directories.merged(scope.aliases, columns)
+  } else {
+    scope.offered = @directories.merged(scope.offered, columns)
+  }
 }
 
 fn Resolver.finish(edit self, number: Size) {
+  require number < @scopes.size
+
   query = @outline.queries[number]
   previous = @scopes[query.previous]
   edit scope = @scopes[number]
+  scope.offered = @directories.merged(scope.aliases, scope.offered)
+  scope.union_offered = @directories.layered(previous.union_offered, scope.offered)
   tables = if query.is_select { scope.tables } else { empty }
   scope.union_tables = @directories.layered(previous.union_tables, tables)
 }
 
 fn Resolver.meaning(self, index: Size) -> Size? {
+  require index < @names.size
+
   match @outline.mentions[index].use {
-    :table_alias(_) => index
+    :table_alias(_) | :column_alias => index
     :qualifier => @table_named(index)
-    else => none
+    :member => @alias_in(@qualifiers_columns(index), index)
+    :column => @column_named(index)
+    :named_subquery | :table | :brackets | :closing(_) | :star => none
   }
+}
+
+fn Resolver.alias_in(self, columns: Directory, index: Size) -> Size? {
+  require index < @names.size
+
+  found = try @directories.find(columns, @names[index])
+  if @outline.mentions[found].use == :column_alias { found } else { none }
+}
+
+// Returns what the s of s.n or of s.* offers.
+fn Resolver.qualifiers_columns(self, index: Size) -> Directory {
+  require index < @names.size
+
+  before = @outline.mentions.get(index - 1) else return empty
+  if before.use != :qualifier or before.at != @outline.mentions[index].at - 2 { return empty }
+  @columns[@table_named(index - 1) else return empty]
+}
+
+fn Resolver.column_named(self, index: Size) -> Size? {
+  require index < @names.size
+
+  mention = @outline.mentions[index]
+  if mention.clause == :written or not @guesses.may_refer_to_alias(@names[index]) { return none }
+
+  scope = @scopes[mention.query]
+  selected = match mention.clause {
+    :grouping | :distinct if not @guesses.is_input(index) => scope.offered
+    :sorting if not @guesses.is_input(index) => scope.union_offered
+    else => empty
+  }
+
+  if (@alias_in(selected, index) else @alias_in(scope.columns, index)) is some(alias) {
+    return alias
+  }
+
+  guess = try @guesses.subquerys_alias(index)
+  @alias_in(scope.outer_columns, index) else guess
 }
 
 // A name that no query in sight has may still be an alias's, since databases differ in what they
 // let a clause see.
 fn Resolver.table_named(self, index: Size) -> Size? {
+  require index < @names.size
+
   (mention, name) = (@outline.mentions[index], @names[index])
   scope = @scopes[mention.query]
   sorted = if mention.clause == :sorting { scope.union_tables } else { empty }

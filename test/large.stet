@@ -40,6 +40,33 @@ fn cases() -> List<Case> {
       statement: "SELECT s.n, (".repeat(count) + "1" + ")".repeat(count) + " FROM (SELECT 1 n) s",
       line: "SELECT t1.c1, (".repeat(count) + "?{")".repeat(count)} FROM (SELECT ? AS c1) AS t1",
     },
+    Case {
+      name: "many aliases that come up through as many stars",
+      statement: "SELECT {numbered(", ", n => "s.y{n}")} FROM "
+        + "{numbered("", n => "(SELECT *, 1 y{n} FROM ")}t{") s".repeat(count)}",
+      line: "SELECT {numbered(", ", n => "t1.c{n}")} FROM "
+        + "{numbered("", n => "(SELECT *, ? AS c{n} FROM ")}t"
+        + numbered("", n => ") AS t{if n == count { 1 } else { n + 1 }}"),
+    },
+    Case {
+      name: "a chain of named subqueries that each read the last one twice",
+      statement: "WITH {numbered(", ", n => "w{n} AS (SELECT *, 1 y{n} FROM w{n - 1}, w{n - 1})")} "
+        + "SELECT {numbered(", ", n => "w{count}.y{n}")} FROM w{count}",
+      line: "WITH {numbered(", ", n => "w{n} AS (SELECT *, ? AS c{n} FROM w{n - 1}, w{n - 1})")} "
+        + "SELECT {numbered(", ", n => "w{count}.c{n}")} FROM w{count}",
+    },
+    Case {
+      name: "many queries that join the same two wide subqueries",
+      statement: "WITH a AS (SELECT {numbered(", ", n => "1 y{n}a")}), b AS (SELECT {numbered(", ", n => "1 y{n}b")}) "
+        + numbered(" UNION ", n => "SELECT y{n}a, y{n}b FROM a, b"),
+      line: "WITH a AS (SELECT {numbered(", ", n => "? AS c{n}")}), b AS (SELECT {numbered(", ", n => "? AS c{count + n}")}) "
+        + numbered(" UNION ", n => "SELECT c{n}, c{count + n} FROM a, b"),
+    },
+    Case {
+      name: "many rows with aliases of their own",
+      statement: "t VALUES {numbered(", ", n => "((SELECT x{n}.a y FROM t x{n}))")}",
+      line: "t VALUES ((SELECT t1.a AS c1 FROM t AS t1))",
+    },
     Case { name: "many signs", statement: "a = " + "- ".repeat(count) + "1", line: "a = ?" },
     Case {
       name: "many signs in doubt",

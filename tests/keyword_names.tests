@@ -5,7 +5,7 @@ import ./helpers { mysql, postgres, squeezed }
 
 test postgres {
   "SELECT 1 FROM (SELECT a AS month) s JOIN (SELECT b AS month) u USING (month)" =>
-    "SELECT ? FROM (SELECT a AS c1) AS t1 JOIN (SELECT b AS c1) AS t2 USING (c1)"
+    "SELECT ? FROM (SELECT a AS c1) AS t1 JOIN (SELECT b AS c2) AS t2 USING (c1)"
   "WITH temp AS (SELECT a AS n) SELECT x.n FROM temp x" =>
     "WITH TEMP AS (SELECT a AS c1) SELECT t1.c1 FROM TEMP AS t1"
   "WITH filter AS (SELECT a AS n) SELECT n FROM filter" =>

@@ -16,9 +16,8 @@ fn Speller.new(seed: u64) -> Speller {
   Speller { rng, names }
 }
 
-fn Speller.name(self, number: Int) -> Text {
-  @chosen.get(number) else @names.get(number) else "m{number}"
-}
+fn Speller.name(self, number: Int) -> Text { @chosen.get(number) else @own_name(number) }
+fn Speller.own_name(self, number: Int) -> Text { @names.get(number) else "m{number}" }
 
 // Gives each alias the first name that leaves the statement's meaning as it is.
 fn Speller.reuse_names(edit self, statement: Statement) {
@@ -59,7 +58,7 @@ fn Speller.spell(edit self, parts: [Part]) -> Text {
         name = @name(number)
         [name, name, name.upper_ascii(), "\"{name}\""][@rng.below(4)]
       }
-      :lookalike(number) => @name(number)
+      :lookalike(number) => @own_name(number)
       :optional_as => if @needs_as(parts[at + 1]) or @rng.below(2) == 0 { "AS" } else { "" }
       :literal => ["1", "-2.5", "'it''s'", "$1"][@rng.below(4)]
       :repeated(item) =>
@@ -82,7 +81,7 @@ fn flattened(parts: [Part]) -> List<Part> {
 // The line that NOTES.md describes, apart from its spaces and its case.
 fn expected_line(statement: [Part], speller: Speller) -> Text {
   parts = flattened(statement)
-  real = parts.filter_map(part => if part is :lookalike(n) { speller.name(n) } else { none })
+  real = parts.filter_map(part => if part is :lookalike(n) { speller.own_name(n) } else { none })
   var standard = Map<Int, Text>(), line = ""
   for part in parts {
     line.add(match part {
@@ -90,7 +89,7 @@ fn expected_line(statement: [Part], speller: Speller) -> Text {
       :real(number) => "r{number}"
       :table_alias(number) => standard_name(edit standard, number, "t", real)
       :column_alias(number) => standard_name(edit standard, number, "c", real)
-      :lookalike(number) => speller.name(number)
+      :lookalike(number) => speller.own_name(number)
       :optional_as => "as"
       :literal => "?"
       :repeated(_) => panic("the parts were flattened")

@@ -16,15 +16,15 @@ test postgres {
 fn is_alias_offered(select_list: Str) -> Bool {
   query = "SELECT {select_list} FROM (SELECT x AS n FROM t) a, u"
   template = each(
-    "SELECT b.n FROM (_) b",
-    "SELECT (SELECT b.n) FROM (SELECT c.* FROM (_) c) b",
-    "WITH w AS (_), v AS (SELECT * FROM w) SELECT b.n FROM w, v b",
-    "WITH w AS (_) SELECT b.n FROM (TABLE w) b",
-    "SELECT (SELECT b.n FROM (SELECT c.*) b) FROM (_) c",
-    "SELECT b.n FROM (_ UNION SELECT y AS n) b",
+    "SELECT b.n / 2 FROM (_) b",
+    "SELECT (SELECT b.n / 2) FROM (SELECT c.* FROM (_) c) b",
+    "WITH w AS (_), v AS (SELECT * FROM w) SELECT b.n / 2 FROM w, v b",
+    "WITH w AS (_) SELECT b.n / 2 FROM (TABLE w) b",
+    "SELECT (SELECT b.n / 2 FROM (SELECT c.*) b) FROM (_) c",
+    "SELECT b.n / 2 FROM (_ UNION SELECT y AS n) b",
   )
 
-  not postgres(template.replace("_", query)).contains("t1.n")
+  not postgres(template.replace("_", query)).contains(".n / ?")
 }
 
 test "a subquery offers an alias by its name or through *" {

@@ -65,6 +65,8 @@ test "a column's alias is the one that its reference can see" {
     "WITH RECURSIVE r AS (SELECT 1 AS <P> UNION SELECT r.<P> + 1 AS <Q> FROM r) SELECT <P> FROM r",
     "WITH d AS (INSERT INTO t SELECT a AS <P> RETURNING b AS <Q>) SELECT d.<Q> FROM d",
     "SELECT 1 FROM (SELECT a <P>) s, (SELECT 1 FROM (SELECT b <Q>) u) v WHERE (SELECT <P> FROM (SELECT * FROM t) x)",
+    `SELECT 1 FROM (SELECT a "<P>") s, LATERAL (SELECT b <Q> UNION SELECT <P>) u`,
+    `SELECT 1 FROM (SELECT a "<P>") s, LATERAL ((SELECT b <Q>) UNION (SELECT <P>)) u`,
     "SELECT <P>.<Q> FROM (SELECT a AS <Q>) <P> ORDER BY <Q>",
   )
 
