@@ -64,14 +64,12 @@ internal fn line_of(pieces: [Piece], dialect: Dialect) -> Text {
 
 fn write_shape(take tokens: List<Token>, folds_names: Bool) -> Text {
   // Only exact repeats can go at first, since A.id and a.id may belong to different aliases.
-  marked = mark_aliases(collapse(tokens, folds_names: false))
-  var shape = collapse(marked, folds_names)
+  (shorter, has_several) = collapse(tokens, folds_names: false)
+  var shape = mark_aliases(shorter)
+  if has_several { shape = collapse(shape, folds_names).0 }
 
   // This comes last, so that the items which were dropped use up no numbers.
-  if shape.any(token => token.kind is :alias(_)) {
-    number_aliases(edit shape, 'c')
-    number_aliases(edit shape, 't')
-  }
-
+  number_aliases(edit shape, 'c')
+  number_aliases(edit shape, 't')
   write_line(shape, folds_names)
 }

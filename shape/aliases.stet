@@ -52,6 +52,8 @@ fn find_words_that_stand_alone(
 
 // Numbers the aliases that have this letter. A number is passed over if a real name is like it.
 pub fn number_aliases(edit tokens: [Token], letter: Letter) {
+  if not tokens.any(token => token.kind is :alias(alias) and alias.letter == letter) { return }
+
   var taken = tokens.filter_map(token => number_in_name(token, letter))
   taken.sort()
 
@@ -85,6 +87,7 @@ fn with_every_as(tokens: [Token], mentions: [Mention]) -> List<Token> {
   proved require are_in_order(mentions, tokens.size)
 
   var complete = List<Token>(), copied: Size = 0
+  complete.reserve(tokens.size + mentions.count(defines_alias))
   for mention in mentions {
     if not defines_alias(mention) or tokens.get(mention.at - 1)?.role == :alias { continue }
 

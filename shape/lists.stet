@@ -15,7 +15,13 @@ data Group {
   last_row: Span? = none,   // The last row that was kept inside this group.
 }
 
-type Collapser { kept: List<Token>, group: Group, outer: List<Group>, folds_names: Bool }
+type Collapser {
+  kept: List<Token>,
+  group: Group,
+  outer: List<Group>,
+  folds_names: Bool,
+  has_several: Bool = false,
+}
   // Only what's inside the innermost group is ever dropped, so the others' positions stay good.
   claim @group.item_start <= @kept.size and @group.is_sound()
   claim every group in @outer { group.is_sound() }
@@ -29,8 +35,9 @@ spec fn Group.is_sound(self) -> Bool {
 
 spec fn Group.holds(self, span: Span?) -> Bool { (span?.end else @start) >= @start }
 
-pub fn collapse(take tokens: List<Token>, folds_names: Bool) -> List<Token> {
-  if not tokens.any(token => token.role is :list | :rows) { return tokens }
+// Also returns whether some list still has several items, or some VALUES several rows.
+pub fn collapse(take tokens: List<Token>, folds_names: Bool) -> (List<Token>, Bool) {
+  if not tokens.any(token => token.role is :list | :rows) { return (tokens, false) }
 
   var collapser = Collapser { kept: [], group: Group {}, outer: [], folds_names }
   collapser.kept.reserve(tokens.size)
@@ -38,7 +45,7 @@ pub fn collapse(take tokens: List<Token>, folds_names: Bool) -> List<Token> {
 
   // A log may have cut the statement off inside a list.
   collapser.end_item()
-  take collapser.kept
+  (take collapser.kept, collapser.has_several)
 }
 
 fn Collapser.add(edit self, token: Token) {
@@ -118,6 +125,7 @@ fn Collapser.drop_repeat(edit self, previous: Span?, start: Size) -> Span {
     return span
   }
 
+  if previous is not none { @has_several = true }
   Span { start, end: @kept.size }
 }
 

@@ -19,6 +19,10 @@ pub fn names_of(tokens: [Token], mentions: [Mention]) -> List<Name> {
   claim fit(result, mentions)
 
   var first_mentions = Map<Str, Size>(), spellings = List<Spelling>(), firsts = List<Size>()
+  room = min(mentions.size, 32)
+  first_mentions.reserve(room)
+  spellings.reserve(room)
+  firsts.reserve(mentions.size)
   for index, mention in mentions {
     token = tokens[mention.at]
     first = first_mentions.get_or_insert(token.text, index)

@@ -135,6 +135,8 @@ pub fn outline_of(tokens: [Token]) -> Outline {
   claim are_in_order(result.mentions, tokens.size)
 
   var walker = Walker { tokens, queries: [Query { end: tokens.size }] }
+  walker.mentions.reserve(min(tokens.size, 32))  // This is room for most statements.
+  walker.queries.reserve(3)
   for token in tokens {
     if token.was_keyword and not walker.is_used_as_qualifier(token) {
       walker.qualifying_keywords.push(token.text)

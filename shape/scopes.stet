@@ -92,6 +92,7 @@ pub fn resolve(outline: Outline, names: [Name]) -> List<Size?> {
 // Puts the steps in an order in which each finds all that it can see, and nothing more.
 fn steps_of(outline: Outline) -> List<Step> {
   var steps = List<((Size, Size), Step)>()
+  steps.reserve(outline.mentions.size + 2 * outline.queries.size)
 
   // Steps that have one position stay in the order of these loops.
   for index, mention in outline.mentions {
@@ -134,6 +135,7 @@ fn find_namesakes(outline: Outline, names: [Name]) -> List<Size?> {
   }
 
   var namesakes = List<Size?>()
+  namesakes.reserve(names.size)
   for index, mention in outline.mentions {
     if mention.use is :table_alias(_) { latest[names[index].word] = index }
     namesakes.push(latest[names[index].word])
