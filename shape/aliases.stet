@@ -88,7 +88,9 @@ fn with_every_as(tokens: [Token], mentions: [Mention]) -> List<Token> {
 
   var complete = List<Token>(), copied: Size = 0
   complete.reserve(tokens.size + mentions.count(defines_alias))
-  for mention in mentions {
+  for index, mention in mentions {
+    invariant copied <= tokens.size and (index == mentions.size or copied <= mentions[index].at)
+
     if not defines_alias(mention) or tokens.get(mention.at - 1)?.role == :alias { continue }
 
     complete.extend(tokens[copied..mention.at])

@@ -6,7 +6,7 @@
 
 import ./names { Name }
 
-// The number of a node, counting from 1. At the end of a path, it's that of a mention instead.
+// The number of a node, counting from 1. At the end of a path, it's that of a leaf instead.
 pub type Directory = Int where it >= 0
 
 pub const empty: Directory = 0
@@ -22,13 +22,16 @@ data Overlap { first: Directory, second: Directory, levels: Size }
 data Draft { overlap: Overlap, node: Node = [empty, empty], parent: Size = 0, side: Side = 0 }
 
 pub type Directories {
+  pub readonly mention_count: Size,
   word_bits: Bits,
   spelling_bits: Bits,
   nodes: List<Node> = [],
+  leaves: List<Size> = [],
   combined: Map<Overlap, Directory> = Map(),  // The results that took long to find.
 }
+  claim every mention in @leaves { mention < @mention_count }
 
-// Makes room for any of these names.
+// Takes the name of each mention.
 pub fn Directories.new(names: [Name]) -> Directories {
   var words: Size = 0, spellings: Size = 0
   for name in names {
@@ -36,11 +39,18 @@ pub fn Directories.new(names: [Name]) -> Directories {
     spellings = max(spellings, name.spelling)
   }
 
-  Directories { word_bits: words.bit_width(), spelling_bits: spellings.bit_width() }
+  Directories {
+    mention_count: names.size,
+    word_bits: words.bit_width(),
+    spelling_bits: spellings.bit_width(),
+  }
 }
 
 pub fn Directories.single(edit self, name: Name, mention: Size) -> Directory {
-  var directory: Directory = mention + 1
+  require mention < @mention_count
+
+  @leaves.push(mention)
+  var directory: Directory = @leaves.size
   for bit in 0..@spelling_bits {
     directory = @parent_of(directory, side_of(name.spelling, bit))
   }
@@ -51,6 +61,8 @@ pub fn Directories.single(edit self, name: Name, mention: Size) -> Directory {
 
 // Returns the mention that's spelled like the name, or else the lowest spelling of its word.
 pub fn Directories.find(self, directory: Directory, name: Name) -> Size? {
+  claim (result else -1) < @mention_count
+
   var spellings = directory
   for bit in reverse 0..@word_bits { spellings = @child(spellings, side_of(name.word, bit)) }
 
@@ -60,7 +72,7 @@ pub fn Directories.find(self, directory: Directory, name: Name) -> Size? {
     lowest = @child(lowest, if @child(lowest, 0) == empty { 1 } else { 0 })
   }
 
-  Size.of((if exact == empty { lowest } else { exact }) - 1)
+  @leaves.get((if exact == empty { lowest } else { exact }) - 1)
 }
 
 // Returns the names of both. Where they have one spelling, the first wins.
@@ -105,10 +117,16 @@ fn Directories.combine(edit self, overlap: Overlap) -> Directory {
 
   var drafts: List<Draft> = [Draft { overlap }], level_start: Size = 0
   for levels in reverse 0..overlap.levels {
+    invariant every draft in drafts { draft.parent < drafts.size }
+
     level_end = drafts.size
     for parent in level_start..level_end {
+      invariant every draft in drafts { draft.parent < drafts.size }
+
       above = drafts[parent].overlap
       for side in 0..2 {
+        invariant every draft in drafts { draft.parent < drafts.size }
+
         below = Overlap {
           first: @child(above.first, side),
           second: @child(above.second, side),
@@ -127,6 +145,8 @@ fn Directories.combine(edit self, overlap: Overlap) -> Directory {
 
   var built = empty
   for at in reverse 0..drafts.size {
+    invariant every other in drafts { other.parent < drafts.size }
+
     draft = drafts[at]
     same = [draft.overlap.first, draft.overlap.second].first_where(
       earlier => @node(earlier) == draft.node

@@ -15,7 +15,7 @@ test "directories agree with plain lists, and none changes once it's made" (seed
 
   var directories = Directories(names)
   var made: List<(Directory, List<Entry>)> = [(empty, [])]
-  for mention in 0..words * 2 {
+  for mention in 0..names.size {
     name = names[rng.below(names.size)]
     made.push((directories.single(name, mention), [Entry { name, mention }]))
   }

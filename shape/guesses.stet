@@ -5,7 +5,7 @@ import ./outline { Outline }
 
 pub type Guesses {
   outline: read Outline,
-  names: [Name],
+  pub readonly names: [Name],
   is_followed: List<Bool>,  // For each word, whether both a column and a column's alias have it.
 
   // The words that the select lists of each scope read.
@@ -18,6 +18,7 @@ pub type Guesses {
   horizons: List<Size>,
   first_horizons: Map<Size, Size> = Map(),  // The same, for the first query of each UNION.
 } where names.size == outline.mentions.size and horizons.size == outline.queries.size
+  claim every entry in @exports { entry.alias < @names.size }
 
 // A GROUP BY sees its own query's select list, and an ORDER BY those of its whole UNION.
 type Scope = query(Size) | compound(Size)
@@ -26,6 +27,7 @@ data Export { word: Size, end: Size, alias: Size }
 
 pub fn Guesses.new(outline: Outline, names: [Name]) -> Guesses {
   proved require fit(names, outline.mentions)
+  claim result.names.size == names.size
 
   var guesses = Guesses {
     outline,
@@ -107,6 +109,8 @@ pub fn Guesses.may_refer_to_alias(self, name: Name) -> Bool { @is_followed.get(n
 
 // In SELECT sum(n) AS n … HAVING sum(n) > 1 ORDER BY n, only the last n refers to that alias.
 pub fn Guesses.is_input(self, index: Size) -> Bool {
+  require index < @names.size
+
   mention = @outline.mentions[index]
   scope: Scope = if mention.clause == :sorting {
     :compound(@outline.queries[mention.query].compound)
@@ -120,6 +124,9 @@ pub fn Guesses.is_input(self, index: Size) -> Bool {
 // In a query that reads a subquery, a column is taken for the last alias of its name that any
 // subquery has defined by that query's end.
 pub fn Guesses.subquerys_alias(self, index: Size) -> Size? {
+  require index < @names.size
+  claim (result else -1) < @names.size
+
   (mention, word) = (@outline.mentions[index], @names[index].word)
   var horizon = @horizons[mention.query]
 

@@ -24,6 +24,11 @@ pub fn names_of(tokens: [Token], mentions: [Mention]) -> List<Name> {
   spellings.reserve(room)
   firsts.reserve(mentions.size)
   for index, mention in mentions {
+    invariant spellings.size <= index
+      and every spelling in spellings { spelling.first_mention < index }
+    invariant every _, first in first_mentions { first < index }
+    invariant firsts.size == index and every first in firsts { first < index }
+
     token = tokens[mention.at]
     first = first_mentions.get_or_insert(token.text, index)
     if first == index { spellings.push(spelling_of(token, index)) }

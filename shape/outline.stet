@@ -241,6 +241,8 @@ fn Walker.open(edit self, at: Size) {
 }
 
 fn Walker.close(edit self, at: Size) {
+  require at < @tokens.size
+
   frame = @outer.pop() else return
   @end_query(at)
   inner = replace(edit @frame, frame)
@@ -288,32 +290,22 @@ fn Walker.expect_table(edit self) {
 }
 
 fn Walker.begin_query(edit self, at: Size, clause: Clause) {
+  require at < @tokens.size
+
   is_later_part = @frame.contents == :query and not @queries[@frame.query].is_select
   parent: Size? = if is_later_part { @frame.query } else { @outer.last()?.query }
-
   previous: Size = if @frame.contents == :query { @frame.query } else { 0 }
 
   // ON CONFLICT, RETURNING and FOR UPDATE go on with the tables that there are.
   is_returning = clause == :select_list and @tokens.get(at)?.kind == :keyword(:infix)
   goes_on = previous != 0 and (is_returning or clause is :written | :targets)
   head: Size = if goes_on { @frame.change else previous } else { 0 }
-  if previous == 0 and clause is :before_table | :targets { @frame.change = @queries.size }
 
   // A UNION's columns have the names that its first query gives.
   if clause == :next_branch { @frame.owner = none }
 
   @end_query(at)
-  @frame = Frame {
-    ..@frame,
-    contents: :query,
-    clause,
-    query: @queries.size,
-    table: none,
-    item_start: at + 1,
-    item: none,
-  }
-
-  @frame.awaits_set = clause == :before_table
+  number = @queries.size
   @queries.push(Query {
     is_select: clause == :select_list,
     parent,
@@ -328,6 +320,11 @@ fn Walker.begin_query(edit self, at: Size, clause: Clause) {
     start: at,
     end: @tokens.size,
   })
+
+  @frame = Frame { ..@frame, contents: :query, clause, query: number, table: none, item: none }
+  @frame.item_start = at + 1
+  @frame.awaits_set = clause == :before_table
+  if previous == 0 and clause is :before_table | :targets { @frame.change = number }
 }
 
 fn Walker.end_query(edit self, at: Size) {

@@ -39,16 +39,25 @@ type Resolver {
   results: List<Size?>,  // For brackets or a name in a WITH, the query that gives their columns.
   columns: List<Directory>,  // For a table or its alias, what it offers.
 }
-  where scopes.size == outline.queries.size
-    and sources.size == scopes.size
-    and names.size == outline.mentions.size
-    and has_alias.size == names.size
-    and namesakes.size == names.size
-    and results.size == names.size
-    and columns.size == names.size
+  claim @scopes.size == @outline.queries.size and @sources.size == @scopes.size
+  claim @names.size == @outline.mentions.size == @guesses.names.size == @directories.mention_count
+  claim @names.size == @has_alias.size == @columns.size
+  claim are_links(@namesakes, @names.size, @names.size)
+    and are_links(@results, @names.size, @scopes.size)
+
+spec fn are_links(links: [Size?], size: Int, end: Int) -> Bool {
+  links.size == size and every link in links { (link else -1) < end }
+}
 
 // Each holds the number of a query or of a mention.
 type Step = begin(Size) | read_from(Size) | select(Size) | finish(Size)
+
+spec fn Step.fits(self, outline: Outline) -> Bool {
+  match self {
+    :begin(query) | :finish(query) => query < outline.queries.size
+    :read_from(index) | :select(index) => index < outline.mentions.size
+  }
+}
 
 // For each mention, returns the one that defines the alias or the table that it stands for.
 pub fn resolve(outline: Outline, names: [Name]) -> List<Size?> {
@@ -91,6 +100,8 @@ pub fn resolve(outline: Outline, names: [Name]) -> List<Size?> {
 
 // Puts the steps in an order in which each finds all that it can see, and nothing more.
 fn steps_of(outline: Outline) -> List<Step> {
+  claim every step in result { step.fits(outline) }
+
   var steps = List<((Size, Size), Step)>()
   steps.reserve(outline.mentions.size + 2 * outline.queries.size)
 
@@ -116,6 +127,8 @@ fn steps_of(outline: Outline) -> List<Step> {
 
 // The last query wins, as the RETURNING does in (INSERT INTO t SELECT a RETURNING b).
 fn find_results(outline: Outline) -> List<Size?> {
+  claim are_links(result, outline.mentions.size, outline.queries.size)
+
   var results = List<Size?>.filled(outline.mentions.size, none)
   for number, query in outline.queries {
     if query.is_select and query.owner is some(owner) { results[owner] = number }
@@ -127,7 +140,7 @@ fn find_results(outline: Outline) -> List<Size?> {
 // For each mention, the last table alias before it that has its name, or else the first after it.
 fn find_namesakes(outline: Outline, names: [Name]) -> List<Size?> {
   proved require fit(names, outline.mentions)
-  claim result.size == names.size
+  claim are_links(result, names.size, names.size)
 
   var latest = List<Size?>.filled(names.size, none)
   for index, mention in reverse outline.mentions {
@@ -269,6 +282,7 @@ fn Resolver.finish(edit self, number: Size) {
 
 fn Resolver.meaning(self, index: Size) -> Size? {
   require index < @names.size
+  claim (result else -1) < @names.size
 
   match @outline.mentions[index].use {
     :table_alias(_) | :column_alias => index
