@@ -457,6 +457,8 @@ fn Walker.is_star(self, at: Size) -> Bool {
 // Whether this column is a whole item of a select list, but for brackets, a cast, a subscript or a
 // collation. Such an item has the column's name.
 fn Walker.names_item(self, at: Size) -> Bool {
+  require at < @tokens.size
+
   if @frame.clause != :select_list { return false }
 
   after = @tokens.get(at + 1)
@@ -467,12 +469,12 @@ fn Walker.names_item(self, at: Size) -> Bool {
 
   // This goes back over its qualifiers, its brackets, and words such as DISTINCT.
   for start in reverse @frame.item_start..at {
-    before = @tokens.get(start) else break
-    if @tokens.get(start + 1)?.place == :after_option { break }
+    (token, next) = (@tokens[start], @tokens[start + 1])
+    if next.place == :after_option { break }
 
-    leads_in = before.kind is :dot | :open | :keyword(:prefix | :hint)
-      or @tokens.get(start + 1)?.kind == :dot
-      or (is_cast and before.kind == :keyword(:name))
+    leads_in = token.kind is :dot | :open | :keyword(:prefix | :hint)
+      or next.kind == :dot
+      or (is_cast and token.kind == :keyword(:name) and next.kind == :open)
     if not leads_in { return false }
   }
 

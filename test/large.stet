@@ -67,6 +67,11 @@ fn cases() -> List<Case> {
       statement: "t VALUES {numbered(", ", n => "((SELECT x{n}.a y FROM t x{n}))")}",
       line: "t VALUES ((SELECT t1.a AS c1 FROM t AS t1))",
     },
+    Case {
+      name: "casts that never end",
+      statement: "SELECT " + "(date AS ".repeat(count) + "a",
+      line: "SELECT " + "(DATE AS ".repeat(count) + "a",
+    },
     Case { name: "many signs", statement: "a = " + "- ".repeat(count) + "1", line: "a = ?" },
     Case {
       name: "many signs in doubt",
