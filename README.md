@@ -24,6 +24,14 @@ SELECT t1.n - ? FROM users AS t1 WHERE t1.id IN (?) AND tag = ?
 
 **Use the table for the database that wrote the log,** since it decides what a string is. `"a"` is a string in MySQL, but a name in PostgreSQL, and names are shown. The ready-made tables are `Conventions.standard()`, `postgres()`, `mysql()` and `sqlite()`, each for the default settings.
 
+## Limits you may meet
+- **SQLite's double quotes are shown.** The table takes `"bob"` for a name, as ORMs mean it, but SQLite reads it as a string if no column has that name. If your statements use them for strings, hide them with `conventions.quotes.push(Quote { open: "\"", close: "\"" })`. That hides every name in double quotes too.
+- **MySQL's `/*! … */` is dropped,** with its values, although the server runs it. A statement that's all inside one, as mysqldump writes, gives an empty line.
+- **The 2 of `ORDER BY 2` is a value,** so it shares a group with `ORDER BY 1`.
+- **The names that WITH gives are kept,** so renaming one makes a new group.
+
+[NOTES.md](NOTES.md) has the others, under the rule that each one limits.
+
 ## Your own table
 A table is plain data, described in [shape/conventions.stet](shape/conventions.stet). Write one, or add rows to a ready-made one, where a later row replaces an earlier one. `Dialect.new` fails with `InvalidConventions` if it couldn't follow the table. With `Keyword` and `Quote` imported too:
 
@@ -39,7 +47,7 @@ Console.print(shape.line)  // SELECT TOP ? [first name] FROM people AS t1
 [NOTES.md](NOTES.md) has the finer rules, such as which aliases are left alone.
 
 ## The demo
-It groups a log that has one statement on each line. Two million statements (290 MB) take about 5 seconds.
+It groups a log that has one statement on each line. Two million statements like those in its sample (134 MB) take about 3 seconds.
 
 ```text
 $ stet build demo/main.stet -o tmp/demo
@@ -52,16 +60,17 @@ $ tmp/demo postgres < demo/sample.log
 ## What's proved
 For any statement and any table, unless memory runs out, and trusting Stet's standard library:
 - **Every call ends, and none panics.** That covers `Dialect.new` too. The line has no line feed, carriage return or other ASCII control character.
-- **The statement is split as your table says.** [shape/meaning.stet](shape/meaning.stet) spells that out from the table itself: which row a mark opens, and where each quote, dollar quote and comment ends. An unclosed one takes the rest of the statement, and nothing is dropped but white space and comments.
+- **The statement is split as your table says.** [shape/meaning.stet](shape/meaning.stet) spells that out from the table itself: which row a mark opens, and where each quote, dollar quote and comment ends. An unclosed one takes the rest of the statement, as does a string with two possible ends after an E string, and nothing is dropped but white space and comments.
 - **No string is missed.** No word, name, number or symbol begins where a string opens. None but a quoted name runs over an opening mark, unless the mark begins like more of the same number, or of a word that already has a letter or a digit, as `E'` does in `LIKE'a'`. Just where a word, number, parameter or operator ends, and which of them it is, is only tested.
 - **Nothing about a string reaches the line,** not even its length. Two statements get the same line if they split into the same words, names and symbols, with numbers in the same places, and strings or parameters in the same places. So spacing and comments don't matter either, unless they change that split. That the line then shows the right things is only tested.
 - **Every string, parameter and unclosed quote comes back,** as it was written and in order. Before lists are collapsed, there's one marker for each value.
 - **A number absorbs nothing but signs,** and never one that follows a value, a name, a closing bracket, or a keyword that may be a name or end an operand. Telling which tokens those are is only tested, and can go wrong for a column named like a keyword, as [NOTES.md](NOTES.md) says. Absorbing a sign where it should be is only tested too.
 
 ## What's only tested
-- That a string written by a table's rules is read back whole, and stays hidden wherever it's cut off. This is tried with the ready-made tables, and with drawn tables of one's own.
-- That keyword case, a number's sign, and a number or NULL in place of a string don't change the line, and that numbers and constants come back as written. These are tried on drawn statements and written cases.
-- That the names of aliases and the lengths of lists don't split a group, and that another table or column does. These are tried on drawn queries that nest, with each keyword that may be a name, and on written cases. They have limits, which are at the top of [NOTES.md](NOTES.md).
-- That the four ready-made tables match their databases, on written cases.
+- That a string written by a table's rules is read back whole, and stays hidden wherever it's cut off. This is tried with the ready-made tables, with runs of strings after an E string, and with drawn tables of one's own.
+- That keyword case, a number's sign, and a number or NULL in place of a string don't change the line, and that numbers and constants come back as written. These are tried on drawn statements, on each form of number, and on written cases.
+- That a column named like a keyword keeps its subtraction. This is tried with every keyword, against written lists of the reserved ones, and in the places where an operand can start.
+- That the names of aliases and the lengths of lists don't split a group, and that another table or column does. These are tried on drawn queries that nest and reuse their aliases' names, with each keyword that may be a name, and on written cases. They have limits, which are at the top of [NOTES.md](NOTES.md).
+- That the four ready-made tables match their databases. Their quotes and comments are compared with a plain reader for each, which was written from the same knowledge, and not with a running server.
 - That Unicode's own line separators and control characters are escaped too.
-- That a call is quick. The tests include statements of several megabytes that nest 300,000 deep.
+- That a call is quick. The tests include statements of up to 20 MB, which nest 300,000 deep or have as many aliases.

@@ -40,7 +40,7 @@ pub data Mention {
 }
 
 pub type Use =
-  | table_alias(Size?)  // FROM users u. It holds the table's mention, or none after USING (a).
+  | table_alias(Size?)  // FROM users u. It holds the table's mention, or none for a row or a USING.
   | column_alias        // SELECT a AS b
   | named_subquery      // WITH recent AS (…)
   | table

@@ -1,0 +1,34 @@
+// The limits that README.md and NOTES.md name, so that none changes by accident.
+
+import queryshape { Conventions, Dialect, Quote, fingerprint }
+import ./helpers { mysql, postgres, sqlite, standard_dialect }
+
+test "SQLite's double quotes are shown, unless a row makes them strings" {
+  var conventions = Conventions.sqlite()
+  conventions.quotes.push(Quote { open: "\"", close: "\"" })
+  expect sqlite(`WHERE a = "bob"`) == `WHERE a = "bob"`
+  expect fingerprint(`WHERE a = "bob"`, Dialect.new(conventions)).line == "WHERE a = ?"
+}
+
+test mysql {
+  "/*!40101 SET a = 1 */;"        => ""
+  "SELECT a + INTERVAL 1 DAY due" => "SELECT a + INTERVAL ? DAY due"
+  "SELECT sql_cache FROM (SELECT a AS sql_cache) s ORDER BY sql_cache" =>
+    "SELECT SQL_CACHE FROM (SELECT a AS c1) AS t1 ORDER BY c1"
+}
+
+test postgres {
+  "SELECT a, b FROM t ORDER BY 2"                        => "SELECT a, b FROM t ORDER BY ?"
+  "WITH recent AS (SELECT 1) SELECT * FROM recent"       => "WITH recent AS (SELECT ?) SELECT * FROM recent"
+  "SELECT a AT TIME ZONE -5"                             => "SELECT a AT TIME ZONE - ?"
+  "SELECT i FROM generate_series(1, 9) i"                => "SELECT i FROM generate_series(?, ?) AS i"
+  "SELECT shop.f(1); SELECT 1 FROM t shop"               => "SELECT t1.f(?); SELECT ? FROM t AS t1"
+  "SELECT (SELECT 1 FROM t WHERE n) FROM (SELECT a n) s" =>
+    "SELECT (SELECT ? FROM t WHERE n) FROM (SELECT a AS c1) AS t1"
+  "SELECT n FROM (SELECT * FROM u) b WHERE (SELECT 1 FROM (SELECT x n) a)" =>
+    "SELECT c1 FROM (SELECT * FROM u) AS t1 WHERE (SELECT ? FROM (SELECT x AS c1) AS t2)"
+  "SELECT s.n + 1 AS n FROM (SELECT x n) s GROUP BY n"   =>
+    "SELECT t1.c1 + ? AS c2 FROM (SELECT x AS c1) AS t1 GROUP BY c2"
+}
+
+expect fingerprint("JSON_OBJECT('a':b)", standard_dialect).line == "json_object(? ?)"
