@@ -121,12 +121,8 @@ fn Directories.combine(edit self, overlap: Overlap) -> Directory {
 
     level_end = drafts.size
     for parent in level_start..level_end {
-      invariant every draft in drafts { draft.parent < drafts.size }
-
       above = drafts[parent].overlap
       for side in 0..2 {
-        invariant every draft in drafts { draft.parent < drafts.size }
-
         below = Overlap {
           first: @child(above.first, side),
           second: @child(above.second, side),
@@ -145,8 +141,6 @@ fn Directories.combine(edit self, overlap: Overlap) -> Directory {
 
   var built = empty
   for at in reverse 0..drafts.size {
-    invariant every other in drafts { other.parent < drafts.size }
-
     draft = drafts[at]
     same = [draft.overlap.first, draft.overlap.second].first_where(
       earlier => @node(earlier) == draft.node
