@@ -8,7 +8,7 @@
    - Rule 3 comes first too. Where a minus is kept, -5 and 5 get different lines. That's after any closing bracket, even in `DISTINCT ON (a) -5`, and after a word that could be a column, as in `AT TIME ZONE -5`.
    - In the standard table `:1` and `:b` are always parameters, so `'a':1` gets another line than `'a': 1`. If your log has no such parameters, set `parameter_marks` to `"?"`.
 3. A subtraction is never mistaken for a negative number.
-   - A column that's named like an operator, such as `offset`, is taken for that operator after a word that the table has neither as a prefix nor in its `doubtful_phrases`. The ready-made tables leave out some rare places, such as a window's `ROWS offset - 1` and an event's `STARTS offset - 1`.
+   - A column that's named like an operator, such as `offset`, is taken for that operator after a word that the table has neither as a prefix nor in its `doubtful_phrases`. The ready-made tables may lack some rare places, such as the options of `XMLROOT` and `XMLTABLE`.
 4. The length of a list, the number of rows and the names of my aliases don't split a group, even when I use one name twice.
    - The names that are left as written do split one. They're listed under Aliases, and the commonest are the names that WITH gives, the `i` of `SELECT i FROM generate_series(1, 9) i`, and the `due` of `a + INTERVAL 1 DAY due`.
    - In a query that reads only tables, a column with no qualifier is kept, although it might be an outer subquery's alias. Written as `s.uid`, it's followed.

@@ -7,8 +7,13 @@ const double_quoted_names = Quote { open: "\"", close: "\"", holds: :name }
 const backquoted_names = Quote { open: "`", close: "`", holds: :name }
 const common_operators: List<Text> = ["<=", ">=", "<>", "!=", "||", "<<", ">>", "->", "->>"]
 
-// No number ever follows these three.
+// No number ever follows the first three. A window's frame may begin with a column, but there
+// BETWEEN is always the keyword.
 const common_doubts: List<Text> = ["COLLATE", "FILTER", "OVER"]
+  + ["( GROUPS", "( RANGE", "( ROWS", "_ GROUPS", "_ RANGE", "_ ROWS"].flat_map(
+    frame => ["BY", "ESCAPE", "OFFSET"].map(word => "{frame} {word}")
+  )
+
 const trim_doubts: List<Text> = ["TRIM ( BOTH", "TRIM ( LEADING", "TRIM ( TRAILING"]
 
 // Standard SQL, with ? and :name as parameters. Start from this one to describe another database.
@@ -84,6 +89,8 @@ pub fn Conventions.mysql() -> Conventions {
     doubtful_phrases: common_doubts
       + trim_doubts
       + ["_ DO", "THEN DO", "ELSE DO", "IF", "ELSEIF", "WHILE", "_ UNTIL"]
+      + ["SCHEDULE AT", "SCHEDULE EVERY", "_ STARTS", "_ ENDS"]
+      + ["KILL", "KILL CONNECTION", "KILL QUERY", "LOGS BEFORE"]
       + ["COLLATE BINARY", "SQL_BUFFER_RESULT", "SQL_CACHE", "SQL_NO_CACHE"],
     parameter_marks: "?",
     variable_marks: "@",

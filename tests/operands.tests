@@ -46,6 +46,14 @@ const mysql_starts = trims + [
   "WHILE",
   "WHILE a DO DO",
   "REPEAT DO 1; UNTIL",
+  "CREATE EVENT e ON SCHEDULE AT",
+  "CREATE EVENT e ON SCHEDULE EVERY",
+  "CREATE EVENT e ON SCHEDULE EVERY 1 DAY STARTS",
+  "CREATE EVENT e ON SCHEDULE EVERY 1 DAY ENDS",
+  "KILL",
+  "KILL QUERY",
+  "KILL CONNECTION",
+  "PURGE BINARY LOGS BEFORE",
   "SELECT SQL_NO_CACHE",
   "SELECT DISTINCT SQL_BUFFER_RESULT SQL_CACHE",
   "SELECT SQL_CALC_FOUND_ROWS",
@@ -115,6 +123,14 @@ test "a word that can come before an operand is a column like any other elsewher
     expect_last_value("{start} {column} - 1", dialect, "1")
     expect_last_value("{start} {column} BETWEEN -1", dialect, "-1")
   }
+}
+
+test "a window's frame may begin with a column, unless it's called BETWEEN" {
+  (_, dialect, _) = any_database()
+  start = "SELECT sum(a) OVER ({each("", "ORDER BY b ")}{each("ROWS", "RANGE", "GROUPS")}"
+  expect_last_value("{start} {each("by", "escape", "offset")} - 1", dialect, "1")
+  expect_last_value("{start} BETWEEN -1", dialect, "-1")
+  expect_last_value("SELECT a FROM groups OFFSET -1", dialect, "-1")
 }
 
 test "a word that takes no number is a column if a sign follows it" {
