@@ -19,7 +19,14 @@
 6. Every value that was taken out comes back to me, in order.
    - Those in optimizer hints and in `/*! … */` don't, since they're dropped as comments.
 7. Any text at all gives one line, so a bad entry never stops my job or breaks my report.
-   - It has to fit in memory, where it can take about 100 times its size. One that joins thousands of different pairs of WITH queries, each with thousands of aliases, can take far more.
+   - Memory stays in proportion to its size, with `collapses_parts` on or off. It can take about 100 times that size.
+   - This comes before rule 4. Past the bound that README.md gives, all of a statement's aliases and their references are left as written.
+8. With `collapses_parts` on, the number of times that a part repeats doesn't split a group.
+   - Rule 9 comes first, so a part stays if it's in doubt where it begins or ends. Those doubts are listed under Parts.
+   - Parts that differ in a name that's left as written aren't repeats, as under rule 4.
+9. Only a whole repeat is ever dropped, so that option never merges statements that differ in any other way.
+10. With that option off, as it is in the ready-made tables, the lines that I've stored still match.
+    - Rule 7 comes first, for a statement that's past its bound.
 
 ## Other rules
 Values
@@ -36,7 +43,19 @@ Tables
 - An operator stops before any opening mark. So do the symbols at the start of a parameter or a name, and `:$$a$$` is a colon and a string. After a letter or a digit, a word or a number doesn't stop before a mark that begins like more of it.
 
 Lists
-- In `IN (…)`, `ARRAY[…]` and the rows after `VALUES`, an item is dropped if it has the same shape as the one just before it, whatever it calls its own aliases. A dropped item's aliases use up no numbers. Function arguments and select lists are never collapsed.
+- In `IN (…)`, `ARRAY[…]` and the rows after `VALUES`, an item is dropped if it has the same shape as the one just before it, whatever it calls its own aliases. A dropped item's aliases use up no numbers. Select lists are never collapsed, and nor are a function's arguments unless they're parts.
+
+Parts, with `collapses_parts` on
+- Parts, list items and rows are compared after their own repeats have gone. Brackets stay as written, so `(a = 1) OR a = 2` has no repeat.
+- Parts that differ only in the names of their own aliases are repeats. Dropped ones use up no numbers, and a reference to one of their aliases takes the number of its counterpart in the part that stayed. That goes for list items and rows too.
+- Where a statement was cut off, its last part ends there. A UNION that's cut off before its ALL could have had one, so it fits either kind of series.
+- Terms fill the brackets of `f(a OR a)` and `ARRAY[a OR a]`, but not those of `f(a OR a, b)` or `count(DISTINCT a OR a)`. They fill a list's once it has one item left, as rule 4 needs.
+- A term that has one of the table's `loose_operators` outside its brackets stays. Those are XOR and `:=`, and MySQL's `||` and `&&` too.
+- A condition's last term stays if it runs on into a clause that the table doesn't have, such as QUALIFY. So does the last query of a series.
+- In MERGE, a WHEN's condition begins after `MATCHED AND`. Its arms aren't a CASE's, and nor are those of a procedure's CASE that end in semicolons.
+- A series that has UNION DISTINCT or CORRESPONDING is left alone.
+- After a series, these belong to all of it: ORDER BY, LIMIT, OFFSET, FETCH, a locking clause, INTO with no FROM after it, ON CONFLICT, ON DUPLICATE KEY, RETURNING, and a view's or a new table's WITH.
+- A listed function is matched in either case, but not in quotes, after a dot or after CALL.
 
 Aliases
 - Table aliases become t1, t2… and column aliases c1, c2…, always with `AS`. Each alias has its own number, in order of first appearance. A number is passed over if a real name already has it.
