@@ -44,7 +44,32 @@ pub fn names_of(tokens: [Token], mentions: [Mention]) -> List<Name> {
     names[spelling.first_mention] = Name { word: start, spelling: at - start }
   }
 
-  firsts.map(first => names[first])
+  var named = firsts.map(first => names[first])
+  put_aliases_first(edit named, mentions)
+  named
+}
+
+// Renumbers the words, so that those of columns' aliases are in the order of their definitions.
+// Each select list then has a range of its own, and two of them can be merged in a few steps.
+fn put_aliases_first(edit names: [Name], mentions: [Mention]) {
+  proved require fit(names, mentions)
+  claim fit(names, mentions)
+
+  var numbers = List<Size?>.filled(names.size, none), count: Size = 0
+  for index, mention in mentions {
+    word = names[index].word
+    if mention.use == :column_alias and numbers[word] is none {
+      numbers[word] = count
+      count += 1
+    }
+  }
+
+  for edit name in names {
+    number = numbers[name.word] else count
+    if number == count { count += 1 }
+    numbers[name.word] = number
+    name.word = number
+  }
 }
 
 fn spelling_of(token: Token, first_mention: Size) -> Spelling {

@@ -1,7 +1,9 @@
 import ./outline { Mention }
 
-fn names_in(text: Str) -> List<(Int, Int)> {
-  tokens = text.words().map(word => Token {
+// A name in `aliases` is defined by its last mention.
+fn names_in(text: Str, aliases: [Str] = []) -> List<(Int, Int)> {
+  words = text.words().list()
+  tokens = words.map(word => Token {
     kind: if word.starts_with("\"") { :quoted_name } else { :name },
     text: word,
     place: :operand,
@@ -9,7 +11,11 @@ fn names_in(text: Str) -> List<(Int, Int)> {
 
   mentions = List.filled_by(tokens.size, at => Mention {
     at,
-    use: :column,
+    use: if aliases.any(alias => words.find_last_where(word => word == alias) == at) {
+      :column_alias
+    } else {
+      :column
+    },
     query: 0,
     clause: :other,
     is_nested: false,
@@ -18,8 +24,7 @@ fn names_in(text: Str) -> List<(Int, Int)> {
   names_of(tokens, mentions).map(name => (name.word, name.spelling))
 }
 
-test names_in {
-  ""              => []
-  "b a b"         => [(1, 0), (0, 0), (1, 0)]
-  `"A" A "a" b A` => [(0, 2), (0, 0), (0, 1), (3, 0), (0, 0)]
-}
+expect names_in("") == []
+expect names_in("b a b") == [(0, 0), (1, 0), (0, 0)]
+expect names_in(`"A" A "a" b A`) == [(0, 2), (0, 0), (0, 1), (1, 0), (0, 0)]
+expect names_in("a b c C b", ["b", "C"]) == [(2, 0), (1, 0), (0, 0), (0, 1), (1, 0)]

@@ -11,6 +11,39 @@ fn numbered(separator: Str, part: fn(Int) -> Text) -> Text {
   List.filled_by(count, index => part(index + 1)).join(separator)
 }
 
+// Joins each pair of 150 WITH queries that have 1,000 aliases each. It takes the text of each
+// alias.
+fn pairs_joined(
+  reader: Str,
+  alias: fn(Int, Int) -> Text,
+  query: fn(Int, Int, Int) -> Text,
+) -> Text {
+  var named: List<Text> = ["a AS ({reader})"], queries = List<Text>()
+  for i in 0..150 {
+    named.push("w{i} AS (SELECT {List.filled_by(1000, j => alias(i, j)).join(", ")})")
+    for k in 0..i { queries.push(query(queries.size, i, k)) }
+  }
+
+  "WITH {named.join(", ")} {queries.join(" UNION ")}"
+}
+
+fn joined_pairs_case() -> Case {
+  names = List.filled_by(150_000, n => "y{n / 150}_{n % 150}")
+  Case {
+    name: "many different pairs of wide subqueries",
+    statement: pairs_joined(
+      "SELECT s.{names.join(", s.")} FROM t s",
+      (i, j) => "1 y{j}_{i}",
+      (_, i, k) => "SELECT s.y0_{i} FROM (SELECT * FROM w{i}, w{k}) s",
+    ),
+    line: pairs_joined(
+      "SELECT t1.{names.join(", t1.")} FROM t AS t1",
+      (i, j) => "? AS c{i * 1000 + j + 1}",
+      (n, i, k) => "SELECT t{n + 2}.c{i * 1000 + 1} FROM (SELECT * FROM w{i}, w{k}) AS t{n + 2}",
+    ),
+  }
+}
+
 fn cases() -> List<Case> {
   nested_lists = "a IN (?, ".repeat(count) + "b" + ")".repeat(count)
   [
@@ -62,6 +95,7 @@ fn cases() -> List<Case> {
       line: "WITH a AS (SELECT {numbered(", ", n => "? AS c{n}")}), b AS (SELECT {numbered(", ", n => "? AS c{count + n}")}) "
         + numbered(" UNION ", n => "SELECT c{n}, c{count + n} FROM a, b"),
     },
+    joined_pairs_case(),
     Case {
       name: "many rows with aliases of their own",
       statement: "t VALUES {numbered(", ", n => "((SELECT x{n}.a y FROM t x{n}))")}",
