@@ -29,6 +29,7 @@ SELECT t1.n - ? FROM users AS t1 WHERE t1.id IN (?) AND tag = ?
 - **MySQL's `/*! … */` is dropped,** with its values, although the server runs it. A statement that's all inside one, as mysqldump writes, gives an empty line.
 - **The 2 of `ORDER BY 2` is a value,** so it shares a group with `ORDER BY 1`.
 - **The names that WITH gives are kept,** so renaming one makes a new group.
+- **Following references has a bound,** which keeps memory in proportion to a statement's size. A join or a UNION of two wide subqueries takes about a step for each alias's name that they share, or several if those are scattered among other aliases. A statement may take a million such steps, and two more for each name in it. Past that, as when it joins a thousand different pairs that share a thousand names, all its aliases and their references are left as written.
 
 [NOTES.md](NOTES.md) has the others, under the rule that each one limits.
 

@@ -12,7 +12,9 @@ pub fn mark_aliases(take tokens: List<Token>) -> List<Token> {
   if not mentions.any(defines_alias) { return tokens }
 
   names = names_of(tokens, mentions)
-  meanings = resolve(outline, names)
+
+  // Renaming the aliases without their references could put different statements in one group.
+  meanings = resolve(outline, names) else return tokens
   stands_alone = find_words_that_stand_alone(mentions, names, meanings)
   for index, mention in mentions {
     number = meanings[index] else continue

@@ -3,6 +3,8 @@
 // Each query sees most of what another does, and a subquery's * passes on all of it. Copying those
 // maps would take quadratic time, so they're binary tries that share their nodes and never change.
 // A name's path is the bits of its word, and then those of its spelling.
+//
+// Some merges can share nothing, so the long ones have an allowance that grows with the statement.
 
 import ./names { Name }
 
@@ -28,6 +30,7 @@ pub type Directories {
   nodes: List<Node> = [],
   leaves: List<Size> = [],
   combined: Map<Overlap, Directory> = Map(),  // The results that took long to find.
+  allowance: Size,  // How many of those there may be. README.md gives this bound.
 }
   claim every mention in @leaves { mention < @mention_count }
 
@@ -43,8 +46,12 @@ pub fn Directories.new(names: [Name]) -> Directories {
     mention_count: names.size,
     word_bits: words.bit_width(),
     spelling_bits: spellings.bit_width(),
+    allowance: 1_000_000 + 2 * names.size,
   }
 }
+
+// Once this is true, merging does nothing, and no directory can be relied on.
+pub fn Directories.is_exhausted(self) -> Bool { @combined.size > @allowance }
 
 pub fn Directories.single(edit self, name: Name, mention: Size) -> Directory {
   require mention < @mention_count
@@ -114,6 +121,7 @@ fn Directories.known_result(self, overlap: Overlap) -> Directory? {
 // Goes down a level at a time to find the nodes that differ, and then builds them from the bottom.
 fn Directories.combine(edit self, overlap: Overlap) -> Directory {
   if @known_result(overlap) is some(known) { return known }
+  if @is_exhausted() { return empty }
 
   var drafts: List<Draft> = [Draft { overlap }], level_start: Size = 0
   for levels in reverse 0..overlap.levels {

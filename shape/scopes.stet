@@ -60,9 +60,10 @@ spec fn Step.fits(self, outline: Outline) -> Bool {
 }
 
 // For each mention, returns the one that defines the alias or the table that it stands for.
-pub fn resolve(outline: Outline, names: [Name]) -> List<Size?> {
+// Returns none if that would take more memory than the statement's size allows.
+pub fn resolve(outline: Outline, names: [Name]) -> List<Size?>? {
   proved require fit(names, outline.mentions)
-  claim result.size == names.size
+  claim if result is some(meanings) { meanings.size == names.size }
 
   var resolver = Resolver {
     outline,
@@ -89,6 +90,8 @@ pub fn resolve(outline: Outline, names: [Name]) -> List<Size?> {
       :finish(query) => resolver.finish(query)
     }
   }
+
+  if resolver.directories.is_exhausted() { return none }
 
   // The other mentions see all that their queries have.
   for index, mention in outline.mentions {

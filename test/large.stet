@@ -44,6 +44,17 @@ fn joined_pairs_case() -> Case {
   }
 }
 
+// Every pair has the same 1,000 names, so the joins go past the bound on following references.
+fn past_the_bound_case() -> Case {
+  line = pairs_joined(
+    "SELECT {List.filled_by(1000, j => "y{j}").join(", ")}",
+    (_, j) => "? y{j}",
+    (_, i, k) => "SELECT s.y0 FROM (SELECT * FROM w{i}, w{k}) s",
+  )
+
+  Case { name: "pairs that are past the bound", statement: line.replace("?", "1"), line }
+}
+
 fn cases() -> List<Case> {
   nested_lists = "a IN (?, ".repeat(count) + "b" + ")".repeat(count)
   [
@@ -96,6 +107,7 @@ fn cases() -> List<Case> {
         + numbered(" UNION ", n => "SELECT c{n}, c{count + n} FROM a, b"),
     },
     joined_pairs_case(),
+    past_the_bound_case(),
     Case {
       name: "many rows with aliases of their own",
       statement: "t VALUES {numbered(", ", n => "((SELECT x{n}.a y FROM t x{n}))")}",

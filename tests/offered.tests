@@ -119,3 +119,11 @@ test mysql {
   "SELECT (SELECT A.i FROM t a) FROM u A"  => "SELECT (SELECT t1.i FROM t AS t1) FROM u AS t2"
   "SELECT a N UNION SELECT b n ORDER BY n" => "SELECT a AS c1 UNION SELECT b AS c2 ORDER BY c1"
 }
+
+test "references are followed through every pair of 30 subqueries that share 500 names" {
+  list = List.filled_by(500, n => "1 y{n}").join(", ")
+  named = List.filled_by(30, i => "w{i} AS (SELECT {list})").join(", ")
+  queries = List.filled_by(900, n => "SELECT s.y7 FROM (SELECT * FROM w{n / 30}, w{n % 30}) s")
+  line = postgres("WITH a AS (SELECT {list.replace("1 ", "")}), {named} {queries.join(" UNION ")}")
+  expect line.ends_with("SELECT t900.c14508 FROM (SELECT * FROM w29, w29) AS t900")
+}
