@@ -54,19 +54,21 @@ pub fn fingerprint(statement: Str, dialect: Dialect) -> Fingerprint {
 
   lexemes = scan(statement, dialect)
   (tokens, fates) = read_tokens(conceal(statement, lexemes), dialect)
-  line = write_shape(tokens, dialect.folds_names())
+  line = write_shape(tokens, dialect)
   Fingerprint { line, values: values_of(statement, lexemes, fates) }
 }
 
 internal fn line_of(pieces: [Piece], dialect: Dialect) -> Text {
-  write_shape(read_tokens(pieces, dialect).0, dialect.folds_names())
+  write_shape(read_tokens(pieces, dialect).0, dialect)
 }
 
-fn write_shape(take tokens: List<Token>, folds_names: Bool) -> Text {
+fn write_shape(take tokens: List<Token>, dialect: Dialect) -> Text {
+  folds_names = dialect.folds_names()
+
   // Only exact repeats can go at first, since A.id and a.id may belong to different aliases.
-  (shorter, has_several) = collapse(tokens, folds_names: false)
+  (shorter, has_several) = collapse(tokens, dialect, folds_names: false)
   var shape = mark_aliases(shorter)
-  if has_several { shape = collapse(shape, folds_names).0 }
+  if has_several { shape = collapse(shape, dialect, folds_names).0 }
 
   // This comes last, so that the items which were dropped use up no numbers.
   number_aliases(edit shape, 'c')

@@ -14,9 +14,17 @@ fn conventions_for(database: Str) -> Conventions? {
 }
 
 fn main() -> u8 {
-  usage: LogLine = "usage: demo standard|postgres|mysql|sqlite < LOG"
-  [database] = Env.args() else return io.report(2, usage)
-  dialect = Dialect.new(conventions_for(database) else return io.report(2, usage))
+  usage: LogLine = "usage: demo standard|postgres|mysql|sqlite [--repeats] < LOG"
+  arguments = Env.args()
+  database = arguments.first() else return io.report(2, usage)
+  var conventions = conventions_for(database) else return io.report(2, usage)
+  match arguments {
+    [_] => {}
+    [_, "--repeats"] => conventions.collapses_parts = true
+    else => return io.report(2, usage)
+  }
+
+  dialect = Dialect.new(conventions)
 
   var counts = Map<Text, Int>()
   io.stdin().each_line(f: bytes => {

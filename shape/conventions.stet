@@ -44,6 +44,17 @@ pub data Conventions {
   // Whether names without quotes are written in lower case. If they aren't, a keyword that's
   // missing from the table keeps its case too.
   folds_names: Bool = true,
+
+  // Whether a part that repeats the one before it is dropped, as a list's item always is. README.md
+  // says what the parts are. Turning this on changes lines that you may have stored.
+  collapses_parts: Bool = false,
+
+  // The functions whose arguments are such parts. They're matched in either case.
+  list_functions: List<Text> = [],
+
+  // The operators, besides AND and OR, that bind no tighter than AND. A term that has one outside
+  // its brackets is never dropped, since it may not be a whole operand.
+  loose_operators: List<Text> = ["XOR", ":="],
 }
 
 // A word that's matched in either case, and written in upper case.

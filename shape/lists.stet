@@ -1,9 +1,15 @@
-// Drops each item of a list, and each row, that has the same shape as the one before it.
+// Drops each item of a list, each row and each part that has the same shape as the one before it.
+//
+// An item or a row is dropped as soon as it ends. Whether something is a part can depend on what
+// comes later, so those wait for the end of their brackets. They leave gaps, since moving the rest
+// up at each level would take quadratic time.
 
-import ./tokens { Alias, Token }
-
-// A range of the tokens that have been kept.
-data Span { start: Size, end: Size } where start <= end
+import ./conventions { Conventions }
+import ./dialect { Dialect }
+import ./levels { Level }
+import ./likeness { close_gaps, look_alike }
+import ./parts { Enclosure, find_series }
+import ./tokens { Span, Token }
 
 // What's known about a pair of brackets that's still open, or about the statement around them.
 data Group {
@@ -13,9 +19,14 @@ data Group {
   last_item: Span? = none,
   row_start: Size? = none,  // Where this group's row begins, if it is one.
   last_row: Span? = none,   // The last row that was kept inside this group.
+  enclosure: Enclosure = :statement,
+
+  // If parts are collapsed, the positions of the tokens that aren't in a group of their own.
+  level: List<Size> = [],
 }
 
 type Collapser {
+  conventions: read Conventions,
   kept: List<Token>,
   group: Group,
   outer: List<Group>,
@@ -35,16 +46,28 @@ spec fn Group.is_sound(self) -> Bool {
 
 spec fn Group.holds(self, span: Span?) -> Bool { (span?.end else @start) >= @start }
 
-// Also returns whether some list still has several items, or some VALUES several rows.
-pub fn collapse(take tokens: List<Token>, folds_names: Bool) -> (List<Token>, Bool) {
-  if not tokens.any(token => token.role is :list | :rows) { return (tokens, false) }
+// Also returns whether several items, rows or parts still stand side by side somewhere.
+pub fn collapse(
+  take tokens: List<Token>,
+  dialect: Dialect,
+  folds_names: Bool,
+) -> (List<Token>, Bool) {
+  conventions = dialect.conventions
+  if not (conventions.collapses_parts or tokens.any(token => token.role is :list | :rows)) {
+    return (tokens, false)
+  }
 
-  var collapser = Collapser { kept: [], group: Group {}, outer: [], folds_names }
+  var collapser = Collapser { conventions, kept: [], group: Group {}, outer: [], folds_names }
   collapser.kept.reserve(tokens.size)
   for token in tokens { collapser.add(token) }
 
   // A log may have cut the statement off inside a list.
   collapser.end_item()
+  if conventions.collapses_parts {
+    for _ in 0..=collapser.outer.size { _ = collapser.leave() }
+    close_gaps(edit collapser.kept)
+  }
+
   (take collapser.kept, collapser.has_several)
 }
 
@@ -56,29 +79,46 @@ fn Collapser.add(edit self, token: Token) {
     :close => @close(token)
     :comma => {
       @end_item()
-      @kept.push(token)
+      @keep(token)
       @group.item_start = @kept.size
     }
     else => {
       // What looked like a list is a subquery.
       if token.role == :select { @group.is_list = false }
-      @kept.push(token)
+      @keep(token)
     }
   }
+}
+
+fn Collapser.keep(edit self, token: Token) {
+  from token
+
+  if @conventions.collapses_parts { @group.level.push(@kept.size) }
+  @kept.push(token)
 }
 
 fn Collapser.open(edit self, bracket: Token) {
   from bracket
 
   is_inner_array = bracket.text == "[" and @group.is_list and @group.item_start == @kept.size
-  is_list = is_inner_array or @kept.last()?.role == :list
+  is_list = is_inner_array or @kept.last()?.role == :list or @opens_arguments(bracket)
   start = @kept.size + 1
-  inner = Group { start, is_list, item_start: start, row_start: @row_start() }
+  inner = Group { start, is_list, item_start: start, row_start: @row_start(), enclosure: :brackets }
 
   // What looked like a list is a VALUES.
   if inner.row_start is not none { @group.is_list = false }
+  @keep(bracket)
   @outer.push(replace(edit @group, inner))
-  @kept.push(bracket)
+}
+
+// Whether the bracket opens the arguments of a function that the table lists.
+fn Collapser.opens_arguments(self, bracket: Token) -> Bool {
+  if not @conventions.collapses_parts or bracket.text != "(" { return false }
+
+  name = @kept.last() else return false
+  @conventions.list_functions.any(listed => listed.equals_no_case_ascii(name.text))
+    and not (@kept.get(@kept.size - 2) is some(before)
+      and (before.kind == :dot or before.text.equals_no_case_ascii("CALL")))
 }
 
 // Says where the row begins, if a bracket that came next would open one.
@@ -99,9 +139,35 @@ fn Collapser.close(edit self, bracket: Token) {
   from bracket
 
   @end_item()
+  inner = @leave()
   @kept.push(bracket)
-  inner = replace(edit @group, @outer.pop() else Group {})
   if inner.row_start is some(start) { @group.last_row = @drop_repeat(@group.last_row, start) }
+}
+
+// Ends the innermost group, and returns it.
+fn Collapser.leave(edit self) -> Group {
+  inner = replace(edit @group, @outer.pop() else Group {})
+  if inner.level.size > 2 { @drop_parts(inner.level, inner.enclosure) }
+  inner
+}
+
+fn Collapser.drop_parts(edit self, positions: [Size], enclosure: Enclosure) {
+  tokens = positions.map(at => @kept[at])
+  for series in find_series(
+    Level { tokens, loose_operators: @conventions.loose_operators },
+    enclosure,
+  ) {
+    var last: Span? = none
+    for part in series {
+      span = Span { start: positions[part.start], end: positions.get(part.end) else @kept.size }
+      if last is some(previous) and look_alike(@kept, previous, span, @folds_names) {
+        @kept[previous.end].kind = :gap(span.end)
+      } else {
+        if last is not none { @has_several = true }
+        last = span
+      }
+    }
+  }
 }
 
 fn Collapser.end_item(edit self) {
@@ -119,39 +185,13 @@ fn Collapser.drop_repeat(edit self, previous: Span?, start: Size) -> Span {
   if previous is some(span)
       and span.end + 1 == start
       and @kept[span.end].kind == :comma
-      and look_alike(@kept[span.start..span.end], @kept[start..], @folds_names) {
+      and look_alike(@kept, span, Span { start, end: @kept.size }, @folds_names) {
     @kept.truncate(span.end)
+    while @group.level.last() is some(at) and at >= span.end { _ = @group.level.pop() }
     @group.item_start = min(@group.item_start, span.end)
     return span
   }
 
   if previous is not none { @has_several = true }
   Span { start, end: @kept.size }
-}
-
-// Each alias that one defines stands for the alias that the other defines in the same place.
-fn look_alike(a: [Token], b: [Token], folds_names: Bool) -> Bool {
-  if a.size != b.size { return false }
-
-  var counterparts = Map<Alias, Alias>()
-  for at, token in a {
-    if not is_same(token, b[at], folds_names) { return false }
-    if token.defines_alias and token.kind is :alias(own) and b[at].kind is :alias(other) {
-      counterparts[own] = other
-    }
-  }
-
-  every at, token in a {
-    not (token.kind is :alias(alias) and b[at].kind != :alias(counterparts.get(alias) else alias))
-  }
-}
-
-fn is_same(a: Token, b: Token, folds_names: Bool) -> Bool {
-  if a.kind is :alias(_) {
-    return b.kind is :alias(_) and a.defines_alias == b.defines_alias
-  }
-
-  ignores_case = a.kind is :keyword(_) or (a.kind == :name and folds_names)
-  a.kind == b.kind
-    and if ignores_case { a.text.equals_no_case_ascii(b.text) } else { a.text == b.text }
 }

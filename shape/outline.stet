@@ -189,7 +189,7 @@ fn Walker.visit(edit self, at: Size) {
       :select_list if @is_star(at) => @mention(at, :star, is_item: true)
       else => {}
     }
-    :dot | :alias(_) => {}
+    :dot | :alias(_) | :gap(_) => {}
   }
 }
 

@@ -97,6 +97,8 @@ pub fn Conventions.mysql() -> Conventions {
     name_symbols: "$",
     names_start_with_digits: true,
     has_digit_separators: false,
+    list_functions: ["ELT", "FIELD"],
+    loose_operators: ["XOR", ":=", "||", "&&"],
   }
 }
 

@@ -28,6 +28,11 @@ pub type Kind =
   | semicolon
   | sign
   | symbol
+  // A dropped part runs from here to this position. Only `collapse` sees these.
+  | gap(Size)
+
+// A range of tokens.
+pub data Span { start: Size, end: Size } where start <= end
 
 // A standard name, such as t1.
 pub data Alias { letter: Letter, number: Int }

@@ -5,6 +5,14 @@ pub const mysql_dialect = dialect_of(Conventions.mysql())
 pub const sqlite_dialect = dialect_of(Conventions.sqlite())
 pub const standard_dialect = dialect_of(Conventions.standard())
 
+pub const postgres_with_parts = with_parts(Conventions.postgres())
+pub const mysql_with_parts = with_parts(Conventions.mysql())
+pub const sqlite_with_parts = with_parts(Conventions.sqlite())
+
+pub fn with_parts(conventions: Conventions) -> Dialect {
+  dialect_of(Conventions { ..conventions, collapses_parts: true })
+}
+
 fn dialect_of(conventions: Conventions) -> Dialect {
   Dialect.new(conventions) catch e { panic("{e}") }
 }
@@ -12,6 +20,11 @@ fn dialect_of(conventions: Conventions) -> Dialect {
 pub fn postgres(statement: Str) -> Text { fingerprint(statement, postgres_dialect).line }
 pub fn mysql(statement: Str) -> Text { fingerprint(statement, mysql_dialect).line }
 pub fn sqlite(statement: Str) -> Text { fingerprint(statement, sqlite_dialect).line }
+
+pub fn collapsed(statement: Str) -> Text { fingerprint(statement, postgres_with_parts).line }
+pub fn collapsed_mysql(statement: Str) -> Text { fingerprint(statement, mysql_with_parts).line }
+
+pub fn expect_nothing_lost(statement: Str) { expect collapsed(statement) == postgres(statement) }
 
 pub fn values(statement: Str) -> List<Text> {
   fingerprint(statement, postgres_dialect).values.map(value => "{value.kind.name} {value.text}")

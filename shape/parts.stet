@@ -1,0 +1,95 @@
+// Finds the parts that a statement may repeat, besides the items of lists and the rows.
+
+import ./levels { Level }
+import ./tokens { Span }
+
+// Parts that come one after another, and are joined in the same way.
+pub type Series = List<Span>
+
+// What a level is inside of.
+pub type Enclosure = statement | brackets
+
+// A series comes after those that are inside its parts.
+pub fn find_series(level: Level, enclosure: Enclosure) -> List<Series> {
+  var found = List<Series>()
+  if enclosure == :brackets and is_filled_by_terms(level) {
+    add_terms(edit found, level, Span { start: 0, end: level.size() })
+    return found
+  }
+
+  var end: Size = 0
+  for at in 0..level.size() {
+    if at >= end and condition_start(level, at) is some(start) {
+      end = condition_end(level, start)
+      add_terms(edit found, level, Span { start, end })
+    }
+  }
+
+  found
+}
+
+// Brackets may hold a query, several arguments, or one with more to it, as in f(DISTINCT a).
+fn is_filled_by_terms(level: Level) -> Bool {
+  condition_end(level, 0) == level.size()
+    and not level.has_any(0, ["ALL", "BOTH", "DISTINCT", "LEADING", "TRAILING", "VARIADIC"])
+    and not level.has_any(1, ["=>", ":="])
+}
+
+const merge_tests: List<Text> = [
+  "MATCHED AND",
+  "NOT MATCHED AND",
+  "NOT MATCHED BY SOURCE AND",
+  "NOT MATCHED BY TARGET AND",
+]
+
+// Returns where a condition starts, if this token introduces one.
+fn condition_start(level: Level, at: Size) -> Size? {
+  if not level.is_keyword(at) { return none }
+  if level.has(at, "WHEN") { return level.end_of_any(at + 1, merge_tests) else at + 1 }
+
+  is_join = level.has(at, "ON") and not (level.has(at - 1, "DISTINCT") or level.starts_tail(at))
+  if is_join or level.has_any(at, ["WHERE", "HAVING"]) { at + 1 } else { none }
+}
+
+fn condition_end(level: Level, start: Size) -> Size {
+  for at in start..level.size() {
+    if level.ends_expression(at) { return at }
+  }
+
+  level.size()
+}
+
+fn add_terms(edit found: List<Series>, level: Level, condition: Span) {
+  alternatives = split_terms(level, condition, "OR")
+  for alternative in alternatives {
+    add_certain(edit found, level, split_terms(level, alternative, "AND"))
+  }
+
+  add_certain(edit found, level, alternatives)
+}
+
+fn split_terms(level: Level, whole: Span, joint: Str) -> List<Span> {
+  var terms = List<Span>(), start = whole.start, open_betweens: Size = 0
+  for at in whole.start..whole.end {
+    if level.is_between(at) {
+      open_betweens += 1
+    } else if open_betweens > 0 and level.has(at, "AND") {
+      open_betweens -= 1
+    } else if level.has(at, joint) {
+      terms.push(Span { start, end: at })
+      start = at + 1
+    }
+  }
+
+  terms.push(Span { start, end: whole.end })
+  terms
+}
+
+// What seems to be a term in a XOR b AND a XOR b isn't one. Nothing is compared with it.
+fn add_certain(edit found: List<Series>, level: Level, terms: [Span]) {
+  if terms.size < 2 { return }
+
+  for run in terms.split_where(term => term.start == term.end or level.has_loose_operator(term)) {
+    if run.size > 1 { found.push(copy run) }
+  }
+}
