@@ -3,7 +3,7 @@
 import ./tokens { Span, Token }
 
 pub data Level {
-  // A pair of brackets is here as its opening token alone.
+  // A pair of brackets, or a CASE and its END, is here as its first token alone.
   tokens: [Token],
   loose_operators: [Text],
 }
@@ -52,6 +52,16 @@ pub fn Level.is_between(self, at: Size) -> Bool {
   @has(at, "BETWEEN")
     and (not @is_name(at) or @tokens.get(at + 1)?.kind is some(:marker | :name | :quoted_name))
 }
+
+// PostgreSQL lets a column's alias be called "case".
+pub fn Level.opens_case(self, at: Size) -> Bool {
+  if not @has(at, "CASE") or @has_any(at - 1, ["AS", "END"]) { return false }
+
+  next = @tokens.get(at + 1) else return false
+  next.kind is not :comma | :close | :semicolon and next.role != :tables
+}
+
+pub fn Level.may_close_case(self, at: Size) -> Bool { @has(at, "END") and not @is_name(at) }
 
 pub fn Level.has_loose_operator(self, span: Span) -> Bool {
   any at in span.start..span.end { @has_any(at, @loose_operators) and not @is_name(at) }

@@ -11,7 +11,7 @@ import ./likeness { close_gaps, look_alike }
 import ./parts { Enclosure, find_series }
 import ./tokens { Span, Token }
 
-// What's known about a pair of brackets that's still open, or about the statement around them.
+// What's known about a pair of brackets or a CASE that's still open, or the statement around them.
 data Group {
   start: Size = 0,  // The position after its opening bracket.
   is_list: Bool = false,
@@ -59,7 +59,14 @@ pub fn collapse(
 
   var collapser = Collapser { conventions, kept: [], group: Group {}, outer: [], folds_names }
   collapser.kept.reserve(tokens.size)
-  for token in tokens { collapser.add(token) }
+  whole = Level { tokens, loose_operators: conventions.loose_operators }
+  for at, token in tokens {
+    if conventions.collapses_parts {
+      collapser.add_with_cases(whole, at)
+    } else {
+      collapser.add(token)
+    }
+  }
 
   // A log may have cut the statement off inside a list.
   collapser.end_item()
@@ -69,6 +76,27 @@ pub fn collapse(
   }
 
   (take collapser.kept, collapser.has_several)
+}
+
+// A CASE is a group too, since its arms hide their ANDs and ORs as brackets would.
+fn Collapser.add_with_cases(edit self, whole: Level, at: Size) {
+  require at < whole.tokens.size
+  from whole
+
+  token = whole.tokens[at]
+  if @group.enclosure == :case and whole.may_close_case(at) {
+    _ = @leave()
+    @kept.push(token)
+    return
+  }
+
+  while @group.enclosure == :case and token.kind is :close | :semicolon { _ = @leave() }
+
+  @add(token)
+  if whole.opens_case(at) {
+    inner = Group { start: @kept.size, item_start: @kept.size, enclosure: :case }
+    @outer.push(replace(edit @group, inner))
+  }
 }
 
 fn Collapser.add(edit self, token: Token) {

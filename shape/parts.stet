@@ -7,7 +7,7 @@ import ./tokens { Span }
 pub type Series = List<Span>
 
 // What a level is inside of.
-pub type Enclosure = statement | brackets
+pub type Enclosure = statement | brackets | case
 
 // A series comes after those that are inside its parts.
 pub fn find_series(level: Level, enclosure: Enclosure) -> List<Series> {
@@ -19,12 +19,13 @@ pub fn find_series(level: Level, enclosure: Enclosure) -> List<Series> {
 
   var end: Size = 0
   for at in 0..level.size() {
-    if at >= end and condition_start(level, at) is some(start) {
+    if at >= end and condition_start(level, at, enclosure) is some(start) {
       end = condition_end(level, start)
       add_terms(edit found, level, Span { start, end })
     }
   }
 
+  if enclosure == :case { found.push(arms_of(level)) }
   found
 }
 
@@ -43,9 +44,15 @@ const merge_tests: List<Text> = [
 ]
 
 // Returns where a condition starts, if this token introduces one.
-fn condition_start(level: Level, at: Size) -> Size? {
+fn condition_start(level: Level, at: Size, enclosure: Enclosure) -> Size? {
   if not level.is_keyword(at) { return none }
-  if level.has(at, "WHEN") { return level.end_of_any(at + 1, merge_tests) else at + 1 }
+  if level.has(at, "WHEN") {
+    return if enclosure == :case {
+      at + 1
+    } else {
+      level.end_of_any(at + 1, merge_tests) else at + 1
+    }
+  }
 
   is_join = level.has(at, "ON") and not (level.has(at - 1, "DISTINCT") or level.starts_tail(at))
   if is_join or level.has_any(at, ["WHERE", "HAVING"]) { at + 1 } else { none }
@@ -92,4 +99,19 @@ fn add_certain(edit found: List<Series>, level: Level, terms: [Span]) {
   for run in terms.split_where(term => term.start == term.end or level.has_loose_operator(term)) {
     if run.size > 1 { found.push(copy run) }
   }
+}
+
+// Takes what's between a CASE and its END. Nothing joins the arms, so each has its own WHEN.
+fn arms_of(level: Level) -> Series {
+  var arms = Series(), start: Size? = none
+  for at in 0..=level.size() {
+    is_arm = level.has(at, "WHEN")
+    if not (is_arm or level.has(at, "ELSE") or at == level.size()) { continue }
+
+    if start is some(first) { arms.push(Span { start: first, end: at }) }
+    if not is_arm { break }
+    start = at
+  }
+
+  arms
 }
