@@ -23,6 +23,14 @@ pub fn Level.has(self, at: Int, text: Str) -> Bool {
 
 pub fn Level.has_any(self, at: Int, texts: [Text]) -> Bool { texts.any(text => @has(at, text)) }
 
+pub fn Level.find(self, span: Span, text: Str) -> Size? {
+  for at in span.start..span.end {
+    if @has(at, text) { return at }
+  }
+
+  none
+}
+
 // Returns the position after the first of `phrases` that starts here.
 pub fn Level.end_of_any(self, start: Size, phrases: [Text]) -> Size? {
   for phrase in phrases {
@@ -43,7 +51,7 @@ fn Level.end_of(self, start: Size, phrase: Str) -> Size? {
 }
 
 // Whether a word stands where an operand has to, as in WHERE offset = 1.
-fn Level.is_name(self, at: Int) -> Bool {
+pub fn Level.is_name(self, at: Int) -> Bool {
   @tokens.get(at) is some(token) and token.may_be_name() and token.place.wants_operand
 }
 
@@ -75,9 +83,13 @@ const closing_words: List<Text> = """
 
 // Any other word is taken for more of the expression, which at worst keeps a repeat.
 pub fn Level.ends_expression(self, at: Size) -> Bool {
-  token = @tokens.get(at) else return true
+  not @is_name(at) and @may_end_expression(at)
+}
+
+// The same, if the token follows an operand.
+pub fn Level.may_end_expression(self, at: Size) -> Bool {
+  token = @tokens.get(at) else return false
   if token.kind is not :keyword(_) | :name { return token.kind is :comma | :semicolon }
-  if @is_name(at) { return false }
   if @starts_tail(at) { return true }
 
   match token.role {

@@ -187,6 +187,11 @@ fn Collapser.drop_parts(edit self, positions: [Size], enclosure: Enclosure) {
   ) {
     var last: Span? = none
     for part in series {
+      if part.start == part.end {
+        last = none
+        continue
+      }
+
       span = Span { start: positions[part.start], end: positions.get(part.end) else @kept.size }
       if last is some(previous) and look_alike(@kept, previous, span, @folds_names) {
         @kept[previous.end].kind = :gap(span.end)

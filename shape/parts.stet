@@ -2,6 +2,7 @@
 
 import ./levels { Level }
 import ./tokens { Span }
+import ./unions { queries_of }
 
 // Parts that come one after another, and are joined in the same way.
 pub type Series = List<Span>
@@ -25,8 +26,18 @@ pub fn find_series(level: Level, enclosure: Enclosure) -> List<Series> {
     }
   }
 
-  if enclosure == :case { found.push(arms_of(level)) }
+  if enclosure == :case { found.push(arms_of(level)) } else { add_queries(edit found, level) }
   found
+}
+
+fn add_queries(edit found: List<Series>, level: Level) {
+  var start: Size = 0
+  for end in 0..=level.size() {
+    if level.tokens.get(end)?.kind is none | some(:semicolon) {
+      found.push(queries_of(level, Span { start, end }))
+      start = end + 1
+    }
+  }
 }
 
 // Brackets may hold a query, several arguments, or one with more to it, as in f(DISTINCT a).
@@ -96,7 +107,7 @@ fn split_terms(level: Level, whole: Span, joint: Str) -> List<Span> {
 fn add_certain(edit found: List<Series>, level: Level, terms: [Span]) {
   if terms.size < 2 { return }
 
-  for run in terms.split_where(term => term.start == term.end or level.has_loose_operator(term)) {
+  for run in terms.split_where(term => level.has_loose_operator(term)) {
     if run.size > 1 { found.push(copy run) }
   }
 }
