@@ -7,7 +7,7 @@
 import ./conventions { Conventions }
 import ./dialect { Dialect }
 import ./levels { Level }
-import ./likeness { close_gaps, look_alike }
+import ./likeness { Comparer }
 import ./parts { Enclosure, find_series }
 import ./tokens { Span, Token }
 
@@ -30,7 +30,7 @@ type Collapser {
   kept: List<Token>,
   group: Group,
   outer: List<Group>,
-  folds_names: Bool,
+  comparer: Comparer,
   has_several: Bool = false,
 }
   // Only what's inside the innermost group is ever dropped, so the others' positions stay good.
@@ -57,7 +57,8 @@ pub fn collapse(
     return (tokens, false)
   }
 
-  var collapser = Collapser { conventions, kept: [], group: Group {}, outer: [], folds_names }
+  comparer = Comparer(folds_names, follows_heirs: conventions.collapses_parts)
+  var collapser = Collapser { conventions, kept: [], group: Group {}, outer: [], comparer }
   collapser.kept.reserve(tokens.size)
   whole = Level { tokens, loose_operators: conventions.loose_operators }
   for at, token in tokens {
@@ -72,7 +73,7 @@ pub fn collapse(
   collapser.end_item()
   if conventions.collapses_parts {
     for _ in 0..=collapser.outer.size { _ = collapser.leave() }
-    close_gaps(edit collapser.kept)
+    collapser.comparer.finish(edit collapser.kept)
   }
 
   (take collapser.kept, collapser.has_several)
@@ -193,7 +194,7 @@ fn Collapser.drop_parts(edit self, positions: [Size], enclosure: Enclosure) {
       }
 
       span = Span { start: positions[part.start], end: positions.get(part.end) else @kept.size }
-      if last is some(previous) and look_alike(@kept, previous, span, @folds_names) {
+      if last is some(previous) and @comparer.accept_repeat(@kept, previous, span) {
         @kept[previous.end].kind = :gap(span.end)
       } else {
         if last is not none { @has_several = true }
@@ -218,7 +219,7 @@ fn Collapser.drop_repeat(edit self, previous: Span?, start: Size) -> Span {
   if previous is some(span)
       and span.end + 1 == start
       and @kept[span.end].kind == :comma
-      and look_alike(@kept, span, Span { start, end: @kept.size }, @folds_names) {
+      and @comparer.accept_repeat(@kept, span, Span { start, end: @kept.size }) {
     @kept.truncate(span.end)
     while @group.level.last() is some(at) and at >= span.end { _ = @group.level.pop() }
     @group.item_start = min(@group.item_start, span.end)

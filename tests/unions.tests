@@ -1,6 +1,9 @@
 // With `collapses_parts` on, a query of a UNION that repeats the one before it is dropped.
 
-import ./helpers { collapsed, collapsed_mysql, expect_nothing_lost, mysql, postgres }
+import queryshape { fingerprint }
+import ./helpers {
+  collapsed, collapsed_mysql, expect_nothing_lost, mysql, postgres, sqlite_with_parts,
+}
 
 test collapsed {
   "INSERT INTO t SELECT 1, 'a' UNION ALL SELECT 2, 'b'"                     => "INSERT INTO t SELECT ?, ?"
@@ -83,4 +86,41 @@ test "the last query of a statement that was cut off stays, unless it's a repeat
   rest = each("UNI", "UNION", "UNION AL", "UNION ALL", "UNION ALL SEL", "UNION ALL SELECT 3")
   expect collapsed("{start} UNION ALL SELECT 3, 'c' {rest}") == collapsed("{start} {rest}")
   expect collapsed("{start} UNION") == "SELECT ?, ? UNION"
+}
+
+test "a reference to a dropped query's alias takes its counterpart's number" {
+  statement = "SELECT a AS x FROM t UNION SELECT a AS y FROM t ORDER BY y LIMIT 5"
+  expect fingerprint(statement, sqlite_with_parts).line
+    == "SELECT a AS c1 FROM t ORDER BY c1 LIMIT ?"
+}
+
+test "that holds for a table's alias, an earlier reference, and a counterpart that's dropped too" {
+  (statement, single) = each(
+    (
+      "SELECT 1 FROM t x, t y UNION SELECT 1 FROM t p, t q ORDER BY q.a",
+      "SELECT 1 FROM t x, t y ORDER BY y.a",
+    ),
+    ("SELECT a x, b y UNION SELECT a y, b z ORDER BY z, y", "SELECT a x, b y ORDER BY y, y"),
+    ("SELECT y FROM (SELECT a x UNION SELECT a y) s", "SELECT x FROM (SELECT a x) s"),
+    (
+      "SELECT z FROM ((SELECT a x) UNION (SELECT a y UNION SELECT a z)) s",
+      "SELECT x FROM ((SELECT a x)) s",
+    ),
+    (
+      "(SELECT a x ORDER BY x) UNION (SELECT a y UNION SELECT a z ORDER BY z)",
+      "(SELECT a x ORDER BY x)",
+    ),
+    (
+      "b IN ((SELECT a x ORDER BY x), (SELECT a y UNION SELECT a z ORDER BY z))",
+      "b IN ((SELECT a x ORDER BY x))",
+    ),
+  )
+
+  expect collapsed(statement) == postgres(single)
+}
+
+test "with the option off, a reference to a dropped item's alias keeps its own number" {
+  statement = "a IN ((SELECT 1 FROM t x), (SELECT 1 FROM t y)) AND y.f()"
+  expect postgres(statement) == "a IN ((SELECT ? FROM t AS t1)) AND t2.f()"
+  expect collapsed(statement) == "a IN ((SELECT ? FROM t AS t1)) AND t1.f()"
 }
