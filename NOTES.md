@@ -48,7 +48,7 @@ Lists
 Parts, with `collapses_parts` on
 - Parts, list items and rows are compared after their own repeats have gone. Brackets stay as written, so `(a = 1) OR a = 2` has no repeat.
 - Parts that differ only in the names of their own aliases are repeats. Dropped ones use up no numbers, and a reference to one of their aliases takes the number of its counterpart in the part that stayed. That goes for list items and rows too.
-- Where a statement was cut off, its last part ends there. A UNION that's cut off before its ALL could have had one, so it fits either kind of series.
+- Where a statement was cut off, its last part ends there, so half of a WHEN or an OR is the last word of the part before it. A UNION that's cut off before its ALL could have had one, so it fits either kind of series.
 - Terms fill the brackets of `f(a OR a)` and `ARRAY[a OR a]`, but not those of `f(a OR a, b)` or `count(DISTINCT a OR a)`. They fill a list's once it has one item left, as rule 4 needs.
 - A term that has one of the table's `loose_operators` outside its brackets stays. Those are XOR and `:=`, and MySQL's `||` and `&&` too.
 - A condition's last term stays if it runs on into a clause that the table doesn't have, such as QUALIFY. So does the last query of a series.

@@ -3,12 +3,14 @@
 
 import queryshape { Dialect, fingerprint }
 import random
-import ./helpers { mysql_dialect, postgres, postgres_dialect, sqlite_dialect, standard_dialect }
+import ./helpers {
+  mysql_dialect, mysql_with_parts, postgres, postgres_dialect, sqlite_dialect, standard_dialect,
+}
 
 fn pick(edit rng: random.Rng, choices: [Str]) -> Text { choices[rng.below(choices.size)] }
 
 fn any_dialect() -> Dialect {
-  each(postgres_dialect, mysql_dialect, sqlite_dialect, standard_dialect)
+  each(postgres_dialect, mysql_dialect, sqlite_dialect, standard_dialect, mysql_with_parts)
 }
 
 // Text that's full of what could end a quote or start a comment.
@@ -55,7 +57,7 @@ fn jumble(edit rng: random.Rng) -> List<Text> {
   parts = """
     SELECT SELECT FROM FROM JOIN ON USING AS AS WHERE IN VALUES ROW ARRAY WITH UNION ORDER BY HAVING
     UPDATE DELETE OF SET NOT IS NULL DISTINCT BETWEEN END ( ( ( ) ) ) [ ] , , , . ; :: = * a a b t1 c1
-    "a" ? ? ? ?
+    "a" ? ? ? ? AND AND OR OR CASE WHEN THEN ELSE ALL XOR FIELD
     """.words()
     .list()
 
@@ -85,8 +87,12 @@ test "values, spacing, comments and keyword case never change the line" (seed: u
 
   // Each dialect comes with the part that would open a quote in it, and so isn't a word or a
   // symbol.
-  (dialect, quote_mark) =
-    each((postgres_dialect, ""), (mysql_dialect, `"a"`), (sqlite_dialect, "["))
+  (dialect, quote_mark) = each(
+    (postgres_dialect, ""),
+    (mysql_dialect, `"a"`),
+    (sqlite_dialect, "["),
+    (mysql_with_parts, `"a"`),
+  )
   for _ in 0..20 {
     parts = jumble(edit rng).filter(part => part != quote_mark)
     (first, literals) = restyle(parts, edit rng)

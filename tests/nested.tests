@@ -1,11 +1,16 @@
-// Tries rules 4 and 5 of NOTES.md on drawn queries that nest.
+// Tries rules 4, 5 and 8 of NOTES.md on drawn queries that nest.
 
 import random
-import ./helpers { postgres, squeezed }
-import ./queries { Part, Statement, alias_number, draw_statement }
+import ./helpers { collapsed, postgres, squeezed }
+import ./queries { Part, Statement, alias_number, draw_statement, flattened }
 
 // Writes a statement out, with its own choice of all that shouldn't matter.
-type Speller { rng: random.Rng, names: List<Text>, chosen: Map<Int, Text> = Map() }
+type Speller {
+  rng: random.Rng,
+  names: List<Text>,
+  chosen: Map<Int, Text> = Map(),
+  spare_repeats: Int = 0,
+}
 
 // Besides plain names, an alias can have a standard one, or one that's a keyword.
 fn Speller.new(seed: u64) -> Speller {
@@ -37,8 +42,9 @@ fn Speller.reuse_names(edit self, statement: Statement) {
 // Writes a repeat, in which some of the item's own aliases have new names.
 fn Speller.spell_again(edit self, item: [Part]) -> Text {
   before = copy @chosen
-  for at, part in item {
-    if part == :optional_as and alias_number(item[at + 1]) is some(number) and @rng.chance(0.5) {
+  parts = flattened(item)
+  for at, part in parts {
+    if part == :optional_as and alias_number(parts[at + 1]) is some(number) and @rng.chance(0.5) {
       @chosen[number] = "again{number}"
     }
   }
@@ -63,6 +69,15 @@ fn Speller.spell(edit self, parts: [Part]) -> Text {
       :literal => ["1", "-2.5", "'it''s'", "$1"][@rng.below(4)]
       :repeated(item) =>
         @spell(item) + List.filled_by(@rng.below(3), _ => ", {@spell_again(item)}").join("")
+      :joined(joint, item) => {
+        var text = @spell(item)
+        while @spare_repeats > 0 and @rng.chance(0.4) {
+          @spare_repeats -= 1
+          text.add(" {joint} {@spell_again(item)}")
+        }
+
+        text
+      }
     })
   }
 
@@ -72,10 +87,6 @@ fn Speller.spell(edit self, parts: [Part]) -> Text {
 fn Speller.needs_as(self, alias: Part) -> Bool {
   alias is :table_alias(number) | :column_alias(number)
     and not @name(number).bytes.any(byte => byte.is_digit())
-}
-
-fn flattened(parts: [Part]) -> List<Part> {
-  parts.flat_map(part => if part is :repeated(item) { flattened(item) } else { [part] })
 }
 
 // The line that NOTES.md describes, apart from its spaces and its case.
@@ -92,7 +103,7 @@ fn expected_line(statement: [Part], speller: Speller) -> Text {
       :lookalike(number) => speller.own_name(number)
       :optional_as => "as"
       :literal => "?"
-      :repeated(_) => panic("the parts were flattened")
+      :repeated(_) | :joined(_, _) => panic("the parts were flattened")
     })
   }
 
@@ -126,6 +137,7 @@ fn without_lookalikes(parts: [Part]) -> List<Part> {
   parts.map(part => match part {
     :lookalike(_) => Part.real(0)
     :repeated(item) => Part.repeated(without_lookalikes(item))
+    :joined(joint, item) => Part.joined(joint, without_lookalikes(item))
     else => part
   })
 }
@@ -157,4 +169,14 @@ test "another table or column in any one place makes another group" (seed: u64) 
     changed[at] = :real(0)
     expect postgres(speller.spell(changed)) != line
   }
+}
+
+test "with the option on, repeats that have their own aliases don't split a group" (seed: u64) {
+  drawn = draw_statement(seed)
+  parts = without_lookalikes(drawn.parts)
+  var once = Speller(seed), often = Speller(seed +% 1)
+  often.spare_repeats = 8
+  if often.rng.chance(0.5) { often.reuse_names(drawn) }
+  statement = often.spell(parts)
+  expect (statement, collapsed(statement)) == (statement, collapsed(once.spell(parts)))
 }

@@ -11,7 +11,8 @@ pub type Part =
   | lookalike(Int)  // A real column that has this column alias's name, where it can't be seen.
   | optional_as
   | literal
-  | repeated(List<Part>)  // A list's item or a row, which may be written any number of times.
+  | repeated(List<Part>)      // A list's item or a row, which may be written any number of times.
+  | joined(Text, List<Part>)  // The same for a term, an arm or a query, with what would join it.
 
 // Something in a FROM. A real table's columns aren't known, so it has none here.
 data Source { name: Part, columns: List<Part> = [], is_table: Bool = false }
@@ -41,6 +42,14 @@ pub fn draw_statement(seed: u64) -> Statement {
   var author = Author { rng: random.new(seed) }
   parts = author.statement(Scope { depth: author.rng.between(1, 3) })
   Statement { parts, clashes: author.clashes }
+}
+
+pub fn flattened(parts: [Part]) -> List<Part> {
+  parts.flat_map(part => if part is :repeated(item) | :joined(_, item) {
+    flattened(item)
+  } else {
+    [part]
+  })
 }
 
 fn words(text: Str) -> List<Part> { text.words().map(word => Part.word(word)) }
@@ -140,9 +149,10 @@ fn Author.query(edit self, take scope: Scope) -> Query {
   }
 
   first = @select(scope, is_bracketed: @one_in(5))
-  parts += first.parts
+  parts.push(:joined("UNION ALL", first.parts))
   if @one_in(5) {
-    parts += words("UNION ALL") + @select(scope, is_bracketed: @one_in(2)).parts
+    parts += words("UNION ALL")
+      + [:joined("UNION ALL", @select(scope, is_bracketed: @one_in(2)).parts)]
   }
 
   if @rng.choice(first.columns) is some(column) and @one_in(2) {
@@ -191,7 +201,7 @@ fn Author.select(edit self, take scope: Scope, is_bracketed: Bool) -> Query {
     }
   }
 
-  items = copy parts
+  items = flattened(parts)
   if @rng.choice(groups) is some(group) and @one_in(5) {
     // A minus after a closing bracket is always kept, so a literal there gets one in every
     // spelling.
@@ -226,7 +236,9 @@ fn Author.beside_aliases(edit self, take column: List<Part>, selected: [Part]) -
 // Where it can, this has the name of an alias that the query so far doesn't have.
 fn Author.other_column(edit self, scope: Scope, query: [Part]) -> List<Part> {
   other = @lookalike()
-  is_unseen = scope.reads_only_tables and other is :lookalike(n) and not query.has(:column_alias(n))
+  is_unseen = scope.reads_only_tables
+    and other is :lookalike(n)
+    and not flattened(query).has(:column_alias(n))
   if is_unseen { [other] } else { @column(scope) }
 }
 
@@ -301,7 +313,10 @@ fn Author.expression(edit self, scope: Scope) -> List<Part> {
     0 => [:literal]
     1 => fill("coalesce ( _ , _ )", [@column(scope), [:literal]])
     2 => fill("_ - _", [@column(scope), @column(scope)])
-    3 => fill("CASE WHEN _ IS NULL THEN _ END", [@column(scope), @column(scope)])
+    3 => {
+      arm = fill("WHEN _ IS NULL THEN _", [@column(scope), @column(scope)])
+      fill("CASE _ END", [[:joined("", arm)]])
+    }
     4 => fill("rank ( ) OVER ( PARTITION BY _ ORDER BY _ )", [@column(scope), @column(scope)])
     5 => @column(scope)
     else => fill("( _ )", [@query(scope.inside()).parts])
@@ -309,6 +324,10 @@ fn Author.expression(edit self, scope: Scope) -> List<Part> {
 }
 
 fn Author.condition(edit self, scope: Scope) -> List<Part> {
+  [:joined(if @one_in(2) { "AND" } else { "OR" }, @term(scope))]
+}
+
+fn Author.term(edit self, scope: Scope) -> List<Part> {
   match @rng.below(if scope.depth > 0 { 7 } else { 4 }) {
     0 => fill("_ = _", [@column(scope), @expression(scope)])
     1 => fill("_ IN ( _ )", [@column(scope), [:repeated([:literal])]])
