@@ -52,7 +52,7 @@ fn past_the_bound_case() -> Case {
     (_, i, k) => "SELECT s.y0 FROM (SELECT * FROM w{i}, w{k}) s",
   )
 
-  Case { name: "pairs that are past the bound", statement: line.replace("?", "1"), line }
+  unchanged("pairs that are past the bound", line)
 }
 
 fn cases() -> List<Case> {
@@ -134,18 +134,77 @@ fn cases() -> List<Case> {
   ]
 }
 
-fn main() -> u8 {
-  dialect = Dialect.new(Conventions.postgres())
-  var status: u8 = 0
-  for case in cases() {
+fn unchanged(name: Str, line: Str) -> Case {
+  Case { name, statement: line.replace("?", "1"), line }
+}
+
+// These are for a table that collapses parts.
+fn parts_cases() -> List<Case> {
+  closed = ")".repeat(count)
+  [
+    Case {
+      name: "many terms",
+      statement: "WHERE {numbered(" OR ", n => "(a = {n} AND b BETWEEN 1 AND 2)")}",
+      line: "WHERE (a = ? AND b BETWEEN ? AND ?)",
+    },
+    Case {
+      name: "many arms",
+      statement: "CASE {numbered(" ", n => "WHEN a = {n} OR a = 0 THEN 'b'")} END",
+      line: "CASE WHEN a = ? THEN ? END",
+    },
+    Case {
+      name: "many queries with aliases of their own",
+      statement: "{numbered(" UNION ", n => "SELECT x{n}.a y{n} FROM t x{n}")} ORDER BY y{count}",
+      line: "SELECT t1.a AS c1 FROM t AS t1 ORDER BY c1",
+    },
+    Case { name: "many arguments", statement: "f({numbered(", ", n => "{n}")})", line: "f(?)" },
+    Case {
+      name: "repeats before each nested term",
+      statement: "WHERE {"a OR a OR (".repeat(count)}b{closed}",
+      line: "WHERE {"a OR (".repeat(count)}b{closed}",
+    },
+    Case {
+      name: "repeats after each nested term",
+      statement: "{"(".repeat(count)}b{" AND a AND a)".repeat(count)}",
+      line: "{"(".repeat(count)}b{" AND a)".repeat(count)}",
+    },
+    Case {
+      name: "nested arms that are cut off",
+      statement: "CASE WHEN a THEN 1 WHEN a THEN 2 WHEN a THEN ".repeat(count) + "b",
+      line: "CASE WHEN a THEN ? WHEN a THEN ".repeat(count) + "b",
+    },
+    Case {
+      name: "nested queries",
+      statement: "SELECT 1 UNION SELECT 2 UNION (".repeat(count) + "SELECT a{closed}",
+      line: "SELECT ? UNION (".repeat(count) + "SELECT a{closed}",
+    },
+    unchanged("many different terms", "WHERE {numbered(" AND ", n => "a{n} = ?")}"),
+    unchanged("many conditions", "t{" JOIN u ON a OR b".repeat(count)}"),
+    unchanged("brackets that never opened", "a{" OR a)".repeat(count)}"),
+    joined_pairs_case(),
+    past_the_bound_case(),
+  ]
+}
+
+fn are_right(cases: [Case], dialect: Dialect) -> Bool {
+  var are_all_right = true
+  for case in cases {
     start = Clock.monotonic()
     is_right = fingerprint(case.statement, dialect).line == case.line
     verdict = if is_right { "ok" } else { "WRONG" }
     Console.print(
       "{verdict}: {case.name}, {case.statement.size} bytes in {Clock.monotonic() - start}"
     )
-    if not is_right { status = 1 }
+    if not is_right { are_all_right = false }
   }
 
-  status
+  are_all_right
+}
+
+fn main() -> u8 {
+  plain = Conventions.postgres()
+  with_parts = Conventions { ..plain, collapses_parts: true, list_functions: ["f"] }
+  is_right_off = are_right(cases(), Dialect.new(plain))
+  is_right_on = are_right(parts_cases(), Dialect.new(with_parts))
+  if is_right_off and is_right_on { 0 } else { 1 }
 }
