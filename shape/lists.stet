@@ -62,11 +62,10 @@ pub fn collapse(
   collapser.kept.reserve(tokens.size)
   whole = Level { tokens, loose_operators: conventions.loose_operators }
   for at, token in tokens {
-    if conventions.collapses_parts {
-      collapser.add_with_cases(whole, at)
-    } else {
-      collapser.add(token)
-    }
+    if collapser.group.enclosure == :case and collapser.close_cases(whole, at) { continue }
+
+    collapser.add(token)
+    if conventions.collapses_parts and whole.opens_case(at) { collapser.open_case() }
   }
 
   // A log may have cut the statement off inside a list.
@@ -80,24 +79,25 @@ pub fn collapse(
 }
 
 // A CASE is a group too, since its arms hide their ANDs and ORs as brackets would.
-fn Collapser.add_with_cases(edit self, whole: Level, at: Size) {
+fn Collapser.open_case(edit self) {
+  inner = Group { start: @kept.size, item_start: @kept.size, enclosure: :case }
+  @outer.push(replace(edit @group, inner))
+}
+
+// Ends the CASEs that this token ends. Returns whether it's an END, which needs nothing more.
+fn Collapser.close_cases(edit self, whole: Level, at: Size) -> Bool {
   require at < whole.tokens.size
   from whole
 
   token = whole.tokens[at]
-  if @group.enclosure == :case and whole.may_close_case(at) {
+  if whole.may_close_case(at) {
     _ = @leave()
     @kept.push(token)
-    return
+    return true
   }
 
   while @group.enclosure == :case and token.kind is :close | :semicolon { _ = @leave() }
-
-  @add(token)
-  if whole.opens_case(at) {
-    inner = Group { start: @kept.size, item_start: @kept.size, enclosure: :case }
-    @outer.push(replace(edit @group, inner))
-  }
+  false
 }
 
 fn Collapser.add(edit self, token: Token) {
