@@ -39,6 +39,19 @@ type Collapser {
   claim every at in 0..@outer.size {
     @outer[at].item_start <= if at + 1 < @outer.size { @outer[at + 1].start } else { @group.start }
   }
+  claim lie_before(@group.level, @kept.size)
+  claim every at in 0..@outer.size {
+    lie_before(
+      @outer[at].level,
+      if at + 1 < @outer.size { @outer[at + 1].start } else { @group.start },
+    )
+  }
+
+spec fn lie_before(positions: [Size], end: Int) -> Bool {
+  every j in 0..positions.size {
+    positions[j] < end and every i in 0..j { positions[i] < positions[j] }
+  }
+}
 
 spec fn Group.is_sound(self) -> Bool {
   (@row_start else 0) <= @start <= @item_start and @holds(@last_item) and @holds(@last_row)
@@ -181,11 +194,12 @@ fn Collapser.leave(edit self) -> Group {
 }
 
 fn Collapser.drop_parts(edit self, positions: [Size], enclosure: Enclosure) {
+  proved require lie_before(positions, @kept.size)
+  claim @kept.size == (old @kept).size
+
   tokens = positions.map(at => @kept[at])
-  for series in find_series(
-    Level { tokens, loose_operators: @conventions.loose_operators },
-    enclosure,
-  ) {
+  level = Level { tokens, loose_operators: @conventions.loose_operators }
+  for series in find_series(level, enclosure) {
     var last: Span? = none
     for part in series {
       if part.start == part.end {
@@ -220,8 +234,8 @@ fn Collapser.drop_repeat(edit self, previous: Span?, start: Size) -> Span {
       and span.end + 1 == start
       and @kept[span.end].kind == :comma
       and @comparer.accept_repeat(@kept, span, Span { start, end: @kept.size }) {
-    @kept.truncate(span.end)
     while @group.level.last() is some(at) and at >= span.end { _ = @group.level.pop() }
+    @kept.truncate(span.end)
     @group.item_start = min(@group.item_start, span.end)
     return span
   }

@@ -57,6 +57,8 @@ fn put_aliases_first(edit names: [Name], mentions: [Mention]) {
 
   var numbers = List<Size?>.filled(names.size, none), count: Size = 0
   for index, mention in mentions {
+    invariant are_counted(numbers, count)
+
     word = names[index].word
     if mention.use == :column_alias and numbers[word] is none {
       numbers[word] = count
@@ -65,11 +67,18 @@ fn put_aliases_first(edit names: [Name], mentions: [Mention]) {
   }
 
   for edit name in names {
+    invariant are_counted(numbers, count)
+
     number = numbers[name.word] else count
     if number == count { count += 1 }
     numbers[name.word] = number
     name.word = number
   }
+}
+
+spec fn are_counted(numbers: [Size?], count: Int) -> Bool {
+  count == numbers.count(number => number is not none)
+    and every number in numbers { (number else -1) < count }
 }
 
 fn spelling_of(token: Token, first_mention: Size) -> Spelling {

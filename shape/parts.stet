@@ -1,7 +1,7 @@
 // Finds the parts that a statement may repeat, besides the items of lists and the rows.
 
 import ./levels { Level }
-import ./tokens { Span }
+import ./tokens { Span, are_in_line }
 import ./unions { queries_of }
 
 // Parts that come one after another, and are joined in the same way.
@@ -10,8 +10,14 @@ pub type Series = List<Span>
 // What a level is inside of.
 pub type Enclosure = statement | brackets | case
 
+spec fn fit(found: [Series], level: Level) -> Bool {
+  every series in found { are_in_line(series, level.tokens.size) }
+}
+
 // A series comes after those that are inside its parts.
 pub fn find_series(level: Level, enclosure: Enclosure) -> List<Series> {
+  claim fit(result, level)
+
   var found = List<Series>()
   if enclosure == :brackets and is_filled_by_terms(level) {
     add_terms(edit found, level, Span { start: 0, end: level.size() })
@@ -31,6 +37,8 @@ pub fn find_series(level: Level, enclosure: Enclosure) -> List<Series> {
 }
 
 fn add_queries(edit found: List<Series>, level: Level) {
+  claim if fit(old found, level) { fit(found, level) }
+
   var start: Size = 0
   for end in 0..=level.size() {
     if level.tokens.get(end)?.kind is none | some(:semicolon) {
@@ -78,6 +86,8 @@ fn condition_end(level: Level, start: Size) -> Size {
 }
 
 fn add_terms(edit found: List<Series>, level: Level, condition: Span) {
+  claim if fit(old found, level) and condition.end <= level.size() { fit(found, level) }
+
   alternatives = split_terms(level, condition, "OR")
   for alternative in alternatives {
     add_certain(edit found, level, split_terms(level, alternative, "AND"))
@@ -87,6 +97,8 @@ fn add_terms(edit found: List<Series>, level: Level, condition: Span) {
 }
 
 fn split_terms(level: Level, whole: Span, joint: Str) -> List<Span> {
+  claim are_in_line(result, whole.end)
+
   var terms = List<Span>(), start = whole.start, open_betweens: Size = 0
   for at in whole.start..whole.end {
     if level.is_between(at) {
@@ -105,15 +117,23 @@ fn split_terms(level: Level, whole: Span, joint: Str) -> List<Span> {
 
 // What seems to be a term in a XOR b AND a XOR b isn't one. Nothing is compared with it.
 fn add_certain(edit found: List<Series>, level: Level, terms: [Span]) {
+  claim if fit(old found, level) and are_in_line(terms, level.size()) { fit(found, level) }
+
   if terms.size < 2 { return }
 
-  for run in terms.split_where(term => level.has_loose_operator(term)) {
-    if run.size > 1 { found.push(copy run) }
+  var start: Size = 0
+  for end in 0..=terms.size {
+    if end < terms.size and not level.has_loose_operator(terms[end]) { continue }
+
+    if end - start > 1 { found.push(copy terms[start..end]) }
+    start = end + 1
   }
 }
 
 // Takes what's between a CASE and its END. Nothing joins the arms, so each has its own WHEN.
 fn arms_of(level: Level) -> Series {
+  claim are_in_line(result, level.size())
+
   var arms = Series(), start: Size? = none
   for at in 0..=level.size() {
     is_arm = level.has(at, "WHEN")

@@ -34,6 +34,11 @@ pub type Kind =
 // A range of tokens.
 pub data Span { start: Size, end: Size } where start <= end
 
+pub spec fn are_in_line(spans: [Span], end: Int) -> Bool {
+  (every span in spans { span.end <= end })
+    and every i in 1..spans.size { spans[i - 1].end <= spans[i].start }
+}
+
 // A standard name, such as t1.
 pub data Alias { letter: Letter, number: Int }
 pub type Letter = u8 where 'a' <= it <= 'z'

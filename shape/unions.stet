@@ -1,26 +1,31 @@
 // Finds the queries of a series that's joined by UNION, or by UNION ALL.
 
 import ./levels { Level }
-import ./tokens { Span }
+import ./tokens { Span, are_in_line }
 
 // Returns none of the statement's queries if any other words join them.
 pub fn queries_of(level: Level, statement: Span) -> List<Span> {
+  claim are_in_line(result, statement.end)
+
   var queries = List<Span>(), start: Size = statement.start, has_all = false
   for at in statement.start..statement.end {
-    if not joins_queries(level, at) { continue }
+    invariant start <= statement.end and are_in_line(queries, start)
+
+    if at < start or not joins_queries(level, at) { continue }
     if not level.has(at, "UNION") or level.has_any(at + 1, ["BY", "CORRESPONDING", "DISTINCT"]) {
       return []
     }
 
+    is_all = at + 1 < statement.end and level.has(at + 1, "ALL")
     if queries.is_empty() {
-      has_all = level.has(at + 1, "ALL")
+      has_all = is_all
       start = first_start(level, Span { start, end: at }) else return []
-    } else if has_all != level.has(at + 1, "ALL") and not is_cut_before_all(level, at + 1) {
+    } else if is_all != has_all and not is_cut_before_all(level, at + 1) {
       return []
     }
 
     queries.push(Span { start, end: at })
-    start = if level.has(at + 1, "ALL") { at + 2 } else { at + 1 }
+    start = if is_all { at + 2 } else { at + 1 }
   }
 
   if not queries.is_empty() {
@@ -44,6 +49,8 @@ fn is_cut_before_all(level: Level, at: Size) -> Bool {
 
 // Passes over what belongs to the whole series, such as a WITH or an INSERT.
 fn first_start(level: Level, before: Span) -> Size? {
+  claim (result else 0) <= before.end
+
   if level.find(before, "SELECT") is some(select) { return select }
 
   // This goes backwards, since CREATE TABLE may come before the query.
@@ -56,6 +63,8 @@ fn first_start(level: Level, before: Span) -> Size? {
 }
 
 fn last_end(level: Level, rest: Span) -> Size {
+  claim rest.start <= result <= rest.end
+
   for at in rest.start..rest.end {
     if follows_series(level, at) { return at }
     if level.has(at, "INTO") {
