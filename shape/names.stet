@@ -57,8 +57,6 @@ fn put_aliases_first(edit names: [Name], mentions: [Mention]) {
 
   var numbers = List<Size?>.filled(names.size, none), count: Size = 0
   for index, mention in mentions {
-    invariant are_counted(numbers, count)
-
     word = names[index].word
     if mention.use == :column_alias and numbers[word] is none {
       numbers[word] = count

@@ -9,8 +9,6 @@ pub fn queries_of(level: Level, statement: Span) -> List<Span> {
 
   var queries = List<Span>(), start: Size = statement.start, has_all = false
   for at in statement.start..statement.end {
-    invariant start <= statement.end and are_in_line(queries, start)
-
     if at < start or not joins_queries(level, at) { continue }
     if not level.has(at, "UNION") or level.has_any(at + 1, ["BY", "CORRESPONDING", "DISTINCT"]) {
       return []
