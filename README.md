@@ -24,11 +24,28 @@ SELECT t1.n - ? FROM users AS t1 WHERE t1.id IN (?) AND tag = ?
 
 **Use the table for the database that wrote the log,** since it decides what a string is. `"a"` is a string in MySQL, but a name in PostgreSQL, and names are shown. The ready-made tables are `Conventions.standard()`, `postgres()`, `mysql()` and `sqlite()`, each for the default settings.
 
+## Repeated conditions, CASE arms and UNION queries
+Programs build more than lists in loops. Set `collapses_parts` in the table, and a part is dropped, with what joins it, if it has the same shape as the one just before it. It's off in the ready-made tables, so that the lines you've stored still match. The values are the same either way.
+
+```stet
+dialect = Dialect.new(Conventions { ..Conventions.postgres(), collapses_parts: true })
+
+shape = fingerprint("select * from stock where (shop=1 and sku='a') or (shop=2 and sku='b')", dialect)
+Console.print(shape.line)  // SELECT * FROM stock WHERE (shop = ? AND sku = ?)
+```
+
+These are parts:
+- **Terms joined by OR, or by AND,** that make up the condition of a WHERE, ON, HAVING or WHEN, or that fill a pair of brackets.
+- **The `WHEN … THEN …` arms** of a CASE.
+- **The queries of a series** that's joined only by UNION, or only by UNION ALL. A WITH or an INSERT before it stays, as does an ORDER BY or a LIMIT after it.
+- **The arguments of the table's `list_functions`.** MySQL's are FIELD and ELT, and the other ready-made tables have none.
+
 ## Limits you may meet
 - **SQLite's double quotes are shown.** The table takes `"bob"` for a name, as ORMs mean it, but SQLite reads it as a string if no column has that name. If your statements use them for strings, hide them with `conventions.quotes.push(Quote { open: "\"", close: "\"" })`. That hides every name in double quotes too.
 - **MySQL's `/*! … */` is dropped,** with its values, although the server runs it. A statement that's all inside one, as mysqldump writes, gives an empty line.
 - **The 2 of `ORDER BY 2` is a value,** so it shares a group with `ORDER BY 1`.
 - **The names that WITH gives are kept,** so renaming one makes a new group.
+- **A part is kept if it's in doubt where it begins or ends.** So a term stays beside XOR, `:=`, or MySQL's `||` and `&&`, which are a table's `loose_operators`. In `a XOR b AND a XOR b`, for one, `a XOR b` isn't an operand. The last term or query also stays if it runs on into a clause that the table doesn't have.
 - **Following references has a bound,** which keeps memory in proportion to a statement's size. A join or a UNION of two wide subqueries takes about a step for each alias's name that they share, or several if those are scattered among other aliases. A statement may take a million such steps, and two more for each name in it. Past that, as when it joins a thousand different pairs that share a thousand names, all its aliases and their references are left as written.
 
 [NOTES.md](NOTES.md) has the others, under the rule that each one limits.
@@ -48,7 +65,7 @@ Console.print(shape.line)  // SELECT TOP ? [first name] FROM people AS t1
 [NOTES.md](NOTES.md) has the finer rules, such as which aliases are left alone.
 
 ## The demo
-It groups a log that has one statement on each line. Two million statements like those in its sample (134 MB) take about 3 seconds.
+It groups a log that has one statement on each line. Two million statements like those in its sample (134 MB) take about 3 seconds. `--repeats` after the database's name turns `collapses_parts` on.
 
 ```text
 $ stet build demo/main.stet -o tmp/demo
@@ -72,6 +89,7 @@ For any statement and any table, unless memory runs out, and trusting Stet's sta
 - That keyword case, a number's sign, and a number or NULL in place of a string don't change the line, and that numbers and constants come back as written. These are tried on drawn statements, on each form of number, and on written cases.
 - That a column named like a keyword keeps its subtraction. This is tried with every keyword, against written lists of the reserved ones, and in the places where an operand can start.
 - That the names of aliases and the lengths of lists don't split a group, and that another table or column does. These are tried on drawn queries that nest and reuse their aliases' names, with each keyword that may be a name, and on written cases. They have limits, which are at the top of [NOTES.md](NOTES.md).
+- That with `collapses_parts` on, every repeated part is dropped and nothing else is. This is tried on drawn statements whose parts nest, have their own aliases or are cut off, and on written cases.
 - That the four ready-made tables match their databases. Their quotes and comments are compared with a plain reader for each, which was written from the same knowledge, and not with a running server.
 - That Unicode's own line separators and control characters are escaped too.
-- That a call is quick. The tests include statements of up to 20 MB, which nest 300,000 deep or have as many aliases.
+- That a call is quick. The tests include statements of up to 20 MB, which nest 300,000 deep or have as many aliases or parts. Memory is only measured by hand: a 4 MB statement that joins 11,175 pairs of wide subqueries takes 340 MB, and one twice as long takes 650 MB.
