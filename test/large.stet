@@ -5,7 +5,7 @@ import queryshape { Conventions, Dialect, fingerprint }
 
 const count = 300_000
 
-data Case { name: Text, statement: Text, line: Text }
+data Case { name: Text, statement: Text, line: Text, values: Int? = none }
 
 fn numbered(separator: Str, part: fn(Int) -> Text) -> Text {
   List.filled_by(count, index => part(index + 1)).join(separator)
@@ -31,6 +31,7 @@ fn joined_pairs_case() -> Case {
   names = List.filled_by(150_000, n => "y{n / 150}_{n % 150}")
   Case {
     name: "many different pairs of wide subqueries",
+    values: 150_000,
     statement: pairs_joined(
       "SELECT s.{names.join(", s.")} FROM t s",
       (i, j) => "1 y{j}_{i}",
@@ -190,7 +191,8 @@ fn are_right(cases: [Case], dialect: Dialect) -> Bool {
   var are_all_right = true
   for case in cases {
     start = Clock.monotonic()
-    is_right = fingerprint(case.statement, dialect).line == case.line
+    shape = fingerprint(case.statement, dialect)
+    is_right = shape.line == case.line and (case.values is none or case.values == shape.values.size)
     verdict = if is_right { "ok" } else { "WRONG" }
     Console.print(
       "{verdict}: {case.name}, {case.statement.size} bytes in {Clock.monotonic() - start}"
