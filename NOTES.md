@@ -1,9 +1,13 @@
 # Notes
 
+## Open questions
+- Should a hint's numbers show? The ticket has a hint "shown as written", but doesn't name rules 1, 2 and 6, so they come first. A hint's strings, numbers and parameters become `?` and come back as values. So `MAX_EXECUTION_TIME(500)` shares a group with `MAX_EXECUTION_TIME(900)`, and `Parallel(t 2)` with `Parallel(t 8)`.
+
 ## Rules that must always hold
 1. Nothing that I wrote inside a string shows in the fingerprint, even if the log cut the statement off or the database refused it.
    - The table decides what a string is. SQLite's `"bob"` is shown as a name, although SQLite reads it as a string if no column has that name.
 2. Statements that differ only in their values, spacing, comments or keyword case land in one group.
+   - With `keeps_hints` on, a hint doesn't count as a comment here. Its own values, spacing and comments still don't split a group.
    - Rule 1 comes first, so spacing can decide where a string ends after an E string.
    - Rule 3 comes first too. Where a minus is kept, -5 and 5 get different lines. That's after any closing bracket, even in `DISTINCT ON (a) -5`, and after a word that could be a column, as in `AT TIME ZONE -5`.
    - In the standard table `:1` and `:b` are always parameters, so `'a':1` gets another line than `'a': 1`. If your log has no such parameters, set `parameter_marks` to `"?"`.
@@ -11,13 +15,14 @@
    - A column that's named like an operator, such as `offset`, is taken for that operator after a word that the table has neither as a prefix nor in its `doubtful_phrases`. The ready-made tables may lack some rare places, such as the options of `XMLROOT` and `XMLTABLE`.
 4. The length of a list, the number of rows and the names of my aliases don't split a group, even when I use one name twice.
    - The names that are left as written do split one. They're listed under Aliases, and the commonest are the names that WITH gives, the `i` of `SELECT i FROM generate_series(1, 9) i`, and the `due` of `a + INTERVAL 1 DAY due`.
+   - An alias that a kept hint mentions is left as written there, so renaming it splits one too.
    - In a query that reads only tables, a column with no qualifier is kept, although it might be an outer subquery's alias. Written as `s.uid`, it's followed.
 5. Statements that read different tables or columns don't land in one group.
    - In a query that reads a subquery, a real column with no qualifier is renamed if some subquery's alias has its name.
    - Real names without quotes are put in lower case, unless the table's `folds_names` is false.
    - The 2 of `ORDER BY 2` is a value, what's in MySQL's `/*! … */` is dropped, and the standard table hides the column of `'a':b`.
 6. Every value that was taken out comes back to me, in order.
-   - Those in optimizer hints and in `/*! … */` don't, since they're dropped as comments.
+   - Those in `/*! … */` don't, since it's dropped as a comment. Nor do those in optimizer hints, unless `keeps_hints` is on.
 7. Any text at all gives one line, so a bad entry never stops my job or breaks my report.
    - Memory stays in proportion to its size, with `collapses_parts` on or off. It can take about 100 times that size, or 200 if it's all brackets, and about 100 MB more to reach the bound below.
    - This comes before rule 4. Past the bound that README.md gives, all of a statement's aliases and their references are left as written.
@@ -27,6 +32,9 @@
 9. Only a whole repeat is ever dropped, so that option never merges statements that differ in any other way.
 10. With that option off, as it is in the ready-made tables, the lines that I've stored still match.
     - Rule 7 comes first, for a statement that's past its bound.
+11. With `keeps_hints` on, a statement with a hint gets another group than the same statement without one.
+    - Rule 4 comes first where a hint is repeated beside rows, so `VALUES (1) /*+ a */, (2) /*+ a */` shares a group with `VALUES (1), (2) /*+ a */`.
+12. With that option off, as it is in the ready-made tables, the lines and values that I've stored still match.
 
 ## Other rules
 Values
@@ -57,6 +65,15 @@ Parts, with `collapses_parts` on
 - After a series, these belong to all of it: ORDER BY, LIMIT, OFFSET, FETCH, a locking clause, INTO with no FROM after it, ON CONFLICT, ON DUPLICATE KEY, RETURNING, and a view's or a new table's WITH.
 - A listed function is matched in either case, but not in quotes, after a dot or after CALL.
 
+Hints, with `keeps_hints` on
+- A `/*+` begins a hint only where the table opens a comment. Inside another comment, even a hint or `/*! … */`, it's dropped.
+- A hint's text is read by the table's quotes and comments, and none of those runs past the hint's end. A quote that's still open there is one unclosed value. So in `/*+ a('b*/c') */` the `c` is outside both, and shows as it does with the option off.
+- NULL, TRUE and FALSE are names in a hint, and a semicolon at its end stays. Its closing mark is shown as `*/`, whatever the table's is.
+- A hint among a number's signs comes before the marker, one before an alias comes before an `AS` that's added, and one after the last semicolon stays.
+- A hint at the edge of a list item or a part is inside it. But one that begins a statement, or comes before a CASE's first arm, is inside no part. One between two arms is inside the earlier.
+- The query after `UNION /*+ a */ ALL` always stays.
+- A hint before the first row or after the last doesn't keep a row. One between two rows keeps them both, unless the other row has the same hint on the same side.
+
 Aliases
 - Table aliases become t1, t2… and column aliases c1, c2…, always with `AS`. Each alias has its own number, in order of first appearance. A number is passed over if a real name already has it.
 - A reference means the alias of the nearest query that has its name, ignoring case and quotes. Within that query, one that's spelled exactly like it wins, and one with capitals in quotes comes last.
@@ -72,4 +89,4 @@ Aliases
 
 The line
 - Keywords are in upper case, and quoted names are as written, with control characters shown as `\u{a}`.
-- Semicolons at the end are dropped. A statement with nothing but comments gives an empty line.
+- Semicolons at the end are dropped. A statement with nothing but dropped comments gives an empty line.
