@@ -53,6 +53,21 @@ pub fn comment_end(text: [u8], from: Size, comment: Comment) -> Size {
     result == text.size or (result > 0 and text[result - 1] < 128)
   }
 
+  closing_mark(text, from, comment)?.end else text.size
+}
+
+pub data Mark { start: Size, end: Size }
+
+// Finds what ends that comment, unless it's never closed.
+pub fn closing_mark(text: [u8], from: Size, comment: Comment) -> Mark? {
+  require from <= text.size, comment.open.size > 0, comment.close.size > 0
+  claim (result?.end else text.size) == plain_comment_end(text, from, 1, comment)
+  claim if result is some(mark) {
+    from <= mark.start < mark.end <= text.size
+      and (text[mark.start..mark.end] == comment.close.bytes
+        or (comment.ends_at_return and text[mark.start] == '\r' and mark.end == mark.start + 1))
+  }
+
   var at = from, depth = 1
   while at < text.size {
     invariant depth > 0 and at <= text.size
@@ -60,12 +75,12 @@ pub fn comment_end(text: [u8], from: Size, comment: Comment) -> Size {
       == plain_comment_end(text, from, 1, comment)
 
     rest = text[at..]
-    if comment.ends_at_return and rest[0] == '\r' { return at + 1 }
+    if comment.ends_at_return and rest[0] == '\r' { return Mark { start: at, end: at + 1 } }
 
     if rest[0] == comment.close[0] and rest.starts_with(comment.close) {
       at += comment.close.size
       depth -= 1
-      if depth == 0 { return at }
+      if depth == 0 { return Mark { start: at - comment.close.size, end: at } }
     } else if comment.holds == :comments and rest.starts_with_no_case_ascii(comment.open) {
       at += comment.open.size
       depth += 1
@@ -74,5 +89,5 @@ pub fn comment_end(text: [u8], from: Size, comment: Comment) -> Size {
     }
   }
 
-  text.size
+  none
 }

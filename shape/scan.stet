@@ -5,7 +5,7 @@ import ./dialect { Dialect, is_ascii_mark, is_letter_or_digit }
 import ./meaning {
   has_mark, is_in_any_name, opens_string, plain_quoted, plain_scan, plain_unquoted, unless_in_code,
 }
-import ./quotes { comment_end, dollar_tag, quote_end }
+import ./quotes { closing_mark, comment_end, dollar_tag, quote_end }
 
 // An unclosed quote is never a name, since there may be strings in the text that it takes in.
 pub type Kind = word | quoted_name | symbol | number | string | parameter | unclosed
@@ -132,6 +132,24 @@ fn Scanner.step(edit self) -> Lexeme? {
   }
 
   if @code_close is none { lexeme } else { none }
+}
+
+// Returns where the closing mark begins, if a comment opens at `start` and isn't cut off.
+pub fn comment_close(text: [u8], start: Size, dialect: Dialect) -> Size? {
+  require start <= text.size
+
+  some(:comment(comment)) = dialect.opener(text[start..]) else return none
+  contents = start + comment.open.size
+  if comment.holds != :code { return closing_mark(text, contents, comment)?.start }
+
+  var scanner = Scanner { text, dialect, at: contents, code_close: comment.close }
+  while scanner.at < text.size {
+    at = scanner.at
+    _ = scanner.step()
+    if scanner.code_close is none { return at }
+  }
+
+  none
 }
 
 // No lexeme begins or ends inside a character.
