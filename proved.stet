@@ -1,27 +1,28 @@
 // Rules that compare two calls.
 
 import ./queryshape { Dialect, fingerprint }
-import ./shape/meaning { plain_scan }
+import ./shape/meaning { plain_lexemes }
 import ./shape/scan { Lexeme, scan }
 import ./shape/values { conceal, text_of }
 
 // The line depends on nothing but a statement's words, names and symbols, and on where its values
-// stand among them. So it can't tell anything about a string's contents, not even their length.
+// and its hints' marks stand among them. So it can't tell anything about a string's contents, not
+// even their length.
 pub proof fn only_the_shape_reaches_the_line(a: Str, b: Str, dialect: Dialect) {
   require have_one_shape(a, b, dialect)
   claim fingerprint(a, dialect).line == fingerprint(b, dialect).line
 }
 
 spec fn have_one_shape(a: Str, b: Str, dialect: Dialect) -> Bool {
-  left = plain_scan(a, 0, none, :parted, none, dialect)
-  right = plain_scan(b, 0, none, :parted, none, dialect)
+  left = plain_lexemes(a, dialect)
+  right = plain_lexemes(b, dialect)
   left.size == right.size and every at in 0..left.size { are_alike(left[at], a, right[at], b) }
 }
 
 spec fn are_alike(left: Lexeme, a: Str, right: Lexeme, b: Str) -> Bool {
   match left.kind {
     :string | :unclosed | :parameter => right.kind is :string | :unclosed | :parameter
-    :number => right.kind == :number
+    :number | :hint | :hint_end => right.kind == left.kind
     :word | :quoted_name | :symbol =>
       right.kind == left.kind and text_of(left, a) == text_of(right, b)
   }

@@ -9,11 +9,12 @@ must terminate
 import ./shape/aliases { mark_aliases, number_aliases }
 import ./shape/conventions
 import ./shape/dialect as dialects
+import ./shape/hints { attach_hints }
 import ./shape/line { write_line }
 import ./shape/lists { collapse }
-import ./shape/meaning { plain_scan }
+import ./shape/meaning { plain_lexemes }
 import ./shape/scan { scan }
-import ./shape/tokens { Token, read_tokens }
+import ./shape/tokens { Hint, Token, read_tokens }
 import ./shape/values { Piece, conceal, hidden_texts, is_verbatim, values_of }
 
 pub type Conventions = conventions.Conventions
@@ -50,20 +51,22 @@ pub fn fingerprint(statement: Str, dialect: Dialect) -> Fingerprint {
 
   // Every string and parameter comes back, as it was written and in order.
   claim result.values.filter(is_verbatim).map(value => value.text.bytes)
-    == hidden_texts(plain_scan(statement, 0, none, :parted, none, dialect), statement)
+    == hidden_texts(plain_lexemes(statement, dialect), statement)
 
   lexemes = scan(statement, dialect)
-  (tokens, fates) = read_tokens(conceal(statement, lexemes), dialect)
-  line = write_shape(tokens, dialect)
+  (tokens, fates, hints) = read_tokens(conceal(statement, lexemes), dialect)
+  line = write_shape(tokens, hints, dialect)
   Fingerprint { line, values: values_of(statement, lexemes, fates) }
 }
 
 internal fn line_of(pieces: [Piece], dialect: Dialect) -> Text {
-  write_shape(read_tokens(pieces, dialect).0, dialect)
+  (tokens, _, hints) = read_tokens(pieces, dialect)
+  write_shape(tokens, hints, dialect)
 }
 
-fn write_shape(take tokens: List<Token>, dialect: Dialect) -> Text {
+fn write_shape(take tokens: List<Token>, hints: [Hint], dialect: Dialect) -> Text {
   folds_names = dialect.folds_names()
+  runs = attach_hints(edit tokens, hints, folds_names)
 
   // Only exact repeats can go at first, since A.id and a.id may belong to different aliases.
   (shorter, has_several) = collapse(tokens, dialect, folds_names: false)
@@ -73,5 +76,5 @@ fn write_shape(take tokens: List<Token>, dialect: Dialect) -> Text {
   // This comes last, so that the items which were dropped use up no numbers.
   number_aliases(edit shape, 'c')
   number_aliases(edit shape, 't')
-  write_line(shape, folds_names)
+  write_line(runs.insert_into(shape), folds_names)
 }

@@ -55,6 +55,10 @@ pub data Conventions {
   // The operators, besides AND and OR, that bind no tighter than AND. A term that has one outside
   // its brackets is never dropped, since it may not be a whole operand.
   loose_operators: List<Text> = ["XOR", ":="],
+
+  // Whether a comment that begins /*+ shows in the line, without its values. Turning this on
+  // changes lines and values that you may have stored.
+  keeps_hints: Bool = false,
 }
 
 // A word that's matched in either case, and written in upper case.

@@ -3,7 +3,35 @@
 
 import ./conventions { Comment, Conventions, Quote }
 import ./dialect { Dialect, Opener }
-import ./scan { Gap, Lexeme, bare }
+import ./scan { Gap, Lexeme, bare, comment_close }
+
+// All of a statement's lexemes, with those inside its hints.
+pub spec fn plain_lexemes(text: [u8], dialect: Dialect) -> [Lexeme] {
+  require text.size <= 1 << 48
+
+  with_hints(plain_scan(text, 0, none, :parted, none, dialect), text, dialect)
+}
+
+pub spec fn with_hints(outside: [Lexeme], text: [u8], dialect: Dialect) -> [Lexeme] {
+  require text.size <= 1 << 48
+
+  last = outside.last() else return []
+  earlier = with_hints(outside[..outside.size - 1], text, dialect)
+  is_hint = last.kind == :hint and last.start <= text.size
+  if is_hint { earlier + [last] + plain_hint(text, last.start, dialect) } else { earlier + [last] }
+}
+
+// What's between a hint's marks is read like a statement, but has no hints of its own. Finding the
+// closing mark is left to the scanner's `comment_close`.
+pub spec fn plain_hint(text: [u8], start: Int, dialect: Dialect) -> [Lexeme] {
+  require 0 <= start <= text.size <= 1 << 48
+
+  close = comment_close(text, start, dialect)
+  end = close else text.size
+  inside = plain_scan(text[..end], min(start + 3, end), none, :parted, none, dialect)
+    .filter(lexeme => lexeme.kind != :hint)
+  if close is none { inside } else { inside + [Lexeme { kind: :hint_end, start: end, end }] }
+}
 
 // The lexemes from `at` on. `continued` is the row of a string that the next one may continue, and
 // `gap` is what has come between them. `code_close` is the mark that ends a comment which holds
@@ -32,12 +60,18 @@ pub spec fn plain_scan(
   }
 
   match row_at(dialect.conventions, text[at..]) {
-    some(:comment(comment)) if comment.holds == :code =>
-      plain_scan(text, at + comment.open.size, continued, :parted, comment.close.bytes, dialect)
+    some(:comment(comment)) if comment.holds == :code => if_hint(
+      text,
+      at,
+      at + comment.open.size,
+      code_close,
+      dialect.conventions,
+    ) + plain_scan(text, at + comment.open.size, continued, :parted, comment.close.bytes, dialect)
     some(:comment(comment)) => {
       end = plain_comment_end(text, at + comment.open.size, 1, comment)
       next = if comment.close == "\n" { after_line_break(gap) } else { Gap.parted }
-      plain_scan(text, end, continued, next, code_close, dialect)
+      if_hint(text, at, end, code_close, dialect.conventions)
+        + plain_scan(text, end, continued, next, code_close, dialect)
     }
     some(:quote(quote)) => {
       earlier = row_continued(quote, continued)
@@ -61,6 +95,24 @@ pub spec fn plain_scan(
       unless_in_code(lexeme, code_close)
         + plain_scan(text, lexeme.end, none, gap, code_close, dialect)
     }
+  }
+}
+
+// What a comment leaves among the lexemes.
+spec fn if_hint(
+  text: [u8],
+  start: Int,
+  end: Int,
+  code_close: [u8]?,
+  conventions: Conventions,
+) -> [Lexeme] {
+  require 0 <= start <= end <= text.size <= 1 << 48
+
+  is_hint = conventions.keeps_hints and text[start..].starts_with("/*+")
+  if is_hint {
+    unless_in_code(Lexeme { kind: :hint, start, end }, code_close)
+  } else {
+    []
   }
 }
 

@@ -3,12 +3,23 @@
 import ./conventions { Comment, Conventions, Quote }
 import ./dialect { Dialect, is_ascii_mark, is_letter_or_digit }
 import ./meaning {
-  has_mark, is_in_any_name, opens_string, plain_quoted, plain_scan, plain_unquoted, unless_in_code,
+  has_mark, is_in_any_name, opens_string, plain_hint, plain_lexemes, plain_quoted, plain_scan,
+  plain_unquoted, unless_in_code,
 }
 import ./quotes { closing_mark, comment_end, dollar_tag, quote_end }
 
 // An unclosed quote is never a name, since there may be strings in the text that it takes in.
-pub type Kind = word | quoted_name | symbol | number | string | parameter | unclosed
+// `hint` and `hint_end` only say where a hint that's kept opens and closes.
+pub type Kind =
+  | word
+  | quoted_name
+  | symbol
+  | number
+  | string
+  | parameter
+  | unclosed
+  | hint
+  | hint_end
 
 pub data Lexeme { kind: Kind, start: Size, end: Size }
 
@@ -18,9 +29,46 @@ pub type Gap =
   | joined     // The last has had one too.
   | parted     // Two of them have a block comment between them, or no line break.
 
+const hint_mark = "/*+"
+
+// Each hint is followed by the lexemes of its text, and then by a `hint_end` unless it's cut off.
 pub fn scan(text: [u8], dialect: Dialect) -> List<Lexeme> {
+  claim result == plain_lexemes(text, dialect)
+  claim are_whole(result, text)
+
+  outside = scan_from(text, 0, dialect)
+  if not dialect.conventions.keeps_hints { return outside }
+
+  var lexemes = List<Lexeme>()
+  lexemes.reserve(outside.size)
+  for lexeme in outside {
+    lexemes.push(lexeme)
+    if lexeme.kind == :hint { lexemes.append(scan_hint(text, lexeme.start, dialect)) }
+  }
+
+  lexemes
+}
+
+// The text is scanned by itself, so that no quote or comment in it can move the hint's end.
+fn scan_hint(text: [u8], start: Size, dialect: Dialect) -> List<Lexeme> {
+  proved require start <= text.size and text[start..].starts_with(hint_mark)
+  claim result == plain_hint(text, start, dialect)
+  claim are_whole(result, text)
+
+  close = comment_close(text, start, dialect)
+  end = close else text.size
+  var lexemes = scan_from(text[..end], min(start + hint_mark.size, end), dialect)
+  lexemes.retain(lexeme => lexeme.kind != :hint)
+  if close is not none { lexemes.push(Lexeme { kind: :hint_end, start: end, end }) }
+  lexemes
+}
+
+// This doesn't look inside hints.
+fn scan_from(text: [u8], start: Size, dialect: Dialect) -> List<Lexeme> {
+  proved require start <= text.size and is_beside_ascii(text, start)
+
   // It follows the table, and drops nothing but white space and comments.
-  claim result == plain_scan(text, 0, none, :parted, none, dialect)
+  claim result == plain_scan(text, start, none, :parted, none, dialect)
 
   // No word or symbol has a byte in common with a string.
   claim is_in_order(result, text.size)
@@ -28,14 +76,14 @@ pub fn scan(text: [u8], dialect: Dialect) -> List<Lexeme> {
   claim every lexeme in result { misses_no_mark(lexeme, text, dialect.conventions) }
   claim are_whole(result, text)
 
-  var lexemes = List<Lexeme>(), scanner = Scanner { text, dialect }
-  lexemes.reserve(min(text.size / 2, 256))  // This is room for most statements.
+  var lexemes = List<Lexeme>(), scanner = Scanner { text, dialect, at: start }
+  lexemes.reserve(min((text.size - start) / 2, 256))  // This is room for most statements.
 
   // Each step takes at least one byte, so this many always reach the end.
   for steps in 0..text.size {
     invariant steps <= scanner.at
     invariant is_in_order(lexemes, scanner.at)
-    invariant lexemes + scanner.remaining() == plain_scan(text, 0, none, :parted, none, dialect)
+    invariant lexemes + scanner.remaining() == plain_scan(text, start, none, :parted, none, dialect)
 
     if scanner.at == text.size { break }
     if scanner.step() is some(lexeme) { lexemes.push(lexeme) }
@@ -93,6 +141,9 @@ fn Scanner.step(edit self) -> Lexeme? {
 
   lexeme = match @dialect.opener(text[at..]) {
     some(:comment(comment)) => {
+      is_hint = @dialect.conventions.keeps_hints
+        and @code_close is none
+        and text[at..].starts_with(hint_mark)
       @at += comment.open.size
       @gap = if @gap != :parted and is_line_comment(comment) { :joined } else { :parted }
       if comment.holds == :code {
@@ -101,7 +152,7 @@ fn Scanner.step(edit self) -> Lexeme? {
         @at = comment_end(text, @at, comment)
       }
 
-      return none
+      return if is_hint { Lexeme { kind: :hint, start: at, end: @at } } else { none }
     }
     some(:quote(quote)) => if @continued is some(row) and continues(quote, row) {
       @gap = if @gap == :joined { :same_line } else { :parted }
@@ -182,7 +233,7 @@ spec fn misses_no_mark(lexeme: Lexeme, text: [u8], conventions: Conventions) -> 
   opaque
 
   lexeme.end <= text.size
-    and (lexeme.kind is :string | :unclosed | :quoted_name
+    and (lexeme.kind is :string | :unclosed | :quoted_name | :hint
       or every at in lexeme.start + 1..lexeme.end {
         may_go_on(lexeme.kind, text[lexeme.start..at], text[at], conventions)
           or not has_mark(conventions, text[at..])

@@ -13,7 +13,15 @@ pub data Token {
   role: Role = :other,
   was_keyword: Bool = false,    // Whether it's only a name because a dot follows it.
   defines_alias: Bool = false,  // Whether it's an alias, and not just a reference to one.
+
+  // A number for the hints that follow it, which is the same if they're shown the same.
+  hints: Size = no_hints,
 }
+
+pub const no_hints = 0
+
+// `follows` is how many of the statement's tokens come before it.
+pub data Hint { follows: Size, tokens: List<Token>, is_closed: Bool }
 
 pub type Kind =
   | marker
@@ -54,6 +62,7 @@ type Reader {
   brackets: List<Place> = [],  // Where each bracket that's still open stood.
   list_start: Size? = none,    // Where the last select list starts, past words such as DISTINCT.
   scratch: List<u8> = [],
+  has_keywords: Bool = true,
 }
 
 // Whether a minus after this token could be subtraction.
@@ -73,39 +82,69 @@ spec fn Reader.knows_subtractions(self) -> Bool {
     }
 }
 
-// Returns the tokens, and what became of each piece.
-pub fn read_tokens(pieces: [Piece], dialect: Dialect) -> (List<Token>, List<Fate>) {
+// Returns the tokens outside the hints, what became of each piece, and the hints.
+pub fn read_tokens(pieces: [Piece], dialect: Dialect) -> (List<Token>, List<Fate>, List<Hint>) {
   // A token's text is a marker, or else a whole word, quoted name or symbol.
   claim every token in result.0 { may_be_shown(token.text, pieces) }
+  claim every hint in result.2 {
+    every token in hint.tokens { may_be_shown(token.text, pieces) }
+  }
 
   // Each marker has its value.
   claim result.1.size == pieces.size
-  claim result.0.count(token => token.kind == :marker) == result.1.count(fate => fate != :kept)
+  claim markers_in(result.0) + result.2.sum(hint => markers_in(hint.tokens))
+    == result.1.count(fate => fate != :kept)
   claim every at in 0..pieces.size { can_become(pieces[at], result.1[at]) }
 
   var reader = Reader {}
   reader.tokens.reserve(pieces.size)
   var fates = List<Fate>()
   fates.reserve(pieces.size)
+  var hints = List<Hint>(), hint_reader = Reader { has_keywords: false }, is_in_hint = false
   for done, piece in pieces {
-    invariant reader.knows_subtractions()
-    invariant reader.tokens.count(token => token.kind == :marker)
+    invariant reader.knows_subtractions() and hint_reader.knows_subtractions()
+    invariant markers_in(reader.tokens)
+        + markers_in(hint_reader.tokens)
+        + hints.sum(hint => markers_in(hint.tokens))
       == fates.count(fate => fate != :kept)
     invariant fates.size == done and every at in 0..done { can_become(pieces[at], fates[at]) }
 
+    edit current = if is_in_hint { hint_reader } else { reader }
     fates.push(match piece {
-      :value => reader.add_marker()
-      :number => reader.add_number()
-      :word(text) => reader.add_word(text, dialect)
-      :quoted_name(text) => reader.add(:quoted_name, text, reader.place.after_operand())
-      :symbol(text) => reader.add_symbol(text, dialect)
+      :value => current.add_marker()
+      :number => current.add_number()
+      :word(text) => current.add_word(text, dialect)
+      :quoted_name(text) => current.add(:quoted_name, text, current.place.after_operand())
+      :symbol(text) => current.add_symbol(text, dialect)
+      :hint | :hint_end => :kept
     })
+
+    if piece is :hint { is_in_hint = true }
+    if not is_in_hint {
+      if piece is :number { move_back(edit hints, reader.tokens.size - 1) }
+    } else if piece is :hint_end or done == pieces.size - 1 {
+      finished = replace(edit hint_reader, Reader { has_keywords: false })
+      is_closed = piece is :hint_end
+      hints.push(Hint { follows: reader.tokens.size, tokens: take finished.tokens, is_closed })
+      is_in_hint = false
+    }
   }
 
   while reader.tokens.last()?.kind == :semicolon { _ = reader.tokens.pop() }
+  move_back(edit hints, reader.tokens.size)
 
-  (take reader.tokens, fates)
+  (take reader.tokens, fates, hints)
 }
+
+// A hint stays when the signs or the semicolons before it go, and leave only `count` tokens.
+fn move_back(edit hints: [Hint], count: Size) {
+  for at in reverse 0..hints.size {
+    if hints[at].follows <= count { break }
+    hints[at].follows = count
+  }
+}
+
+spec fn markers_in(tokens: [Token]) -> Int { tokens.count(token => token.kind == :marker) }
 
 spec fn may_be_shown(text: Str, pieces: [Piece]) -> Bool {
   text == "?" or any piece in pieces {
@@ -118,7 +157,7 @@ spec fn can_become(piece: Piece, fate: Fate) -> Bool {
     :value => fate == :taken
     :number => fate != :kept
     :word(_) => fate != :negated
-    :quoted_name(_) | :symbol(_) => fate == :kept
+    :quoted_name(_) | :symbol(_) | :hint | :hint_end => fate == :kept
   }
 }
 
@@ -160,7 +199,8 @@ fn Reader.add_word(edit self, text: Str, dialect: Dialect) -> Fate {
   from text
 
   // After a dot, even a reserved word is a name, as in t.order.
-  found = if @tokens.last()?.kind == :dot { none } else { dialect.keyword(text, edit @scratch) }
+  is_name = not @has_keywords or @tokens.last()?.kind == :dot
+  found = if is_name { none } else { dialect.keyword(text, edit @scratch) }
   keyword = found else return @add(:name, text, @place.after_operand())
   starts_list = @list_start == @tokens.size
   if keyword.role == :select or (starts_list and keyword.usage is :prefix | :hint) {

@@ -13,6 +13,13 @@ pub fn with_parts(conventions: Conventions) -> Dialect {
   dialect_of(Conventions { ..conventions, collapses_parts: true })
 }
 
+pub const postgres_with_hints = with_hints(Conventions.postgres())
+pub const mysql_with_hints = with_hints(Conventions.mysql())
+
+pub fn with_hints(conventions: Conventions) -> Dialect {
+  dialect_of(Conventions { ..conventions, keeps_hints: true })
+}
+
 fn dialect_of(conventions: Conventions) -> Dialect {
   Dialect.new(conventions) catch e { panic("{e}") }
 }
@@ -23,6 +30,8 @@ pub fn sqlite(statement: Str) -> Text { fingerprint(statement, sqlite_dialect).l
 
 pub fn collapsed(statement: Str) -> Text { fingerprint(statement, postgres_with_parts).line }
 pub fn collapsed_mysql(statement: Str) -> Text { fingerprint(statement, mysql_with_parts).line }
+
+pub fn hinted(statement: Str) -> Text { fingerprint(statement, mysql_with_hints).line }
 
 pub fn expect_nothing_lost(statement: Str) { expect collapsed(statement) == postgres(statement) }
 

@@ -1,0 +1,103 @@
+// What a table that keeps hints shows of them.
+
+import queryshape { Comment, Conventions, fingerprint }
+import ./helpers { hinted, mysql, mysql_dialect, mysql_with_hints, postgres_with_hints, with_hints }
+
+fn hinted_postgres(statement: Str) -> Text { fingerprint(statement, postgres_with_hints).line }
+
+fn hinted_values(statement: Str) -> Text {
+  values = fingerprint(statement, mysql_with_hints).values
+  values.map(value => "{value.kind.name} {value.text}").join(", ")
+}
+
+test "a hint shows in its place only if the option is on" {
+  statement = "select /*+INDEX( orders  by_date )*/ * from orders where id = 7"
+  expect hinted(statement) == "SELECT /*+ index(orders by_date) */ * FROM orders WHERE id = ?"
+  expect hinted_values(statement) == "number 7"
+  expect mysql(statement) == "SELECT * FROM orders WHERE id = ?"
+  expect fingerprint("/*+ a(1, 'b') */", mysql_dialect).values == []
+}
+
+test "the option is off in the ready-made tables" {
+  expect not each(
+    Conventions.standard(),
+    Conventions.postgres(),
+    Conventions.mysql(),
+    Conventions.sqlite(),
+  ).keeps_hints
+}
+
+test hinted {
+  "SELECT /* +BKA(t) */ a FROM t -- /*+ BKA(t) */" => "SELECT a FROM t"
+  "SELECT '/*+ a */', /*! /*+ b */ */ c" => "SELECT ?, c"
+  "SELECT /*+ JOIN_ORDER(a,b"            => "SELECT /*+ join_order(a, b"
+  "SELECT /*+"                           => "SELECT /*+"
+  "/*+*/"                                => "/*+ */"
+  "/*+a*//*+b*/ c /*+d*/ /* e */ /*+f*/" => "/*+ a */ /*+ b */ c /*+ d */ /*+ f */"
+  "/*+,a(*/ b"                           => "/*+ , a( */ b"
+  "/*+ SELECT NULL, True IN (a, a); */"  => "/*+ select null, true in(a, a); */"
+  "/*+ a -- it's\n b # c */ d"           => "/*+ a b */ d"
+  "/*+ a /* b */ c"                      => "/*+ a */ c"
+  "/*+ `a\nB`\u{1} É */"                 => "/*+ `a\\u\{a}B` \\u\{1} É */"
+  "SELECT 1 /*+ a */; /*+ b */ ;"        => "SELECT ? /*+ a */ /*+ b */"
+}
+
+test hinted_postgres {
+  "/*+ HashJoin(a b) /* for now */ SeqScan(a) */ SELECT * FROM a JOIN b ON a.id = b.id;" =>
+    "/*+ hashjoin(a b) seqscan(a) */ SELECT * FROM a JOIN b ON a.id = b.id"
+  "/*+ a /* b */"                          => "/*+ a"
+  "/*+ a /*+ b */ c */ /* /*+ d */ */ e"   => "/*+ a c */ e"
+  "/*+ Rows(a b #10) Set(c $$secret$$) */" => "/*+ rows(a b # ?) set(c ?) */"
+}
+
+test "a hint's words keep their case if the table doesn't fold names" {
+  dialect = with_hints(Conventions { ..Conventions.mysql(), folds_names: false })
+  expect fingerprint("select /*+ Index(T from) */ a", dialect).line
+    == "SELECT /*+ Index(T from) */ a"
+}
+
+test "with the option off, the line lacks only the hint" {
+  statement =
+    "SELECT /*+ NO_ICP(`Items`) */ * FROM `Items` WHERE id IN (3, 1) ORDER BY FIELD(id, 3, 1)"
+  rest = "* FROM `Items` WHERE id IN (?) ORDER BY field(id, ?, ?)"
+  expect hinted(statement) == "SELECT /*+ no_icp(`Items`) */ {rest}"
+  expect mysql(statement) == "SELECT {rest}"
+}
+
+// A hint changes nothing around it.
+test hinted {
+  "SELECT /*+ BKA(u) */ -1, u.n - 2 FROM users u"    => "SELECT /*+ bka(u) */ ?, t1.n - ? FROM users AS t1"
+  "UPDATE /*+ NO_MERGE(t1) */ items t1 SET t1.n = 0" => "UPDATE /*+ no_merge(t1) */ items AS t1 SET t1.n = ?"
+  "SELECT /*+ a */ SQL_BIG_RESULT -1"                => "SELECT /*+ a */ SQL_BIG_RESULT ?"
+  "SELECT n /*+ a( */ - 1"                           => "SELECT n /*+ a( */ - ?"
+  "n = /*+ a */ - /*+ b */ - /*+ c */ 1"             => "n = /*+ a */ /*+ b */ /*+ c */ ?"
+  "SELECT u./*+ a */order FROM t /*+ b */ u"         => "SELECT t1./*+ a */ order FROM t /*+ b */ AS t1"
+}
+
+// A hint's values are taken out like any others.
+test hinted {
+  "SELECT /*+ SET_VAR(a = 'secret') SET_VAR(b=\"secret\") */ 1" => "SELECT /*+ set_var(a = ?) set_var(b = ?) */ ?"
+  "SELECT /*+ MAX_EXECUTION_TIME(1000) a(-1, b - 2) */ 1"       => "SELECT /*+ max_execution_time(?) a(?, b - ?) */ ?"
+  "SELECT /*+ SET_VAR(a = 'sec"                                 => "SELECT /*+ set_var(a = ?"
+  "SELECT /*+ it's */ a, 'secret'"                              => "SELECT /*+ it ? */ a, ?"
+}
+
+test hinted_values {
+  "SELECT /*+ BKA(u) */ -1, u.n - 2 FROM users u" => "number -1, number 2"
+  "1 /*+ a(-2, 'b', ?, NULL) */ 3"                => "number 1, number -2, string 'b', parameter ?, number 3"
+  "- /*+ 1 - */ 2"                                => "number 1, number -2"
+  "/*+ it's */ 'a'"                               => "unclosed 's , string 'a'"
+}
+
+fn with_row(row: Comment, statement: Str) -> Text {
+  fingerprint(statement, with_hints(Conventions { ..Conventions.standard(), comments: [row] })).line
+}
+
+test "a hint ends where the table's own row ends that comment" {
+  code = Comment { open: "/*+", close: "*/", holds: :code }
+  expect with_row(code, "/*+ a('*/ secret') */ b") == "/*+ a(?) */ b"
+  expect with_row(code, "/*+ a('*/ secret") == "/*+ a(?"
+  expect with_row(Comment { open: "/*" }, "/*+ a\nb") == "/*+ a */ b"
+  expect with_row(Comment { open: "/*", close: "+" }, "/*+ a") == "/*+ */ a"
+  expect with_row(Comment { open: "--" }, "/*+ a */") == "/ * + a * /"
+}
