@@ -55,6 +55,7 @@ fn Comparer.heir_of(self, alias: Alias) -> Alias {
 }
 
 fn is_same(a: Token, b: Token, folds_names: Bool) -> Bool {
+  if a.hints != b.hints { return false }
   if a.kind is :alias(_) {
     return b.kind is :alias(_) and a.defines_alias == b.defines_alias
   }

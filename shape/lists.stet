@@ -9,7 +9,7 @@ import ./dialect { Dialect }
 import ./levels { Level }
 import ./likeness { Comparer }
 import ./parts { Enclosure, find_series }
-import ./tokens { Span, Token }
+import ./tokens { Span, Token, no_hints }
 
 // What's known about a pair of brackets or a CASE that's still open, or the statement around them.
 data Group {
@@ -182,8 +182,19 @@ fn Collapser.close(edit self, bracket: Token) {
 
   @end_item()
   inner = @leave()
-  @kept.push(bracket)
-  if inner.row_start is some(start) { @group.last_row = @drop_repeat(@group.last_row, start) }
+  start = inner.row_start else return @kept.push(bracket)
+
+  // A hint after a row is only compared if the row before has one too. It may follow all of them.
+  is_compared = @group.last_row is some(row) and @hints_before(row.end) != no_hints
+  @kept.push(if is_compared { bracket } else { Token { ..bracket, hints: no_hints } })
+  @group.last_row = @drop_repeat(@group.last_row, start, is_row: true)
+  if edit @kept.last() is some(last) { last.hints = bracket.hints }
+}
+
+// Those that begin a statement belong to all of it, and aren't counted.
+fn Collapser.hints_before(self, at: Size) -> Size {
+  before = @kept.get(at - 1) else return no_hints
+  if before.kind == :semicolon { no_hints } else { before.hints }
 }
 
 // Ends the innermost group, and returns it.
@@ -226,13 +237,16 @@ fn Collapser.end_item(edit self) {
 
 // Drops the tokens from `start` on, and their comma, if they repeat `previous`. Returns whichever
 // of the two is now last.
-fn Collapser.drop_repeat(edit self, previous: Span?, start: Size) -> Span {
+fn Collapser.drop_repeat(edit self, previous: Span?, start: Size, is_row: Bool = false) -> Span {
   require start <= @kept.size
   proved require @group.holds(previous)
 
+  // A hint before a row may come before all of them.
+  hints = @hints_before(start)
   if previous is some(span)
       and span.end + 1 == start
       and @kept[span.end].kind == :comma
+      and (hints == @hints_before(span.start) or (is_row and hints == no_hints))
       and @comparer.accept_repeat(@kept, span, Span { start, end: @kept.size }) {
     while @group.level.last() is some(at) and at >= span.end { _ = @group.level.pop() }
     @kept.truncate(span.end)
