@@ -211,7 +211,7 @@ fn Collapser.drop_parts(edit self, positions: [Size], enclosure: Enclosure) {
   tokens = positions.map(at => @kept[at])
   level = Level { tokens, loose_operators: @conventions.loose_operators }
   for series in find_series(level, enclosure) {
-    var last: Span? = none
+    var last: Span? = none, joint_start: Size = 0
     for part in series {
       if part.start == part.end {
         last = none
@@ -219,14 +219,26 @@ fn Collapser.drop_parts(edit self, positions: [Size], enclosure: Enclosure) {
       }
 
       span = Span { start: positions[part.start], end: positions.get(part.end) else @kept.size }
-      if last is some(previous) and @comparer.accept_repeat(@kept, previous, span) {
+      if last is some(previous)
+          and @can_drop_joint(joint_start, span.start, previous)
+          and @comparer.accept_repeat(@kept, previous, span) {
         @kept[previous.end].kind = :gap(span.end)
       } else {
         if last is not none { @has_several = true }
         last = span
       }
+
+      joint_start = span.end
     }
   }
+}
+
+// The words that join a repeat go with it. So they can have no hint among them, and the one after
+// them has to begin the previous part too.
+fn Collapser.can_drop_joint(self, start: Size, end: Size, previous: Span) -> Bool {
+  start == end
+    or (@hints_before(end) == @hints_before(previous.start)
+      and every at in start + 1..end { @hints_before(at) == no_hints })
 }
 
 fn Collapser.end_item(edit self) {

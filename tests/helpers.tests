@@ -15,6 +15,7 @@ pub fn with_parts(conventions: Conventions) -> Dialect {
 
 pub const postgres_with_hints = with_hints(Conventions.postgres())
 pub const mysql_with_hints = with_hints(Conventions.mysql())
+pub const mysql_with_both = with_hints(Conventions { ..Conventions.mysql(), collapses_parts: true })
 
 pub fn with_hints(conventions: Conventions) -> Dialect {
   dialect_of(Conventions { ..conventions, keeps_hints: true })
