@@ -14,13 +14,18 @@ fn conventions_for(database: Str) -> Conventions? {
 }
 
 fn main() -> u8 {
-  usage: LogLine = "usage: demo standard|postgres|mysql|sqlite [--repeats] < LOG"
+  usage: LogLine = "usage: demo standard|postgres|mysql|sqlite [--repeats] [--hints] < LOG"
   arguments = Env.args()
   database = arguments.first() else return io.report(2, usage)
   var conventions = conventions_for(database) else return io.report(2, usage)
   match arguments {
     [_] => {}
     [_, "--repeats"] => conventions.collapses_parts = true
+    [_, "--hints"] => conventions.keeps_hints = true
+    [_, "--repeats", "--hints"] | [_, "--hints", "--repeats"] => {
+      conventions.collapses_parts = true
+      conventions.keeps_hints = true
+    }
     else => return io.report(2, usage)
   }
 

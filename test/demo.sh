@@ -1,5 +1,5 @@
 #!/bin/sh
-# Runs the demo with and without --repeats.
+# Runs the demo with and without --repeats and --hints.
 set -eu
 
 folder=$(mktemp -d)
@@ -13,7 +13,24 @@ groups() {
 test "$(groups postgres --repeats)" = "$(printf '2\tDELETE FROM t WHERE a = ?')"
 test "$(groups postgres)" = "$(printf '1\tDELETE FROM t WHERE a = ?\n1\tDELETE FROM t WHERE a = ? OR a = ?')"
 
-for arguments in "" "--repeats" "--repeats postgres" "postgres --repeat" "postgres --repeats more"; do
+hinted_groups() {
+  printf 'SELECT /*+ BKA(t) */ a FROM t\nSELECT a FROM t\n' | "$folder/demo" mysql "$@"
+}
+
+for options in "" "--repeats"; do
+  test "$(hinted_groups $options)" = "$(printf '2\tSELECT a FROM t')"
+done
+
+for options in "--hints" "--hints --repeats" "--repeats --hints"; do
+  test "$(hinted_groups $options)" = "$(printf '1\tSELECT /*+ bka(t) */ a FROM t\n1\tSELECT a FROM t')"
+done
+
+test "$(groups postgres --hints)" = "$(groups postgres)"
+test "$(groups postgres --hints --repeats)" = "$(groups postgres --repeats)"
+test "$(groups postgres --repeats --hints)" = "$(groups postgres --repeats)"
+
+for arguments in "" "--repeats" "--repeats postgres" "postgres --repeat" "postgres --repeats more" \
+  "--hints" "--hints mysql" "mysql --hints --hints" "mysql --hints --repeats more"; do
   status=0
   "$folder/demo" $arguments < /dev/null 2> /dev/null || status=$?
   test "$status" = 2
