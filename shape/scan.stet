@@ -109,7 +109,7 @@ spec fn Scanner.remaining(self) -> [Lexeme] {
 }
 
 // Moves past a lexeme, a space, a comment, or one of the marks of a comment that holds code.
-fn Scanner.step(edit self) -> Lexeme? {
+inline fn Scanner.step(edit self) -> Lexeme? {
   require @at < @text.size
   claim @at > old @at
   claim @text == old @text and identical(@dialect, old @dialect)

@@ -63,6 +63,7 @@ type Reader {
   list_start: Size? = none,    // Where the last select list starts, past words such as DISTINCT.
   scratch: List<u8> = [],
   has_keywords: Bool = true,
+  hints: List<Hint> = [],
 }
 
 // Whether a minus after this token could be subtraction.
@@ -100,40 +101,43 @@ pub fn read_tokens(pieces: [Piece], dialect: Dialect) -> (List<Token>, List<Fate
   reader.tokens.reserve(pieces.size)
   var fates = List<Fate>()
   fates.reserve(pieces.size)
-  var hints = List<Hint>(), hint_reader = Reader { has_keywords: false }, is_in_hint = false
+  var outside: Reader? = none  // The statement's reader waits here while a hint has its own.
   for done, piece in pieces {
-    invariant reader.knows_subtractions() and hint_reader.knows_subtractions()
-    invariant markers_in(reader.tokens)
-        + markers_in(hint_reader.tokens)
-        + hints.sum(hint => markers_in(hint.tokens))
-      == fates.count(fate => fate != :kept)
+    invariant reader.knows_subtractions() and (outside?.knows_subtractions() else true)
+    invariant reader.markers() + (outside?.markers() else 0) == fates.count(fate => fate != :kept)
     invariant fates.size == done and every at in 0..done { can_become(pieces[at], fates[at]) }
 
-    edit current = if is_in_hint { hint_reader } else { reader }
     fates.push(match piece {
-      :value => current.add_marker()
-      :number => current.add_number()
-      :word(text) => current.add_word(text, dialect)
-      :quoted_name(text) => current.add(:quoted_name, text, current.place.after_operand())
-      :symbol(text) => current.add_symbol(text, dialect)
-      :hint | :hint_end => :kept
-    })
+      :value => reader.add_marker()
+      :number => reader.add_number()
+      :word(text) => reader.add_word(text, dialect)
+      :quoted_name(text) => reader.add(:quoted_name, text, reader.place.after_operand())
+      :symbol(text) => reader.add_symbol(text, dialect)
+      :hint => {
+        if outside is none {
+          outside = replace(edit reader, Reader { has_keywords: false })
+        }
 
-    if piece is :hint { is_in_hint = true }
-    if not is_in_hint {
-      if piece is :number { move_back(edit hints, reader.tokens.size - 1) }
-    } else if piece is :hint_end or done == pieces.size - 1 {
-      finished = replace(edit hint_reader, Reader { has_keywords: false })
-      is_closed = piece is :hint_end
-      hints.push(Hint { follows: reader.tokens.size, tokens: take finished.tokens, is_closed })
-      is_in_hint = false
-    }
+        :kept
+      }
+      :hint_end => {
+        if outside.take() is some(statement) { reader.end_hint(statement, is_closed: true) }
+        :kept
+      }
+    })
   }
 
+  if outside.take() is some(statement) { reader.end_hint(statement, is_closed: false) }
   while reader.tokens.last()?.kind == :semicolon { _ = reader.tokens.pop() }
-  move_back(edit hints, reader.tokens.size)
+  move_back(edit reader.hints, reader.tokens.size)
 
-  (take reader.tokens, fates, hints)
+  (take reader.tokens, fates, take reader.hints)
+}
+
+// Goes back to reading the statement, and makes a hint of what was read since.
+fn Reader.end_hint(edit self, take statement: Reader, is_closed: Bool) {
+  inside = replace(edit self, statement)
+  @hints.push(Hint { follows: @tokens.size, tokens: take inside.tokens, is_closed })
 }
 
 // A hint stays when the signs or the semicolons before it go, and leave only `count` tokens.
@@ -145,6 +149,10 @@ fn move_back(edit hints: [Hint], count: Size) {
 }
 
 spec fn markers_in(tokens: [Token]) -> Int { tokens.count(token => token.kind == :marker) }
+
+spec fn Reader.markers(self) -> Int {
+  markers_in(@tokens) + @hints.sum(hint => markers_in(hint.tokens))
+}
 
 spec fn may_be_shown(text: Str, pieces: [Piece]) -> Bool {
   text == "?" or any piece in pieces {
@@ -191,6 +199,7 @@ fn Reader.add_number(edit self) -> Fate {
     _ = @tokens.pop()
   }
 
+  move_back(edit @hints, @tokens.size)
   _ = @add_marker()
   if is_negative { :negated } else { :taken }
 }
