@@ -3,7 +3,9 @@
 
 import queryshape { fingerprint }
 import random
-import ./helpers { collapsed, postgres, postgres_dialect, postgres_with_parts }
+import ./helpers {
+  collapsed, hinted, mysql_with_both, postgres, postgres_dialect, postgres_with_parts,
+}
 
 // Some text as it's written, and without its repeats. Each ? stands for a value.
 data Drawn { written: Text, reduced: Text }
@@ -130,4 +132,28 @@ test "wherever its last part is cut off, a statement's earlier repeats don't cha
   once = "{start}{author.with_values(part.reduced)}{joint}{cut}"
   often = "{start}{author.with_values("{part.written}{joint}".repeat(3))}{cut}"
   expect (often, collapsed(often)) == (often, collapsed(once))
+}
+
+test "a hint is never dropped with a repeat that lacks it" (seed: u64) {
+  var author = Author { rng: random.new(seed) }
+  drawn = fill("INSERT INTO t VALUES (?), (?), (?); _", [author.series(1)])
+  spaced = drawn.written.replace("(", " ( ").replace(")", " ) ").replace(",", " , ")
+  words = spaced.words().list()
+  for _ in 0..20 {
+    at = author.rng.below(words.size + 1)
+    statement = "{words[..at].join(" ")} /*+ h */ {words[at..].join(" ")}"
+    line = fingerprint(statement, mysql_with_both).line
+    expect (statement, line.count("/*+ h */")) == (statement, 1)
+  }
+}
+
+test "repeats that have the same hints are dropped all the same" (seed: u64) {
+  var author = Author { rng: random.new(seed) }
+  drawn = author.series(2)
+  word = author.pick(["SELECT", "NOT", "=", "THEN", "BETWEEN"])
+  (written, reduced) = (
+    drawn.written.replace(word, "{word} /*+ h(?) */"),
+    drawn.reduced.replace(word, "{word} /*+ h(?) */"),
+  )
+  expect (written, fingerprint(written, mysql_with_both).line) == (written, hinted(reduced))
 }
