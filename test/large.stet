@@ -187,6 +187,31 @@ fn parts_cases() -> List<Case> {
   ]
 }
 
+// These are for a table that keeps hints too.
+fn hints_cases() -> List<Case> {
+  [
+    unchanged("many different hints", numbered(" ", n => "a /*+ h{n}(?) */")),
+    unchanged("many hints side by side", "a{" /*+ h */".repeat(count)}"),
+    unchanged("a long hint", "/*+ {numbered(" ", n => "h{n}(?)")} */"),
+    Case {
+      name: "many queries with the same hint",
+      statement: numbered(" UNION ", n => "SELECT /*+ h({n}) */ a"),
+      line: "SELECT /*+ h(?) */ a",
+    },
+    Case {
+      name: "hints among many signs",
+      statement: "- /*+ h */ ".repeat(count) + "1",
+      line: "/*+ h */ ".repeat(count) + "?",
+    },
+    Case {
+      name: "many hints with unclosed quotes",
+      statement: numbered("", n => "/*+ $x{n}$ secret */") + "a",
+      line: "/*+ ? */ ".repeat(count) + "a",
+    },
+    Case { name: "nested hints", statement: "/*+ h ".repeat(count), line: "/*+ h" },
+  ]
+}
+
 fn are_right(cases: [Case], dialect: Dialect) -> Bool {
   var are_all_right = true
   for case in cases {
@@ -206,7 +231,9 @@ fn are_right(cases: [Case], dialect: Dialect) -> Bool {
 fn main() -> u8 {
   plain = Conventions.postgres()
   with_parts = Conventions { ..plain, collapses_parts: true, list_functions: ["f"] }
+  with_hints = Conventions { ..with_parts, keeps_hints: true }
   is_right_off = are_right(cases(), Dialect.new(plain))
   is_right_on = are_right(parts_cases(), Dialect.new(with_parts))
-  if is_right_off and is_right_on { 0 } else { 1 }
+  are_hints_right = are_right(hints_cases(), Dialect.new(with_hints))
+  if is_right_off and is_right_on and are_hints_right { 0 } else { 1 }
 }
