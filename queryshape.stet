@@ -14,7 +14,7 @@ import ./shape/line { write_line }
 import ./shape/lists { collapse }
 import ./shape/meaning { plain_lexemes }
 import ./shape/scan { scan }
-import ./shape/tokens { Hint, Token, read_tokens }
+import ./shape/tokens { Hint, Token, are_among, read_tokens }
 import ./shape/values { Piece, conceal, hidden_texts, is_verbatim, values_of }
 
 pub type Conventions = conventions.Conventions
@@ -65,6 +65,8 @@ internal fn line_of(pieces: [Piece], dialect: Dialect) -> Text {
 }
 
 fn write_shape(take tokens: List<Token>, hints: [Hint], dialect: Dialect) -> Text {
+  proved require are_among(hints, tokens.size)
+
   folds_names = dialect.folds_names()
   runs = attach_hints(edit tokens, hints, folds_names)
 

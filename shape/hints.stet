@@ -2,7 +2,7 @@
 // hint can't change how its neighbors are read.
 
 import ./line { write_line }
-import ./tokens { Hint, Token, no_hints }
+import ./tokens { Hint, Token, are_among }
 
 // A run is the hints that stand together with no token between them, as the line shows them.
 pub type Runs {
@@ -12,6 +12,8 @@ pub type Runs {
 
 // Gives each token the number of the run that follows it.
 pub fn attach_hints(edit tokens: [Token], hints: [Hint], folds_names: Bool) -> Runs {
+  proved require are_among(hints, tokens.size)
+
   var runs = Runs {}, numbers = Map<Text, Size>()
   for run in hints.chunks_by(hint => hint.follows) {
     text = run.map(hint => write_hint(hint, folds_names)).join(" ")

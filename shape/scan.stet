@@ -3,8 +3,8 @@
 import ./conventions { Comment, Conventions, Quote }
 import ./dialect { Dialect, is_ascii_mark, is_letter_or_digit }
 import ./meaning {
-  has_mark, is_in_any_name, opens_string, plain_hint, plain_lexemes, plain_quoted, plain_scan,
-  plain_unquoted, unless_in_code,
+  has_mark, is_in_any_name, opens_string, plain_comment_end, plain_hint, plain_lexemes,
+  plain_quoted, plain_scan, plain_unquoted, row_at, unless_in_code, with_hints,
 }
 import ./quotes { closing_mark, comment_end, dollar_tag, quote_end }
 
@@ -37,16 +37,26 @@ pub fn scan(text: [u8], dialect: Dialect) -> List<Lexeme> {
   claim are_whole(result, text)
 
   outside = scan_from(text, 0, dialect)
+  proof no_hints_add_nothing(outside, text, dialect)
   if not dialect.conventions.keeps_hints { return outside }
 
   var lexemes = List<Lexeme>()
   lexemes.reserve(outside.size)
-  for lexeme in outside {
+  for done, lexeme in outside {
+    invariant lexemes == with_hints(outside[..done], text, dialect)
+
     lexemes.push(lexeme)
     if lexeme.kind == :hint { lexemes.append(scan_hint(text, lexeme.start, dialect)) }
   }
 
   lexemes
+}
+
+proof fn no_hints_add_nothing(outside: [Lexeme], text: [u8], dialect: Dialect) {
+  require text.size <= 1 << 48
+  claim if every lexeme in outside { lexeme.kind != :hint } {
+    with_hints(outside, text, dialect) == outside
+  }
 }
 
 // The text is scanned by itself, so that no quote or comment in it can move the hint's end.
@@ -75,6 +85,7 @@ fn scan_from(text: [u8], start: Size, dialect: Dialect) -> List<Lexeme> {
   claim every lexeme in result { hides_string(lexeme, text, dialect.conventions) }
   claim every lexeme in result { misses_no_mark(lexeme, text, dialect.conventions) }
   claim are_whole(result, text)
+  claim every lexeme in result { is_no_stray_hint(lexeme, text, dialect.conventions) }
 
   var lexemes = List<Lexeme>(), scanner = Scanner { text, dialect, at: start }
   lexemes.reserve(min((text.size - start) / 2, 256))  // This is room for most statements.
@@ -125,6 +136,7 @@ inline fn Scanner.step(edit self) -> Lexeme? {
   }
 
   claim if result is some(lexeme) { misses_no_mark(lexeme, @text, @dialect.conventions) }
+  claim if result is some(lexeme) { is_no_stray_hint(lexeme, @text, @dialect.conventions) }
 
   (text, at) = (@text, @at)
   if @code_close is some(close) and text[at..].starts_with(close) {
@@ -188,6 +200,15 @@ inline fn Scanner.step(edit self) -> Lexeme? {
 // Returns where the closing mark begins, if a comment opens at `start` and isn't cut off.
 pub fn comment_close(text: [u8], start: Size, dialect: Dialect) -> Size? {
   require start <= text.size
+  claim never panics
+  claim terminates
+  claim if result is some(close) { start < close < text.size and text[close] < 128 }
+
+  // It's the mark that ends the comment when that's dropped.
+  claim if row_at(dialect.conventions, text[start..]) is some(:comment(row))
+      and row.holds != :code {
+    is_closed_at(result, plain_comment_end(text, start + row.open.size, 1, row), text, row)
+  }
 
   some(:comment(comment)) = dialect.opener(text[start..]) else return none
   contents = start + comment.open.size
@@ -201,6 +222,13 @@ pub fn comment_close(text: [u8], start: Size, dialect: Dialect) -> Size? {
   }
 
   none
+}
+
+spec fn is_closed_at(close: Size?, end: Int, text: [u8], comment: Comment) -> Bool {
+  at = close else return end == text.size
+  at < end <= text.size
+    and (text[at..end] == comment.close.bytes
+      or (comment.ends_at_return and text[at] == '\r' and end == at + 1))
 }
 
 // No lexeme begins or ends inside a character.
@@ -219,6 +247,13 @@ pub spec fn is_beside_ascii(text: [u8], at: Int) -> Bool {
 spec fn is_in_order(lexemes: [Lexeme], end: Int) -> Bool {
   (every lexeme in lexemes { lexeme.start <= lexeme.end <= end })
     and every i in 1..lexemes.size { lexemes[i - 1].end <= lexemes[i].start }
+}
+
+spec fn is_no_stray_hint(lexeme: Lexeme, text: [u8], conventions: Conventions) -> Bool {
+  lexeme.kind != :hint
+    or (conventions.keeps_hints
+      and lexeme.start <= text.size
+      and text[lexeme.start..].starts_with(hint_mark))
 }
 
 // What begins with a string's opening mark is never a word, a name or a symbol.

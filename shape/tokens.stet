@@ -23,6 +23,16 @@ pub const no_hints = 0
 // `follows` is how many of the statement's tokens come before it.
 pub data Hint { follows: Size, tokens: List<Token>, is_closed: Bool }
 
+pub spec fn are_among(hints: [Hint], token_count: Int) -> Bool {
+  are_in_order(hints) and every hint in hints { hint.follows <= token_count }
+}
+
+spec fn are_in_order(hints: [Hint]) -> Bool {
+  every j in 0..hints.size {
+    every i in 0..j { hints[i].follows <= hints[j].follows }
+  }
+}
+
 pub type Kind =
   | marker
   | keyword(Usage)
@@ -93,9 +103,9 @@ pub fn read_tokens(pieces: [Piece], dialect: Dialect) -> (List<Token>, List<Fate
 
   // Each marker has its value.
   claim result.1.size == pieces.size
-  claim markers_in(result.0) + result.2.sum(hint => markers_in(hint.tokens))
-    == result.1.count(fate => fate != :kept)
+  claim markers_in(result.0) + markers_in_hints(result.2) == result.1.count(fate => fate != :kept)
   claim every at in 0..pieces.size { can_become(pieces[at], result.1[at]) }
+  claim are_among(result.2, result.0.size)
 
   var reader = Reader {}
   reader.tokens.reserve(pieces.size)
@@ -105,6 +115,12 @@ pub fn read_tokens(pieces: [Piece], dialect: Dialect) -> (List<Token>, List<Fate
   for done, piece in pieces {
     invariant reader.knows_subtractions() and (outside?.knows_subtractions() else true)
     invariant reader.markers() + (outside?.markers() else 0) == fates.count(fate => fate != :kept)
+    invariant reader.shows_only(pieces) and (outside?.shows_only(pieces) else true)
+    invariant are_among(reader.hints, reader.tokens.size)
+    invariant if outside is some(statement) {
+      reader.hints.size == 0 and are_among(statement.hints, statement.tokens.size)
+    }
+
     invariant fates.size == done and every at in 0..done { can_become(pieces[at], fates[at]) }
 
     fates.push(match piece {
@@ -142,6 +158,11 @@ fn Reader.end_hint(edit self, take statement: Reader, is_closed: Bool) {
 
 // A hint stays when the signs or the semicolons before it go, and leave only `count` tokens.
 fn move_back(edit hints: [Hint], count: Size) {
+  claim hints.size == (old hints).size
+  claim every at in 0..hints.size { identical(hints[at].tokens, (old hints)[at].tokens) }
+  claim markers_in_hints(hints) == markers_in_hints(old hints)
+  claim if are_in_order(old hints) { are_among(hints, count) }
+
   for at in reverse 0..hints.size {
     if hints[at].follows <= count { break }
     hints[at].follows = count
@@ -150,8 +171,14 @@ fn move_back(edit hints: [Hint], count: Size) {
 
 spec fn markers_in(tokens: [Token]) -> Int { tokens.count(token => token.kind == :marker) }
 
-spec fn Reader.markers(self) -> Int {
-  markers_in(@tokens) + @hints.sum(hint => markers_in(hint.tokens))
+spec fn markers_in_hints(hints: [Hint]) -> Int { hints.sum(hint => markers_in(hint.tokens)) }
+
+spec fn Reader.markers(self) -> Int { markers_in(@tokens) + markers_in_hints(@hints) }
+
+spec fn Reader.shows_only(self, pieces: [Piece]) -> Bool {
+  (every token in @tokens { may_be_shown(token.text, pieces) }) and every hint in @hints {
+    every token in hint.tokens { may_be_shown(token.text, pieces) }
+  }
 }
 
 spec fn may_be_shown(text: Str, pieces: [Piece]) -> Bool {
