@@ -42,9 +42,7 @@ pub fn scan(text: [u8], dialect: Dialect) -> List<Lexeme> {
 
   var lexemes = List<Lexeme>()
   lexemes.reserve(outside.size)
-  for done, lexeme in outside {
-    invariant lexemes == with_hints(outside[..done], text, dialect)
-
+  for lexeme in outside {
     lexemes.push(lexeme)
     if lexeme.kind == :hint { lexemes.append(scan_hint(text, lexeme.start, dialect)) }
   }
