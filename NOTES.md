@@ -24,7 +24,7 @@
 6. Every value that was taken out comes back to me, in order.
    - Those in `/*! … */` don't, since it's dropped as a comment. Nor do those in optimizer hints, unless `keeps_hints` is on.
 7. Any text at all gives one line, so a bad entry never stops my job or breaks my report.
-   - Memory stays in proportion to its size, with `collapses_parts` on or off. It can take about 100 times that size, or 200 if it's all brackets, and about 100 MB more to reach the bound below.
+   - Memory stays in proportion to its size, with `collapses_parts` on or off. It can take about 100 times that size, or 220 if it's all brackets, and about 100 MB more to reach the bound below.
    - This comes before rule 4. Past the bound that README.md gives, all of a statement's aliases and their references are left as written.
 8. With `collapses_parts` on, the number of times that a part repeats doesn't split a group.
    - Rule 9 comes first, so a part stays if it's in doubt where it begins or ends. Those doubts are listed under Parts.

@@ -40,7 +40,21 @@ These are parts:
 - **The queries of a series** that's joined only by UNION, or only by UNION ALL. A WITH or an INSERT before it stays, as does an ORDER BY or a LIMIT after it.
 - **The arguments of the table's `list_functions`.** MySQL's are FIELD and ELT, and the other ready-made tables have none.
 
+## Optimizer hints
+To see whether a hint helped, set `keeps_hints` in the table. A comment that begins `/*+` then shows in its place, so the statements that have it get their own group. It's off in the ready-made tables, so that the lines and values you've stored still match.
+
+```stet
+dialect = Dialect.new(Conventions { ..Conventions.mysql(), keeps_hints: true })
+
+shape = fingerprint("select /*+INDEX(o by_date) MAX_EXECUTION_TIME(500)*/ * from orders o", dialect)
+Console.print(shape.line)  // SELECT /*+ index(o by_date) max_execution_time(?) */ * FROM orders AS t1
+```
+
+A hint's words are plain names, and the comments inside it are dropped. It doesn't change how the words around it are read, but it counts in the shape of a list item, row or part that it's inside.
+
 ## Limits you may meet
+- **An alias that a hint mentions isn't renamed there,** like the `o` above. So giving that alias another name makes a new group, and a hint's `t1` needn't be the line's `t1`.
+- **A hint's strings, numbers and parameters are values.** They become `?` and come back in `values`, in order among the others. So `MAX_EXECUTION_TIME(500)` shares a group with `MAX_EXECUTION_TIME(900)`.
 - **SQLite's double quotes are shown.** The table takes `"bob"` for a name, as ORMs mean it, but SQLite reads it as a string if no column has that name. If your statements use them for strings, hide them with `conventions.quotes.push(Quote { open: "\"", close: "\"" })`. That hides every name in double quotes too.
 - **MySQL's `/*! … */` is dropped,** with its values, although the server runs it. A statement that's all inside one, as mysqldump writes, gives an empty line.
 - **The 2 of `ORDER BY 2` is a value,** so it shares a group with `ORDER BY 1`.
@@ -65,7 +79,7 @@ Console.print(shape.line)  // SELECT TOP ? [first name] FROM people AS t1
 [NOTES.md](NOTES.md) has the finer rules, such as which aliases are left alone.
 
 ## The demo
-It groups a log that has one statement on each line. Two million statements like those in its sample (134 MB) take about 3 seconds. `--repeats` after the database's name turns `collapses_parts` on.
+It groups a log that has one statement on each line. Two million statements like those in its sample (134 MB) take about 3 seconds. `--repeats` after the database's name turns `collapses_parts` on, and `--hints` turns `keeps_hints` on. You can give both, in either order.
 
 ```text
 $ stet build demo/main.stet -o tmp/demo
@@ -78,10 +92,10 @@ $ tmp/demo postgres < demo/sample.log
 ## What's proved
 For any statement and any table, unless memory runs out, and trusting Stet's standard library:
 - **Every call ends, and none panics.** That covers `Dialect.new` too. The line has no line feed, carriage return or other ASCII control character.
-- **The statement is split as your table says.** [shape/meaning.stet](shape/meaning.stet) spells that out from the table itself: which row a mark opens, and where each quote, dollar quote and comment ends. An unclosed one takes the rest of the statement, as does a string with two possible ends after an E string, and nothing is dropped but white space and comments.
+- **The statement is split as your table says.** [shape/meaning.stet](shape/meaning.stet) spells that out from the table itself: which row a mark opens, and where each quote, dollar quote and comment ends. An unclosed one takes the rest of the statement, as does a string with two possible ends after an E string, and nothing is dropped but white space and comments. A kept hint ends where its comment does, and its text is split by the same rules, as if the statement ended there. If a row of your own makes it a comment that holds `code`, finding the end of its text is only tested.
 - **No string is missed.** No word, name, number or symbol begins where a string opens. None but a quoted name runs over an opening mark, unless the mark begins like more of the same number, or of a word that already has a letter or a digit, as `E'` does in `LIKE'a'`. Just where a word, number, parameter or operator ends, and which of them it is, is only tested.
-- **Nothing about a string reaches the line,** not even its length. Two statements get the same line if they split into the same words, names and symbols, with numbers in the same places, and strings or parameters in the same places. So spacing and comments don't matter either, unless they change that split. That the line then shows the right things is only tested.
-- **Every string, parameter and unclosed quote comes back,** as it was written and in order. Before lists are collapsed, there's one marker for each value.
+- **Nothing about a string reaches the line,** not even its length, and not from a hint either. Two statements get the same line if they split into the same words, names and symbols, with numbers in the same places, strings or parameters in the same places, and any kept hints opening and closing in the same places. So spacing and comments don't matter either, unless they change that split. That the line then shows the right things is only tested.
+- **Every string, parameter and unclosed quote comes back,** as it was written and in order, including those in kept hints. Before lists are collapsed, there's one marker for each value.
 - **A number absorbs nothing but signs,** and never one that follows a value, a name, a closing bracket, or a keyword that may be a name or end an operand. Telling which tokens those are is only tested, and can go wrong for a column named like a keyword, as [NOTES.md](NOTES.md) says. Absorbing a sign where it should be is only tested too.
 
 ## What's only tested
@@ -90,6 +104,7 @@ For any statement and any table, unless memory runs out, and trusting Stet's sta
 - That a column named like a keyword keeps its subtraction. This is tried with every keyword, against written lists of the reserved ones, and in the places where an operand can start.
 - That the names of aliases and the lengths of lists don't split a group, and that another table or column does. These are tried on drawn queries that nest and reuse their aliases' names, with each keyword that may be a name, and on written cases. They have limits, which are at the top of [NOTES.md](NOTES.md).
 - That with `collapses_parts` on, every repeated part is dropped and nothing else is. This is tried on drawn statements whose parts nest, have their own aliases or are cut off, and on written cases.
+- That with `keeps_hints` on, a hint shows wherever it stands, changes nothing around it, and is never dropped with a repeat that lacks it. This is tried on drawn statements and on written cases.
 - That the four ready-made tables match their databases. Their quotes and comments are compared with a plain reader for each, which was written from the same knowledge, and not with a running server.
 - That Unicode's own line separators and control characters are escaped too.
-- That a call is quick. The tests include statements of up to 20 MB, which nest 300,000 deep or have as many aliases or parts. Memory is only measured by hand: a 4 MB statement that joins 11,175 pairs of wide subqueries takes 340 MB, and one twice as long takes 650 MB.
+- That a call is quick. The tests include statements of up to 20 MB, which nest 300,000 deep or have as many aliases, parts or hints. Memory is only measured by hand: a 4 MB statement that joins 11,175 pairs of wide subqueries takes 350 MB, and one twice as long takes 640 MB.
