@@ -60,13 +60,11 @@ pub spec fn plain_scan(
   }
 
   match row_at(dialect.conventions, text[at..]) {
-    some(:comment(comment)) if comment.holds == :code => if_hint(
-      text,
-      at,
-      at + comment.open.size,
-      code_close,
-      dialect.conventions,
-    ) + plain_scan(text, at + comment.open.size, continued, :parted, comment.close.bytes, dialect)
+    some(:comment(comment)) if comment.holds == :code => {
+      contents = at + comment.open.size
+      if_hint(text, at, contents, code_close, dialect.conventions)
+        + plain_scan(text, contents, continued, :parted, comment.close.bytes, dialect)
+    }
     some(:comment(comment)) => {
       end = plain_comment_end(text, at + comment.open.size, 1, comment)
       next = if comment.close == "\n" { after_line_break(gap) } else { Gap.parted }

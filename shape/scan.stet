@@ -1,4 +1,4 @@
-// Splits a statement into lexemes, and drops its white space and comments.
+// Splits a statement into lexemes, and drops its white space and comments, but for kept hints.
 
 import ./conventions { Comment, Conventions, Quote }
 import ./dialect { Dialect, is_ascii_mark, is_letter_or_digit }
@@ -71,7 +71,7 @@ fn scan_hint(text: [u8], start: Size, dialect: Dialect) -> List<Lexeme> {
   lexemes
 }
 
-// This doesn't look inside hints.
+// Scans a statement or a hint's text, without looking inside the hints that it finds.
 fn scan_from(text: [u8], start: Size, dialect: Dialect) -> List<Lexeme> {
   proved require start <= text.size and is_beside_ascii(text, start)
 
