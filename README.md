@@ -91,18 +91,25 @@ $ tmp/demo postgres < demo/sample.log
 
 ## What's proved
 For any statement and any table, unless memory runs out, and trusting Stet's standard library:
-- **Every call ends, and none panics.** That covers `Dialect.new` too. The line has no line feed, carriage return or other ASCII control character.
-- **The statement is split as your table says.** [shape/meaning.stet](shape/meaning.stet) spells that out from the table itself: which row a mark opens, and where each quote, dollar quote and comment ends. An unclosed one takes the rest of the statement, as does a string with two possible ends after an E string, and nothing is dropped but white space and comments. A kept hint ends where its comment does, and its text is split by the same rules, as if the statement ended there. If a row of your own makes it a comment that holds `code`, finding the end of its text is only tested.
-- **No string is missed.** No word, name, number or symbol begins where a string opens. None but a quoted name runs over an opening mark, unless the mark begins like more of the same number, or of a word that already has a letter or a digit, as `E'` does in `LIKE'a'`. Just where a word, number, parameter or operator ends, and which of them it is, is only tested.
-- **Nothing about a string reaches the line,** not even its length, and not from a hint either. Two statements get the same line if they split into the same words, names and symbols, with numbers in the same places, strings or parameters in the same places, and any kept hints opening and closing in the same places. So spacing and comments don't matter either, unless they change that split. That the line then shows the right things is only tested.
-- **Every string, parameter and unclosed quote comes back,** as it was written and in order, including those in kept hints. Before lists are collapsed, there's one marker for each value.
-- **A number absorbs nothing but signs,** and never one that follows a value, a name, a closing bracket, or a keyword that may be a name or end an operand. Telling which tokens those are is only tested, and can go wrong for a column named like a keyword, as [NOTES.md](NOTES.md) says. Absorbing a sign where it should be is only tested too.
+- **Every call ends, and none panics.** That covers `Dialect.new` too.
+- **The line is one line.** It has no line feed, carriage return or other ASCII control character.
+- **Quotes and comments begin and end where your table says,** as [shape/meaning.stet](shape/meaning.stet) spells out. An unclosed one takes the rest of the statement, or of the kept hint that it's in. So does a string that has two possible ends after an E string.
+- **No string is missed.** Outside quotes and dropped comments, a string's opening mark always opens one. The exception is a mark that could be more of the word or number before it, like the `E'` of `LIKE'a'`.
+- **Nothing about a string reaches the line,** not even its length. That goes for a string in a kept hint too.
+- **The same shape gives the same line.** Putting another string or parameter in place of one, or other digits in a number, doesn't change the line. Nor do spacing and dropped comments, unless they change where a word, symbol or value ends.
+- **Every string, parameter and unclosed quote comes back,** as it was written and in order, unless it's in a dropped comment.
+- **A subtraction's minus isn't absorbed.** A number absorbs nothing but signs, and never one that follows a value, a name, a closing bracket, or a keyword that may end an operand. Telling which of those it follows is only tested, and can go wrong for a column named like a keyword, as [NOTES.md](NOTES.md) says.
+
+**A string here is what the table reads as one, which may not be what you meant.** After a misplaced quote, the later strings can show: `name = 'O'Brien' AND password = 'hunter2'` gives `name = ? brien ? hunter2 ?`. So can those after a `*/` inside a hint's string, since that ends the hint.
 
 ## What's only tested
+- Where a word, number, parameter or operator ends, and which of them it is. So it's only tested that numbers and parameters are found, and hidden.
+- That the line shows the rest of the statement, and that a number's own sign is absorbed.
+- Where a kept hint's text ends, if a row of your own makes it a comment that holds `code`.
 - That a string written by a table's rules is read back whole, and stays hidden wherever it's cut off. This is tried with the ready-made tables, with runs of strings after an E string, and with drawn tables of one's own.
 - That keyword case, a number's sign, and a number or NULL in place of a string don't change the line, and that numbers and constants come back as written. These are tried on drawn statements, on each form of number, and on written cases.
 - That a column named like a keyword keeps its subtraction. This is tried with every keyword, against written lists of the reserved ones, and in the places where an operand can start.
-- That the names of aliases and the lengths of lists don't split a group, and that another table or column does. These are tried on drawn queries that nest and reuse their aliases' names, with each keyword that may be a name, and on written cases. They have limits, which are at the top of [NOTES.md](NOTES.md).
+- That the names of aliases and the lengths of lists don't split a group, and that another table or column does. These are tried on drawn queries that nest and reuse their aliases' names, with each keyword that may be a name, and on written cases. They have limits, which are at the top of [NOTES.md](NOTES.md), and known bugs, which are in [REVIEWS.md](REVIEWS.md).
 - That with `collapses_parts` on, every repeated part is dropped and nothing else is. This is tried on drawn statements whose parts nest, have their own aliases or are cut off, and on written cases.
 - That with `keeps_hints` on, a hint shows wherever it stands, changes nothing around it, and is never dropped with a repeat that lacks it. This is tried on drawn statements and on written cases.
 - That the four ready-made tables match their databases. Their quotes and comments are compared with a plain reader for each, which was written from the same knowledge, and not with a running server.
