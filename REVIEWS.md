@@ -61,3 +61,70 @@ These look deliberate, or follow from what's written down, but could hurt.
   - `ORDER BY 1` and `ORDER BY 2`.
 - **MySQL's `/*! … */` is dropped although it runs.** `… WHERE /*!50000 b = 'x' AND */ c=1` ends `WHERE c = ?`.
 - **The alias in `SELECT MATCH(a) AGAINST('x') score` is kept,** as one that follows a phrase, so renaming it splits a group.
+
+## 2027-01-07, a second look, at 178e45e
+
+The code is the same, so all of the above still stands. This review lists only what's new.
+
+**Tried,** through the demo and a caller that wasn't committed:
+- 4,300 statements from PostgreSQL 15's own SQL files and manual, with the options off and on. I compared their values with another scanner's, and changed their values, spacing, comments and case. Cutting them off in 238,000 places showed no string.
+- 117,000 drawn conditions, whose columns are named like keywords. I ran each one and its line in SQLite, to find a lost subtraction or a term that was wrongly dropped. There was none.
+- About 300 written statements, many of which change rows or tables, and logs that aren't UTF-8.
+- 13 long chains of up to 5.7 MB, such as WITH queries and LATERALs that each read the last. Each took under half a second.
+
+I found no panic, slow input or lost value. Every bug below shows with both options off. I ran no MySQL or PostgreSQL server, so what those accept is from my own knowledge.
+
+### Bugs, worst first
+Here `SUB` stands for `(SELECT a AS n, b AS m FROM s)`. To swap its aliases is to write `a AS m, b AS n`, so that the statement reads the other column.
+
+1. **A log in Shift-JIS, Big5 or GBK shows the strings of a valid statement.**
+   ```sh
+   printf "SELECT * FROM t WHERE title = '\225\134' AND password = 'hunter2'\n" | tmp/demo mysql
+   ```
+   Those two bytes are Shift-JIS for 表. Big5's 功 and GBK's 錦 do the same.
+   - Right: it ends `title = ? AND password = ?`, as it does in UTF-8 (rule 1). These aren't MySQL's default encoding, but README.md says to pass any log that isn't UTF-8 through `utf8_lossy()`, as the demo does.
+   - Seen: it ends `title = ? hunter2 ?`.
+2. **A real column in HAVING is taken for an alias, if the select list reads it with a qualifier.**
+   ```sql
+   SELECT sum(o.total) AS total FROM orders o GROUP BY shop HAVING sum(total) > 1
+   ```
+   - Right: it ends `HAVING sum(total) > ?`, as it does with `AS s`, or without the `o.` (rule 4). NOTES.md keeps a name in brackets that the list reads.
+   - Seen: it ends `HAVING sum(c1) > ?`. That's also the line of `… AS tax … HAVING sum(tax) > 1`, which returns other rows in SQLite (rule 5).
+3. **A column's alias isn't followed into six more places, so statements that read different columns share a group.** With PostgreSQL's table:
+   ```sql
+   UPDATE t SET data[n] = 1 FROM SUB d
+   MERGE INTO t USING SUB d ON t.id = 1 WHEN MATCHED THEN DO NOTHING WHEN NOT MATCHED AND n > 0 THEN INSERT VALUES (1)
+   WITH RECURSIVE v AS (SELECT w.n FROM w), w AS SUB SELECT * FROM v
+   WITH w AS SUB, v AS (TABLE w) SELECT v.n FROM v
+   SELECT (d).n FROM SUB d
+   SELECT a AS n, b AS m FROM s ORDER BY c USING <, n
+   ```
+   - Right: the reference `n` gets its alias's number, and swapping the aliases gives another line (rules 4 and 5). SQLite runs the third, and returns `a` one way and `b` the other.
+   - Seen: the alias is renamed but the reference stays `n`, and swapping gives the same line. So does `WITH w AS SUB TABLE w ORDER BY n`.
+4. **DELETEs from different tables share a group.** With MySQL's table:
+   ```sql
+   DELETE FROM a.* USING users a JOIN shops b USING (id)
+   DELETE FROM a.* USING users b JOIN shops a USING (id)
+   ```
+   - Right: two lines, as with `DELETE a.* FROM …`, since one deletes users and the other shops (rule 5).
+   - Seen: both give `DELETE FROM a.* USING users AS t1 JOIN shops AS t2 USING (id)`.
+5. **An alias called `key`, `zone` or `timestamp` is mixed up with the keyword.** The table is PostgreSQL's. The right answer for each is the line that any other name gives (rule 4).
+   - `SELECT data ? key FROM t, (SELECT a AS key, b AS k FROM s) d` shows `data ? KEY`, and has the same line with its aliases swapped (rule 5).
+   - `SELECT now() AT TIME ZONE zone FROM (SELECT a AS zone FROM s) d` shows `ZONE ZONE` for `ZONE c1`.
+   - `SELECT * FROM (SELECT a AS timestamp FROM s) d WHERE timestamp > timestamp with time zone '2027-01-07'` ends `c1 > c1 WITH TIME ZONE ?`.
+6. **In a few more rare forms, an alias is kept.** The right answer for each is one line, whatever the alias is called (rule 4).
+   - MySQL's table, for MariaDB: `SELECT a.x FROM t FOR SYSTEM_TIME ALL AS a, s b WHERE a.x = b.x` keeps `a` and `b`.
+   - MySQL: `SELECT nth_value(a, 2) FROM FIRST OVER w n, b m FROM t ORDER BY m` keeps `n` and `m`.
+   - MySQL: `CREATE TRIGGER g AFTER INSERT ON t FOR EACH ROW UPDATE s x SET x.a = 1` keeps `x`, and so does `LOCK TABLES t AS x READ`.
+   - SQLite: `REPLACE INTO s AS x VALUES (1, 2)` keeps `x`, and `INSERT INTO s SELECT 1, 2 n RETURNING a` keeps `n`.
+
+### Gaps for the owner to decide
+- **A string that's used as an alias becomes `?`, but its references stay.** That's common in handwritten MySQL, and NOTES.md doesn't mention it. `SELECT a AS 'n', b AS 'm' FROM s ORDER BY n` has the same line with its aliases swapped, and another if `n` is renamed. SQLite's `FROM 'users'` shares a group with `FROM 'orders'` too.
+- **A NULL among values that have casts splits a bulk INSERT.** Rows such as `(1, '2027-01-07'::date)` and `(2, NULL)` have different shapes, so the line records each change from one to the other. I drew 1,000 such INSERTs, of up to 500 rows with a fifth of them NULL, and got 268 groups. Rules 2 and 4 don't name this limit.
+- **Nor do they name a cut inside a row.** 1,000 INSERTs of ten numbers to a row, cut at 1,024 bytes, gave 9 groups.
+- **The demo shows a string that has a line break,** since it takes each line for a statement. `INSERT INTO t VALUES ('Dear Bob,` followed by the line `your password is hunter2')` prints `your password IS hunter2 ?`. README.md asks for one statement on each line, but doesn't give this reason.
+- **More statements that read different columns share a group,** by the rules under Aliases. Each pair returns different rows in SQLite.
+  - `SELECT shop, count(*) AS total FROM orders GROUP BY shop HAVING sum(total) > 1`, and the same with `tax` for each `total`.
+  - `SELECT (SELECT max(value) FROM json_each(n)) FROM SUB d`, and the same with its aliases swapped. Likewise `SELECT j.value FROM json_each(d.n) j, SUB d`.
+  - `SELECT a AS n, b AS m FROM s ORDER BY (SELECT n)`, and the same with its aliases swapped.
+- **With `folds_names` off, a table that's named like a keyword still loses its case.** `FROM Share` and `FROM share` both show `FROM SHARE`.
