@@ -36,8 +36,8 @@ pub fn hinted(statement: Str) -> Text { fingerprint(statement, mysql_with_hints)
 
 pub fn expect_nothing_lost(statement: Str) { expect collapsed(statement) == postgres(statement) }
 
-pub fn values(statement: Str) -> List<Text> {
-  fingerprint(statement, postgres_dialect).values.map(value => "{value.kind.name} {value.text}")
+pub fn values(statement: Str, dialect: Dialect = postgres_dialect) -> List<Text> {
+  fingerprint(statement, dialect).values.map(value => "{value.kind.name} {value.text}")
 }
 
 // For comparing lines apart from their spaces and their case.

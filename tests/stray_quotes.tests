@@ -1,0 +1,48 @@
+// A stray quote turns a statement inside out, so that its later strings would be read as words.
+
+import queryshape { fingerprint }
+import ./helpers {
+  hinted, mysql, mysql_dialect, postgres, postgres_dialect, sqlite_dialect, standard_dialect,
+  values,
+}
+
+test "an apostrophe hides its string and the rest of the statement" {
+  dialect = each(postgres_dialect, mysql_dialect, sqlite_dialect, standard_dialect)
+  query = "SELECT * FROM t WHERE name = 'O'Brien' AND password = 'hunter2'"
+  expect fingerprint(query, dialect).line == "SELECT * FROM t WHERE name = ?"
+  expect values(query, dialect) == ["unclosed 'O'Brien' AND password = 'hunter2'"]
+
+  insert = "INSERT INTO notes VALUES (1, 'bob', 'I can't log in', 'hunter2')"
+  expect fingerprint(insert, dialect).line == "INSERT INTO notes VALUES (?, ?, ?"
+  expect values(insert, dialect)
+    == ["number 1", "string 'bob'", "unclosed 'I can't log in', 'hunter2')"]
+}
+
+// It takes both an unclosed quote, of any kind, and a string that runs into a word.
+test mysql {
+  "SELECT * FROM t WHERE a='x'AND b='y'"       => "SELECT * FROM t WHERE a = ? AND b = ?"
+  "SELECT * FROM t WHERE a = 'x' AND b = 'cut" => "SELECT * FROM t WHERE a = ? AND b = ?"
+  "SELECT * FROM t WHERE a='x'AND b='cut"      => "SELECT * FROM t WHERE a = ?"
+  "WHERE a='x'AND `cut"                        => "WHERE a = ?"
+  "WHERE `a`AND b='cut"                        => "WHERE `a` AND b = ?"
+  "WHERE a=?AND b='x'$c AND 'cut"              => "WHERE a = ? AND b = ? $c AND ?"
+}
+
+test postgres {
+  "SELECT $$a$$b, 'cut"         => "SELECT ?"
+  `SELECT 'a'b, E'c' 'd\', 'e'` => "SELECT ?"
+}
+
+// Quotes in comments and hints play no part.
+test mysql {
+  "SELECT /*+ SET_VAR(a = 'x*/y') */ * FROM t WHERE password = 'hunter2'" => "SELECT y ?"
+  "SELECT /* 'a'b */ /*! 'a'b */ c, 'cut" => "SELECT c, ?"
+  "WHERE a='x'AND b -- it's"              => "WHERE a = ? AND b"
+  "WHERE a='x'AND b /*! it's"             => "WHERE a = ? AND b"
+}
+
+test hinted {
+  "SELECT /*+ h('a'b) */ c, 'cut"       => "SELECT /*+ h(? b) */ c, ?"
+  "WHERE a='x'AND b /*+ h('c'd, 'cut"   => "WHERE a = ? AND b /*+ h(? d, ?"
+  "SELECT /*+ g */ 'a'b /*+ h */, 'cut" => "SELECT /*+ g */ ?"
+}
