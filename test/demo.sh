@@ -1,5 +1,5 @@
 #!/bin/sh
-# Runs the demo with and without --repeats and --hints.
+# Runs the demo with and without --repeats and --hints, and on a log that isn't UTF-8.
 set -eu
 
 folder=$(mktemp -d)
@@ -28,6 +28,14 @@ done
 test "$(groups postgres --hints)" = "$(groups postgres)"
 test "$(groups postgres --hints --repeats)" = "$(groups postgres --repeats)"
 test "$(groups postgres --repeats --hints)" = "$(groups postgres --repeats)"
+
+titled() {
+  printf "SELECT * FROM t WHERE title = '$1' AND password = 'hunter2'\n" | "$folder/demo" mysql
+}
+
+# In Shift-JIS, the second byte of 表 is a backslash.
+test "$(titled '\225\134')" = "$(printf '1\tSELECT * FROM t WHERE title = ?')"
+test "$(titled '表')" = "$(printf '1\tSELECT * FROM t WHERE title = ? AND password = ?')"
 
 for arguments in "" "--repeats" "--repeats postgres" "postgres --repeat" "postgres --repeats more" \
   "--hints" "--hints mysql" "mysql --hints --hints" "mysql --hints --repeats more"; do
