@@ -1,7 +1,7 @@
-// Rules that compare two calls.
+// Rules about what a statement can't give away.
 
 import ./queryshape { Dialect, fingerprint }
-import ./shape/meaning { plain_lexemes }
+import ./shape/meaning { plain_lexemes, plain_scan, stray_string, with_hints }
 import ./shape/scan { Lexeme, scan }
 import ./shape/values { conceal, text_of }
 
@@ -26,4 +26,17 @@ spec fn are_alike(left: Lexeme, a: Str, right: Lexeme, b: Str) -> Bool {
     :word | :quoted_name | :symbol =>
       right.kind == left.kind and text_of(left, a) == text_of(right, b)
   }
+}
+
+// From a string that may have a stray quote, the rest of the statement is one unclosed value. So by
+// the rule above, none of it reaches the line.
+pub proof fn a_stray_quote_hides_the_rest(statement: Str, dialect: Dialect, at: Size) {
+  spec outside = plain_scan(statement, 0, none, :parted, none, dialect)
+
+  require stray_string(outside, statement) == at
+
+  spec rest = Lexeme { kind: :unclosed, start: outside[at].start, end: statement.size }
+  claim scan(statement, dialect) == with_hints(outside[..at], statement, dialect) + [rest]
+  claim fingerprint(statement, dialect).values
+    .any(value => value.text.bytes == text_of(rest, statement))
 }

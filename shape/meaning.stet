@@ -12,6 +12,16 @@ pub spec fn plain_lexemes(text: [u8], dialect: Dialect) -> [Lexeme] {
   with_hints(plain_scan(text, 0, none, :parted, none, dialect), text, dialect)
 }
 
+// If a statement ends in an unclosed quote, which of the lexemes outside its hints is the first
+// string to run straight into a word or a number.
+pub spec fn stray_string(outside: [Lexeme], text: [u8]) -> Int? {
+  if outside.last()?.kind != :unclosed { return none }
+
+  outside.find_where(
+    lexeme => lexeme.kind == :string and lexeme.end < text.size and is_in_any_name(text[lexeme.end])
+  )
+}
+
 pub spec fn with_hints(outside: [Lexeme], text: [u8], dialect: Dialect) -> [Lexeme] {
   require text.size <= 1 << 48
 

@@ -36,6 +36,10 @@ type Reader {
   is_in_code: Bool = false,
   shown: Int = 0,
   strings: List<Text> = [],
+  is_unclosed: Bool = false,
+
+  // What `shown` and `strings` would be if the first string that runs into a z took all the rest.
+  if_stray: (Int, List<Text>)? = none,
 }
 
 fn Reader.skip(edit self, mark: Str) -> Bool {
@@ -98,19 +102,26 @@ fn Reader.step(edit self) {
   if @skip_comment() { return }
 
   start = @rest
-  var is_hidden = true
+  var is_hidden = true, is_closed = true
   if @skip_any(string_marks(@database)) is some(mark) {
-    _ = @skip_quoted(mark.last_bytes(1), @database == :mysql or mark == "E'")
+    is_closed = @skip_quoted(mark.last_bytes(1), @database == :mysql or mark == "E'")
   } else if @database == :postgres and @skip("$$") {
-    _ = @skip_quoted("$$", false)
+    is_closed = @skip_quoted("$$", false)
   } else if @skip_any(name_marks(@database)) is some(mark) {
-    is_hidden = not @skip_quoted(if mark == "[" { "]" } else { mark.last_bytes(1) }, false)
+    is_closed = @skip_quoted(if mark == "[" { "]" } else { mark.last_bytes(1) }, false)
+    is_hidden = not is_closed
   } else {
     @skip_byte()
     is_hidden = false
   }
 
   if @is_in_code { return }
+
+  @is_unclosed = not is_closed
+  if is_hidden and @rest.starts_with("z") and @if_stray is none {
+    @if_stray = (@shown, @strings + ["{start}"])
+  }
+
   text = start[..start.size - @rest.size]
   if is_hidden { @strings.push(text) } else { @shown += text.count("z") }
 }
@@ -125,7 +136,9 @@ fn expect_read_alike(statement: Str, database: Database) {
 
   shape = fingerprint(statement, dialect_of(database))
   strings = shape.values.filter(value => value.kind != :parameter).map(value => value.text)
-  expect (statement, shape.line.count("z"), strings) == (statement, reader.shown, reader.strings)
+  stray = if reader.is_unclosed { reader.if_stray } else { none }
+  expected = stray else (reader.shown, reader.strings)
+  expect (statement, (shape.line.count("z"), strings)) == (statement, expected)
 }
 
 const openers: List<Text> = [
@@ -133,8 +146,9 @@ const openers: List<Text> = [
   "`", "[", "$$",
 ]
 
-const marks =
-  openers + ["*/", "\n", "\r", "]", "]]", "''", "\"\"", "``", "\\", "\\'", "\\\"", "\\`"]
+const marks = openers
+  + ["*/", "\n", "\r", "]", "]]", "''", "\"\"", "``", "\\", "\\'", "\\\"", "\\`"]
+  + ["'z ", "\"z ", "`z "]
 
 test "each quote and comment ends where its database ends it, whatever is inside" {
   (database, opener) = (each(Database.all), each(openers))

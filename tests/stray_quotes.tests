@@ -1,9 +1,10 @@
 // A stray quote turns a statement inside out, so that its later strings would be read as words.
 
 import queryshape { fingerprint }
+import random
 import ./helpers {
-  hinted, mysql, mysql_dialect, postgres, postgres_dialect, sqlite_dialect, standard_dialect,
-  values,
+  hinted, mysql, mysql_dialect, mysql_with_both, postgres, postgres_dialect, sqlite_dialect,
+  standard_dialect, values,
 }
 
 test "an apostrophe hides its string and the rest of the statement" {
@@ -45,4 +46,28 @@ test hinted {
   "SELECT /*+ h('a'b) */ c, 'cut"       => "SELECT /*+ h(? b) */ c, ?"
   "WHERE a='x'AND b /*+ h('c'd, 'cut"   => "WHERE a = ? AND b /*+ h(? d, ?"
   "SELECT /*+ g */ 'a'b /*+ h */, 'cut" => "SELECT /*+ g */ ?"
+}
+
+fn pick(edit rng: random.Rng, choices: [Str]) -> Text { choices[rng.below(choices.size)] }
+
+// Only strings have a z.
+fn draw_terms(edit rng: random.Rng) -> Text {
+  terms = [
+    " AND a = 'z'",
+    " OR b IN (1, ' z', '')",
+    ", f(N'z''z')",
+    " /*+ h(2) */",
+    "; SET c = 'z'",
+  ]
+  List.filled_by(rng.below(5), _ => pick(edit rng, terms)).join("")
+}
+
+test "no string shows, wherever a word has an apostrophe" (seed: u64) {
+  var rng = random.new(seed)
+  dialect = each(postgres_dialect, mysql_dialect, sqlite_dialect, standard_dialect, mysql_with_both)
+  before = "WHERE d{draw_terms(edit rng)} AND e = "
+  next = pick(edit rng, ["a", "z", "A", "Z", "0", "9", "_", "é", "表", "\u{a0}"])
+  rest = "'z'{next} z'{draw_terms(edit rng)}"
+  expect fingerprint("{before}{rest}", dialect).line == fingerprint("{before}''", dialect).line
+  expect values("{before}{rest}", dialect) == values(before, dialect) + ["unclosed {rest}"]
 }
