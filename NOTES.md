@@ -6,9 +6,10 @@
 ## Rules that must always hold
 1. Nothing that I wrote inside a string shows in the fingerprint, even if the log cut the statement off or the database refused it.
    - The table decides what a string is. SQLite's `"bob"` is shown as a name, although SQLite reads it as a string if no column has that name.
+   - From the string that README.md's rule on stray quotes finds, nothing shows, and all of it comes back as one value. That comes before every rule about groups. README.md says what can still show, and which logs to convert first.
 2. Statements that differ only in their values, spacing, comments or keyword case land in one group.
    - With `keeps_hints` on, a hint doesn't count as a comment here. Its own values, spacing and comments still don't split a group.
-   - Rule 1 comes first, so spacing can decide where a string ends after an E string.
+   - Rule 1 comes first, so spacing can decide where a string ends after an E string, or in a statement that ends in an unclosed quote.
    - Rule 3 comes first too. Where a minus is kept, -5 and 5 get different lines. That's after any closing bracket, even in `DISTINCT ON (a) -5`, and after a word that could be a column, as in `AT TIME ZONE -5`.
    - In the standard table `:1` and `:b` are always parameters, so `'a':1` gets another line than `'a': 1`. If your log has no such parameters, set `parameter_marks` to `"?"`.
 3. A subtraction is never mistaken for a negative number.
@@ -42,6 +43,7 @@ Values
 - A word before a literal stays, as in `DATE ?` and `_binary ?`. Two strings side by side are two markers.
 - Strings that follow an E string are read with its backslashes while line breaks join them. As in PostgreSQL, a gap that has a block comment never joins. Past a gap that doesn't, the first string whose end depends on whether backslashes count is one unclosed value, with the rest of the statement. A table's own `can_continue` rows work the same way.
 - An unclosed quote of any kind, even a name's, becomes one marker. An unclosed comment is dropped.
+- The rule on stray quotes takes all the text for one statement, whatever its semicolons. The quote that ends it may be a name's, or a string with two possible ends.
 - A minus is kept after a symbol that the table doesn't know for an operator, and after a keyword such as BETWEEN that follows one. PostgreSQL's `?` and `!` are such symbols.
 - A minus is kept after such a keyword where it may be a column, as in `DO offset - 1` and `a AT TIME ZONE escape - 1`. A table's `doubtful_phrases` say where that is. One is always kept after FILTER, OVER and COLLATE, and after MySQL's SQL_CACHE, SQL_NO_CACHE and SQL_BUFFER_RESULT. Its `SQL_…` options are names anywhere but before a select list's first item.
 - A plus is absorbed wherever a minus is, and so is a run of signs. The value has the resulting sign.

@@ -20,7 +20,9 @@ SELECT t1.n - ? FROM users AS t1 WHERE t1.id IN (?) AND tag = ?
 1 7 -8 'vip'
 ```
 
-`line` is what to group by. `values` has everything that was taken out, with its kind, and is as sensitive as the log. A statement needn't be valid or complete. If your log has bytes that aren't UTF-8, pass it through `utf8_lossy()`.
+`line` is what to group by. `values` has everything that was taken out, with its kind, and is as sensitive as the log. A statement needn't be valid or complete. If your log has bytes that aren't UTF-8, such as binary data, pass it through `utf8_lossy()`.
+
+**A log in Shift-JIS, Big5 or GBK must be converted to UTF-8 first,** as with `iconv`. In those, a character's second byte can be that of a backslash, as in 表. `utf8_lossy()` keeps that byte, which can then escape a closing quote, so that the later strings show or the rest of the statement is hidden.
 
 **Use the table for the database that wrote the log,** since it decides what a string is. `"a"` is a string in MySQL, but a name in PostgreSQL, and names are shown. The ready-made tables are `Conventions.standard()`, `postgres()`, `mysql()` and `sqlite()`, each for the default settings.
 
@@ -51,6 +53,18 @@ Console.print(shape.line)  // SELECT /*+ index(o by_date) max_execution_time(?) 
 ```
 
 A hint's words are plain names, and the comments inside it are dropped. It doesn't change how the words around it are read, but it counts in the shape of a list item, row or part that it's inside.
+
+## Stray quotes
+A quote that wasn't escaped turns the later strings into words, and the text can't settle where it is. So if a statement ends in an unclosed quote, the package finds its first string that has a letter, a digit, `_` or a character outside ASCII straight after its closing mark. That string and the rest of the statement are one unclosed value, and `name = 'O'Brien' AND password = 'hunter2'` gives `name = ?`. Quotes in comments and hints play no part in this.
+
+That comes before every rule about groups, so `a='x'AND b='cut` gives `a = ?`, and with a space before its AND it gives `a = ? AND b = ?`.
+
+**Strings can still show** where that rule doesn't find the stray quote:
+- **Two stray quotes** leave nothing unclosed. `'O'Brien', 'hunter2', 'O'Neil'` shows `brien`, `hunter2` and `o`. A stray quote and a cut inside a later string can do the same.
+- **A comment's mark in a later string** can take in the last quote. `'O'Brien', 'hunter2 -- x'` shows `brien` and `hunter2`.
+- **A space or a symbol after the stray quote** puts off the hiding until a string begins like a word. `'the dogs' bowls', '!secret', 'hunter2'` shows `bowls` and `secret`.
+
+A `*/` inside a hint's string ends the hint, so the rest of that string shows, and its closing quote is a stray one.
 
 ## Limits you may meet
 - **An alias that a hint mentions isn't renamed there,** like the `o` above. So giving that alias another name makes a new group, and a hint's `t1` needn't be the line's `t1`.
@@ -94,13 +108,14 @@ For any statement and any table, unless memory runs out, and trusting Stet's sta
 - **Every call ends, and none panics.** That covers `Dialect.new` too.
 - **The line is one line.** It has no line feed, carriage return or other ASCII control character.
 - **Quotes and comments begin and end where your table says,** as [shape/meaning.stet](shape/meaning.stet) spells out. An unclosed one takes the rest of the statement, or of the kept hint that it's in. So does a string that has two possible ends after an E string.
+- **From the string that the rule on stray quotes finds, nothing reaches the line,** and all of it comes back as one value.
 - **No string is missed.** Outside quotes and dropped comments, a string's opening mark always opens one. The exception is a mark that could be more of the word or number before it, like the `E'` of `LIKE'a'`.
 - **Nothing about a string reaches the line,** not even its length. That goes for a string in a kept hint too.
 - **The same shape gives the same line.** Putting another string or parameter in place of one, or other digits in a number, doesn't change the line. Nor do spacing and dropped comments, unless they change where a word, symbol or value ends.
 - **Every string, parameter and unclosed quote comes back,** as it was written and in order, unless it's in a dropped comment.
 - **A subtraction's minus isn't absorbed.** A number absorbs nothing but signs, and never one that follows a value, a name, a closing bracket, or a keyword that may end an operand. Telling which of those it follows is only tested, and can go wrong for a column named like a keyword, as [NOTES.md](NOTES.md) says.
 
-**A string here is what the table reads as one, which may not be what you meant.** After a misplaced quote, the later strings can show: `name = 'O'Brien' AND password = 'hunter2'` gives `name = ? brien ? hunter2 ?`. So can those after a `*/` inside a hint's string, since that ends the hint.
+**A string here is what the table reads as one, which may not be what you meant.** [Stray quotes](#stray-quotes) says what can still show.
 
 ## What's only tested
 - Where a word, number, parameter or operator ends, and which of them it is. So it's only tested that numbers and parameters are found, and hidden.

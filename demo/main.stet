@@ -33,7 +33,7 @@ fn main() -> u8 {
 
   var counts = Map<Text, Int>()
   io.stdin().each_line(f: bytes => {
-    // A log may have binary data in its strings. Replacing those bytes never moves a quote.
+    // A log may have binary data in its strings. README.md says which logs to convert first.
     line = fingerprint(bytes.utf8_lossy(), dialect).line
     if not line.is_empty() { counts.increment(line) }
   })

@@ -9,7 +9,10 @@ import ./scan { Gap, Lexeme, bare, comment_close }
 pub spec fn plain_lexemes(text: [u8], dialect: Dialect) -> [Lexeme] {
   require text.size <= 1 << 48
 
-  with_hints(plain_scan(text, 0, none, :parted, none, dialect), text, dialect)
+  outside = plain_scan(text, 0, none, :parted, none, dialect)
+  at = stray_string(outside, text) else return with_hints(outside, text, dialect)
+  rest = Lexeme { kind: :unclosed, start: outside[at].start, end: text.size }
+  with_hints(outside[..at] + [rest], text, dialect)
 }
 
 // If a statement ends in an unclosed quote, which of the lexemes outside its hints is the first

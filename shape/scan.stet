@@ -4,7 +4,7 @@ import ./conventions { Comment, Conventions, Quote }
 import ./dialect { Dialect, is_ascii_mark, is_letter_or_digit }
 import ./meaning {
   has_mark, is_in_any_name, opens_string, plain_comment_end, plain_hint, plain_lexemes,
-  plain_quoted, plain_scan, plain_unquoted, row_at, unless_in_code, with_hints,
+  plain_quoted, plain_scan, plain_unquoted, row_at, stray_string, unless_in_code, with_hints,
 }
 import ./quotes { closing_mark, comment_end, dollar_tag, quote_end }
 
@@ -36,7 +36,13 @@ pub fn scan(text: [u8], dialect: Dialect) -> List<Lexeme> {
   claim result == plain_lexemes(text, dialect)
   claim are_whole(result, text)
 
-  outside = scan_from(text, 0, dialect)
+  var outside = scan_from(text, 0, dialect)
+  if find_stray_string(outside, text) is some(at) {
+    rest = Lexeme { kind: :unclosed, start: outside[at].start, end: text.size }
+    outside.truncate(at)
+    outside.push(rest)
+  }
+
   proof no_hints_add_nothing(outside, text, dialect)
   if not dialect.conventions.keeps_hints { return outside }
 
@@ -48,6 +54,20 @@ pub fn scan(text: [u8], dialect: Dialect) -> List<Lexeme> {
   }
 
   lexemes
+}
+
+// After the stray quote of 'O'Brien', the later strings are read as words, and the last one's
+// closing mark opens a quote. Valid text that was cut off can look the same, and is hidden too.
+fn find_stray_string(outside: [Lexeme], text: [u8]) -> Size? {
+  claim result == stray_string(outside, text)
+
+  if outside.last()?.kind != :unclosed { return none }
+
+  outside.find_where(
+    lexeme => lexeme.kind == :string
+      and text.get(lexeme.end) is some(next)
+      and is_letter_or_digit(next)
+  )
 }
 
 proof fn no_hints_add_nothing(outside: [Lexeme], text: [u8], dialect: Dialect) {

@@ -128,6 +128,12 @@ fn cases() -> List<Case> {
     Case { name: "nested comments", statement: "a " + "/* ".repeat(count), line: "a" },
     Case { name: "an unclosed string", statement: "a '" + "secret''".repeat(count), line: "a ?" },
     Case {
+      name: "a stray quote among many strings",
+      statement: "a IN ({"'b', ".repeat(count)}'O'Brien'{", 'secret'".repeat(count)})",
+      line: "a IN (?",
+      values: count + 1,
+    },
+    Case {
       name: "a long tag that never comes again",
       statement: "a ${"x".repeat(count)}$" + "x".repeat(count * 4) + "$x".repeat(count),
       line: "a ?",

@@ -31,4 +31,12 @@ test postgres {
     "SELECT t1.c1 + ? AS c2 FROM (SELECT x AS c1) AS t1 GROUP BY c2"
 }
 
+// The stray quotes that aren't found.
+test postgres {
+  "'O'Brien', 'hunter2', 'O'Neil'"          => "? brien ? hunter2 ? o ?"
+  "'O'Brien', 'hunt"                        => "? brien ? hunt"
+  "'O'Brien', 'hunter2 -- x'"               => "? brien ? hunter2"
+  "'the dogs' bowls', '!secret', 'hunter2'" => "? bowls ? ! secret ?"
+}
+
 expect fingerprint("JSON_OBJECT('a':b)", standard_dialect).line == "json_object(? ?)"
