@@ -1,6 +1,7 @@
 // A value with a cast has a plain value's shape, when list items or rows are compared.
 
 import queryshape { Conventions, fingerprint }
+import random
 import ./helpers { collapsed, postgres, postgres_with_hints, values, with_parts }
 
 test "a NULL among values that have casts doesn't keep a row" {
@@ -42,4 +43,55 @@ test hinted {
   "a IN (1, 2::int /*+ h */)"          => "a IN (?, ?::int /*+ h */)"
   "a IN (1, 2:: /*+ h */ int)"         => "a IN (?, ?::/*+ h */ int)"
   "a IN (1, 2 /*+ h */ ::int)"         => "a IN (?, ? /*+ h */::int)"
+}
+
+fn pick(edit rng: random.Rng, choices: [Str]) -> Text { choices[rng.below(choices.size)] }
+
+type Listing = list | arrays | pairs | rows
+
+fn listed(items: [Text], kind: Listing) -> Text {
+  match kind {
+    :list => "a IN ({items.join(", ")})"
+    :arrays => "ARRAY[[{items.join("], [")}]]"
+    :pairs => "(a, b) IN (({items.join(", 1), (")}, 2))"
+    :rows => "INSERT INTO t VALUES (1, {items.join("), (2, ")})"
+  }
+}
+
+test "a run has the line of its first item, whichever of its values have casts" (seed: u64) {
+  var rng = random.new(seed)
+  form =
+    pick(edit rng, ["_", "f(_, b)", "_ + b", "CASE WHEN b THEN _ END", "(SELECT _ n)", "ARRAY[_]"])
+  items = List.filled_by(rng.between(2, 8), _ => {
+    value = pick(edit rng, ["1", "-2.5", "'x'", "$1", "NULL", "true"])
+    cast = pick(edit rng, ["", "", "::date", " :: UUID", "::timestamp", `::"Role"`])
+    form.replace("_", value + cast)
+  })
+
+  kind = each(Listing.all)
+  expect postgres(listed(items, kind)) == postgres(listed(items[..1], kind))
+  expect collapsed(listed(items, kind)) == postgres(listed(items[..1], kind))
+}
+
+test "any other cast tells items apart" {
+  (one, other) = each(
+    ("b::text", "b"),
+    ("f(1)::text", "f(1)"),
+    ("(1)::text", "(1)"),
+    ("1::numeric(9)", "1::varchar(9)"),
+    ("1::int[]", "1::text[]"),
+    ("1::int ARRAY", "1::text ARRAY"),
+    ("1::shop.mood", "1::blog.mood"),
+    ("1::bit varying", "1::character varying"),
+    ("1::time with time zone", "1::timestamp with time zone"),
+    ("1::time without time zone", "1::timestamp without time zone"),
+    ("1::interval day", "1 day"),
+    ("1::double precision", "1"),
+  )
+
+  kind = each(Listing.all)
+  for items in [[one, other], [other, one], [one, "NULL"], ["NULL", one]] {
+    texts = items.map(item => "{item}")
+    expect postgres(listed(texts, kind)) != postgres(listed(texts[..1], kind))
+  }
 }
