@@ -12,6 +12,7 @@
    - Rule 1 comes first, so spacing can decide where a string ends after an E string, or in a statement that ends in an unclosed quote.
    - Rule 3 comes first too. Where a minus is kept, -5 and 5 get different lines. That's after any closing bracket, even in `DISTINCT ON (a) -5`, and after a word that could be a column, as in `AT TIME ZONE -5`.
    - In the standard table `:1` and `:b` are always parameters, so `'a':1` gets another line than `'a': 1`. If your log has no such parameters, set `parameter_marks` to `"?"`.
+   - The first item or row of a run stays as written, so a NULL there gets another line than `'a'::date`.
 3. A subtraction is never mistaken for a negative number.
    - A column that's named like an operator, such as `offset`, is taken for that operator after a word that the table has neither as a prefix nor in its `doubtful_phrases`. The ready-made tables may lack some rare places, such as the options of `XMLROOT` and `XMLTABLE`.
 4. The length of a list, the number of rows and the names of my aliases don't split a group, even when I use one name twice.
@@ -54,6 +55,7 @@ Tables
 
 Lists
 - In `IN (…)`, `ARRAY[…]` and the rows after `VALUES`, an item is dropped if it has the same shape as the one just before it, whatever it calls its own aliases. A dropped item's aliases use up no numbers. Select lists are never collapsed, and nor are a function's arguments unless they're parts.
+- A type in quotes is one word, as in `'a'::"Role"`, and one with a schema isn't. The second cast of `1::text::int` counts, and so does one that has a kept hint before its type.
 
 Parts, with `collapses_parts` on
 - Parts, list items and rows are compared after their own repeats have gone. Brackets stay as written, so `(a = 1) OR a = 2` has no repeat.

@@ -71,6 +71,7 @@ A `*/` inside a hint's string ends the hint, so the rest of that string shows, a
 - **A hint's strings, numbers and parameters are values.** They become `?` and come back in `values`, in order among the others. So `MAX_EXECUTION_TIME(500)` shares a group with `MAX_EXECUTION_TIME(900)`.
 - **SQLite's double quotes are shown.** The table takes `"bob"` for a name, as ORMs mean it, but SQLite reads it as a string if no column has that name. If your statements use them for strings, hide them with `conventions.quotes.push(Quote { open: "\"", close: "\"" })`. That hides every name in double quotes too.
 - **MySQL's `/*! … */` is dropped,** with its values, although the server runs it. A statement that's all inside one, as mysqldump writes, gives an empty line.
+- **The first row's casts can split a group.** When list items or rows are compared, a value followed by `::` and a type of one word has a plain value's shape. But the first of a run stays as written, so `VALUES ('…'::date), (NULL)` gives `VALUES (?::DATE)`, and the other order gives `VALUES (?)`. A cast still counts if its type is longer, as in `::numeric(9, 2)` and `::int[]`, on anything but a value, and when repeated parts are compared.
 - **The 2 of `ORDER BY 2` is a value,** so it shares a group with `ORDER BY 1`.
 - **The names that WITH gives are kept,** so renaming one makes a new group.
 - **A part is kept if it's in doubt where it begins or ends.** So a term stays beside XOR, `:=`, or MySQL's `||` and `&&`, which are a table's `loose_operators`. In `a XOR b AND a XOR b`, for one, `a XOR b` isn't an operand. The last term or query also stays if it runs on into a clause that the table doesn't have.
@@ -125,6 +126,7 @@ For any statement and any table, unless memory runs out, and trusting Stet's sta
 - That keyword case, a number's sign, and a number or NULL in place of a string don't change the line, and that numbers and constants come back as written. These are tried on drawn statements, on each form of number, and on written cases.
 - That a column named like a keyword keeps its subtraction. This is tried with every keyword, against written lists of the reserved ones, and in the places where an operand can start.
 - That the names of aliases and the lengths of lists don't split a group, and that another table or column does. These are tried on drawn queries that nest and reuse their aliases' names, with each keyword that may be a name, and on written cases. They have limits, which are at the top of [NOTES.md](NOTES.md), and known bugs, which are in [REVIEWS.md](REVIEWS.md).
+- That a value's cast doesn't keep a list item or a row, and that other casts do. This is tried on drawn lists and on written cases.
 - That with `collapses_parts` on, every repeated part is dropped and nothing else is. This is tried on drawn statements whose parts nest, have their own aliases or are cut off, and on written cases.
 - That with `keeps_hints` on, a hint shows wherever it stands, changes nothing around it, and is never dropped with a repeat that lacks it. This is tried on drawn statements and on written cases.
 - That the four ready-made tables match their databases. Their quotes and comments are compared with a plain reader for each, which was written from the same knowledge, and not with a running server.

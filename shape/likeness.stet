@@ -1,6 +1,9 @@
 // Compares two stretches of a statement, passing over the parts that were dropped from them.
 
-import ./tokens { Alias, Span, Token }
+import ./tokens { Alias, Span, Token, no_hints }
+
+// What's compared. A value's cast only counts in a part.
+pub type Repeat = item | row | part
 
 pub type Comparer {
   folds_names: Bool,
@@ -16,7 +19,13 @@ pub fn Comparer.new(folds_names: Bool, follows_heirs: Bool) -> Comparer {
 
 // Each alias that `a` defines stands for the one that `b` defines in the same place. If `b` is a
 // repeat, the caller has to drop it.
-pub fn Comparer.accept_repeat(edit self, tokens: [Token], a: Span, b: Span) -> Bool {
+pub fn Comparer.accept_repeat(
+  edit self,
+  tokens: [Token],
+  a: Span,
+  b: Span,
+  repeat: Repeat,
+) -> Bool {
   require a.end <= tokens.size and b.end <= tokens.size
 
   var counterparts = Map<Alias, Alias>(), references = List<(Alias, Alias)>()
@@ -24,6 +33,13 @@ pub fn Comparer.accept_repeat(edit self, tokens: [Token], a: Span, b: Span) -> B
   while left < a.end and right < b.end {
     (one, other) = (tokens[left], tokens[right])
     if not is_same(one, other, @folds_names) { return false }
+
+    if one.kind == :marker and repeat != :part {
+      left = cast_type(tokens[..a.end], left) else left
+      right = cast_type(tokens[..b.end], right) else right
+    }
+
+    if tokens[left].hints != tokens[right].hints { return false }
 
     if one.kind is :alias(own) and other.kind is :alias(others) {
       if one.defines_alias {
@@ -55,7 +71,6 @@ fn Comparer.heir_of(self, alias: Alias) -> Alias {
 }
 
 fn is_same(a: Token, b: Token, folds_names: Bool) -> Bool {
-  if a.hints != b.hints { return false }
   if a.kind is :alias(_) {
     return b.kind is :alias(_) and a.defines_alias == b.defines_alias
   }
@@ -63,6 +78,25 @@ fn is_same(a: Token, b: Token, folds_names: Bool) -> Bool {
   ignores_case = a.kind is :keyword(_) or (a.kind == :name and folds_names)
   a.kind == b.kind
     and if ignores_case { a.text.equals_no_case_ascii(b.text) } else { a.text == b.text }
+}
+
+// What may come after the first word of a longer type.
+const more_of_a_type: List<Text> = """
+  ( [ . ARRAY CHAR CHARACTER DAY HOUR LARGE MINUTE MONTH PRECISION SECOND VARYING WITH WITHOUT YEAR
+  """.words()
+  .map(word => "{word}")
+
+// Returns where the type is, if this value is cast to one of one word, with no hint between them.
+fn cast_type(tokens: [Token], value: Size) -> Size? {
+  require value < tokens.size
+
+  [marker, colons, word, ..] = tokens[value..] else return none
+  if colons.text != "::" or word.kind is not :name | :quoted_name | :keyword(_) { return none }
+  if marker.hints != no_hints or colons.hints != no_hints { return none }
+
+  goes_on = tokens.get(value + 3) is some(next)
+    and more_of_a_type.any(more => more.equals_no_case_ascii(next.text))
+  if goes_on { none } else { value + 2 }
 }
 
 fn next_kept(tokens: [Token], at: Size) -> Size {

@@ -7,7 +7,7 @@
 import ./conventions { Conventions }
 import ./dialect { Dialect }
 import ./levels { Level }
-import ./likeness { Comparer }
+import ./likeness { Comparer, Repeat }
 import ./parts { Enclosure, find_series }
 import ./tokens { Span, Token, no_hints }
 
@@ -15,6 +15,7 @@ import ./tokens { Span, Token, no_hints }
 data Group {
   start: Size = 0,  // The position after its opening bracket.
   is_list: Bool = false,
+  items: Repeat = :item,  // A listed function's arguments are parts.
   item_start: Size = 0,
   last_item: Span? = none,
   row_start: Size? = none,  // Where this group's row begins, if it is one.
@@ -143,9 +144,16 @@ fn Collapser.open(edit self, bracket: Token) {
   from bracket
 
   is_inner_array = bracket.text == "[" and @group.is_list and @group.item_start == @kept.size
-  is_list = is_inner_array or @kept.last()?.role == :list or @opens_arguments(bracket)
+  has_items = is_inner_array or @kept.last()?.role == :list
   start = @kept.size + 1
-  inner = Group { start, is_list, item_start: start, row_start: @row_start(), enclosure: :brackets }
+  inner = Group {
+    start,
+    is_list: has_items or @opens_arguments(bracket),
+    items: if has_items { :item } else { :part },
+    item_start: start,
+    row_start: @row_start(),
+    enclosure: :brackets,
+  }
 
   // What looked like a list is a VALUES.
   if inner.row_start is not none { @group.is_list = false }
@@ -187,7 +195,7 @@ fn Collapser.close(edit self, bracket: Token) {
   // A hint after a row is only compared if the row before has one too. It may follow all of them.
   is_compared = @group.last_row is some(row) and @hints_before(row.end) != no_hints
   @kept.push(if is_compared { bracket } else { Token { ..bracket, hints: no_hints } })
-  @group.last_row = @drop_repeat(@group.last_row, start, is_row: true)
+  @group.last_row = @drop_repeat(@group.last_row, start, :row)
   if edit @kept.last() is some(last) { last.hints = bracket.hints }
 }
 
@@ -221,7 +229,7 @@ fn Collapser.drop_parts(edit self, positions: [Size], enclosure: Enclosure) {
       span = Span { start: positions[part.start], end: positions.get(part.end) else @kept.size }
       if last is some(previous)
           and @can_drop_joint(joint_start, span.start, previous)
-          and @comparer.accept_repeat(@kept, previous, span) {
+          and @comparer.accept_repeat(@kept, previous, span, :part) {
         @kept[previous.end].kind = :gap(span.end)
       } else {
         if last is not none { @has_several = true }
@@ -243,13 +251,13 @@ fn Collapser.can_drop_joint(self, start: Size, end: Size, previous: Span) -> Boo
 
 fn Collapser.end_item(edit self) {
   if @group.is_list {
-    @group.last_item = @drop_repeat(@group.last_item, @group.item_start)
+    @group.last_item = @drop_repeat(@group.last_item, @group.item_start, @group.items)
   }
 }
 
 // Drops the tokens from `start` on, and their comma, if they repeat `previous`. Returns whichever
 // of the two is now last.
-fn Collapser.drop_repeat(edit self, previous: Span?, start: Size, is_row: Bool = false) -> Span {
+fn Collapser.drop_repeat(edit self, previous: Span?, start: Size, repeat: Repeat) -> Span {
   require start <= @kept.size
   proved require @group.holds(previous)
 
@@ -258,8 +266,8 @@ fn Collapser.drop_repeat(edit self, previous: Span?, start: Size, is_row: Bool =
   if previous is some(span)
       and span.end + 1 == start
       and @kept[span.end].kind == :comma
-      and (hints == @hints_before(span.start) or (is_row and hints == no_hints))
-      and @comparer.accept_repeat(@kept, span, Span { start, end: @kept.size }) {
+      and (hints == @hints_before(span.start) or (repeat == :row and hints == no_hints))
+      and @comparer.accept_repeat(@kept, span, Span { start, end: @kept.size }, repeat) {
     while @group.level.last() is some(at) and at >= span.end { _ = @group.level.pop() }
     @kept.truncate(span.end)
     @group.item_start = min(@group.item_start, span.end)

@@ -69,6 +69,12 @@ fn cases() -> List<Case> {
       statement: "t VALUES {numbered(", ", n => "({n}, 'row {n}')")}",
       line: "t VALUES (?, ?)",
     },
+    Case {
+      name: "many rows with casts and NULLs",
+      statement: "t VALUES {numbered(", ", n => "({n}, 'a'::date), (0, NULL)")}",
+      line: "t VALUES (?, ?::DATE)",
+      values: 4 * count,
+    },
     Case { name: "nested lists", statement: nested_lists.replace("?", "1"), line: nested_lists },
     Case {
       name: "many aliases",
