@@ -21,6 +21,7 @@
    - In a query that reads only tables, a column with no qualifier is kept, although it might be an outer subquery's alias. Written as `s.uid`, it's followed.
 5. Statements that read different tables or columns don't land in one group.
    - In a query that reads a subquery, a real column with no qualifier is renamed if some subquery's alias has its name.
+   - So is one in DISTINCT ON, GROUP BY, HAVING or ORDER BY that has the name of its own query's alias, unless README.md's rule on aggregates or the one on brackets under Aliases tells them apart.
    - Real names without quotes are put in lower case, unless the table's `folds_names` is false.
    - The 2 of `ORDER BY 2` is a value, what's in MySQL's `/*! … */` is dropped, and the standard table hides the column of `'a':b`.
 6. Every value that was taken out comes back to me, in order.
@@ -87,6 +88,7 @@ Aliases
 - In `s.n`, `s` is the nearest query's table of that name, however deep the reference is. A join's condition, a function in FROM and a LATERAL subquery see only the tables before them, and any other subquery in FROM or WITH sees none of that query's.
 - That `n` is an alias only if `s` offers it: as its own alias, through `*`, or as a whole item of its select list, which may have brackets, a cast, a subscript or a collation. A UNION offers what its first query does.
 - A column with no qualifier belongs to its own query's FROM, or to the query around it if it has none. DISTINCT ON, GROUP BY, HAVING and ORDER BY look in the select list first, except in brackets for a name that the list reads, as in `sum(n) AS n … HAVING sum(n) > 1`.
+- For README.md's rule on aggregates, a function is matched in either case, but not in quotes or after a dot. Its call ends before any FILTER or OVER. A UNION's ORDER BY takes the aliases of all its queries for its own.
 - A UNION's ORDER BY means the first of its queries that has the name, even as a real column, but doesn't see later ones in brackets. An ORDER BY in brackets, and a GROUP BY, see only their own.
 - A table may be named like a keyword. But one that's named like a word which can come before a table (ONLY, LATERAL, REPLACE, ROLLBACK, and SQLite's ABORT, FAIL and IGNORE), or like a clause straight after UPDATE, may keep its alias as written.
 - The names that WITH gives and the column lists in `AS v(a, b)` are left as written. So is a column's alias with no `AS` if it's a keyword, or if it follows a phrase such as `DATE '…'`, `INTERVAL 1 DAY` or `WITHIN GROUP (…)`. So is a reference that's named like one of MySQL's `SQL_…` options, at the start of a select list.

@@ -73,6 +73,7 @@ A `*/` inside a hint's string ends the hint, so the rest of that string shows, a
 - **MySQL's `/*! … */` is dropped,** with its values, although the server runs it. A statement that's all inside one, as mysqldump writes, gives an empty line.
 - **The first row's casts can split a group.** When list items or rows are compared, a value followed by `::` and a type of one word has a plain value's shape. But the first of a run stays as written, so `VALUES ('…'::date), (NULL)` gives `VALUES (?::DATE)`, and the other order gives `VALUES (?)`. A cast still counts if its type is longer, as in `::numeric(9, 2)` and `::int[]`, on anything but a value, and when repeated parts are compared.
 - **The 2 of `ORDER BY 2` is a value,** so it shares a group with `ORDER BY 1`.
+- **Only count, sum, avg, min and max are known for aggregates.** Inside a call of one, a name never means its own query's alias for an item that calls one outside any subquery. So `count(*) AS total … HAVING sum(total) > 1` keeps its real column. Other aggregates keep the guess that's made in any brackets: the name means the alias, unless the select list reads that name with no qualifier. So `HAVING stddev(total) > 1` there gives `stddev(c1) > ?`.
 - **The names that WITH gives are kept,** so renaming one makes a new group.
 - **A part is kept if it's in doubt where it begins or ends.** So a term stays beside XOR, `:=`, or MySQL's `||` and `&&`, which are a table's `loose_operators`. In `a XOR b AND a XOR b`, for one, `a XOR b` isn't an operand. The last term or query also stays if it runs on into a clause that the table doesn't have.
 - **Following references has a bound,** which keeps memory in proportion to a statement's size. A join or a UNION of two wide subqueries takes about a step for each alias's name that they share, or several if those are scattered among other aliases. A statement may take a million such steps, and two more for each name in it. Past that, as when it joins a thousand different pairs that share a thousand names, all its aliases and their references are left as written.

@@ -11,6 +11,9 @@ pub type Guesses {
   // The words that the select lists of each scope read.
   selected: Set<(Scope, Size)> = Set(),
 
+  // The words that are an aggregate's alias somewhere.
+  aggregates: Set<Size> = Set(),
+
   // The aliases of all the subqueries in a FROM or a WITH, by their word and then by their end.
   exports: List<Export> = [],
 
@@ -39,6 +42,8 @@ pub fn Guesses.new(outline: Outline, names: [Name]) -> Guesses {
   for index, mention in outline.mentions {
     word = names[index].word
     if not guesses.may_refer_to_alias(names[index]) { continue }
+
+    if mention.names_aggregate { guesses.aggregates.add(word) }
 
     query = outline.queries[mention.query]
     if mention.use == :column_alias and query.is_source {
@@ -106,6 +111,8 @@ fn find_horizons(outline: Outline, names: [Name]) -> List<Size> {
 }
 
 pub fn Guesses.may_refer_to_alias(self, name: Name) -> Bool { @is_followed.get(name.word) == true }
+
+pub fn Guesses.may_name_aggregate(self, name: Name) -> Bool { @aggregates.has(name.word) }
 
 // In SELECT sum(n) AS n … HAVING sum(n) > 1 ORDER BY n, only the last n refers to that alias.
 pub fn Guesses.is_input(self, index: Size) -> Bool {

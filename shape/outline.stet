@@ -33,10 +33,12 @@ pub data Mention {
   use: Use,
   query: Size,
   clause: Clause,
-  is_nested: Bool,             // Whether it's in brackets inside that clause.
-  is_in_from: Bool = false,    // If it is, it only sees the tables that come before it.
-  is_qualified: Bool = false,  // Whether a dot comes before it.
-  is_item: Bool = false,       // Whether its select list offers it to others, under this name.
+  is_nested: Bool,                // Whether it's in brackets inside that clause.
+  is_in_from: Bool = false,       // If it is, it only sees the tables that come before it.
+  is_qualified: Bool = false,     // Whether a dot comes before it.
+  is_item: Bool = false,          // Whether its select list offers it to others, under this name.
+  is_aggregated: Bool = false,    // Whether it's inside its own query's call of an aggregate.
+  names_aggregate: Bool = false,  // Whether it's the alias of an item that has such a call.
 }
 
 pub type Use =
@@ -104,10 +106,12 @@ data Frame {
   around: Size = 0,  // This and `turn` are for the queries that begin here.
   turn: Size = 0,
   owner: Size? = none,
-  brackets: Size? = none,  // In a FROM, the mention that these brackets will close.
-  item_start: Size = 0,    // Where the select list's current item begins.
-  item: Size? = none,      // The column that gives that item its name, unless an alias does.
-  change: Size? = none,    // The INSERT, UPDATE or DELETE that these brackets began with.
+  brackets: Size? = none,       // In a FROM, the mention that these brackets will close.
+  item_start: Size = 0,         // Where the select list's current item begins.
+  item: Size? = none,           // The column that gives that item its name, unless an alias does.
+  has_aggregate: Bool = false,  // Whether that item has called an aggregate, outside subqueries.
+  is_aggregated: Bool = false,  // Whether these brackets are such a call's, or inside one.
+  change: Size? = none,         // The INSERT, UPDATE or DELETE that these brackets began with.
   // The mention of the table that an alias would now be for, or WITH's last name.
   table: Size? = none,
   awaits_set: Bool = false,  // The first clause after UPDATE's tables is its SET.
@@ -174,6 +178,7 @@ fn Walker.visit(edit self, at: Size) {
       :select_list if @frame.contents == :query => {
         @frame.item_start = at + 1
         @frame.item = none
+        @frame.has_aggregate = false
       }
       else => {}
     }
@@ -197,12 +202,15 @@ fn Walker.open(edit self, at: Size) {
   require at < @tokens.size
 
   around = if @shows_tables(at) { @frame.query } else { @frame.around }
+  is_aggregate = @opens_aggregate(at)
   var inner = Frame {
     query: @frame.query,
     compound: at + 1,
     around,
     turn: @turn_at(at),
     item_start: @frame.item_start,
+    has_aggregate: is_aggregate,
+    is_aggregated: is_aggregate or @frame.is_aggregated,
   }
 
   if @frame.clause == :next_branch or @tokens.get(at - 1)?.kind is none | some(:open | :semicolon) {
@@ -246,7 +254,10 @@ fn Walker.close(edit self, at: Size) {
   frame = @outer.pop() else return
   @end_query(at)
   inner = replace(edit @frame, frame)
-  if inner.contents == :expression { @frame.item = inner.item else @frame.item }
+  if inner.contents == :expression {
+    @frame.item = inner.item else @frame.item
+    if inner.has_aggregate and inner.clause == :select_list { @frame.has_aggregate = true }
+  }
 
   if inner.contents == :query and @continues_query(at + 1) {
     @frame.compound = inner.compound
@@ -256,6 +267,15 @@ fn Walker.close(edit self, at: Size) {
   } else if inner.brackets is some(brackets) {
     @mention(at, :closing(brackets))
   }
+}
+
+const aggregates: List<Text> = ["count", "sum", "avg", "min", "max"]
+
+fn Walker.opens_aggregate(self, at: Size) -> Bool {
+  name = @tokens.get(at - 1) else return false
+  aggregates.any(aggregate => aggregate.equals_no_case_ascii(name.text))
+    and @is_call(at - 1)
+    and @tokens.get(at - 2)?.kind != :dot
 }
 
 // Whether a subquery in the brackets that open here would see the tables of the current query.
@@ -323,6 +343,8 @@ fn Walker.begin_query(edit self, at: Size, clause: Clause) {
 
   @frame = Frame { ..@frame, contents: :query, clause, query: number, table: none, item: none }
   @frame.item_start = at + 1
+  @frame.has_aggregate = false
+  @frame.is_aggregated = false
   @frame.awaits_set = clause == :before_table
   if previous == 0 and clause is :before_table | :targets { @frame.change = number }
 }
@@ -352,6 +374,8 @@ fn Walker.mention(edit self, at: Size, use: Use, is_item: Bool = false) {
     is_in_from: use is :table_alias(_) or @turn_at(at) == @queries[query].turn,
     is_qualified: @tokens.get(at - 1)?.kind == :dot,
     is_item,
+    is_aggregated: @frame.is_aggregated,
+    names_aggregate: use == :column_alias and @frame.has_aggregate,
   })
 }
 

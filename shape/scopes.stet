@@ -15,9 +15,13 @@ data Scope {
   aliases: Directory = empty,  // Those that its select list defines.
   offered: Directory = empty,  // All that its select list offers.
 
-  // The tables and the offers of each SELECT in its UNION, up to this one.
+  // Its other aliases that have the name of an aggregate's, for where that one can't be meant.
+  rivals: Directory = empty,
+
+  // The tables, the offers and the rivals of each SELECT in its UNION, up to this one.
   union_tables: Directory = empty,
   union_offered: Directory = empty,
+  union_rivals: Directory = empty,
 }
 
 // A table or some brackets in a FROM, with what they offer.
@@ -266,6 +270,9 @@ fn Resolver.select(edit self, index: Size) {
   edit scope = @scopes[mention.query]
   if mention.use == :column_alias {
     scope.aliases = @directories.merged(scope.aliases, columns)
+    if not mention.names_aggregate and @guesses.may_name_aggregate(@names[index]) {
+      scope.rivals = @directories.merged(scope.rivals, columns)
+    }
   } else {
     scope.offered = @directories.merged(scope.offered, columns)
   }
@@ -279,6 +286,7 @@ fn Resolver.finish(edit self, number: Size) {
   edit scope = @scopes[number]
   scope.offered = @directories.merged(scope.aliases, scope.offered)
   scope.union_offered = @directories.layered(previous.union_offered, scope.offered)
+  scope.union_rivals = @directories.layered(previous.union_rivals, scope.rivals)
   tables = if query.is_select { scope.tables } else { empty }
   scope.union_tables = @directories.layered(previous.union_tables, tables)
 }
@@ -319,18 +327,39 @@ fn Resolver.column_named(self, index: Size) -> Size? {
   if mention.clause == :written or not @guesses.may_refer_to_alias(@names[index]) { return none }
 
   scope = @scopes[mention.query]
-  selected = match mention.clause {
-    :grouping | :distinct if not @guesses.is_input(index) => scope.offered
-    :sorting if not @guesses.is_input(index) => scope.union_offered
-    else => empty
-  }
-
-  if (@alias_in(selected, index) else @alias_in(scope.columns, index)) is some(alias) {
-    return alias
-  }
+  if (@selected_alias(index) else @alias_in(scope.columns, index)) is some(alias) { return alias }
 
   guess = try @guesses.subquerys_alias(index)
-  @alias_in(scope.outer_columns, index) else guess
+  alias = @alias_in(scope.outer_columns, index) else guess
+  if @would_nest(index, alias) { none } else { alias }
+}
+
+// Looks in the select list, for the clauses that see it.
+fn Resolver.selected_alias(self, index: Size) -> Size? {
+  require index < @names.size
+
+  mention = @outline.mentions[index]
+  scope = @scopes[mention.query]
+  (offered, rivals) = match mention.clause {
+    :grouping | :distinct => (scope.offered, scope.rivals)
+    :sorting => (scope.union_offered, scope.union_rivals)
+    else => return none
+  }
+
+  if @guesses.is_input(index) { return none }
+
+  alias = try @alias_in(offered, index)
+  if @would_nest(index, alias) { @alias_in(rivals, index) } else { alias }
+}
+
+// Aggregates don't nest, so the last n of count(*) AS n … HAVING sum(n) can't mean that alias.
+fn Resolver.would_nest(self, index: Size, alias: Size) -> Bool {
+  require index < @names.size and alias < @names.size
+
+  (reference, definition) = (@outline.mentions[index], @outline.mentions[alias])
+  reference.is_aggregated
+    and definition.names_aggregate
+    and @outline.queries[reference.query].compound == @outline.queries[definition.query].compound
 }
 
 // A name that no query in sight has may still be an alias's, since databases differ in what they

@@ -113,6 +113,11 @@ fn cases() -> List<Case> {
       line: "WITH a AS (SELECT {numbered(", ", n => "? AS c{n}")}), b AS (SELECT {numbered(", ", n => "? AS c{count + n}")}) "
         + numbered(" UNION ", n => "SELECT c{n}, c{count + n} FROM a, b"),
     },
+    Case {
+      name: "names deep inside an aggregate",
+      statement: "SELECT {"f(".repeat(count)}max(a){")".repeat(count)} n HAVING sum({"f(n, ".repeat(count)}n",
+      line: "SELECT {"f(".repeat(count)}max(a){")".repeat(count)} AS c1 HAVING sum({"f(n, ".repeat(count)}n",
+    },
     joined_pairs_case(),
     past_the_bound_case(),
     Case {

@@ -60,6 +60,7 @@ test "a name means its query's alias, unless it's in an aggregate and the alias 
     "SELECT <I>, c AS N FROM t HAVING <R>",
     "SELECT <I>, c AS N FROM t UNION SELECT c, d ORDER BY <R>",
     "(SELECT <I> FROM t) ORDER BY <R>",
+    "SELECT * FROM ((SELECT <I> FROM t) ORDER BY <R>) s",
     "SELECT sum((SELECT <I> FROM t HAVING <R>))",
     "SELECT * FROM (SELECT <I> FROM (TABLE u) t HAVING <R>) s",
   )

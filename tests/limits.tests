@@ -18,16 +18,18 @@ test mysql {
 }
 
 test postgres {
-  "SELECT a, b FROM t ORDER BY 2"                        => "SELECT a, b FROM t ORDER BY ?"
-  "WITH recent AS (SELECT 1) SELECT * FROM recent"       => "WITH recent AS (SELECT ?) SELECT * FROM recent"
-  "SELECT a AT TIME ZONE -5"                             => "SELECT a AT TIME ZONE - ?"
-  "SELECT i FROM generate_series(1, 9) i"                => "SELECT i FROM generate_series(?, ?) AS i"
-  "SELECT shop.f(1); SELECT 1 FROM t shop"               => "SELECT t1.f(?); SELECT ? FROM t AS t1"
-  "SELECT (SELECT 1 FROM t WHERE n) FROM (SELECT a n) s" =>
+  "SELECT a, b FROM t ORDER BY 2"                            => "SELECT a, b FROM t ORDER BY ?"
+  "WITH recent AS (SELECT 1) SELECT * FROM recent"           => "WITH recent AS (SELECT ?) SELECT * FROM recent"
+  "SELECT a AT TIME ZONE -5"                                 => "SELECT a AT TIME ZONE - ?"
+  "SELECT i FROM generate_series(1, 9) i"                    => "SELECT i FROM generate_series(?, ?) AS i"
+  "SELECT shop.f(1); SELECT 1 FROM t shop"                   => "SELECT t1.f(?); SELECT ? FROM t AS t1"
+  "SELECT (SELECT 1 FROM t WHERE n) FROM (SELECT a n) s"     =>
     "SELECT (SELECT ? FROM t WHERE n) FROM (SELECT a AS c1) AS t1"
   "SELECT n FROM (SELECT * FROM u) b WHERE (SELECT 1 FROM (SELECT x n) a)" =>
     "SELECT c1 FROM (SELECT * FROM u) AS t1 WHERE (SELECT ? FROM (SELECT x AS c1) AS t2)"
-  "SELECT s.n + 1 AS n FROM (SELECT x n) s GROUP BY n"   =>
+  "SELECT count(*) AS total FROM t HAVING stddev(total) > 1" =>
+    "SELECT count(*) AS c1 FROM t HAVING stddev(c1) > ?"
+  "SELECT s.n + 1 AS n FROM (SELECT x n) s GROUP BY n"       =>
     "SELECT t1.c1 + ? AS c2 FROM (SELECT x AS c1) AS t1 GROUP BY c2"
 }
 
