@@ -70,6 +70,9 @@ pub data Query {
   previous: Size = 0,  // The query before it in its UNION, or the part before it in its change.
   head: Size = 0,  // The query whose tables it takes for its own, as RETURNING and FOR UPDATE do.
 
+  // Whether it's an ON DUPLICATE KEY UPDATE, which reads the columns of the query `around` it.
+  updates_duplicates: Bool = false,
+
   // A query is resolved together with its FROM and WITH. Any other subquery has a later turn, since
   // it may see tables that are written after it.
   turn: Size = 0,
@@ -114,7 +117,9 @@ data Frame {
   change: Size? = none,         // The INSERT, UPDATE or DELETE that these brackets began with.
   // The mention of the table that an alias would now be for, or WITH's last name.
   table: Size? = none,
-  awaits_set: Bool = false,  // The first clause after UPDATE's tables is its SET.
+  awaits_set: Bool = false,        // The first clause after UPDATE's tables is its SET.
+  last_select: Size? = none,       // The last that wasn't a subquery, even if it had brackets.
+  is_in_duplicates: Bool = false,  // Whether this is anywhere inside an ON DUPLICATE KEY UPDATE.
 }
 
 type Walker {
@@ -130,7 +135,8 @@ type Walker {
     and every frame in @outer { frame.fits(@mentions.size, @queries.size) }
 
 spec fn Frame.fits(self, mentions: Int, queries: Int) -> Bool {
-  max(@query, max(@around, @change else 0)) < queries
+  max(@query, @around) < queries
+    and max(@change else 0, @last_select else 0) < queries
     and max(@table else -1, @owner else -1) < mentions
     and max(@brackets else -1, @item else -1) < mentions
 }
@@ -190,7 +196,7 @@ fn Walker.visit(edit self, at: Size) {
     :name | :quoted_name | :keyword(_) => if @frame.clause != :privileges { @visit_word(at) }
     :marker | :symbol | :sign => match @frame.clause {
       :before_table => @frame.clause = :joined
-      :written if @tokens[at].text == "=" => @frame.clause = :assigned
+      :written if @assigns(at) => @frame.clause = :assigned
       :select_list if @is_star(at) => @mention(at, :star, is_item: true)
       else => {}
     }
@@ -211,6 +217,7 @@ fn Walker.open(edit self, at: Size) {
     item_start: @frame.item_start,
     has_aggregate: is_aggregate,
     is_aggregated: is_aggregate or @frame.is_aggregated,
+    is_in_duplicates: @frame.is_in_duplicates,
   }
 
   if @frame.clause == :next_branch or @tokens.get(at - 1)?.kind is none | some(:open | :semicolon) {
@@ -219,6 +226,8 @@ fn Walker.open(edit self, at: Size) {
   }
 
   match @frame.clause {
+    // VALUES(n) names a column of the table that's written.
+    _ if @frame.is_in_duplicates and @tokens.get(at - 1)?.role == :rows => inner.clause = :written
     :before_table => {
       @mention_table(at, :brackets)
       @queries[@frame.query].has_subquery = true
@@ -259,6 +268,10 @@ fn Walker.close(edit self, at: Size) {
     if inner.has_aggregate and inner.clause == :select_list { @frame.has_aggregate = true }
   }
 
+  if @takes_whole_query() or @frame.clause == :next_branch {
+    @frame.last_select = inner.last_select else @frame.last_select
+  }
+
   if inner.contents == :query and @continues_query(at + 1) {
     @frame.compound = inner.compound
     @frame.brackets = inner.brackets else @frame.brackets
@@ -290,11 +303,14 @@ fn Walker.turn_at(self, at: Size) -> Size {
   if @frame.contents != :query or is_with_tables { @frame.turn } else { at }
 }
 
-// Whether the query in the brackets that just closed goes on, as in (SELECT a) ORDER BY a. One
-// that's an operand, a source or a later part of a UNION doesn't.
+// Whether the query in the brackets that just closed goes on, as in (SELECT a) ORDER BY a.
 fn Walker.continues_query(self, at: Size) -> Bool {
-  if @tokens.get(at)?.role is not some(:compound | :sorting) { return false }
+  @tokens.get(at)?.role is some(:compound | :sorting) and @takes_whole_query()
+}
 
+// Whether a query in brackets here may be more than an operand, a source or a later part of a
+// UNION.
+fn Walker.takes_whole_query(self) -> Bool {
   is_inserted = @frame.awaits_set and @frame.clause is :after_table | :joined
   @frame.contents != :query or is_inserted or @frame.clause == :named_subqueries
 }
@@ -321,6 +337,15 @@ fn Walker.begin_query(edit self, at: Size, clause: Clause) {
   goes_on = previous != 0 and (is_returning or clause is :written | :targets)
   head: Size = if goes_on { @frame.change else previous } else { 0 }
 
+  updates_duplicates = clause == :written and @is_duplicates_update(at)
+  around = if updates_duplicates {
+    @frame.last_select else previous
+  } else if goes_on {
+    previous
+  } else {
+    @frame.around
+  }
+
   // A UNION's columns have the names that its first query gives.
   if clause == :next_branch { @frame.owner = none }
 
@@ -333,9 +358,10 @@ fn Walker.begin_query(edit self, at: Size, clause: Clause) {
     compound: @frame.compound,
     is_source: @frame.is_source,
     owner: if goes_on { @queries[head].owner } else { @frame.owner },
-    around: if goes_on { previous } else { @frame.around },
+    around,
     previous,
     head,
+    updates_duplicates,
     turn: @frame.turn,
     start: at,
     end: @tokens.size,
@@ -347,6 +373,16 @@ fn Walker.begin_query(edit self, at: Size, clause: Clause) {
   @frame.is_aggregated = false
   @frame.awaits_set = clause == :before_table
   if previous == 0 and clause is :before_table | :targets { @frame.change = number }
+  if clause == :select_list { @frame.last_select = number }
+  if updates_duplicates { @frame.is_in_duplicates = true }
+}
+
+// Whether this is the last word of ON DUPLICATE KEY UPDATE.
+fn Walker.is_duplicates_update(self, at: Size) -> Bool {
+  some([duplicate, key, update]) = @tokens.slice(at - 2, at + 1) else return false
+  update.role == :change
+    and key.text.equals_no_case_ascii("KEY")
+    and duplicate.text.equals_no_case_ascii("DUPLICATE")
 }
 
 fn Walker.end_query(edit self, at: Size) {
@@ -472,6 +508,12 @@ fn Walker.ends_item(self, at: Size) -> Bool {
       | :clause
 }
 
+fn Walker.assigns(self, at: Size) -> Bool {
+  require at < @tokens.size
+
+  @tokens[at].text == "=" or (@frame.is_in_duplicates and @tokens[at].text == ":=")
+}
+
 fn Walker.is_star(self, at: Size) -> Bool {
   require at < @tokens.size
 
@@ -515,6 +557,11 @@ fn Walker.has_role(self, at: Size) -> Bool {
   is_in_select_list = @is_in_select_list()
   has_expressions = @frame.clause is :select_list | :grouping | :sorting
   if token.role == :other or @stands_as_name(at) { return false }
+
+  // Nothing begins in an ON DUPLICATE KEY UPDATE but a subquery or a RETURNING.
+  if @queries[@frame.query].updates_duplicates and token.role is not :select | :named {
+    return false
+  }
 
   match token.role {
     :other | :list | :alias | :modifier | :label | :phrase => false
@@ -640,8 +687,8 @@ fn Walker.use_in_expression(self, at: Size) -> Use? {
   if after?.kind == :dot or @frame.clause == :targets { return :qualifier }
 
   is_type = before?.text == "::" or before?.role == :alias or after?.kind == :marker
-  is_keyword =
-    token.kind is :keyword(_) and (not token.place.wants_operand or after?.role == :phrase)
+  is_keyword = token.kind is :keyword(_)
+    and (not token.place.wants_operand or after?.role == :phrase or @is_duplicates_update(at + 2))
   is_label = after?.text is some("=>" | ":=")
     or before?.role == :label
     or (before?.text == "(" and @tokens.get(at - 2)?.role == :label)

@@ -176,7 +176,7 @@ fn Resolver.begin(edit self, number: Size) {
     named: around.named,
     tables: head.tables,
     outer_tables: @directories.layered(around.tables, around.outer_tables),
-    columns: if query.head == 0 { borrowed } else { head.columns },
+    columns: if query.head == 0 or query.updates_duplicates { borrowed } else { head.columns },
     outer_columns: @directories.layered(around.columns, around.outer_columns),
   }
 }

@@ -114,6 +114,13 @@ fn cases() -> List<Case> {
         + numbered(" UNION ", n => "SELECT c{n}, c{count + n} FROM a, b"),
     },
     Case {
+      name: "many aliases that are read for duplicate keys",
+      statement: "INSERT INTO t SELECT * FROM (SELECT {numbered(", ", n => "1 y{n}")}) s "
+        + "ON DUPLICATE KEY UPDATE {numbered(", ", n => "y{n} = VALUES(y{n}) + y{n}")}",
+      line: "INSERT INTO t SELECT * FROM (SELECT {numbered(", ", n => "? AS c{n}")}) AS t1 "
+        + "ON duplicate KEY UPDATE {numbered(", ", n => "y{n} = VALUES(y{n}) + c{n}")}",
+    },
+    Case {
       name: "names deep inside an aggregate",
       statement: "SELECT {"f(".repeat(count)}max(a){")".repeat(count)} n HAVING sum({"f(n, ".repeat(count)}n",
       line: "SELECT {"f(".repeat(count)}max(a){")".repeat(count)} AS c1 HAVING sum({"f(n, ".repeat(count)}n",
