@@ -101,3 +101,10 @@ test "a hint ends where the table's own row ends that comment" {
   expect with_row(Comment { open: "/*", close: "+" }, "/*+ a") == "/*+ */ a"
   expect with_row(Comment { open: "--" }, "/*+ a */") == "/ * + a * /"
 }
+
+test "a size after = is a number" {
+  size = each("16M", "512k", "262144")
+  statement = "SELECT /*+ SET_VAR(sort_buffer_size = {size}) INDEX(t 2k) */ a FROM t"
+  expect hinted(statement) == "SELECT /*+ set_var(sort_buffer_size = ?) index(t 2k) */ a FROM t"
+  expect hinted_values(statement) == "number {size}"
+}
