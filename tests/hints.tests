@@ -1,6 +1,6 @@
 // What a table that keeps hints shows of them.
 
-import queryshape { Comment, Conventions, fingerprint }
+import queryshape { Comment, Conventions, Value, fingerprint }
 import ./helpers { hinted, mysql, mysql_dialect, mysql_with_hints, postgres_with_hints, with_hints }
 
 fn hinted_postgres(statement: Str) -> Text { fingerprint(statement, postgres_with_hints).line }
@@ -107,4 +107,24 @@ test "a size after = is a number" {
   statement = "SELECT /*+ SET_VAR(sort_buffer_size = {size}) INDEX(t 2k) */ a FROM t"
   expect hinted(statement) == "SELECT /*+ set_var(sort_buffer_size = ?) index(t 2k) */ a FROM t"
   expect hinted_values(statement) == "number {size}"
+}
+
+test "each way to write a size is one number, but only after a hint's =" {
+  dialect = each(mysql_with_hints, postgres_with_hints)
+  size = "{each("0", "16", "00987654321")}{each("K", "k", "M", "m", "G", "g")}"
+  for form in ["/*+ a(b = _) */", "/*+=_*/", "/*+ a=_", "/*+ a = -- b\n_, c */ d"] {
+    shape = fingerprint(form.replace("_", size), dialect)
+    expect shape.line == fingerprint(form.replace("_", "1"), dialect).line
+    expect shape.values == [Value { kind: :number, text: size }]
+  }
+
+  for form in ["a = _", "a = /*+ _ */", "/*+ a = */ _", "/*+ a(_) */", "/*+ a >= _ */"] {
+    expect fingerprint(form.replace("_", size), dialect).values.all(value => value.text != size)
+  }
+}
+
+// Nothing else is a size.
+test hinted {
+  "/*+ a = M, b = 16MB, c = 16T, d = 1k6M, e = x16M */" => "/*+ a = m, b = 16mb, c = 16t, d = 1k6m, e = x16m */"
+  "/*+ a = 16 M, b = 1.5M */"                           => "/*+ a = ? m, b = ? m */"
 }
