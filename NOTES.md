@@ -1,8 +1,5 @@
 # Notes
 
-## Open questions
-- Should a hint's numbers show? The ticket has a hint "shown as written", but doesn't name rules 1, 2 and 6, so they come first. A hint's strings, numbers and parameters become `?` and come back as values. So `MAX_EXECUTION_TIME(500)` shares a group with `MAX_EXECUTION_TIME(900)`, and `Parallel(t 2)` with `Parallel(t 8)`.
-
 ## Rules that must always hold
 1. Nothing that I wrote inside a string shows in the fingerprint, even if the log cut the statement off or the database refused it.
    - The table decides what a string is. SQLite's `"bob"` is shown as a name, although SQLite reads it as a string if no column has that name.
@@ -73,6 +70,7 @@ Parts, with `collapses_parts` on
 Hints, with `keeps_hints` on
 - A `/*+` begins a hint only where the table opens a comment. Inside another comment, even a hint or `/*! … */`, it's dropped.
 - A hint's text is read by the table's quotes and comments, and none of those runs past the hint's end. A quote that's still open there is one unclosed value. So in `/*+ a('b*/c') */` the `c` is outside both, and shows as it does with the option off.
+- A size such as `16M` is one number with any table, but only straight after `=`. `16MB` and `1.5M` aren't sizes.
 - NULL, TRUE and FALSE are names in a hint, and a semicolon at its end stays. Its closing mark is shown as `*/`, whatever the table's is.
 - A hint among a number's signs comes before the marker, one before an alias comes before an `AS` that's added, and one after the last semicolon stays.
 - A hint at the edge of a list item or a part is inside it. But one that begins a statement, or comes before a CASE's first arm, is inside no part. One between two arms is inside the earlier.

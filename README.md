@@ -68,7 +68,7 @@ A `*/` inside a hint's string ends the hint, so the rest of that string shows, a
 
 ## Limits you may meet
 - **An alias that a hint mentions isn't renamed there,** like the `o` above. So giving that alias another name makes a new group, and a hint's `t1` needn't be the line's `t1`.
-- **A hint's strings, numbers and parameters are values.** They become `?` and come back in `values`, in order among the others. So `MAX_EXECUTION_TIME(500)` shares a group with `MAX_EXECUTION_TIME(900)`.
+- **A hint's strings, numbers and parameters are values.** They become `?` and come back in `values`, in order among the others. So `MAX_EXECUTION_TIME(500)` shares a group with `MAX_EXECUTION_TIME(900)`. After `=`, digits followed by K, M or G, in either case, are one number, as in `SET_VAR(sort_buffer_size = 16M)`.
 - **SQLite's double quotes are shown.** The table takes `"bob"` for a name, as ORMs mean it, but SQLite reads it as a string if no column has that name. If your statements use them for strings, hide them with `conventions.quotes.push(Quote { open: "\"", close: "\"" })`. That hides every name in double quotes too.
 - **MySQL's `/*! … */` is dropped,** with its values, although the server runs it. A statement that's all inside one, as mysqldump writes, gives an empty line.
 - **The first row's casts can split a group.** When list items or rows are compared, a value followed by `::` and a type of one word has a plain value's shape. But the first of a run stays as written, so `VALUES ('…'::date), (NULL)` gives `VALUES (?::DATE)`, and the other order gives `VALUES (?)`. A cast still counts if its type is longer, as in `::numeric(9, 2)` and `::int[]`, on anything but a value, and when repeated parts are compared.

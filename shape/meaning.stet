@@ -4,6 +4,7 @@
 import ./conventions { Comment, Conventions, Quote }
 import ./dialect { Dialect, Opener }
 import ./scan { Gap, Lexeme, bare, comment_close }
+import ./sizes { with_sizes }
 
 // All of a statement's lexemes, with those inside its hints.
 pub spec fn plain_lexemes(text: [u8], dialect: Dialect) -> [Lexeme] {
@@ -35,14 +36,15 @@ pub spec fn with_hints(outside: [Lexeme], text: [u8], dialect: Dialect) -> [Lexe
 }
 
 // What's between a hint's marks is read like a statement, but has no hints of its own. Finding the
-// closing mark is left to the scanner's `comment_close`.
+// closing mark is left to the scanner's `comment_close`, and sizes such as 16M to `with_sizes`.
 pub spec fn plain_hint(text: [u8], start: Int, dialect: Dialect) -> [Lexeme] {
   require 0 <= start <= text.size <= 1 << 48
 
   close = comment_close(text, start, dialect)
   end = close else text.size
-  inside = plain_scan(text[..end], min(start + 3, end), none, :parted, none, dialect)
+  scanned = plain_scan(text[..end], min(start + 3, end), none, :parted, none, dialect)
     .filter(lexeme => lexeme.kind != :hint)
+  inside = with_sizes(scanned, text)
   if close is none { inside } else { inside + [Lexeme { kind: :hint_end, start: end, end }] }
 }
 
@@ -60,6 +62,7 @@ pub spec fn plain_scan(
   require 0 <= at <= text.size <= 1 << 48
   require if continued is some(row) { row.close.size > 0 }
   require if code_close is some(close) { close.size > 0 }
+  claim result.size <= text.size - at
   decreases text.size - at
 
   if at == text.size { return [] }

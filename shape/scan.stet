@@ -7,6 +7,7 @@ import ./meaning {
   plain_quoted, plain_scan, plain_unquoted, row_at, stray_string, unless_in_code, with_hints,
 }
 import ./quotes { closing_mark, comment_end, dollar_tag, quote_end }
+import ./sizes { with_sizes }
 
 // An unclosed quote is never a name, since there may be strings in the text that it takes in.
 // `hint` and `hint_end` only say where a hint that's kept opens and closes.
@@ -87,6 +88,7 @@ fn scan_hint(text: [u8], start: Size, dialect: Dialect) -> List<Lexeme> {
   end = close else text.size
   var lexemes = scan_from(text[..end], min(start + hint_mark.size, end), dialect)
   lexemes.retain(lexeme => lexeme.kind != :hint)
+  lexemes = with_sizes(lexemes, text)
   if close is not none { lexemes.push(Lexeme { kind: :hint_end, start: end, end }) }
   lexemes
 }

@@ -218,6 +218,12 @@ fn hints_cases() -> List<Case> {
     unchanged("many hints side by side", "a{" /*+ h */".repeat(count)}"),
     unchanged("a long hint", "/*+ {numbered(" ", n => "h{n}(?)")} */"),
     Case {
+      name: "many sizes",
+      statement: "/*+ {numbered(" ", n => "h(a = {n}M)")} */",
+      line: "/*+ {"h(a = ?) ".repeat(count)}*/",
+      values: count,
+    },
+    Case {
       name: "many queries with the same hint",
       statement: numbered(" UNION ", n => "SELECT /*+ h({n}) */ a"),
       line: "SELECT /*+ h(?) */ a",
