@@ -3,3 +3,23 @@
 import ./helpers { mysql }
 
 expect mysql("SELECT @`v`") == "SELECT @ `v`"
+
+test "a variable is read the same with its name in quotes, wherever it stands" {
+  template = each(
+    "SELECT _, a + _, (_), -_ FROM t",
+    "SELECT _ n, _ AS v, _ - 1 m FROM t ORDER BY n, v, m",
+    "SELECT a AS v FROM t GROUP BY _ HAVING abs(_) ORDER BY _, v",
+    "SELECT _ + 1 AS v FROM t HAVING abs(v)",
+    "SELECT _ := v FROM (SELECT a AS v) s WHERE v = _",
+    "SELECT s.v FROM (SELECT _ FROM (SELECT a AS v) d) s",
+    "SELECT v.a INTO _ FROM t v WHERE v.b IN (_, _)",
+    "UPDATE t, (SELECT a AS v) s SET b = _",
+    "INSERT INTO t SELECT * FROM (SELECT a AS v) s ON DUPLICATE KEY UPDATE b = _",
+  )
+
+  mark = each("@", "@@")
+  expect mysql(template.replace("_", "{mark}`v`"))
+    == mysql(template.replace("_", "{mark}v")).replace("@v", "@ `v`")
+}
+
+expect mysql("SELECT @a `v`, @a`w`") == "SELECT @a AS c1, @a AS c2"
