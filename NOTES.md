@@ -83,7 +83,7 @@ Aliases
 - A table's alias is left as written if its name also stands alone as a table, a column or a whole row, as in `row_to_json(u)`. A qualifier that no query in sight has, such as the schema of `shop.f(1)`, is renamed with the last table alias of that name, or else the next.
 - A column's alias is followed into DISTINCT ON, GROUP BY, HAVING and ORDER BY, and from a subquery in FROM or WITH into the queries that read subqueries, including UPDATE, DELETE and MERGE. It isn't followed into its own query's WHERE, or into the columns that a statement writes.
 - ON DUPLICATE KEY UPDATE sees the aliases that the FROM of its INSERT's SELECT offers, or of the last one in a UNION, but not that SELECT's own. The column that's written, and the one in `VALUES(n)` or `VALUE(n)`, keep their names.
-- The unit in `EXTRACT(month FROM a)`, the window in `OVER w`, a collation and the argument's name in `f(days => 1)` are never taken for an alias. GRANT and REVOKE have no aliases.
+- The unit in `EXTRACT(month FROM a)`, the window in `OVER w`, a collation, the name in `` @`v` `` and the argument's name in `f(days => 1)` are never taken for an alias. GRANT and REVOKE have no aliases.
 - In `s.n`, `s` is the nearest query's table of that name, however deep the reference is. A join's condition, a function in FROM and a LATERAL subquery see only the tables before them, and any other subquery in FROM or WITH sees none of that query's.
 - That `n` is an alias only if `s` offers it: as its own alias, through `*`, or as a whole item of its select list, which may have brackets, a cast, a subscript or a collation. A UNION offers what its first query does.
 - A column with no qualifier belongs to its own query's FROM, or to the query around it if it has none. DISTINCT ON, GROUP BY, HAVING and ORDER BY look in the select list first, except in brackets for a name that the list reads, as in `sum(n) AS n … HAVING sum(n) > 1`.

@@ -127,7 +127,7 @@ pub fn read_tokens(pieces: [Piece], dialect: Dialect) -> (List<Token>, List<Fate
       :value => reader.add_marker()
       :number => reader.add_number()
       :word(text) => reader.add_word(text, dialect)
-      :quoted_name(text) => reader.add(:quoted_name, text, reader.place.after_operand())
+      :quoted_name(text) => reader.add_quoted_name(text, dialect)
       :symbol(text) => reader.add_symbol(text, dialect)
       :hint => {
         if outside is none {
@@ -249,6 +249,20 @@ fn Reader.add_word(edit self, text: Str, dialect: Dialect) -> Fate {
     :hint if not starts_list => @add(:keyword(:name), text, @place.after_operand())
     usage => @add(:keyword(usage), text, @place.after_keyword(usage), keyword.role)
   }
+}
+
+fn Reader.add_quoted_name(edit self, text: Str, dialect: Dialect) -> Fate {
+  from text
+
+  // The two tokens of @`v` are one operand, whose name is neither a column nor an alias.
+  if edit @tokens.last() is some(last)
+      and last.kind == :name
+      and last.text.bytes.all(byte => dialect.conventions.variable_marks.bytes.has(byte)) {
+    last.role = :label
+    @place = last.place
+  }
+
+  @add(:quoted_name, text, @place.after_operand())
 }
 
 fn Reader.add_symbol(edit self, text: Str, dialect: Dialect) -> Fate {
