@@ -1,6 +1,6 @@
 // MySQL's variables, whose names may have quotes or look like a string's prefix.
 
-import ./helpers { mysql }
+import ./helpers { mysql, mysql_dialect, values }
 
 expect mysql("SELECT @`v`") == "SELECT @ `v`"
 
@@ -23,3 +23,9 @@ test "a variable is read the same with its name in quotes, wherever it stands" {
 }
 
 expect mysql("SELECT @a `v`, @a`w`") == "SELECT @a AS c1, @a AS c2"
+
+test "a variable keeps its name before a string" {
+  statement = "SELECT @`v`, @x'label'"
+  expect mysql(statement) == "SELECT @ `v`, @x ?"
+  expect values(statement, mysql_dialect) == ["string 'label'"]
+}
