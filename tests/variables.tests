@@ -1,5 +1,6 @@
 // MySQL's variables, whose names may have quotes or look like a string's prefix.
 
+import queryshape { Conventions, Dialect, Quote, fingerprint }
 import ./helpers { mysql, mysql_dialect, values }
 
 expect mysql("SELECT @`v`") == "SELECT @ `v`"
@@ -28,4 +29,28 @@ test "a variable keeps its name before a string" {
   statement = "SELECT @`v`, @x'label'"
   expect mysql(statement) == "SELECT @ `v`, @x ?"
   expect values(statement, mysql_dialect) == ["string 'label'"]
+}
+
+test "a space between any variable and a string changes nothing" {
+  start = each("@", "@@", "@$", "@a")
+  string = each("'secret', b", `'it\'s ''secret', b`, `"secret"`, "'cut off")
+  for letter in "abcdefghijklmnopqrstuvwxyzBNX_1é".chars {
+    variable = "SELECT {start}{letter}"
+    expect fingerprint("{variable}{string}", mysql_dialect)
+      == fingerprint("{variable} {string}", mysql_dialect)
+  }
+}
+
+test "a variable only takes a prefix that makes no difference to its string" {
+  plain = Quote { open: "raw'", close: "'" }
+  (row, line) = each(
+    (plain, "@raw ?"),
+    (Quote { ..plain, has_backslashes: true }, "@ ?"),
+    (Quote { ..plain, has_doubling: false }, "@ ?"),
+    (Quote { ..plain, can_continue: true }, "@ ?"),
+    (Quote { ..plain, close: "]" }, "@ ?"),
+  )
+
+  conventions = Conventions { quotes: [Quote { open: "'", close: "'" }, row], variable_marks: "@" }
+  expect fingerprint("@raw'secret'", Dialect.new(conventions)).line == line
 }
