@@ -50,6 +50,7 @@ Values
 Tables
 - Where several marks could open at one place, the longest does, and a row's mark comes before a dollar quote. A table with dollar quotes is refused if it has a mark such as `$` or `$x`.
 - An operator stops before any opening mark. So do the symbols at the start of a parameter or a name, and `:$$a$$` is a colon and a string. After a letter or a digit, a word or a number doesn't stop before a mark that begins like more of it.
+- A variable takes a quote's prefix for its name, as in `@x'label'`, unless the prefix changes how that quote is read, as an E does. A parameter never does, so SQLite's `@x'label'` gives `@ ?`.
 
 Lists
 - In `IN (…)`, `ARRAY[…]` and the rows after `VALUES`, an item is dropped if it has the same shape as the one just before it, whatever it calls its own aliases. A dropped item's aliases use up no numbers. Select lists are never collapsed, and nor are a function's arguments unless they're parts.

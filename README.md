@@ -111,7 +111,7 @@ For any statement and any table, unless memory runs out, and trusting Stet's sta
 - **The line is one line.** It has no line feed, carriage return or other ASCII control character.
 - **Quotes and comments begin and end where your table says,** as [shape/meaning.stet](shape/meaning.stet) spells out. An unclosed one takes the rest of the statement, or of the kept hint that it's in. So does a string that has two possible ends after an E string.
 - **From the string that the rule on stray quotes finds, nothing reaches the line,** and all of it comes back as one value.
-- **No string is missed.** Outside quotes and dropped comments, a string's opening mark always opens one. The exception is a mark that could be more of the word or number before it, like the `E'` of `LIKE'a'`.
+- **No string is missed.** Outside quotes and dropped comments, a string's opening mark always opens one. The exception is a mark that could be more of the word or number before it, like the `E'` of `LIKE'a'`. A variable may also take a prefix that makes no difference to its string, like the `x` of `@x'label'`.
 - **Nothing about a string reaches the line,** not even its length. That goes for a string in a kept hint too.
 - **The same shape gives the same line.** Putting another string or parameter in place of one, or other digits in a number, doesn't change the line. Nor do spacing and dropped comments, unless they change where a word, symbol or value ends.
 - **Every string, parameter and unclosed quote comes back,** as it was written and in order, unless it's in a dropped comment.

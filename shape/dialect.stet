@@ -1,7 +1,9 @@
 // A table of conventions that has been checked, and indexed for scanning.
 
 import ./conventions { Comment, Conventions, Keyword, Quote }
-import ./meaning { current_rows, has_mark, is_in_any_name, longest_row, opens, row_at, rows_of }
+import ./meaning {
+  current_rows, has_mark, is_in_any_name, is_spare_prefix, longest_row, opens, row_at, rows_of,
+}
 import ./quotes { dollar_tag }
 
 pub type Dialect {
@@ -249,4 +251,19 @@ internal fn Dialect.symbol_size(self, rest: [u8]) -> Size {
 // Whether `rest` begins with a quote, a dollar quote or a comment.
 internal fn Dialect.has_mark(self, rest: [u8]) -> Bool {
   @opener(rest) is not none or (@conventions.has_dollar_quotes and dollar_tag(rest) is not none)
+}
+
+// Counts the letters that begin a quote's mark, if it would be read the same without them. That
+// goes for the X of X'…', but the E of E'…' decides where its string ends.
+internal fn Dialect.spare_prefix_size(self, rest: [u8]) -> Size {
+  claim result == 0 or is_spare_prefix(@conventions, rest, result)
+  claim result == 0 or (result < rest.size and rest[result] < 128)
+  claim every at in 0..result { is_in_any_name(rest[at]) }
+
+  some(:quote(whole)) = @opener(rest) else return 0
+  size = rest.find_where(byte => not is_letter_or_digit(byte)) else return 0
+  some(:quote(short)) = @opener(rest[size..]) else return 0
+  is_spare = whole.open.size == size + short.open.size
+    and whole == Quote { ..short, open: whole.open }
+  if is_spare { size } else { 0 }
 }

@@ -186,6 +186,15 @@ pub spec fn opens_string(conventions: Conventions, rest: [u8]) -> Bool {
   }
 }
 
+// Whether `rest` opens a quote that has the same contents and rules without its first `size` bytes.
+pub spec fn is_spare_prefix(conventions: Conventions, rest: [u8], size: Int) -> Bool {
+  0 < size <= rest.size
+    and row_at(conventions, rest) is some(:quote(whole))
+    and row_at(conventions, rest[size..]) is some(:quote(short))
+    and whole.open.size == size + short.open.size
+    and whole == Quote { ..short, open: whole.open }
+}
+
 // The table's quotes and comments, without those that were replaced.
 pub spec fn rows_of(conventions: Conventions) -> [Opener] { current_rows(all_rows(conventions)) }
 

@@ -3,8 +3,9 @@
 import ./conventions { Comment, Conventions, Quote }
 import ./dialect { Dialect, is_ascii_mark, is_letter_or_digit }
 import ./meaning {
-  has_mark, is_in_any_name, opens_string, plain_comment_end, plain_hint, plain_lexemes,
-  plain_quoted, plain_scan, plain_unquoted, row_at, stray_string, unless_in_code, with_hints,
+  has_mark, is_in_any_name, is_spare_prefix, opens_string, plain_comment_end, plain_hint,
+  plain_lexemes, plain_quoted, plain_scan, plain_unquoted, row_at, stray_string, unless_in_code,
+  with_hints,
 }
 import ./quotes { closing_mark, comment_end, dollar_tag, quote_end }
 import ./sizes { with_sizes }
@@ -284,6 +285,7 @@ spec fn hides_string(lexeme: Lexeme, text: [u8], conventions: Conventions) -> Bo
 
 // Outside quotes, a lexeme only runs over an opening mark that begins like more of the same word or
 // number, as LIKE'a' runs over E'. Symbols aren't yet a word, so :$$a$$ doesn't run over $$.
+// But a variable may end with a prefix that its quote doesn't need.
 spec fn misses_no_mark(lexeme: Lexeme, text: [u8], conventions: Conventions) -> Bool {
   opaque
 
@@ -292,7 +294,16 @@ spec fn misses_no_mark(lexeme: Lexeme, text: [u8], conventions: Conventions) -> 
       or every at in lexeme.start + 1..lexeme.end {
         may_go_on(lexeme.kind, text[lexeme.start..at], text[at], conventions)
           or not has_mark(conventions, text[at..])
+          or is_in_spare_prefix(lexeme, at, text, conventions)
       })
+}
+
+spec fn is_in_spare_prefix(lexeme: Lexeme, at: Int, text: [u8], conventions: Conventions) -> Bool {
+  require lexeme.start < at < lexeme.end <= text.size
+
+  conventions.variable_marks.bytes.has(text[lexeme.start]) and any from in lexeme.start..=at {
+    is_spare_prefix(conventions, text[from..], lexeme.end - from)
+  }
 }
 
 spec fn may_go_on(kind: Kind, so_far: [u8], byte: u8, conventions: Conventions) -> Bool {
@@ -379,7 +390,11 @@ pub fn bare(text: [u8], start: Size, dialect: Dialect) -> Lexeme {
   }
 
   end = word_end(text, start, at, dialect)
-  if end > start { return Lexeme { kind: :word, start, end } }
+  if end > start {
+    // The x of @x'label' is the variable's name.
+    letters = if at > start { dialect.spare_prefix_size(text[end..]) } else { 0 }
+    return Lexeme { kind: :word, start, end: end + letters }
+  }
 
   Lexeme { kind: :symbol, start, end: start + dialect.symbol_size(text[start..]) }
 }

@@ -41,4 +41,5 @@ test postgres {
   "'the dogs' bowls', '!secret', 'hunter2'" => "? bowls ? ! secret ?"
 }
 
+expect sqlite("SELECT @x'label'") == "SELECT @ ?"
 expect fingerprint("JSON_OBJECT('a':b)", standard_dialect).line == "json_object(? ?)"
