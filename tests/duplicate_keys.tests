@@ -70,3 +70,9 @@ test "an alias that's out of sight isn't followed" {
 
   expect_followed(template, "n")
 }
+
+test "a qualifier means the table of the INSERT's SELECT, even if that has brackets" {
+  query = each("SELECT a FROM u x", "(SELECT a FROM u x)")
+  line = mysql("INSERT INTO t {query} ON DUPLICATE KEY UPDATE a = (SELECT x.b FROM v x) + x.b")
+  expect line.ends_with("(SELECT t2.b FROM v AS t2) + t1.b")
+}
