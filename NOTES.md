@@ -1,5 +1,8 @@
 # Notes
 
+## Open questions
+- Should a parameter take a string's prefix for its name, as a variable does? The ticket only names MySQL's variables, so SQLite's `@x'label'` gives `@ ?`, and with a space it gives `? ?`. In the standard table, `'a':N'b'` does need its prefix.
+
 ## Rules that must always hold
 1. Nothing that I wrote inside a string shows in the fingerprint, even if the log cut the statement off or the database refused it.
    - The table decides what a string is. SQLite's `"bob"` is shown as a name, although SQLite reads it as a string if no column has that name.
@@ -32,6 +35,7 @@
 9. Only a whole repeat is ever dropped, so that option never merges statements that differ in any other way.
 10. With that option off, as it is in the ready-made tables, the lines that I've stored still match.
     - Rule 7 comes first, for a statement that's past its bound.
+    - So do the fixes that I ask for, for just the statements that their faults touch. That goes for rule 12 too.
 11. With `keeps_hints` on, a statement with a hint gets another group than the same statement without one.
     - Rule 4 comes first where a hint is repeated beside rows, so `VALUES (1) /*+ a */, (2) /*+ a */` shares a group with `VALUES (1), (2) /*+ a */`.
 12. With that option off, as it is in the ready-made tables, the lines and values that I've stored still match.
@@ -50,7 +54,7 @@ Values
 Tables
 - Where several marks could open at one place, the longest does, and a row's mark comes before a dollar quote. A table with dollar quotes is refused if it has a mark such as `$` or `$x`.
 - An operator stops before any opening mark. So do the symbols at the start of a parameter or a name, and `:$$a$$` is a colon and a string. After a letter or a digit, a word or a number doesn't stop before a mark that begins like more of it.
-- A variable takes a quote's prefix for its name, as in `@x'label'`, unless the prefix changes how that quote is read, as an E does. A parameter never does, so SQLite's `@x'label'` gives `@ ?`.
+- A variable takes a quote's prefix for its name, as in `@x'label'`, unless the prefix changes how that quote is read, as an E does. A parameter never does.
 
 Lists
 - In `IN (…)`, `ARRAY[…]` and the rows after `VALUES`, an item is dropped if it has the same shape as the one just before it, whatever it calls its own aliases. A dropped item's aliases use up no numbers. Select lists are never collapsed, and nor are a function's arguments unless they're parts.

@@ -110,23 +110,24 @@ For any statement and any table, unless memory runs out, and trusting Stet's sta
 - **Every call ends, and none panics.** That covers `Dialect.new` too.
 - **The line is one line.** It has no line feed, carriage return or other ASCII control character.
 - **Quotes and comments begin and end where your table says,** as [shape/meaning.stet](shape/meaning.stet) spells out. An unclosed one takes the rest of the statement, or of the kept hint that it's in. So does a string that has two possible ends after an E string.
-- **From the string that the rule on stray quotes finds, nothing reaches the line,** and all of it comes back as one value.
+- **From the string that the rule on stray quotes finds, nothing reaches the line,** and all of it comes back as one value. The other points here take all of that for one unclosed quote.
 - **No string is missed.** Outside quotes and dropped comments, a string's opening mark always opens one. The exception is a mark that could be more of the word or number before it, like the `E'` of `LIKE'a'`. A variable may also take a prefix that makes no difference to its string, like the `x` of `@x'label'`.
 - **Nothing about a string reaches the line,** not even its length. That goes for a string in a kept hint too.
-- **The same shape gives the same line.** Putting another string or parameter in place of one, or other digits in a number, doesn't change the line. Nor do spacing and dropped comments, unless they change where a word, symbol or value ends.
+- **The same shape gives the same line.** Putting another string or parameter in place of one, or other digits in a number, doesn't change the line. Nor do spacing and dropped comments, unless they change where a word, symbol or value ends. Any of these can change the line if it changes what the rule on stray quotes finds.
 - **Every string, parameter and unclosed quote comes back,** as it was written and in order, unless it's in a dropped comment.
 - **A subtraction's minus isn't absorbed.** A number absorbs nothing but signs, and never one that follows a value, a name, a closing bracket, or a keyword that may end an operand. Telling which of those it follows is only tested, and can go wrong for a column named like a keyword, as [NOTES.md](NOTES.md) says.
 
 **A string here is what the table reads as one, which may not be what you meant.** [Stray quotes](#stray-quotes) says what can still show.
 
 ## What's only tested
-- Where a word, number, parameter or operator ends, and which of them it is. So it's only tested that numbers and parameters are found, and hidden.
+- Where a word, number, parameter or operator ends, and which of them it is. So it's only tested that numbers and parameters are found, and hidden. That goes for a hint's sizes too.
 - That the line shows the rest of the statement, and that a number's own sign is absorbed.
 - Where a kept hint's text ends, if a row of your own makes it a comment that holds `code`.
 - That a string written by a table's rules is read back whole, and stays hidden wherever it's cut off. This is tried with the ready-made tables, with runs of strings after an E string, and with drawn tables of one's own.
 - That keyword case, a number's sign, and a number or NULL in place of a string don't change the line, and that numbers and constants come back as written. These are tried on drawn statements, on each form of number, and on written cases.
 - That a column named like a keyword keeps its subtraction. This is tried with every keyword, against written lists of the reserved ones, and in the places where an operand can start.
 - That the names of aliases and the lengths of lists don't split a group, and that another table or column does. These are tried on drawn queries that nest and reuse their aliases' names, with each keyword that may be a name, and on written cases. They have limits, which are at the top of [NOTES.md](NOTES.md), and known bugs, which are in [REVIEWS.md](REVIEWS.md).
+- Which alias a name means inside an aggregate or in ON DUPLICATE KEY UPDATE, and that a variable's name is never one. These are tried on each combination of some written forms.
 - That a value's cast doesn't keep a list item or a row, and that other casts do. This is tried on drawn lists and on written cases.
 - That with `collapses_parts` on, every repeated part is dropped and nothing else is. This is tried on drawn statements whose parts nest, have their own aliases or are cut off, and on written cases.
 - That with `keeps_hints` on, a hint shows wherever it stands, changes nothing around it, and is never dropped with a repeat that lacks it. This is tried on drawn statements and on written cases.

@@ -1,5 +1,9 @@
 # Reviews
 
+These findings have since been dealt with, within the limits that README.md gives. The others still stand.
+- From the first review: bug 1, a misplaced quote, the strings after a `*/` in a hint's string, and a hint's `16M`.
+- From the second: bugs 1 and 2, a NULL among casts, and `count(*) AS total … HAVING sum(total)`.
+
 ## 2027-01-07, at 15b8683
 
 **Tried,** through the demo and a caller that wasn't committed:
