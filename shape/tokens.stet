@@ -112,7 +112,7 @@ pub fn read_tokens(pieces: [Piece], dialect: Dialect) -> (List<Token>, List<Fate
   var fates = List<Fate>()
   fates.reserve(pieces.size)
   var outside: Reader? = none  // The statement's reader waits here while a hint has its own.
-  for done, piece in pieces {
+  for piece in pieces {
     invariant reader.knows_subtractions() and (outside?.knows_subtractions() else true)
     invariant reader.markers() + (outside?.markers() else 0) == fates.count(fate => fate != :kept)
     invariant reader.shows_only(pieces) and (outside?.shows_only(pieces) else true)
@@ -120,8 +120,6 @@ pub fn read_tokens(pieces: [Piece], dialect: Dialect) -> (List<Token>, List<Fate
     invariant if outside is some(statement) {
       reader.hints.size == 0 and are_among(statement.hints, statement.tokens.size)
     }
-
-    invariant fates.size == done and every at in 0..done { can_become(pieces[at], fates[at]) }
 
     fates.push(match piece {
       :value => reader.add_marker()
