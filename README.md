@@ -75,7 +75,7 @@ A `*/` inside a hint's string ends the hint, so the rest of that string shows, a
 - **The 2 of `ORDER BY 2` is a value,** so it shares a group with `ORDER BY 1`.
 - **Only count, sum, avg, min and max are known for aggregates.** Inside a call of one, a name never means its own query's alias for an item that calls one outside any subquery. So `count(*) AS total … HAVING sum(total) > 1` keeps its real column. Other aggregates keep the guess that's made in any brackets: the name means the alias, unless the select list reads that name with no qualifier. So `HAVING stddev(total) > 1` there gives `stddev(c1) > ?`.
 - **The names that WITH gives are kept,** so renaming one makes a new group.
-- **A part is kept if it's in doubt where it begins or ends.** So a term stays beside XOR, `:=`, or MySQL's `||` and `&&`, which are a table's `loose_operators`. In `a XOR b AND a XOR b`, for one, `a XOR b` isn't an operand. The last term or query also stays if it runs on into a clause that the table doesn't have.
+- **A part is kept if it's in doubt where it begins or ends.** So a term stays if it has one of the table's `loose_operators` outside its brackets. Those are XOR and `:=`, and MySQL's `||` and `&&` too. In `a XOR b AND a XOR b`, for one, `a XOR b` isn't an operand. The last term or query also stays if it runs on into a clause that the table doesn't have, such as QUALIFY.
 - **Following references has a bound,** which keeps memory in proportion to a statement's size. A join or a UNION of two wide subqueries takes about a step for each alias's name that they share, or several if those are scattered among other aliases. A statement may take a million such steps, and two more for each name in it. Past that, as when it joins a thousand different pairs that share a thousand names, all its aliases and their references are left as written.
 
 [NOTES.md](NOTES.md) has the others, under the rule that each one limits.
@@ -126,7 +126,7 @@ For any statement and any table, unless memory runs out, and trusting Stet's sta
 - That a string written by a table's rules is read back whole, and stays hidden wherever it's cut off. This is tried with the ready-made tables, with runs of strings after an E string, and with drawn tables of one's own.
 - That keyword case, a number's sign, and a number or NULL in place of a string don't change the line, and that numbers and constants come back as written. These are tried on drawn statements, on each form of number, and on written cases.
 - That a column named like a keyword keeps its subtraction. This is tried with every keyword, against written lists of the reserved ones, and in the places where an operand can start.
-- That the names of aliases and the lengths of lists don't split a group, and that another table or column does. These are tried on drawn queries that nest and reuse their aliases' names, with each keyword that may be a name, and on written cases. They have limits, which are at the top of [NOTES.md](NOTES.md), and known bugs, which are in [REVIEWS.md](REVIEWS.md).
+- That the names of aliases and the lengths of lists don't split a group, and that another table or column does. These are tried on drawn queries that nest and reuse their aliases' names, with each keyword that may be a name, and on written cases. They have limits, which are at the top of [NOTES.md](NOTES.md).
 - Which alias a name means inside an aggregate or in ON DUPLICATE KEY UPDATE, and that a variable's name is never one. These are tried on each combination of some written forms.
 - That a value's cast doesn't keep a list item or a row, and that other casts do. This is tried on drawn lists and on written cases.
 - That with `collapses_parts` on, every repeated part is dropped and nothing else is. This is tried on drawn statements whose parts nest, have their own aliases or are cut off, and on written cases.

@@ -1,7 +1,7 @@
 // The limits that README.md and NOTES.md name, so that none changes by accident.
 
 import queryshape { Conventions, Dialect, Quote, fingerprint }
-import ./helpers { mysql, postgres, sqlite, standard_dialect }
+import ./helpers { mysql, postgres, postgres_with_hints, sqlite, standard_dialect }
 
 test "SQLite's double quotes are shown, unless a row makes them strings" {
   var conventions = Conventions.sqlite()
@@ -31,6 +31,28 @@ test postgres {
     "SELECT count(*) AS c1 FROM t HAVING stddev(c1) > ?"
   "SELECT s.n + 1 AS n FROM (SELECT x n) s GROUP BY n"       =>
     "SELECT t1.c1 + ? AS c2 FROM (SELECT x AS c1) AS t1 GROUP BY c2"
+}
+
+// The aliases that are missed or mistaken.
+test mysql {
+  "SELECT 1 FROM (SELECT a FROM t) last"             => "SELECT ? FROM (SELECT a FROM t) LAST"
+  "SELECT a AS 'n' FROM s ORDER BY n"                => "SELECT a AS ? FROM s ORDER BY n"
+  "LOCK TABLES t AS x READ"                          => "LOCK tables t AS x read"
+  "SELECT shop.u.a FROM shop.users u"                => "SELECT shop.u.a FROM shop.users AS t1"
+  "ALTER TABLE conflict DROP a"                      => "ALTER TABLE CONFLICT DROP AS t1"
+  "SELECT 1 FROM (SELECT a AS n FROM t) s(n)"        => "SELECT ? FROM (SELECT a AS c1 FROM t) AS t1 (c1)"
+  "SELECT 1 FROM (SELECT a AS n) s JOIN u USING (n)" =>
+    "SELECT ? FROM (SELECT a AS c1) AS t1 JOIN u USING (c1)"
+}
+
+test "a table that's named like a keyword loses its case, even if names aren't folded" {
+  dialect = Dialect.new(Conventions { ..Conventions.mysql(), folds_names: false })
+  expect fingerprint("FROM {each("Share", "share")}", dialect).line == "FROM SHARE"
+}
+
+test "double quotes in a kept PostgreSQL hint are shown" {
+  expect fingerprint(`/*+ Set(application_name "bob") */`, postgres_with_hints).line
+    == `/*+ set(application_name "bob") */`
 }
 
 // The stray quotes that aren't found.
