@@ -81,3 +81,9 @@ test "a keyword is one word" {
   keywords: List<Keyword> = [Keyword { word: each("", "GROUP BY") }]
   expect Dialect.new(Conventions { keywords, quotes: [] }) fails :bad_keyword(_)
 }
+
+test "the refusal of a keyword names it" {
+  keywords: List<Keyword> = [Keyword { word: "GROUP BY" }]
+  expect Dialect.new(Conventions { keywords, quotes: [] }) fails :bad_keyword("GROUP BY")
+  expect "{InvalidConventions.bad_keyword("GROUP BY")}" == `the keyword "GROUP BY" isn't one word`
+}

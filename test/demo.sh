@@ -1,5 +1,5 @@
 #!/bin/sh
-# Runs the demo with and without --repeats and --hints, and on a log that isn't UTF-8.
+# Runs the demo with and without --repeats and --hints, on odd logs, and with bad arguments.
 set -eu
 
 folder=$(mktemp -d)
@@ -36,6 +36,13 @@ titled() {
 # In Shift-JIS, the second byte of 表 is a backslash.
 test "$(titled '\225\134')" = "$(printf '1\tSELECT * FROM t WHERE title = ?')"
 test "$(titled '表')" = "$(printf '1\tSELECT * FROM t WHERE title = ? AND password = ?')"
+
+# An empty line or a comment makes no group, and the last line needs no line break.
+printf 'SELECT b\r\n\r\n-- only a comment\nSELECT 1\nselect 2;' | "$folder/demo" sqlite > "$folder/groups"
+printf '2\tSELECT ?\n1\tSELECT b\n' | diff - "$folder/groups"
+
+"$folder/demo" sqlite < /dev/null > "$folder/groups" 2>&1
+test ! -s "$folder/groups"
 
 for arguments in "" "--repeats" "--repeats postgres" "postgres --repeat" "postgres --repeats more" \
   "--hints" "--hints mysql" "mysql --hints --hints" "mysql --hints --repeats more"; do

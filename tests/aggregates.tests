@@ -83,3 +83,8 @@ test "a name in an aggregate can mean another query's alias for one" {
 
   expect_meaning(template, means_alias: true)
 }
+
+test "an aggregate's call ends before its FILTER, and a function in quotes isn't one" {
+  expect postgres(`SELECT count(*) AS n FROM t HAVING sum(n) FILTER (WHERE n > 1) > "sum"(n)`)
+    == `SELECT count(*) AS c1 FROM t HAVING sum(n) FILTER (WHERE c1 > ?) > "sum"(c1)`
+}

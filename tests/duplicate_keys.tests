@@ -13,6 +13,15 @@ test "the column that's written, and the one in VALUES(), keep their names" {
     == "INSERT INTO t(n, m) SELECT * FROM (SELECT a AS c1, b AS c2 FROM s) AS t1 {update} {last}"
 }
 
+test "after a UNION, a name means the alias that its last SELECT reads" {
+  expect mysql(
+    "INSERT INTO t SELECT * FROM (SELECT a AS n FROM s) d "
+      + "UNION SELECT * FROM (SELECT b AS n FROM s) e ON DUPLICATE KEY UPDATE x = n"
+  )
+    == "INSERT INTO t SELECT * FROM (SELECT a AS c1 FROM s) AS t1 "
+      + "UNION SELECT * FROM (SELECT b AS c2 FROM s) AS t2 ON DUPLICATE KEY UPDATE x = c2"
+}
+
 // <S> is a subquery, <A> is its alias or a reference to that, and <R> is a real column.
 fn expect_followed(template: Str, name: Str) {
   statement = template.replace("<S>", "(SELECT a AS <A> FROM s)")

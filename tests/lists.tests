@@ -1,3 +1,4 @@
+import queryshape { Conventions, Dialect, fingerprint }
 import ./helpers { mysql, postgres, values }
 
 test "a list of any length has one shape" {
@@ -43,6 +44,20 @@ test "what isn't a repeat in a list is kept" {
   )
 
   expect postgres(statement.replace("?", "1")) == statement
+}
+
+test "a subquery's select list isn't a list, even after IN" {
+  statement = "SELECT * FROM t WHERE (w, x, y, z) IN (SELECT b, 1, 2, 3 FROM u)"
+  expect postgres(statement) == "SELECT * FROM t WHERE (w, x, y, z) IN (SELECT b, ?, ?, ? FROM u)"
+  expect values(statement) == ["number 1", "number 2", "number 3"]
+}
+
+test "items that differ in a name's case are repeats only if the table folds names" {
+  (folds_names, line) =
+    each((false, "SELECT * FROM T WHERE ? IN (b, B)"), (true, "SELECT * FROM t WHERE ? IN (b)"))
+
+  dialect = Dialect.new(Conventions { ..Conventions.mysql(), folds_names })
+  expect fingerprint("select * from T where 1 in (b, B, B)", dialect).line == line
 }
 
 test mysql {

@@ -48,6 +48,15 @@ test hinted {
   "SELECT /*+ g */ 'a'b /*+ h */, 'cut" => "SELECT /*+ g */ ?"
 }
 
+test "a term that ends in a stray quote's value can be a repeat" {
+  statement =
+    "SELECT /*+ MAX_EXECUTION_TIME(5) */ * FROM t WHERE a = 'x' OR a = 'O'Brien' OR b = 'y'"
+  expect fingerprint(statement, mysql_with_both).line
+    == "SELECT /*+ max_execution_time(?) */ * FROM t WHERE a = ?"
+  expect values(statement, mysql_with_both)
+    == ["number 5", "string 'x'", "unclosed 'O'Brien' OR b = 'y'"]
+}
+
 fn pick(edit rng: random.Rng, choices: [Str]) -> Text { choices[rng.below(choices.size)] }
 
 // Only strings have a z.
