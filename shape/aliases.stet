@@ -1,7 +1,8 @@
 // Gives aliases standard names, in order of appearance.
 
+import ./clauses { outline_of }
 import ./names { Name, fit, names_of }
-import ./outline { Mention, are_in_order, find_aliased_tables, has_tables, outline_of }
+import ./outline { Mention, are_in_order, find_aliased_tables, has_tables }
 import ./scopes { resolve }
 import ./tokens { Alias, Letter, Token }
 
