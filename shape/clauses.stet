@@ -8,6 +8,13 @@ import ./tokens { Token }
 // What a pair of brackets holds. Keywords begin no clause in an expression, as in TRIM(a FROM b).
 type Contents = expression | joins | query
 
+// What's known so far about an item of a select list.
+data Item {
+  start: Size = 0,
+  column: Size? = none,  // The mention of the column that gives it its name, unless an alias does.
+  has_aggregate: Bool = false,  // Whether it has called an aggregate, outside subqueries.
+}
+
 // What's known about a pair of brackets that's still open, or about the statement around them.
 data Frame {
   contents: Contents = :expression,
@@ -18,10 +25,8 @@ data Frame {
   around: Size = 0,  // This and `turn` are for the queries that begin here.
   turn: Size = 0,
   owner: Size? = none,
-  brackets: Size? = none,       // In a FROM, the mention that these brackets will close.
-  item_start: Size = 0,         // Where the select list's current item begins.
-  item: Size? = none,           // The column that gives that item its name, unless an alias does.
-  has_aggregate: Bool = false,  // Whether that item has called an aggregate, outside subqueries.
+  brackets: Size? = none,  // In a FROM, the mention that these brackets will close.
+  item: Item = Item {},
   is_aggregated: Bool = false,  // Whether these brackets are such a call's, or inside one.
   change: Size? = none,         // The INSERT, UPDATE or DELETE that these brackets began with.
   // The mention of the table that an alias would now be for, or WITH's last name.
@@ -47,7 +52,7 @@ spec fn Frame.fits(self, mentions: Int, queries: Int) -> Bool {
   max(@query, @around) < queries
     and max(@change else 0, @last_select else 0) < queries
     and max(@table else -1, @owner else -1) < mentions
-    and max(@brackets else -1, @item else -1) < mentions
+    and max(@brackets else -1, @item.column else -1) < mentions
 }
 
 pub fn outline_of(tokens: [Token]) -> Outline {
@@ -77,11 +82,7 @@ fn Walker.visit(edit self, at: Size) {
     :comma => match @frame.clause {
       :after_table | :joined => @expect_table()
       :assigned => @frame.clause = :written
-      :select_list if @frame.contents == :query => {
-        @frame.item_start = at + 1
-        @frame.item = none
-        @frame.has_aggregate = false
-      }
+      :select_list if @frame.contents == :query => @frame.item = Item { start: at + 1 }
       else => {}
     }
     :semicolon => {
@@ -110,8 +111,7 @@ fn Walker.open(edit self, at: Size) {
     compound: at + 1,
     around,
     turn: @turn_at(at),
-    item_start: @frame.item_start,
-    has_aggregate: is_aggregate,
+    item: Item { start: @frame.item.start, has_aggregate: is_aggregate },
     is_aggregated: is_aggregate or @frame.is_aggregated,
     is_in_duplicates: @frame.is_in_duplicates,
   }
@@ -160,8 +160,10 @@ fn Walker.close(edit self, at: Size) {
   @end_query(at)
   inner = replace(edit @frame, frame)
   if inner.contents == :expression {
-    @frame.item = inner.item else @frame.item
-    if inner.has_aggregate and inner.clause == :select_list { @frame.has_aggregate = true }
+    @frame.item.column = inner.item.column else @frame.item.column
+    if inner.item.has_aggregate and inner.clause == :select_list {
+      @frame.item.has_aggregate = true
+    }
   }
 
   if @takes_whole_query() or @frame.clause == :next_branch {
@@ -254,11 +256,17 @@ fn Walker.begin_query(edit self, at: Size, clause: Clause) {
     end: @tokens.size,
   })
 
-  @frame = Frame { ..@frame, contents: :query, clause, query: number, table: none, item: none }
-  @frame.item_start = at + 1
-  @frame.has_aggregate = false
-  @frame.is_aggregated = false
-  @frame.awaits_set = clause == :before_table
+  @frame = Frame {
+    ..@frame,
+    contents: :query,
+    clause,
+    query: number,
+    table: none,
+    item: Item { start: at + 1 },
+    is_aggregated: false,
+    awaits_set: clause == :before_table,
+  }
+
   if previous == 0 and clause is :before_table | :targets { @frame.change = number }
   if clause == :select_list { @frame.last_select = number }
   if updates_duplicates { @frame.is_in_duplicates = true }
@@ -298,7 +306,7 @@ fn Walker.mention(edit self, at: Size, use: Use, is_item: Bool = false) {
     is_qualified: @tokens.get(at - 1)?.kind == :dot,
     is_item,
     is_aggregated: @frame.is_aggregated,
-    names_aggregate: use == :column_alias and @frame.has_aggregate,
+    names_aggregate: use == :column_alias and @frame.item.has_aggregate,
   })
 }
 
@@ -320,7 +328,7 @@ fn Walker.visit_word(edit self, at: Size) {
     }
     :rows_alias => @mention(at, :table_alias(none))
     :column_alias => {
-      if @frame.item is some(column) { @mentions[column].is_item = false }
+      if @frame.item.column is some(column) { @mentions[column].is_item = false }
       @mention(at, :column_alias, is_item: true)
     }
     :clause_keyword => @follow_role(at)
@@ -329,7 +337,7 @@ fn Walker.visit_word(edit self, at: Size) {
     :operand(use) => {
       is_item = use != :qualifier and @names_item(at)
       @mention(at, use, is_item)
-      if is_item { @frame.item = @mentions.size - 1 }
+      if is_item { @frame.item.column = @mentions.size - 1 }
     }
     :other => {}
   }

@@ -111,7 +111,7 @@ fn Walker.names_item(self, at: Size) -> Bool {
   }
 
   // This goes back over its qualifiers, its brackets, and words such as DISTINCT.
-  for start in reverse @frame.item_start..at {
+  for start in reverse @frame.item.start..at {
     (token, next) = (@tokens[start], @tokens[start + 1])
     if next.place == :after_option { break }
 
