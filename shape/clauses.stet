@@ -1,6 +1,6 @@
 // Walks through a statement's brackets and clauses, and builds its outline.
 
-part words
+part duplicate_keys, words
 
 import ./outline { Clause, Mention, Outline, Query, Use, are_in_order, are_linked }
 import ./tokens { Token }
@@ -31,9 +31,8 @@ data Frame {
   change: Size? = none,         // The INSERT, UPDATE or DELETE that these brackets began with.
   // The mention of the table that an alias would now be for, or WITH's last name.
   table: Size? = none,
-  awaits_set: Bool = false,        // The first clause after UPDATE's tables is its SET.
-  last_select: Size? = none,       // The last that wasn't a subquery, even if it had brackets.
-  is_in_duplicates: Bool = false,  // Whether this is anywhere inside an ON DUPLICATE KEY UPDATE.
+  awaits_set: Bool = false,  // The first clause after UPDATE's tables is its SET.
+  duplicate_keys: DuplicateKeys = DuplicateKeys {},
 }
 
 type Walker {
@@ -50,7 +49,7 @@ type Walker {
 
 spec fn Frame.fits(self, mentions: Int, queries: Int) -> Bool {
   max(@query, @around) < queries
-    and max(@change else 0, @last_select else 0) < queries
+    and max(@change else 0, @duplicate_keys.select else 0) < queries
     and max(@table else -1, @owner else -1) < mentions
     and max(@brackets else -1, @item.column else -1) < mentions
 }
@@ -113,7 +112,7 @@ fn Walker.open(edit self, at: Size) {
     turn: @turn_at(at),
     item: Item { start: @frame.item.start, has_aggregate: is_aggregate },
     is_aggregated: is_aggregate or @frame.is_aggregated,
-    is_in_duplicates: @frame.is_in_duplicates,
+    duplicate_keys: @frame.duplicate_keys.in_brackets(),
   }
 
   if @frame.clause == :next_branch or @tokens.get(at - 1)?.kind is none | some(:open | :semicolon) {
@@ -122,8 +121,7 @@ fn Walker.open(edit self, at: Size) {
   }
 
   match @frame.clause {
-    // VALUES(n) names a column of the table that's written.
-    _ if @frame.is_in_duplicates and @tokens.get(at - 1)?.role == :rows => inner.clause = :written
+    _ if @frame.duplicate_keys.opens_written_column(@tokens.get(at - 1)) => inner.clause = :written
     :before_table => {
       @mention_table(at, :brackets)
       @queries[@frame.query].has_subquery = true
@@ -167,7 +165,7 @@ fn Walker.close(edit self, at: Size) {
   }
 
   if @takes_whole_query() or @frame.clause == :next_branch {
-    @frame.last_select = inner.last_select else @frame.last_select
+    @frame.duplicate_keys.take_select(inner.duplicate_keys)
   }
 
   if inner.contents == :query and @continues_query(at + 1) {
@@ -222,18 +220,8 @@ fn Walker.begin_query(edit self, at: Size, clause: Clause) {
   previous: Size = if @frame.contents == :query { @frame.query } else { 0 }
 
   // ON CONFLICT, RETURNING and FOR UPDATE go on with the tables that there are.
-  is_returning = clause == :select_list and @tokens.get(at)?.kind == :keyword(:infix)
-  goes_on = previous != 0 and (is_returning or clause is :written | :targets)
-  head: Size = if goes_on { @frame.change else previous } else { 0 }
-
-  updates_duplicates = clause == :written and @is_duplicates_update(at)
-  around = if updates_duplicates {
-    @frame.last_select else previous
-  } else if goes_on {
-    previous
-  } else {
-    @frame.around
-  }
+  goes_on = previous != 0 and (clause is :written | :targets or is_returning(@tokens[at]))
+  change: Size = if goes_on { @frame.change else previous } else { 0 }
 
   // A UNION's columns have the names that its first query gives.
   if clause == :next_branch { @frame.owner = none }
@@ -246,11 +234,11 @@ fn Walker.begin_query(edit self, at: Size, clause: Clause) {
     has_from: clause == :before_table,
     compound: @frame.compound,
     is_source: @frame.is_source,
-    owner: if goes_on { @queries[head].owner } else { @frame.owner },
-    around,
+    owner: if goes_on { @queries[change].owner } else { @frame.owner },
+    around: if goes_on { previous } else { @frame.around },
     previous,
-    head,
-    updates_duplicates,
+    tables_from: change,
+    columns_from: change,
     turn: @frame.turn,
     start: at,
     end: @tokens.size,
@@ -268,16 +256,6 @@ fn Walker.begin_query(edit self, at: Size, clause: Clause) {
   }
 
   if previous == 0 and clause is :before_table | :targets { @frame.change = number }
-  if clause == :select_list { @frame.last_select = number }
-  if updates_duplicates { @frame.is_in_duplicates = true }
-}
-
-// Whether this is the last word of ON DUPLICATE KEY UPDATE.
-fn Walker.is_duplicates_update(self, at: Size) -> Bool {
-  some([duplicate, key, update]) = @tokens.slice(at - 2, at + 1) else return false
-  update.role == :change
-    and key.text.equals_no_case_ascii("KEY")
-    and duplicate.text.equals_no_case_ascii("DUPLICATE")
 }
 
 fn Walker.end_query(edit self, at: Size) {
@@ -346,16 +324,21 @@ fn Walker.visit_word(edit self, at: Size) {
 fn Walker.assigns(self, at: Size) -> Bool {
   require at < @tokens.size
 
-  @tokens[at].text == "=" or (@frame.is_in_duplicates and @tokens[at].text == ":=")
+  @tokens[at].text == "=" or @frame.duplicate_keys.assigns(@tokens[at].text)
 }
 
 fn Walker.follow_role(edit self, at: Size) {
   require at < @tokens.size
 
   match @tokens[at].role {
-    :select => @begin_query(at, :select_list)
+    :select => {
+      @begin_query(at, :select_list)
+      @frame.duplicate_keys.select = @frame.query
+    }
     :compound => @begin_query(at, :next_branch)
-    :change => @begin_query(at, if @frame.contents == :query { :written } else { :before_table })
+    :change if @frame.contents != :query => @begin_query(at, :before_table)
+    :change if @ends_duplicate_key_update(at) => @begin_duplicate_key_update(at)
+    :change => @begin_query(at, :written)
     :targets => @begin_query(at, :targets)
     :tables | :join => @expect_table()
     :destination => if @queries[@frame.query].is_select {

@@ -12,7 +12,10 @@ pub spec fn are_linked(mentions: [Mention], queries: [Query]) -> Bool {
 }
 
 spec fn Query.follows_its_links(self, number: Int) -> Bool {
-  (@parent else -1) < number and @around <= number and @previous <= number and @head <= number
+  (@parent else -1) < number
+    and @around <= number
+    and @previous <= number
+    and max(@tables_from, @columns_from) <= number
 }
 
 pub spec fn has_tables(mentions: [Mention]) -> Bool {
@@ -66,10 +69,11 @@ pub data Query {
   // The query whose tables it sees behind its own. A subquery in FROM that isn't LATERAL skips one.
   around: Size = 0,
   previous: Size = 0,  // The query before it in its UNION, or the part before it in its change.
-  head: Size = 0,  // The query whose tables it takes for its own, as RETURNING and FOR UPDATE do.
 
-  // Whether it's an ON DUPLICATE KEY UPDATE, which reads the columns of the query `around` it.
-  updates_duplicates: Bool = false,
+  // The queries whose tables and whose columns it takes for its own, as RETURNING does its
+  // change's.
+  tables_from: Size = 0,
+  columns_from: Size = 0,
 
   // A query is resolved together with its FROM and WITH. Any other subquery has a later turn, since
   // it may see tables that are written after it.

@@ -168,15 +168,20 @@ fn Resolver.begin(edit self, number: Size) {
   require number < @scopes.size
 
   query = @outline.queries[number]
-  (around, head) = (@scopes[query.around], @scopes[query.head])
+  around = @scopes[query.around]
+  columns = if query.columns_from != 0 {
+    @scopes[query.columns_from].columns
+  } else if query.has_from {
+    empty
+  } else {
+    around.columns  // With no FROM, as in LATERAL (SELECT n + 1), a column is from further out.
+  }
 
-  // A column in a query with no FROM, as in LATERAL (SELECT n + 1), can only be from further out.
-  borrowed = if query.has_from { empty } else { around.columns }
   @scopes[number] = Scope {
     named: around.named,
-    tables: head.tables,
+    tables: @scopes[query.tables_from].tables,
     outer_tables: @directories.layered(around.tables, around.outer_tables),
-    columns: if query.head == 0 or query.updates_duplicates { borrowed } else { head.columns },
+    columns,
     outer_columns: @directories.layered(around.columns, around.outer_columns),
   }
 }

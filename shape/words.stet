@@ -134,11 +134,7 @@ fn Walker.has_role(self, at: Size) -> Bool {
   is_in_select_list = @is_in_select_list()
   has_expressions = @frame.clause is :select_list | :grouping | :sorting
   if token.role == :other or @stands_as_name(at) { return false }
-
-  // Nothing begins in an ON DUPLICATE KEY UPDATE but a subquery or a RETURNING.
-  if @queries[@frame.query].updates_duplicates and token.role is not :select | :named {
-    return false
-  }
+  if @frame.duplicate_keys.rules_out(token, @frame.query) { return false }
 
   match token.role {
     :other | :list | :alias | :modifier | :label | :phrase => false
@@ -231,12 +227,22 @@ fn Walker.use_in_expression(self, at: Size) -> Use? {
   if after?.kind == :dot or @frame.clause == :targets { return :qualifier }
 
   is_type = before?.text == "::" or before?.role == :alias or after?.kind == :marker
-  is_keyword = token.kind is :keyword(_)
-    and (not token.place.wants_operand or after?.role == :phrase or @is_duplicates_update(at + 2))
+  is_keyword = token.kind is :keyword(_) and (not token.place.wants_operand or @starts_phrase(at))
   is_label = after?.text is some("=>" | ":=")
     or before?.role == :label
     or (before?.text == "(" and @tokens.get(at - 2)?.role == :label)
   if is_type or is_keyword or is_label { none } else { :column }
+}
+
+// The CURRENT of CURRENT ROW stands where an operand could, and so does DUPLICATE after ON.
+fn Walker.starts_phrase(self, at: Size) -> Bool {
+  @tokens.get(at + 1)?.role == :phrase or @starts_duplicate_key_update(at)
+}
+
+// A table gives SELECT and RETURNING one role, so only their usage tells them apart. RETURNING is
+// an infix, since it has to follow the rest of its statement.
+fn is_returning(keyword: Token) -> Bool {
+  keyword.role == :select and keyword.kind == :keyword(:infix)
 }
 
 const aggregates: List<Text> = ["count", "sum", "avg", "min", "max"]
