@@ -71,9 +71,9 @@ fn write_shape(take tokens: List<Token>, hints: [Hint], dialect: Dialect) -> Tex
   runs = attach_hints(edit tokens, hints, folds_names)
 
   // Only exact repeats can go at first, since A.id and a.id may belong to different aliases.
-  (shorter, has_several) = collapse(tokens, dialect, folds_names: false)
-  var shape = mark_aliases(shorter)
-  if has_several { shape = collapse(shape, dialect, folds_names).0 }
+  collapsed = collapse(tokens, dialect, folds_names: false)
+  var shape = mark_aliases(take collapsed.tokens)
+  if collapsed.has_neighbors { shape = collapse(shape, dialect, folds_names).tokens }
 
   // This comes last, so that the items which were dropped use up no numbers.
   number_aliases(edit shape, 'c')

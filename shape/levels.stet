@@ -2,6 +2,34 @@
 
 import ./tokens { Span, Token }
 
+// Whether this word or symbol is here. It needn't be a keyword, but t.and and or.id are names.
+fn has_word(tokens: [Token], at: Int, text: Str) -> Bool {
+  token = tokens.get(at) else return false
+  token.text.equals_no_case_ascii(text)
+    and token.kind is not :alias(_)
+    and tokens.get(at - 1)?.kind != :dot
+    and tokens.get(at + 1)?.kind != :dot
+}
+
+// Whether a word stands where an operand has to, as in WHERE offset = 1.
+fn stands_as_operand(tokens: [Token], at: Int) -> Bool {
+  tokens.get(at) is some(token) and token.may_be_name() and token.place.wants_operand
+}
+
+// A CASE begins a level, so it's found among all of a statement's tokens, and so is its END.
+// PostgreSQL lets a column's alias be called "case".
+pub fn opens_case(tokens: [Token], at: Size) -> Bool {
+  if not has_word(tokens, at, "CASE") { return false }
+  if has_word(tokens, at - 1, "AS") or has_word(tokens, at - 1, "END") { return false }
+
+  next = tokens.get(at + 1) else return false
+  next.kind is not :comma | :close | :semicolon and next.role != :tables
+}
+
+pub fn may_close_case(tokens: [Token], at: Size) -> Bool {
+  has_word(tokens, at, "END") and not stands_as_operand(tokens, at)
+}
+
 pub data Level {
   // A pair of brackets, or a CASE and its END, is here as its first token alone.
   tokens: [Token],
@@ -12,14 +40,7 @@ pub fn Level.size(self) -> Size { @tokens.size }
 
 pub fn Level.is_keyword(self, at: Int) -> Bool { @tokens.get(at)?.kind is some(:keyword(_)) }
 
-// Whether this word or symbol is here. It needn't be a keyword, but t.and and or.id are names.
-pub fn Level.has(self, at: Int, text: Str) -> Bool {
-  token = @tokens.get(at) else return false
-  token.text.equals_no_case_ascii(text)
-    and token.kind is not :alias(_)
-    and @tokens.get(at - 1)?.kind != :dot
-    and @tokens.get(at + 1)?.kind != :dot
-}
+pub fn Level.has(self, at: Int, text: Str) -> Bool { has_word(@tokens, at, text) }
 
 pub fn Level.has_any(self, at: Int, texts: [Text]) -> Bool { texts.any(text => @has(at, text)) }
 
@@ -50,26 +71,13 @@ fn Level.end_of(self, start: Size, phrase: Str) -> Size? {
   at
 }
 
-// Whether a word stands where an operand has to, as in WHERE offset = 1.
-pub fn Level.is_name(self, at: Int) -> Bool {
-  @tokens.get(at) is some(token) and token.may_be_name() and token.place.wants_operand
-}
+pub fn Level.is_name(self, at: Int) -> Bool { stands_as_operand(@tokens, at) }
 
 // Whether the next AND is this token's. Some databases let a column be called "between".
 pub fn Level.is_between(self, at: Size) -> Bool {
   @has(at, "BETWEEN")
     and (not @is_name(at) or @tokens.get(at + 1)?.kind is some(:marker | :name | :quoted_name))
 }
-
-// PostgreSQL lets a column's alias be called "case".
-pub fn Level.opens_case(self, at: Size) -> Bool {
-  if not @has(at, "CASE") or @has_any(at - 1, ["AS", "END"]) { return false }
-
-  next = @tokens.get(at + 1) else return false
-  next.kind is not :comma | :close | :semicolon and next.role != :tables
-}
-
-pub fn Level.may_close_case(self, at: Size) -> Bool { @has(at, "END") and not @is_name(at) }
 
 pub fn Level.has_loose_operator(self, span: Span) -> Bool {
   any at in span.start..span.end { @has_any(at, @loose_operators) and not @is_name(at) }

@@ -6,24 +6,26 @@
 
 import ./conventions { Conventions }
 import ./dialect { Dialect }
-import ./levels { Level }
+import ./levels { Level, may_close_case, opens_case }
 import ./likeness { Comparer, Repeat }
 import ./parts { Enclosure, find_series }
 import ./tokens { Span, Token, no_hints }
 
 // What's known about a pair of brackets or a CASE that's still open, or the statement around them.
 data Group {
+  enclosure: Enclosure = :statement,
   start: Size = 0,  // The position after its opening bracket.
-  is_list: Bool = false,
-  items: Repeat = :item,  // A listed function's arguments are parts.
+
+  // If it's a list, what its items are compared as. A listed function's arguments are parts.
+  list_of: Repeat? = none,
   item_start: Size = 0,
   last_item: Span? = none,
+
   row_start: Size? = none,  // Where this group's row begins, if it is one.
   last_row: Span? = none,   // The last row that was kept inside this group.
-  enclosure: Enclosure = :statement,
 
   // If parts are collapsed, the positions of the tokens that aren't in a group of their own.
-  level: List<Size> = [],
+  positions: List<Size> = [],
 }
 
 type Collapser {
@@ -32,7 +34,7 @@ type Collapser {
   group: Group,
   outer: List<Group>,
   comparer: Comparer,
-  has_several: Bool = false,
+  has_neighbors: Bool = false,
 }
   // Only what's inside the innermost group is ever dropped, so the others' positions stay good.
   claim @group.item_start <= @kept.size and @group.is_sound()
@@ -40,10 +42,10 @@ type Collapser {
   claim every at in 0..@outer.size {
     @outer[at].item_start <= if at + 1 < @outer.size { @outer[at + 1].start } else { @group.start }
   }
-  claim lie_before(@group.level, @kept.size)
+  claim lie_before(@group.positions, @kept.size)
   claim every at in 0..@outer.size {
     lie_before(
-      @outer[at].level,
+      @outer[at].positions,
       if at + 1 < @outer.size { @outer[at + 1].start } else { @group.start },
     )
   }
@@ -60,26 +62,28 @@ spec fn Group.is_sound(self) -> Bool {
 
 spec fn Group.holds(self, span: Span?) -> Bool { (span?.end else @start) >= @start }
 
-// Also returns whether several items, rows or parts still stand side by side somewhere.
-pub fn collapse(
-  take tokens: List<Token>,
-  dialect: Dialect,
-  folds_names: Bool,
-) -> (List<Token>, Bool) {
+pub data Collapsed {
+  tokens: List<Token>,
+
+  // Whether several items, rows or parts still stand side by side somewhere. If none do, another
+  // pass can't find a repeat.
+  has_neighbors: Bool,
+}
+
+pub fn collapse(take tokens: List<Token>, dialect: Dialect, folds_names: Bool) -> Collapsed {
   conventions = dialect.conventions
   if not (conventions.collapses_parts or tokens.any(token => token.role is :list | :rows)) {
-    return (tokens, false)
+    return Collapsed { tokens, has_neighbors: false }
   }
 
   comparer = Comparer(folds_names, follows_heirs: conventions.collapses_parts)
   var collapser = Collapser { conventions, kept: [], group: Group {}, outer: [], comparer }
   collapser.kept.reserve(tokens.size)
-  whole = Level { tokens, loose_operators: conventions.loose_operators }
   for at, token in tokens {
-    if collapser.group.enclosure == :case and collapser.close_cases(whole, at) { continue }
+    if collapser.group.enclosure == :case and collapser.close_cases(tokens, at) { continue }
 
     collapser.add(token)
-    if conventions.collapses_parts and whole.opens_case(at) { collapser.open_case() }
+    if conventions.collapses_parts and opens_case(tokens, at) { collapser.open_case() }
   }
 
   // A log may have cut the statement off inside a list.
@@ -89,7 +93,7 @@ pub fn collapse(
     collapser.comparer.finish(edit collapser.kept)
   }
 
-  (take collapser.kept, collapser.has_several)
+  Collapsed { tokens: take collapser.kept, has_neighbors: collapser.has_neighbors }
 }
 
 // A CASE is a group too, since its arms hide their ANDs and ORs as brackets would.
@@ -99,12 +103,12 @@ fn Collapser.open_case(edit self) {
 }
 
 // Ends the CASEs that this token ends. Returns whether it's an END, which needs nothing more.
-fn Collapser.close_cases(edit self, whole: Level, at: Size) -> Bool {
-  require at < whole.tokens.size
-  from whole
+fn Collapser.close_cases(edit self, tokens: [Token], at: Size) -> Bool {
+  require at < tokens.size
+  from tokens
 
-  token = whole.tokens[at]
-  if whole.may_close_case(at) {
+  token = tokens[at]
+  if may_close_case(tokens, at) {
     _ = @leave()
     @kept.push(token)
     return true
@@ -127,7 +131,7 @@ fn Collapser.add(edit self, token: Token) {
     }
     else => {
       // What looked like a list is a subquery.
-      if token.role == :select { @group.is_list = false }
+      if token.role == :select { @group.list_of = none }
       @keep(token)
     }
   }
@@ -136,29 +140,33 @@ fn Collapser.add(edit self, token: Token) {
 fn Collapser.keep(edit self, token: Token) {
   from token
 
-  if @conventions.collapses_parts { @group.level.push(@kept.size) }
+  if @conventions.collapses_parts { @group.positions.push(@kept.size) }
   @kept.push(token)
 }
 
 fn Collapser.open(edit self, bracket: Token) {
   from bracket
 
-  is_inner_array = bracket.text == "[" and @group.is_list and @group.item_start == @kept.size
-  has_items = is_inner_array or @kept.last()?.role == :list
   start = @kept.size + 1
   inner = Group {
+    enclosure: :brackets,
     start,
-    is_list: has_items or @opens_arguments(bracket),
-    items: if has_items { :item } else { :part },
+    list_of: @list_opened_by(bracket),
     item_start: start,
     row_start: @row_start(),
-    enclosure: :brackets,
   }
 
   // What looked like a list is a VALUES.
-  if inner.row_start is not none { @group.is_list = false }
+  if inner.row_start is not none { @group.list_of = none }
   @keep(bracket)
   @outer.push(replace(edit @group, inner))
+}
+
+fn Collapser.list_opened_by(self, bracket: Token) -> Repeat? {
+  is_inner_array =
+    bracket.text == "[" and @group.list_of is not none and @group.item_start == @kept.size
+  if is_inner_array or @kept.last()?.role == :list { return :item }
+  if @opens_arguments(bracket) { :part } else { none }
 }
 
 // Whether the bracket opens the arguments of a function that the table lists.
@@ -208,7 +216,7 @@ fn Collapser.hints_before(self, at: Size) -> Size {
 // Ends the innermost group, and returns it.
 fn Collapser.leave(edit self) -> Group {
   inner = replace(edit @group, @outer.pop() else Group {})
-  if inner.level.size > 2 { @drop_parts(inner.level, inner.enclosure) }
+  if inner.positions.size > 2 { @drop_parts(inner.positions, inner.enclosure) }
   inner
 }
 
@@ -232,7 +240,7 @@ fn Collapser.drop_parts(edit self, positions: [Size], enclosure: Enclosure) {
           and @comparer.accept_repeat(@kept, previous, span, :part) {
         @kept[previous.end].kind = :gap(span.end)
       } else {
-        if last is not none { @has_several = true }
+        if last is not none { @has_neighbors = true }
         last = span
       }
 
@@ -250,8 +258,8 @@ fn Collapser.can_drop_joint(self, start: Size, end: Size, previous: Span) -> Boo
 }
 
 fn Collapser.end_item(edit self) {
-  if @group.is_list {
-    @group.last_item = @drop_repeat(@group.last_item, @group.item_start, @group.items)
+  if @group.list_of is some(repeat) {
+    @group.last_item = @drop_repeat(@group.last_item, @group.item_start, repeat)
   }
 }
 
@@ -268,12 +276,12 @@ fn Collapser.drop_repeat(edit self, previous: Span?, start: Size, repeat: Repeat
       and @kept[span.end].kind == :comma
       and (hints == @hints_before(span.start) or (repeat == :row and hints == no_hints))
       and @comparer.accept_repeat(@kept, span, Span { start, end: @kept.size }, repeat) {
-    while @group.level.last() is some(at) and at >= span.end { _ = @group.level.pop() }
+    while @group.positions.last() is some(at) and at >= span.end { _ = @group.positions.pop() }
     @kept.truncate(span.end)
     @group.item_start = min(@group.item_start, span.end)
     return span
   }
 
-  if previous is not none { @has_several = true }
+  if previous is not none { @has_neighbors = true }
   Span { start, end: @kept.size }
 }
