@@ -11,8 +11,8 @@ import ./shape/conventions
 import ./shape/dialect as dialects
 import ./shape/hints { attach_hints }
 import ./shape/line { write_line }
-import ./shape/lists { collapse }
 import ./shape/meaning { plain_lexemes }
+import ./shape/repeats { collapse }
 import ./shape/scan { scan }
 import ./shape/tokens { Hint, Token, are_among, read_tokens }
 import ./shape/values { Piece, conceal, hidden_texts, is_verbatim, values_of }

@@ -1,5 +1,6 @@
 // Compares two stretches of a statement, passing over the parts that were dropped from them.
 
+import ./hinted_repeats { hints_match }
 import ./tokens { Alias, Span, Token, no_hints }
 
 // What's compared. A value's cast only counts in a part.
@@ -39,7 +40,8 @@ pub fn Comparer.accept_repeat(
       right = cast_type(tokens[..b.end], right) else right
     }
 
-    if tokens[left].hints != tokens[right].hints { return false }
+    ends_row = repeat == :row and right + 1 == b.end
+    if not hints_match(tokens[left], tokens[right], ends_row) { return false }
 
     if one.kind is :alias(own) and other.kind is :alias(others) {
       if one.defines_alias {
