@@ -1,7 +1,7 @@
 // With `collapses_parts` on, the arguments of the functions that the table lists are like a list.
 
 import queryshape { Conventions, fingerprint }
-import ./helpers { collapsed, collapsed_mysql, mysql, postgres, with_parts }
+import ./helpers { collapsed_mysql, collapsed_postgres, mysql, postgres, with_parts }
 
 const sorted_by_field = "SELECT * FROM t ORDER BY FIELD(id, 3, 1, 2), coalesce(a, 1, 2)"
 
@@ -9,7 +9,7 @@ expect collapsed_mysql(sorted_by_field)
   == "SELECT * FROM t ORDER BY field(id, ?), coalesce(a, ?, ?)"
 
 expect mysql(sorted_by_field) == "SELECT * FROM t ORDER BY field(id, ?, ?, ?), coalesce(a, ?, ?)"
-expect collapsed(sorted_by_field) == postgres(sorted_by_field)
+expect collapsed_postgres(sorted_by_field) == postgres(sorted_by_field)
 
 test collapsed_mysql {
   "elt(n, 'a', 'b', c, C, 'd')"        => "elt(n, ?, c, ?)"

@@ -1,13 +1,13 @@
 // With `collapses_parts` on, an arm of a CASE that repeats the one before it is dropped.
 
-import ./helpers { collapsed, collapsed_mysql, expect_nothing_lost, mysql }
+import ./helpers { collapsed_mysql, collapsed_postgres, expect_nothing_lost, mysql }
 
-expect collapsed(
+expect collapsed_postgres(
   "UPDATE items SET price = CASE WHEN id = 1 OR id = 2 THEN 10 WHEN id = 3 THEN -20 ELSE price END "
     + "WHERE id IN (1, 2, 3)"
 ) == "UPDATE items SET price = CASE WHEN id = ? THEN ? ELSE price END WHERE id IN (?)"
 
-test collapsed {
+test collapsed_postgres {
   "SELECT CASE id WHEN 1 THEN 'a' WHEN 2 THEN 'b' WHEN 3 THEN name END FROM t"   => "SELECT CASE id WHEN ? THEN ? WHEN ? THEN name END FROM t"
   "CASE WHEN a THEN CASE WHEN b THEN 1 WHEN b THEN 2 END WHEN a THEN CASE WHEN b THEN 3 END END" => "CASE WHEN a THEN CASE WHEN b THEN ? END END"
   "CASE WHEN end THEN end WHEN end THEN end END"                                 => "CASE WHEN END THEN END END"
@@ -21,9 +21,9 @@ test collapsed {
 
 test "the last arm of a statement that was cut off stays, unless it's a repeat" {
   start = "WHERE a OR a OR (CASE WHEN b THEN 1 WHEN b THEN 2"
-  expect collapsed("{start} WHEN b THEN 'cut") == "WHERE a OR (CASE WHEN b THEN ?"
+  expect collapsed_postgres("{start} WHEN b THEN 'cut") == "WHERE a OR (CASE WHEN b THEN ?"
   rest = each("WHEN", "WHEN b", "WHEN b THEN", "ELSE")
-  expect collapsed("{start} {rest}") == "WHERE a OR (CASE WHEN b THEN ? {rest}"
+  expect collapsed_postgres("{start} {rest}") == "WHERE a OR (CASE WHEN b THEN ? {rest}"
 }
 
 test "what isn't a whole arm is kept" {

@@ -2,7 +2,7 @@
 
 import queryshape { Conventions, fingerprint }
 import random
-import ./helpers { collapsed, postgres, postgres_with_hints, values, with_parts }
+import ./helpers { collapsed_postgres, hinted_postgres, pick, postgres, values, with_parts }
 
 test "a NULL among values that have casts doesn't keep a row" {
   rows = "(2, NULL), (3, '2027-01-08'::date)"
@@ -22,7 +22,7 @@ test postgres {
 }
 
 // A cast counts when parts are compared.
-test collapsed {
+test collapsed_postgres {
   "SELECT * FROM t WHERE a = 'x'::uuid OR a = 'y'"      => "SELECT * FROM t WHERE a = ?::uuid OR a = ?"
   "SELECT 1::int UNION SELECT 2"                        => "SELECT ?::int UNION SELECT ?"
   "CASE WHEN a THEN 1::int WHEN a THEN 2 END"           => "CASE WHEN a THEN ?::int WHEN a THEN ? END"
@@ -35,17 +35,13 @@ test "a cast counts in a listed function's arguments, since those are parts" {
   expect fingerprint("f(1::int, 2::int, 3, 4)", dialect).line == "f(?::int, ?)"
 }
 
-fn hinted(statement: Str) -> Text { fingerprint(statement, postgres_with_hints).line }
-
 // No hint is lost with a cast.
-test hinted {
+test hinted_postgres {
   "a IN (1::int /*+ h */, 2 /*+ h */)" => "a IN (?::int /*+ h */)"
   "a IN (1, 2::int /*+ h */)"          => "a IN (?, ?::int /*+ h */)"
   "a IN (1, 2:: /*+ h */ int)"         => "a IN (?, ?::/*+ h */ int)"
   "a IN (1, 2 /*+ h */ ::int)"         => "a IN (?, ? /*+ h */::int)"
 }
-
-fn pick(edit rng: random.Rng, choices: [Str]) -> Text { choices[rng.below(choices.size)] }
 
 type Listing = list | arrays | pairs | rows
 
@@ -70,7 +66,7 @@ test "a run has the line of its first item, whichever of its values have casts" 
 
   kind = each(Listing.all)
   expect postgres(listed(items, kind)) == postgres(listed(items[..1], kind))
-  expect collapsed(listed(items, kind)) == postgres(listed(items[..1], kind))
+  expect collapsed_postgres(listed(items, kind)) == postgres(listed(items[..1], kind))
 }
 
 test "any other cast tells items apart" {

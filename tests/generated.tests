@@ -4,11 +4,9 @@
 import queryshape { Dialect, fingerprint }
 import random
 import ./helpers {
-  mysql_dialect, mysql_with_parts, postgres, postgres_dialect, sqlite_dialect, standard_dialect,
-  hinted, mysql, mysql_with_both, mysql_with_hints, postgres_with_hints, squeezed,
+  hinted_mysql, mysql, mysql_dialect, mysql_with_both, mysql_with_hints, mysql_with_parts, pick,
+  postgres, postgres_dialect, postgres_with_hints, sqlite_dialect, squeezed, standard_dialect,
 }
-
-fn pick(edit rng: random.Rng, choices: [Str]) -> Text { choices[rng.below(choices.size)] }
 
 fn any_dialect() -> Dialect {
   each(
@@ -19,7 +17,7 @@ fn any_dialect() -> Dialect {
 
 // Text that's full of what could end a quote or start a comment.
 fn awkward_text(edit rng: random.Rng) -> Text {
-  parts = [
+  parts: List<Text> = [
     "secret", "'", "\"", "\\", "`", "$", "$$", "$y$", "--", "/*", "*/", "#", "\n", " ", "é", ")",
     "/*+",
   ]
@@ -95,7 +93,7 @@ fn jumble(edit rng: random.Rng) -> List<Text> {
     UPDATE DELETE OF SET NOT IS NULL DISTINCT BETWEEN END ( ( ( ) ) ) [ ] , , , . ; :: = * a a b t1 c1
     "a" ? ? ? ? AND AND OR OR CASE WHEN THEN ELSE ALL XOR FIELD
     """.words()
-    .list()
+    .map(word => "{word}")
 
   List.filled_by(rng.below(40), _ => pick(edit rng, parts))
 }
@@ -174,7 +172,8 @@ test "hints change nothing else in the line" (seed: u64) {
     }
 
     expect mysql(statement) == mysql(plain)
-    expect squeezed(hinted(statement).replace(hinted(hint), "")) == squeezed(mysql(plain))
+    expect squeezed(hinted_mysql(statement).replace(hinted_mysql(hint), ""))
+      == squeezed(mysql(plain))
   }
 }
 

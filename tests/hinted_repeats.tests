@@ -1,10 +1,9 @@
 // A hint counts in the shape of the item, row or part that it's inside.
 
-import queryshape { fingerprint }
-import ./helpers { hinted, mysql_with_both }
+import ./helpers { collapsed_hinted_mysql, hinted_mysql }
 
 // List items.
-test hinted {
+test hinted_mysql {
   "a IN (1, /*+ h */ 2, /*+ H */ 3, 4, 5)" => "a IN (?, /*+ h */ ?, ?)"
   "a IN (/*+ h(1) */ 1, /*+ h(2) */ 2)"    => "a IN (/*+ h(?) */ ?)"
   "a IN (1 /*+ h */, 2 /*+ h */)"          => "a IN (? /*+ h */)"
@@ -16,7 +15,7 @@ test hinted {
 }
 
 // Rows.
-test hinted {
+test hinted_mysql {
   "VALUES (/*+ h */ 1), (/*+ h */ 2), (3), (4)" => "VALUES(/*+ h */ ?), (?)"
   "t VALUES /*+ g */ (1), (2), (3) /*+ h */"    => "t VALUES /*+ g */ (?) /*+ h */"
   "t VALUES /*+ h */ (1), /*+ h */ (2)"         => "t VALUES /*+ h */ (?)"
@@ -27,10 +26,8 @@ test hinted {
   "t VALUES ROW(1), ROW /*+ h */ (2)"           => "t VALUES ROW (?), ROW /*+ h */ (?)"
 }
 
-fn collapsed(statement: Str) -> Text { fingerprint(statement, mysql_with_both).line }
-
 // Queries.
-test collapsed {
+test collapsed_hinted_mysql {
   "SELECT /*+ BKA(t) */ a FROM t UNION SELECT /*+ bka(t) */ a FROM t UNION SELECT a FROM t" =>
     "SELECT /*+ bka(t) */ a FROM t UNION SELECT a FROM t"
   "SELECT /*+ h */ x.a FROM t x UNION SELECT /*+ h */ y.a FROM t y"    => "SELECT /*+ h */ t1.a FROM t AS t1"
@@ -41,7 +38,7 @@ test collapsed {
 }
 
 // Terms, arms and arguments.
-test collapsed {
+test collapsed_hinted_mysql {
   "WHERE a = /*+ h */ 1 OR a = /*+ h */ 2 OR a = 3" => "WHERE a = /*+ h */ ? OR a = ?"
   "WHERE /*+ h */ a OR /*+ h */ a OR /*+ h */ a"    => "WHERE /*+ h */ a"
   "WHERE a /*+ h */ AND a /*+ h */"                 => "WHERE a /*+ h */"

@@ -1,19 +1,15 @@
 // What a table that keeps hints shows of them.
 
 import queryshape { Comment, Conventions, Value, fingerprint }
-import ./helpers { hinted, mysql, mysql_dialect, mysql_with_hints, postgres_with_hints, with_hints }
-
-fn hinted_postgres(statement: Str) -> Text { fingerprint(statement, postgres_with_hints).line }
-
-fn hinted_values(statement: Str) -> Text {
-  values = fingerprint(statement, mysql_with_hints).values
-  values.map(value => "{value.kind.name} {value.text}").join(", ")
+import ./helpers {
+  hinted_mysql, hinted_postgres, mysql, mysql_dialect, mysql_with_hints, postgres_with_hints,
+  values, with_hints,
 }
 
 test "a hint shows in its place only if the option is on" {
   statement = "select /*+INDEX( orders  by_date )*/ * from orders where id = 7"
-  expect hinted(statement) == "SELECT /*+ index(orders by_date) */ * FROM orders WHERE id = ?"
-  expect hinted_values(statement) == "number 7"
+  expect hinted_mysql(statement) == "SELECT /*+ index(orders by_date) */ * FROM orders WHERE id = ?"
+  expect values(statement, mysql_with_hints) == ["number 7"]
   expect mysql(statement) == "SELECT * FROM orders WHERE id = ?"
   expect fingerprint("/*+ a(1, 'b') */", mysql_dialect).values == []
 }
@@ -27,7 +23,7 @@ test "the option is off in the ready-made tables" {
   ).keeps_hints
 }
 
-test hinted {
+test hinted_mysql {
   "SELECT /* +BKA(t) */ a FROM t -- /*+ BKA(t) */" => "SELECT a FROM t"
   "SELECT '/*+ a */', /*! /*+ b */ */ c" => "SELECT ?, c"
   "SELECT /*+ JOIN_ORDER(a,b"            => "SELECT /*+ join_order(a, b"
@@ -60,12 +56,12 @@ test "with the option off, the line lacks only the hint" {
   statement =
     "SELECT /*+ NO_ICP(`Items`) */ * FROM `Items` WHERE id IN (3, 1) ORDER BY FIELD(id, 3, 1)"
   rest = "* FROM `Items` WHERE id IN (?) ORDER BY field(id, ?, ?)"
-  expect hinted(statement) == "SELECT /*+ no_icp(`Items`) */ {rest}"
+  expect hinted_mysql(statement) == "SELECT /*+ no_icp(`Items`) */ {rest}"
   expect mysql(statement) == "SELECT {rest}"
 }
 
 // A hint changes nothing around it.
-test hinted {
+test hinted_mysql {
   "SELECT /*+ BKA(u) */ -1, u.n - 2 FROM users u"    => "SELECT /*+ bka(u) */ ?, t1.n - ? FROM users AS t1"
   "UPDATE /*+ NO_MERGE(t1) */ items t1 SET t1.n = 0" => "UPDATE /*+ no_merge(t1) */ items AS t1 SET t1.n = ?"
   "SELECT /*+ a */ SQL_BIG_RESULT -1"                => "SELECT /*+ a */ SQL_BIG_RESULT ?"
@@ -75,18 +71,20 @@ test hinted {
 }
 
 // A hint's values are taken out like any others.
-test hinted {
+test hinted_mysql {
   "SELECT /*+ SET_VAR(a = 'secret') SET_VAR(b=\"secret\") */ 1" => "SELECT /*+ set_var(a = ?) set_var(b = ?) */ ?"
   "SELECT /*+ MAX_EXECUTION_TIME(1000) a(-1, b - 2) */ 1"       => "SELECT /*+ max_execution_time(?) a(?, b - ?) */ ?"
   "SELECT /*+ SET_VAR(a = 'sec"                                 => "SELECT /*+ set_var(a = ?"
   "SELECT /*+ it's */ a, 'secret'"                              => "SELECT /*+ it ? */ a, ?"
 }
 
-test hinted_values {
-  "SELECT /*+ BKA(u) */ -1, u.n - 2 FROM users u" => "number -1, number 2"
-  "1 /*+ a(-2, 'b', ?, NULL) */ 3"                => "number 1, number -2, string 'b', parameter ?, number 3"
-  "- /*+ 1 - */ 2"                                => "number 1, number -2"
-  "/*+ it's */ 'a'"                               => "unclosed 's , string 'a'"
+test values {
+  "SELECT /*+ BKA(u) */ -1, u.n - 2 FROM users u", mysql_with_hints => ["number -1", "number 2"]
+  "1 /*+ a(-2, 'b', ?, NULL) */ 3", mysql_with_hints                => [
+    "number 1", "number -2", "string 'b'", "parameter ?", "number 3",
+  ]
+  "- /*+ 1 - */ 2", mysql_with_hints                                => ["number 1", "number -2"]
+  "/*+ it's */ 'a'", mysql_with_hints                               => ["unclosed 's ", "string 'a'"]
 }
 
 fn with_row(row: Comment, statement: Str) -> Text {
@@ -105,8 +103,9 @@ test "a hint ends where the table's own row ends that comment" {
 test "a size after = is a number" {
   size = each("16M", "512k", "262144")
   statement = "SELECT /*+ SET_VAR(sort_buffer_size = {size}) INDEX(t 2k) */ a FROM t"
-  expect hinted(statement) == "SELECT /*+ set_var(sort_buffer_size = ?) index(t 2k) */ a FROM t"
-  expect hinted_values(statement) == "number {size}"
+  expect hinted_mysql(statement)
+    == "SELECT /*+ set_var(sort_buffer_size = ?) index(t 2k) */ a FROM t"
+  expect values(statement, mysql_with_hints) == ["number {size}"]
 }
 
 test "each way to write a size is one number, but only after a hint's =" {
@@ -124,7 +123,7 @@ test "each way to write a size is one number, but only after a hint's =" {
 }
 
 // Nothing else is a size.
-test hinted {
+test hinted_mysql {
   "/*+ a = M, b = 16MB, c = 16T, d = 1k6M, e = x16M */" => "/*+ a = m, b = 16mb, c = 16t, d = 1k6m, e = x16m */"
   "/*+ a = 16 M, b = 1.5M */"                           => "/*+ a = ? m, b = ? m */"
 }

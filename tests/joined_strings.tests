@@ -3,12 +3,10 @@
 
 import queryshape { fingerprint }
 import random
-import ./helpers { postgres, postgres_dialect, values }
+import ./helpers { pick, postgres, postgres_dialect, values }
 
 const joining_gaps: List<Text> = ["\n", "\r", " \r\n\t", " -- it's\n", "\n-- a\r "]
 const other_gaps: List<Text> = [" ", "\t\u{c}", "/**/", " /* \n */ ", "/* a */\n", "\n/* a */"]
-
-fn pick(edit rng: random.Rng, choices: [Text]) -> Text { choices[rng.below(choices.size)] }
 
 // Only strings have a z.
 fn draw_string(edit rng: random.Rng, has_backslashes: Bool) -> Text {

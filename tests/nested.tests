@@ -1,7 +1,7 @@
 // Tries rules 4, 5 and 8 of NOTES.md on drawn queries that nest.
 
 import random
-import ./helpers { collapsed, postgres, squeezed }
+import ./helpers { collapsed_postgres, postgres, squeezed }
 import ./queries { Part, Statement, alias_number, draw_statement, flattened }
 
 // Writes a statement out, with its own choice of all that shouldn't matter.
@@ -178,5 +178,6 @@ test "with the option on, repeats that have their own aliases don't split a grou
   often.spare_repeats = 8
   if often.rng.chance(0.5) { often.reuse_names(drawn) }
   statement = often.spell(parts)
-  expect (statement, collapsed(statement)) == (statement, collapsed(once.spell(parts)))
+  expect (statement, collapsed_postgres(statement))
+    == (statement, collapsed_postgres(once.spell(parts)))
 }

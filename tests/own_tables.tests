@@ -2,20 +2,46 @@
 
 import queryshape { Comment, Conventions, Dialect, Quote, fingerprint }
 import random
+import ./helpers { pick }
 
 // Many of these begin with one another, or differ only in case.
-const opening_marks =
-  "' '' ''' \" ` [ [[ << <<< \{ \{- q'[ Q'[ e' r\" # -- --[[ // /* /*! (* % $' $ @\""
+const opening_marks: List<Text> = [
+  "'",
+  "''",
+  "'''",
+  "\"",
+  "`",
+  "[",
+  "[[",
+  "<<",
+  "<<<",
+  "\{",
+  "\{-",
+  "q'[",
+  "Q'[",
+  "e'",
+  "r\"",
+  "#",
+  "--",
+  "--[[",
+  "//",
+  "/*",
+  "/*!",
+  "(*",
+  "%",
+  "$'",
+  "$",
+  "@\"",
+]
 
-const closing_marks = "' ''' \" ` ] ]] ]' >> } -} */ *) % \n"
+const closing_marks: List<Text> = [
+  "'", "'''", "\"", "`", "]", "]]", "]'", ">>", "}", "-}", "*/", "*)", "%", "\n",
+]
+
 const symbols = "=<-+*/(,"
 
 // Only strings and comments have these letters, and no mark does.
 const secret = "zé"
-
-fn pick(edit rng: random.Rng, choices: Str) -> Text {
-  rng.choice(choices.split(' ').list()) else panic("there are choices")
-}
 
 fn draw_table(edit rng: random.Rng) -> Conventions {
   // With only a few marks, rows often replace one another.
@@ -52,9 +78,9 @@ fn draw_table(edit rng: random.Rng) -> Conventions {
     comments,
     operators,
     has_dollar_quotes: rng.chance(0.5),
-    parameter_marks: pick(edit rng, " ? ?: $"),
-    variable_marks: pick(edit rng, "  @ $"),
-    name_symbols: pick(edit rng, "  $ #"),
+    parameter_marks: pick(edit rng, ["", "?", "?:", "$"]),
+    variable_marks: pick(edit rng, ["", "", "@", "$"]),
+    name_symbols: pick(edit rng, ["", "", "$", "#"]),
     names_start_with_digits: rng.chance(0.5),
     folds_names: rng.chance(0.5),
   }
@@ -140,7 +166,7 @@ fn Writer.add_quote(edit self) {
 fn Writer.add_dollar_quote(edit self) {
   if not @conventions.has_dollar_quotes { return }
 
-  tag = pick(edit @rng, "$$ $x$ $_é1$")
+  tag = pick(edit @rng, ["$$", "$x$", "$_é1$"])
   literal = "{tag}{@contents(tag).replace(tag, "")}{tag}"
   @add_quoted(literal)
   @strings.push(literal)
@@ -187,7 +213,7 @@ fn Writer.add_part(edit self) {
     0 => @add_comment()
     1 => @add_dollar_quote()
     2 => {
-      @text.add(pick(edit @rng, "kept 2kept 1.5kept") + " ")
+      @text.add(pick(edit @rng, ["kept", "2kept", "1.5kept"]) + " ")
       @names += 1
       @continued = none
     }

@@ -3,8 +3,8 @@
 import queryshape { fingerprint }
 import random
 import ./helpers {
-  hinted, mysql, mysql_dialect, mysql_with_both, postgres, postgres_dialect, sqlite_dialect,
-  standard_dialect, values,
+  collapsed_hinted_mysql, hinted_mysql, mysql, mysql_dialect, mysql_with_both, pick, postgres,
+  postgres_dialect, sqlite_dialect, standard_dialect, values,
 }
 
 test "an apostrophe hides its string and the rest of the statement" {
@@ -42,7 +42,7 @@ test mysql {
   "WHERE a='x'AND b /*! it's"             => "WHERE a = ? AND b"
 }
 
-test hinted {
+test hinted_mysql {
   "SELECT /*+ h('a'b) */ c, 'cut"       => "SELECT /*+ h(? b) */ c, ?"
   "WHERE a='x'AND b /*+ h('c'd, 'cut"   => "WHERE a = ? AND b /*+ h(? d, ?"
   "SELECT /*+ g */ 'a'b /*+ h */, 'cut" => "SELECT /*+ g */ ?"
@@ -51,17 +51,15 @@ test hinted {
 test "a term that ends in a stray quote's value can be a repeat" {
   statement =
     "SELECT /*+ MAX_EXECUTION_TIME(5) */ * FROM t WHERE a = 'x' OR a = 'O'Brien' OR b = 'y'"
-  expect fingerprint(statement, mysql_with_both).line
+  expect collapsed_hinted_mysql(statement)
     == "SELECT /*+ max_execution_time(?) */ * FROM t WHERE a = ?"
   expect values(statement, mysql_with_both)
     == ["number 5", "string 'x'", "unclosed 'O'Brien' OR b = 'y'"]
 }
 
-fn pick(edit rng: random.Rng, choices: [Str]) -> Text { choices[rng.below(choices.size)] }
-
 // Only strings have a z.
 fn draw_terms(edit rng: random.Rng) -> Text {
-  terms = [
+  terms: List<Text> = [
     " AND a = 'z'",
     " OR b IN (1, ' z', '')",
     ", f(N'z''z')",

@@ -2,8 +2,8 @@
 
 import queryshape { fingerprint }
 import ./helpers {
-  collapsed, collapsed_mysql, expect_nothing_lost, mysql, postgres, postgres_dialect,
-  postgres_with_parts,
+  collapsed_mysql, collapsed_postgres, expect_nothing_lost, mysql, postgres, postgres_dialect,
+  postgres_with_parts, values,
 }
 
 test "repeated terms go, and their values stay" {
@@ -18,7 +18,7 @@ test "repeated terms go, and their values stay" {
 }
 
 fn condition(text: Str) -> Text {
-  collapsed("SELECT * FROM t WHERE {text}").trim_prefix("SELECT * FROM t WHERE ")
+  collapsed_postgres("SELECT * FROM t WHERE {text}").trim_prefix("SELECT * FROM t WHERE ")
 }
 
 test condition {
@@ -77,7 +77,7 @@ test "a term may have words that begin a clause elsewhere" {
   )
 
   joint = each("AND", "OR")
-  expect collapsed("HAVING {term} {joint} {term} {joint} {term} LIMIT 1")
+  expect collapsed_postgres("HAVING {term} {joint} {term} {joint} {term} LIMIT 1")
     == postgres("HAVING {term} LIMIT 1")
 }
 
@@ -98,7 +98,7 @@ test "terms go from each kind of condition, whatever follows it, and from bracke
   )
 
   joint = each("AND", "OR")
-  expect collapsed(template.replace("_", "a = 1 {joint} a = -2 {joint} A = NULL"))
+  expect collapsed_postgres(template.replace("_", "a = 1 {joint} a = -2 {joint} A = NULL"))
     == postgres(template.replace("_", "a = 1"))
 }
 
@@ -119,7 +119,7 @@ test "terms anywhere else are left alone" {
   expect_nothing_lost(template.replace("_", each("a = 1 OR a = 2", "a AND a AND a AND a")))
 }
 
-test collapsed {
+test collapsed_postgres {
   "INSERT INTO t VALUES (1, (a = 1 OR a = 2)), (2, (a = 3))" => "INSERT INTO t VALUES (?, (a = ?))"
   "b IN (a OR a)"                 => "b IN (a)"
   "b IN (a OR a, a OR a)"         => "b IN (a)"
@@ -127,10 +127,9 @@ test collapsed {
 }
 
 test "the last term of a statement that was cut off in a string is a repeat" {
-  shape = fingerprint("SELECT * FROM t WHERE (a = 'x' OR a = 'y' OR a = 'sec", postgres_with_parts)
-  expect shape.line == "SELECT * FROM t WHERE (a = ?"
-  expect shape.values.map(value => "{value.kind.name} {value.text}")
-    == ["string 'x'", "string 'y'", "unclosed 'sec"]
+  statement = "SELECT * FROM t WHERE (a = 'x' OR a = 'y' OR a = 'sec"
+  expect collapsed_postgres(statement) == "SELECT * FROM t WHERE (a = ?"
+  expect values(statement, postgres_with_parts) == ["string 'x'", "string 'y'", "unclosed 'sec"]
 }
 
 test "a term stays beside an operator that binds as loosely as AND" {
@@ -150,7 +149,7 @@ test collapsed_mysql {
 test "terms that differ only in their own aliases are repeats, and use up no numbers" {
   statement = "SELECT * FROM users u WHERE EXISTS (SELECT 1 FROM tags x WHERE x.uid = u.id) "
     + "AND EXISTS (SELECT 1 FROM tags y WHERE y.uid = u.id) AND EXISTS (SELECT 1 FROM bans y)"
-  expect collapsed(statement)
+  expect collapsed_postgres(statement)
     == "SELECT * FROM users AS t1 WHERE EXISTS(SELECT ? FROM tags AS t2 WHERE t2.uid = t1.id) "
       + "AND EXISTS(SELECT ? FROM bans AS t3)"
   expect_nothing_lost("SELECT * FROM users a, users b WHERE a.id = 1 OR b.id = 2")

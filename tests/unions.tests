@@ -2,10 +2,10 @@
 
 import queryshape { fingerprint }
 import ./helpers {
-  collapsed, collapsed_mysql, expect_nothing_lost, mysql, postgres, sqlite_with_parts,
+  collapsed_mysql, collapsed_postgres, expect_nothing_lost, mysql, postgres, sqlite_with_parts,
 }
 
-test collapsed {
+test collapsed_postgres {
   "INSERT INTO t SELECT 1, 'a' UNION ALL SELECT 2, 'b'"                     => "INSERT INTO t SELECT ?, ?"
   "SELECT a UNION SELECT a UNION SELECT b UNION SELECT b UNION SELECT a"    => "SELECT a UNION SELECT b UNION SELECT a"
   "SELECT 1 WHERE a OR a UNION SELECT 2 WHERE a"                            => "SELECT ? WHERE a"
@@ -35,7 +35,7 @@ test "what belongs to the whole series stays" {
   )
 
   joint = each("UNION", "union all")
-  expect collapsed(template.replace("_", "{query} {joint} {query} {joint} {query}"))
+  expect collapsed_postgres(template.replace("_", "{query} {joint} {query} {joint} {query}"))
     == postgres(template.replace("_", query))
 }
 
@@ -82,10 +82,11 @@ test "an index hint is part of its query" {
 
 test "the last query of a statement that was cut off stays, unless it's a repeat" {
   start = "SELECT 1, 'a' UNION ALL SELECT 2, 'b'"
-  expect collapsed("{start} UNION ALL SELECT 3, 'cut") == "SELECT ?, ?"
+  expect collapsed_postgres("{start} UNION ALL SELECT 3, 'cut") == "SELECT ?, ?"
   rest = each("UNI", "UNION", "UNION AL", "UNION ALL", "UNION ALL SEL", "UNION ALL SELECT 3")
-  expect collapsed("{start} UNION ALL SELECT 3, 'c' {rest}") == collapsed("{start} {rest}")
-  expect collapsed("{start} UNION") == "SELECT ?, ? UNION"
+  expect collapsed_postgres("{start} UNION ALL SELECT 3, 'c' {rest}")
+    == collapsed_postgres("{start} {rest}")
+  expect collapsed_postgres("{start} UNION") == "SELECT ?, ? UNION"
 }
 
 test "a reference to a dropped query's alias takes its counterpart's number" {
@@ -116,11 +117,11 @@ test "that holds for a table's alias, an earlier reference, and a counterpart th
     ),
   )
 
-  expect collapsed(statement) == postgres(single)
+  expect collapsed_postgres(statement) == postgres(single)
 }
 
 test "with the option off, a reference to a dropped item's alias keeps its own number" {
   statement = "a IN ((SELECT 1 FROM t x), (SELECT 1 FROM t y)) AND y.f()"
   expect postgres(statement) == "a IN ((SELECT ? FROM t AS t1)) AND t2.f()"
-  expect collapsed(statement) == "a IN ((SELECT ? FROM t AS t1)) AND t1.f()"
+  expect collapsed_postgres(statement) == "a IN ((SELECT ? FROM t AS t1)) AND t1.f()"
 }
