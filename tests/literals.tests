@@ -1,8 +1,10 @@
 import queryshape { Conventions, Dialect, Keyword, fingerprint }
+import random
 import ./helpers {
   mysql, mysql_dialect, postgres, postgres_dialect, sqlite, sqlite_dialect, standard_dialect,
   values,
 }
+import ./text_generator { awkward_text, backslashed, doubled }
 
 test postgres {
   ""                                         => ""
@@ -133,4 +135,29 @@ test "each of a database's parameters and constants is one value, after any whit
 test "an exponent may have a plus, and 0X a capital" {
   shape = fingerprint("SELECT 1e+06, 0X1F", each(postgres_dialect, sqlite_dialect))
   expect shape.line == "SELECT ?, ?" and shape.values.map(value => value.text) == ["1e+06", "0X1F"]
+}
+
+fn expect_hidden(dialect: Dialect, prefix: Str, quoted: Str) {
+  literal = "{prefix}{quoted}"
+  whole = fingerprint("WHERE a = {literal} AND b", dialect)
+  expect whole.line == "WHERE a = ? AND b"
+  expect whole.values.map(value => value.text) == [literal]
+
+  for size in 1..quoted.size {
+    expect fingerprint("WHERE a = {prefix}{quoted.first_bytes(size)}", dialect).line
+      == "WHERE a = ?"
+  }
+}
+
+test "a string is hidden whatever it holds, and wherever it's cut off" (seed: u64) {
+  var rng = random.new(seed)
+  text = awkward_text(edit rng)
+  for dialect in [postgres_dialect, sqlite_dialect, standard_dialect] {
+    expect_hidden(dialect, "", doubled(text))
+  }
+
+  expect_hidden(postgres_dialect, "e", backslashed(text, "'"))
+  expect_hidden(postgres_dialect, "$x", "${text}$x$")
+  expect_hidden(mysql_dialect, "N", backslashed(text, "'"))
+  expect_hidden(mysql_dialect, "", backslashed(text, "\""))
 }

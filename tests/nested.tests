@@ -2,7 +2,7 @@
 
 import random
 import ./helpers { collapsed_postgres, postgres, squeezed }
-import ./queries { Part, Statement, alias_number, draw_statement, flattened }
+import ./nested_generator { Part, Statement, alias_number, draw_statement, flattened }
 
 // Writes a statement out, with its own choice of all that shouldn't matter.
 type Speller {

@@ -1,6 +1,7 @@
 import queryshape { Conventions, fingerprint }
+import random
 import ./helpers {
-  mysql, mysql_dialect, postgres, postgres_dialect, sqlite, standard_dialect, values,
+  mysql, mysql_dialect, pick, postgres, postgres_dialect, sqlite, standard_dialect, values,
 }
 
 test "a minus after anything that may be an operand is kept" {
@@ -139,4 +140,42 @@ test "an operator that may be a column's name still absorbs a sign" {
   statement = "SELECT a FROM t WHERE x BETWEEN -1 AND 5 LIMIT 5 OFFSET -1"
   expect postgres(statement) == "SELECT a FROM t WHERE x BETWEEN ? AND ? LIMIT ? OFFSET ?"
   expect values(statement) == ["number -1", "number 5", "number 5", "number -1"]
+}
+
+// Returns an expression and its shape, in which the only signs are those of operations.
+fn expression(edit rng: random.Rng, depth: Int) -> (Text, Text) {
+  if depth == 0 or rng.below(4) == 0 {
+    if rng.below(2) == 0 {
+      return (pick(edit rng, ["1", "-2", "- 3.5", "+4", "'5'", "NULL"]), "?")
+    }
+
+    name = pick(edit rng, ["a", "t.end", `"b"`, "DATE", "BETWEEN", "CURRENT_DATE"])
+    return (name, name)
+  }
+
+  form = pick(edit rng, [
+    "L - R",
+    "L - R",
+    "L + R",
+    "L * R",
+    "(L) - R",
+    "f(L, R)",
+    "a[L] - R",
+    "CASE WHEN L THEN R END",
+    "(L BETWEEN R AND a)",
+  ])
+  (left, left_shape) = expression(edit rng, depth - 1)
+  (right, right_shape) = expression(edit rng, depth - 1)
+  (fill(form, left, right), fill(form, left_shape, right_shape))
+}
+
+fn fill(form: Str, left: Str, right: Str) -> Text {
+  (before, after) = form.cut('R')
+  "{before.replace("L", left)}{right}{after else ""}"
+}
+
+test "an expression keeps its subtractions, and loses its numbers' signs" (seed: u64) {
+  var rng = random.new(seed)
+  (text, shape) = expression(edit rng, 4)
+  expect postgres("WHERE {text}") == "WHERE {shape}"
 }

@@ -131,3 +131,39 @@ test "a new row or a join can have an alias" {
   expect postgres("SELECT j.id FROM a JOIN b USING (id) AS j")
     == "SELECT t1.id FROM a JOIN b USING (id) AS t1"
 }
+
+// The names in angle brackets are real tables and columns. X, Y and Z are aliases.
+const templates: List<Text> = [
+  "SELECT X.<a> Z, <b> FROM <t> X JOIN <u> Y USING (<c>) WHERE Y.<d> IN (1, <e>) ORDER BY Z, <f>",
+  "SELECT X.Z, <a> FROM (SELECT sum(Y.<b>) AS Z FROM <t> AS Y GROUP BY <c>) X, <u>",
+  "WITH w AS (SELECT <a> Z FROM <t> X) SELECT DISTINCT ON (Z) <b> FROM w Y UNION SELECT <c> FROM <u>",
+  "UPDATE <t> X SET <a> = Y.Z, <b> = 1 FROM (SELECT <c> Z FROM <u>) Y WHERE X.<d> RETURNING <e>",
+  "INSERT INTO <t> (<a>, <b>) VALUES (1, <c>), (2, <d>), (3, <e>)",
+]
+
+fn instantiate(template: Str, x: Str, y: Str, z: Str) -> Text {
+  var statement = ""
+  for at, char in template.char_list() {
+    is_alone = at == 0 or not template[at - 1].is_letter()
+    match char {
+      '<' | '>' => {}
+      'X' if is_alone => statement.add(x)
+      'Y' if is_alone => statement.add(y)
+      'Z' if is_alone => statement.add(z)
+      else => statement.push_char(char)
+    }
+  }
+
+  statement
+}
+
+test "renaming aliases keeps the line, and renaming a table or a column changes it" {
+  template = templates[each(0..templates.size)]
+  plain = postgres(instantiate(template, "x", "y", "z"))
+  expect postgres(instantiate(template, "t2", "Outer_Row", "t1")) == plain
+
+  for name in ["a", "b", "c", "d", "e", "f", "t", "u"] {
+    if not template.contains("<{name}>") { continue }
+    expect postgres(instantiate(template.replace("<{name}>", "other"), "x", "y", "z")) != plain
+  }
+}

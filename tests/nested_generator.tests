@@ -1,5 +1,5 @@
-// Draws queries that nest. It follows SQL's rules of scope as it writes one, so it knows what each
-// name stands for without asking the package.
+// Draws the queries for nested.tests, and has no tests of its own. It follows SQL's rules of scope
+// as it writes one, so it knows what each name stands for without asking the package.
 
 import random
 
