@@ -1,7 +1,13 @@
 // Follows each reference to the table or the alias that it means, by SQL's rules of scope.
+//
+// This file works out what each query can see. columns.stet uses that for a column with no
+// qualifier.
 
+part columns
+
+import ./column_words { ColumnWords, SelectLists }
 import ./directories { Directories, Directory, empty }
-import ./guesses { Guesses }
+import ./exports { Exports }
 import ./names { Name, fit }
 import ./outline { Outline, find_aliased_tables }
 
@@ -13,15 +19,11 @@ data Scope {
   columns: Directory = empty,  // What its own tables offer.
   outer_columns: Directory = empty,
   aliases: Directory = empty,  // Those that its select list defines.
-  offered: Directory = empty,  // All that its select list offers.
+  selection: Selection = Selection {},
 
-  // Its other aliases that have the name of an aggregate's, for where that one can't be meant.
-  rivals: Directory = empty,
-
-  // The tables, the offers and the rivals of each SELECT in its UNION, up to this one.
+  // The tables and the selections of each SELECT in its UNION, up to this one.
   union_tables: Directory = empty,
-  union_offered: Directory = empty,
-  union_rivals: Directory = empty,
+  union_selection: Selection = Selection {},
 }
 
 // A table or some brackets in a FROM, with what they offer.
@@ -30,7 +32,8 @@ data Source { mention: Size, columns: Directory }
 type Resolver {
   outline: read Outline,
   names: [Name],
-  guesses: Guesses,
+  words: ColumnWords,
+  exports: Exports,
   directories: Directories,
 
   // These have an item for each query.
@@ -44,7 +47,7 @@ type Resolver {
   columns: List<Directory>,  // For a table or its alias, what it offers.
 }
   claim @scopes.size == @outline.queries.size and @sources.size == @scopes.size
-  claim @names.size == @outline.mentions.size == @guesses.names.size == @directories.mention_count
+  claim @names.size == @outline.mentions.size == @exports.names.size == @directories.mention_count
   claim @names.size == @has_alias.size == @columns.size
   claim are_links(@namesakes, @names.size, @names.size)
     and are_links(@results, @names.size, @scopes.size)
@@ -69,10 +72,13 @@ pub fn resolve(outline: Outline, names: [Name]) -> List<Size?>? {
   proved require fit(names, outline.mentions)
   claim if result is some(meanings) { meanings.size == names.size }
 
+  words = ColumnWords(outline, names)
+  exports = Exports(outline, names, words)
   var resolver = Resolver {
     outline,
     names,
-    guesses: Guesses(outline, names),
+    words,
+    exports,
     directories: Directories(names),
     scopes: List.filled(outline.queries.size, Scope {}),
     sources: List.filled(outline.queries.size, []),
@@ -204,7 +210,10 @@ fn Resolver.read_from(edit self, index: Size) {
       if @has_alias[index] { return }
     }
     :closing(brackets) => {
-      if @results[brackets] is some(query) { @add_source(brackets, @scopes[query].offered) }
+      if @results[brackets] is some(query) {
+        @add_source(brackets, @scopes[query].selection.offered)
+      }
+
       return
     }
     :table_alias(some(table)) => @columns[index] = @gather_sources(table)
@@ -230,7 +239,7 @@ fn Resolver.columns_named(self, index: Size) -> Directory {
 
   named = @directories.find(@scopes[mention.query].named, @names[index]) else return empty
   if @results[named] is some(query) and @outline.queries[query].end < mention.at {
-    @scopes[query].offered
+    @scopes[query].selection.offered
   } else {
     @columns[named]
   }
@@ -268,18 +277,16 @@ fn Resolver.select(edit self, index: Size) {
   columns = match mention.use {
     :star if mention.is_qualified => @qualifiers_columns(index)
     :star => @scopes[mention.query].columns
-    _ if not @guesses.may_refer_to_alias(@names[index]) => return
+    _ if not @words.may_refer_to_alias(@names[index]) => return
     else => @directories.single(@names[index], @meaning(index) else index)
   }
 
   edit scope = @scopes[mention.query]
   if mention.use == :column_alias {
     scope.aliases = @directories.merged(scope.aliases, columns)
-    if not mention.names_aggregate and @guesses.may_name_aggregate(@names[index]) {
-      scope.rivals = @directories.merged(scope.rivals, columns)
-    }
+    @add_if_fallback(index, columns)
   } else {
-    scope.offered = @directories.merged(scope.offered, columns)
+    scope.selection.offered = @directories.merged(scope.selection.offered, columns)
   }
 }
 
@@ -289,9 +296,8 @@ fn Resolver.finish(edit self, number: Size) {
   query = @outline.queries[number]
   previous = @scopes[query.previous]
   edit scope = @scopes[number]
-  scope.offered = @directories.merged(scope.aliases, scope.offered)
-  scope.union_offered = @directories.layered(previous.union_offered, scope.offered)
-  scope.union_rivals = @directories.layered(previous.union_rivals, scope.rivals)
+  scope.selection.offered = @directories.merged(scope.aliases, scope.selection.offered)
+  scope.union_selection = previous.union_selection.layered(scope.selection, edit @directories)
   tables = if query.is_select { scope.tables } else { empty }
   scope.union_tables = @directories.layered(previous.union_tables, tables)
 }
@@ -323,48 +329,6 @@ fn Resolver.qualifiers_columns(self, index: Size) -> Directory {
   before = @outline.mentions.get(index - 1) else return empty
   if before.use != :qualifier or before.at != @outline.mentions[index].at - 2 { return empty }
   @columns[@table_named(index - 1) else return empty]
-}
-
-fn Resolver.column_named(self, index: Size) -> Size? {
-  require index < @names.size
-
-  mention = @outline.mentions[index]
-  if mention.clause == :written or not @guesses.may_refer_to_alias(@names[index]) { return none }
-
-  scope = @scopes[mention.query]
-  if (@selected_alias(index) else @alias_in(scope.columns, index)) is some(alias) { return alias }
-
-  guess = try @guesses.subquerys_alias(index)
-  alias = @alias_in(scope.outer_columns, index) else guess
-  if @would_nest(index, alias) { none } else { alias }
-}
-
-// Looks in the select list, for the clauses that see it.
-fn Resolver.selected_alias(self, index: Size) -> Size? {
-  require index < @names.size
-
-  mention = @outline.mentions[index]
-  scope = @scopes[mention.query]
-  (offered, rivals) = match mention.clause {
-    :grouping | :distinct => (scope.offered, scope.rivals)
-    :sorting => (scope.union_offered, scope.union_rivals)
-    else => return none
-  }
-
-  if @guesses.is_input(index) { return none }
-
-  alias = try @alias_in(offered, index)
-  if @would_nest(index, alias) { @alias_in(rivals, index) } else { alias }
-}
-
-// Aggregates don't nest, so the last n of count(*) AS n … HAVING sum(n) can't mean that alias.
-fn Resolver.would_nest(self, index: Size, alias: Size) -> Bool {
-  require index < @names.size and alias < @names.size
-
-  (reference, definition) = (@outline.mentions[index], @outline.mentions[alias])
-  reference.is_aggregated
-    and definition.names_aggregate
-    and @outline.queries[reference.query].compound == @outline.queries[definition.query].compound
 }
 
 // A name that no query in sight has may still be an alias's, since databases differ in what they

@@ -233,3 +233,8 @@ test "an ORDER BY in brackets doesn't see the aliases of the UNION around it" {
   expect postgres("(SELECT b FROM u ORDER BY n) UNION SELECT a n FROM t")
     == "(SELECT b FROM u ORDER BY n) UNION SELECT a AS c1 FROM t"
 }
+
+test "in brackets, a name that the select list reads is that column, even outside an aggregate" {
+  expect postgres("SELECT lower(n) AS n FROM t GROUP BY lower(n) ORDER BY n")
+    == "SELECT lower(n) AS c1 FROM t GROUP BY lower(n) ORDER BY c1"
+}
