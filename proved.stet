@@ -1,8 +1,9 @@
 // Rules about what a statement can't give away.
 
 import ./queryshape { Dialect, fingerprint }
+import ./shape/lexemes { Lexeme }
 import ./shape/meaning { plain_lexemes, plain_scan, stray_string, with_hints }
-import ./shape/scan { Lexeme, scan }
+import ./shape/scan { scan }
 import ./shape/values { conceal, text_of }
 
 // The line depends on nothing but a statement's words, names and symbols, and on where its values

@@ -1,9 +1,11 @@
 // Says what a table means, for the claims about the scanner. It reads the table as the user wrote
 // it, and none of the indexes that a Dialect keeps.
 
+import ./bare { bare_lexeme }
 import ./conventions { Comment, Conventions, Quote }
 import ./dialect { Dialect, Opener }
-import ./scan { Gap, Lexeme, bare, comment_close }
+import ./lexemes { Lexeme }
+import ./scanner { Gap, comment_close }
 import ./sizes { with_sizes }
 
 // All of a statement's lexemes, with those inside its hints.
@@ -157,14 +159,14 @@ pub spec fn plain_quoted(text: [u8], start: Int, contents: Int, quote: Quote) ->
 }
 
 // A dollar quote ends where its tag first comes again. Anything else is left to the scanner's own
-// `bare`, whose claims say that it takes in no string.
+// `bare_lexeme`, whose claims say that it takes in no string.
 pub spec fn plain_unquoted(text: [u8], start: Int, dialect: Dialect) -> Lexeme {
   opaque
 
   require 0 <= start < text.size <= 1 << 48
   claim result.start == start and start < result.end <= text.size
 
-  tag = tag_at(dialect.conventions, text[start..]) else return bare(text, start, dialect)
+  tag = tag_at(dialect.conventions, text[start..]) else return bare_lexeme(text, start, dialect)
   match text[start + tag.size..].find_bytes(tag) {
     some(size) => Lexeme { kind: :string, start, end: start + tag.size + size + tag.size }
     none => Lexeme { kind: :unclosed, start, end: text.size }

@@ -1,4 +1,4 @@
-import ./conventions { Comment, Conventions }
+import ./conventions { Comment, Conventions, Quote }
 
 // Shows each lexeme, with its kind unless it's a word or a symbol.
 fn show(text: Str, conventions: Conventions) -> Text {
@@ -84,20 +84,4 @@ test "a parameter or a variable never begins with the start of a string" {
   mark = each(":", "@", "@@")
   literal = each("$$my secret$$", `E'it\'s secret'`)
   expect show("{mark}{literal} b", conventions) == "{mark} string({literal}) b"
-}
-
-// Shows a comment without its closing mark.
-fn up_to_close(text: Str, conventions: Conventions) -> Text {
-  end = comment_close(text, 0, Dialect.new(conventions)) else return "cut off"
-  text[..end]
-}
-
-test "a comment's closing mark is found, unless it's cut off" {
-  expect up_to_close("/* a /* b */ c */ d", Conventions.postgres()) == "/* a /* b */ c "
-  expect up_to_close("/* a /* b */", Conventions.postgres()) == "cut off"
-  expect up_to_close("-- a\rb\n", Conventions.postgres()) == "-- a"
-  expect up_to_close("/* a /* b */", Conventions.mysql()) == "/* a /* b "
-  expect up_to_close("/*/", Conventions.mysql()) == "cut off"
-  expect up_to_close("/*! '*/' */ a", Conventions.mysql()) == "/*! '*/' "
-  expect up_to_close("/*! '*/", Conventions.mysql()) == "cut off"
 }

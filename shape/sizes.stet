@@ -1,6 +1,6 @@
 // Reads the sizes in a hint, as in SET_VAR(sort_buffer_size = 16M).
 
-import ./scan { Lexeme, are_whole }
+import ./lexemes { Lexeme, are_whole }
 
 // Takes the lexemes of a hint's text, and makes one number of each size that follows an =.
 pub fn with_sizes(lexemes: [Lexeme], text: [u8]) -> List<Lexeme> {

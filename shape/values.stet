@@ -1,7 +1,7 @@
 // Takes the values out of a statement. This is the last step that sees the statement, so no later
 // one can show a value.
 
-import ./scan { Lexeme, are_whole }
+import ./lexemes { Lexeme, are_whole }
 
 // Something that was taken out of a statement. `text` is as it was written, with its quotes. A
 // number has a minus in front if the signs that it absorbed make it negative.
