@@ -2,7 +2,7 @@
 
 import ./queryshape { Dialect, fingerprint }
 import ./shape/lexemes { Lexeme }
-import ./shape/meaning { plain_lexemes, plain_scan, stray_string, with_hints }
+import ./shape/meaning { plain_lexemes, plain_scan_from, stray_string, with_hints }
 import ./shape/scan { scan }
 import ./shape/values { conceal, text_of }
 
@@ -32,7 +32,7 @@ spec fn are_alike(left: Lexeme, a: Str, right: Lexeme, b: Str) -> Bool {
 // From a string that may have a stray quote, the rest of the statement is one unclosed value. So by
 // the rule above, none of it reaches the line.
 pub proof fn a_stray_quote_hides_the_rest(statement: Str, dialect: Dialect, at: Size) {
-  spec outside = plain_scan(statement, 0, none, :parted, none, dialect)
+  spec outside = plain_scan_from(statement, 0, dialect)
 
   require stray_string(outside, statement) == at
 

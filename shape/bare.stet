@@ -25,22 +25,33 @@ pub fn bare_lexeme(text: [u8], start: Size, dialect: Dialect) -> Lexeme {
     return Lexeme { kind: :parameter, start, end }
   }
 
-  var at = start
+  is_variable = dialect.conventions.variable_marks.bytes.has(text[start])
+  end = if is_variable {
+    variable_end(text, start, dialect)
+  } else {
+    word_end(text, start, start, dialect)
+  }
+
+  if end > start { return Lexeme { kind: :word, start, end } }
+
+  Lexeme { kind: :symbol, start, end: start + dialect.symbol_size(text[start..]) }
+}
+
+// Reads a variable's marks, of which the first is at `start`, and then its name, as in @@total.
+fn variable_end(text: [u8], start: Size, dialect: Dialect) -> Size {
+  require start < text.size
+
+  var at = start + 1
   while at < text.size and dialect.conventions.variable_marks.bytes.has(text[at]) {
     invariant every before in start + 1..at { not has_mark(dialect.conventions, text[before..]) }
 
-    if at > start and dialect.has_mark(text[at..]) { break }
+    if dialect.has_mark(text[at..]) { break }
     at += 1
   }
 
+  // The x of @x'label' is the variable's name.
   end = word_end(text, start, at, dialect)
-  if end > start {
-    // The x of @x'label' is the variable's name.
-    letters = if at > start { dialect.spare_prefix_size(text[end..]) } else { 0 }
-    return Lexeme { kind: :word, start, end: end + letters }
-  }
-
-  Lexeme { kind: :symbol, start, end: start + dialect.symbol_size(text[start..]) }
+  end + dialect.spare_prefix_size(text[end..])
 }
 
 // Reads on from `from`, in a lexeme that began at `start`. Until it has had a letter or a digit, it

@@ -12,7 +12,7 @@ import ./sizes { with_sizes }
 pub spec fn plain_lexemes(text: [u8], dialect: Dialect) -> [Lexeme] {
   require text.size <= 1 << 48
 
-  outside = plain_scan(text, 0, none, :parted, none, dialect)
+  outside = plain_scan_from(text, 0, dialect)
   at = stray_string(outside, text) else return with_hints(outside, text, dialect)
   rest = Lexeme { kind: :unclosed, start: outside[at].start, end: text.size }
   with_hints(outside[..at] + [rest], text, dialect)
@@ -44,10 +44,18 @@ pub spec fn plain_hint(text: [u8], start: Int, dialect: Dialect) -> [Lexeme] {
 
   close = comment_close(text, start, dialect)
   end = close else text.size
-  scanned = plain_scan(text[..end], min(start + 3, end), none, :parted, none, dialect)
+  scanned = plain_scan_from(text[..end], min(start + 3, end), dialect)
     .filter(lexeme => lexeme.kind != :hint)
   inside = with_sizes(scanned, text)
   if close is none { inside } else { inside + [Lexeme { kind: :hint_end, start: end, end }] }
+}
+
+// The lexemes of a statement or a hint's text that begins at `start`. No string has come before it
+// for another to continue, and no comment is open.
+pub spec fn plain_scan_from(text: [u8], start: Int, dialect: Dialect) -> [Lexeme] {
+  require 0 <= start <= text.size <= 1 << 48
+
+  plain_scan(text, start, continued: none, gap: :parted, code_close: none, dialect: dialect)
 }
 
 // The lexemes from `at` on. `continued` is the row of a string that the next one may continue, and

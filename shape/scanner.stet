@@ -5,7 +5,8 @@ import ./conventions { Comment, Conventions, Quote }
 import ./dialect { Dialect, is_ascii_mark }
 import ./lexemes { Lexeme, are_whole, is_beside_ascii }
 import ./meaning {
-  opens_string, plain_comment_end, plain_quoted, plain_scan, plain_unquoted, row_at, unless_in_code,
+  opens_string, plain_comment_end, plain_quoted, plain_scan, plain_scan_from, plain_unquoted,
+  row_at, unless_in_code,
 }
 import ./quotes { closing_mark, comment_end, dollar_tag, quote_end }
 
@@ -22,14 +23,14 @@ pub fn scan_from(text: [u8], start: Size, dialect: Dialect) -> List<Lexeme> {
   proved require start <= text.size and is_beside_ascii(text, start)
 
   // It follows the table, and drops nothing but white space and comments.
-  claim result == plain_scan(text, start, none, :parted, none, dialect)
+  claim result == plain_scan_from(text, start, dialect)
 
   // No word or symbol has a byte in common with a string.
   claim is_in_order(result, text.size)
   claim every lexeme in result { hides_string(lexeme, text, dialect.conventions) }
   claim every lexeme in result { misses_no_mark(lexeme, text, dialect.conventions) }
   claim are_whole(result, text)
-  claim every lexeme in result { is_no_stray_hint(lexeme, text, dialect.conventions) }
+  claim every lexeme in result { is_hint_only_if_kept(lexeme, text, dialect.conventions) }
 
   var lexemes = List<Lexeme>(), scanner = Scanner { text, dialect, at: start }
   lexemes.reserve(min((text.size - start) / 2, 256))  // This is room for most statements.
@@ -38,7 +39,7 @@ pub fn scan_from(text: [u8], start: Size, dialect: Dialect) -> List<Lexeme> {
   for steps in 0..text.size {
     invariant steps <= scanner.at
     invariant is_in_order(lexemes, scanner.at)
-    invariant lexemes + scanner.remaining() == plain_scan(text, start, none, :parted, none, dialect)
+    invariant lexemes + scanner.remaining() == plain_scan_from(text, start, dialect)
 
     if scanner.at == text.size { break }
     if scanner.step() is some(lexeme) { lexemes.push(lexeme) }
@@ -80,7 +81,7 @@ inline fn Scanner.step(edit self) -> Lexeme? {
   }
 
   claim if result is some(lexeme) { misses_no_mark(lexeme, @text, @dialect.conventions) }
-  claim if result is some(lexeme) { is_no_stray_hint(lexeme, @text, @dialect.conventions) }
+  claim if result is some(lexeme) { is_hint_only_if_kept(lexeme, @text, @dialect.conventions) }
 
   (text, at) = (@text, @at)
   if @code_close is some(close) and text[at..].starts_with(close) {
@@ -180,7 +181,8 @@ spec fn is_in_order(lexemes: [Lexeme], end: Int) -> Bool {
     and every i in 1..lexemes.size { lexemes[i - 1].end <= lexemes[i].start }
 }
 
-spec fn is_no_stray_hint(lexeme: Lexeme, text: [u8], conventions: Conventions) -> Bool {
+// Nothing is a hint unless the table keeps hints, and it begins with a hint's mark.
+spec fn is_hint_only_if_kept(lexeme: Lexeme, text: [u8], conventions: Conventions) -> Bool {
   lexeme.kind != :hint
     or (conventions.keeps_hints
       and lexeme.start <= text.size
