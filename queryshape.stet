@@ -12,9 +12,10 @@ import ./shape/dialect as dialects
 import ./shape/hints { attach_hints }
 import ./shape/line { write_line }
 import ./shape/meaning { plain_lexemes }
+import ./shape/reader { Reading, read_tokens }
 import ./shape/repeats { collapse }
 import ./shape/scan { scan }
-import ./shape/tokens { Hint, Token, are_among, read_tokens }
+import ./shape/tokens { Hint, Token, are_among }
 import ./shape/values { Piece, conceal, hidden_texts, is_verbatim, values_of }
 
 pub type Conventions = conventions.Conventions
@@ -54,13 +55,13 @@ pub fn fingerprint(statement: Str, dialect: Dialect) -> Fingerprint {
     == hidden_texts(plain_lexemes(statement, dialect), statement)
 
   lexemes = scan(statement, dialect)
-  (tokens, fates, hints) = read_tokens(conceal(statement, lexemes), dialect)
+  Reading { tokens, hints, fates } = read_tokens(conceal(statement, lexemes), dialect)
   line = write_shape(tokens, hints, dialect)
   Fingerprint { line, values: values_of(statement, lexemes, fates) }
 }
 
 internal fn line_of(pieces: [Piece], dialect: Dialect) -> Text {
-  (tokens, _, hints) = read_tokens(pieces, dialect)
+  Reading { tokens, hints, .. } = read_tokens(pieces, dialect)
   write_shape(tokens, hints, dialect)
 }
 
