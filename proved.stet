@@ -23,7 +23,7 @@ spec fn have_one_shape(a: Str, b: Str, dialect: Dialect) -> Bool {
 spec fn are_alike(left: Lexeme, a: Str, right: Lexeme, b: Str) -> Bool {
   match left.kind {
     :string | :unclosed | :parameter => right.kind is :string | :unclosed | :parameter
-    :number | :hint | :hint_end => right.kind == left.kind
+    :number | :hint_start | :hint_end => right.kind == left.kind
     :word | :quoted_name | :symbol =>
       right.kind == left.kind and text_of(left, a) == text_of(right, b)
   }

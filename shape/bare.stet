@@ -118,7 +118,7 @@ pub spec fn misses_no_mark(lexeme: Lexeme, text: [u8], conventions: Conventions)
   opaque
 
   lexeme.end <= text.size
-    and (lexeme.kind is :string | :unclosed | :quoted_name | :hint
+    and (lexeme.kind is :string | :unclosed | :quoted_name | :hint_start
       or every at in lexeme.start + 1..lexeme.end {
         may_go_on(lexeme.kind, text[lexeme.start..at], text[at], conventions)
           or not has_mark(conventions, text[at..])

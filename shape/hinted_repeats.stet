@@ -24,17 +24,17 @@ pub fn can_drop_joint(
 // Those that begin a statement belong to all of it, and aren't counted.
 fn hints_before(tokens: [Token], at: Size) -> Size {
   before = tokens.get(at - 1) else return no_hints
-  if before.kind == :semicolon { no_hints } else { before.hints }
+  if before.kind == :semicolon { no_hints } else { before.hint_run }
 }
 
 // Compares the hints that follow a token and its counterpart in a repeat. A hint after a row only
 // counts if the row before has one too, since it may follow all of them.
 pub fn hints_match(earlier: Token, later: Token, ends_row: Bool) -> Bool {
-  earlier.hints == later.hints or (ends_row and earlier.hints == no_hints)
+  earlier.hint_run == later.hint_run or (ends_row and earlier.hint_run == no_hints)
 }
 
 // Takes the closing bracket of a row that was dropped, and keeps its hint after the row that
 // stayed.
 pub fn keep_hints_after(edit kept: [Token], bracket: Token) {
-  if edit kept.last() is some(last) { last.hints = bracket.hints }
+  if edit kept.last() is some(last) { last.hint_run = bracket.hint_run }
 }

@@ -21,7 +21,7 @@ pub fn attach_hints(edit tokens: [Token], hints: [Hint], folds_names: Bool) -> R
       runs.leading = text
     } else {
       number = numbers.get_or_insert(text, numbers.size + 1)
-      tokens[run[0].follows - 1].hints = number
+      tokens[run[0].follows - 1].hint_run = number
       runs.by_number[number] = text
     }
   }
@@ -44,7 +44,7 @@ pub fn Runs.insert_into(self, take tokens: List<Token>) -> List<Token> {
   if @leading is some(run) { complete.push(symbol_of(run)) }
   for token in tokens {
     complete.push(token)
-    if @by_number.get(token.hints) is some(run) { complete.push(symbol_of(run)) }
+    if @by_number.get(token.hint_run) is some(run) { complete.push(symbol_of(run)) }
   }
 
   complete

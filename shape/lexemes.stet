@@ -1,7 +1,7 @@
 // What a statement is split into: its words, names, symbols and values, each by its position.
 
 // An unclosed quote is never a name, since there may be strings in the text that it takes in.
-// `hint` and `hint_end` only say where a hint that's kept opens and closes.
+// `hint_start` and `hint_end` only say where a hint that's kept opens and closes.
 pub type Kind =
   | word
   | quoted_name
@@ -10,7 +10,7 @@ pub type Kind =
   | string
   | parameter
   | unclosed
-  | hint
+  | hint_start
   | hint_end
 
 pub data Lexeme { kind: Kind, start: Size, end: Size }

@@ -94,7 +94,7 @@ fn cast_type(tokens: [Token], value: Size) -> Size? {
 
   [marker, colons, word, ..] = tokens[value..] else return none
   if colons.text != "::" or word.kind is not :name | :quoted_name | :keyword(_) { return none }
-  if marker.hints != no_hints or colons.hints != no_hints { return none }
+  if marker.hint_run != no_hints or colons.hint_run != no_hints { return none }
 
   goes_on = tokens.get(value + 3) is some(next)
     and more_of_a_type.any(more => more.equals_no_case_ascii(next.text))

@@ -33,7 +33,7 @@ pub spec fn with_hints(outside: [Lexeme], text: [u8], dialect: Dialect) -> [Lexe
 
   last = outside.last() else return []
   earlier = with_hints(outside[..outside.size - 1], text, dialect)
-  is_hint = last.kind == :hint and last.start <= text.size
+  is_hint = last.kind == :hint_start and last.start <= text.size
   if is_hint { earlier + [last] + plain_hint(text, last.start, dialect) } else { earlier + [last] }
 }
 
@@ -45,7 +45,7 @@ pub spec fn plain_hint(text: [u8], start: Int, dialect: Dialect) -> [Lexeme] {
   close = comment_close(text, start, dialect)
   end = close else text.size
   scanned = plain_scan_from(text[..end], min(start + 3, end), dialect)
-    .filter(lexeme => lexeme.kind != :hint)
+    .filter(lexeme => lexeme.kind != :hint_start)
   inside = with_sizes(scanned, text)
   if close is none { inside } else { inside + [Lexeme { kind: :hint_end, start: end, end }] }
 }
@@ -134,7 +134,7 @@ spec fn if_hint(
 
   is_hint = conventions.keeps_hints and text[start..].starts_with("/*+")
   if is_hint {
-    unless_in_code(Lexeme { kind: :hint, start, end }, code_close)
+    unless_in_code(Lexeme { kind: :hint_start, start, end }, code_close)
   } else {
     []
   }

@@ -74,7 +74,7 @@ pub fn read_tokens(pieces: [Piece], dialect: Dialect) -> Reading {
       :word(text) => reader.add_word(text, dialect)
       :quoted_name(text) => reader.add_quoted_name(text, dialect)
       :symbol(text) => reader.add_symbol(text, dialect)
-      :hint => {
+      :hint_start => {
         if outside is none {
           outside = replace(edit reader, Reader { has_keywords: false })
         }
@@ -137,7 +137,7 @@ spec fn can_become(piece: Piece, fate: Fate) -> Bool {
     :value => fate == :taken
     :number => fate != :kept
     :word(_) => fate != :negated
-    :quoted_name(_) | :symbol(_) | :hint | :hint_end => fate == :kept
+    :quoted_name(_) | :symbol(_) | :hint_start | :hint_end => fate == :kept
   }
 }
 
@@ -183,6 +183,8 @@ fn Reader.add_word(edit self, text: Str, dialect: Dialect) -> Fate {
   is_name = not @has_keywords or @tokens.last()?.kind == :dot
   found = if is_name { none } else { dialect.keyword(text, edit @scratch) }
   keyword = found else return @add(:name, text, @place.after_operand())
+
+  // A keyword whose usage is :hint is one like SQL_CACHE, and has nothing to do with /*+ … */.
   starts_list = @list_start == @tokens.size
   if keyword.role == :select or (starts_list and keyword.usage is :prefix | :hint) {
     @list_start = @tokens.size + 1
@@ -203,7 +205,7 @@ fn Reader.add_quoted_name(edit self, text: Str, dialect: Dialect) -> Fate {
   if edit @tokens.last() is some(last)
       and last.kind == :name
       and last.text.bytes.all(byte => dialect.conventions.variable_marks.bytes.has(byte)) {
-    last.role = :label
+    last.is_variable_mark = true
     @place = last.place
   }
 

@@ -7,7 +7,8 @@ import ./meaning { plain_hint, plain_lexemes, stray_string, with_hints }
 import ./scanner { comment_close, hint_mark, scan_from }
 import ./sizes { with_sizes }
 
-// Each hint is followed by the lexemes of its text, and then by a `hint_end` unless it's cut off.
+// Each `hint_start` is followed by the lexemes of its text, and then by a `hint_end` unless it's
+// cut off.
 pub fn scan(text: [u8], dialect: Dialect) -> List<Lexeme> {
   claim result == plain_lexemes(text, dialect)
   claim are_whole(result, text)
@@ -26,7 +27,7 @@ pub fn scan(text: [u8], dialect: Dialect) -> List<Lexeme> {
   lexemes.reserve(outside.size)
   for lexeme in outside {
     lexemes.push(lexeme)
-    if lexeme.kind == :hint { lexemes.append(scan_hint(text, lexeme.start, dialect)) }
+    if lexeme.kind == :hint_start { lexemes.append(scan_hint(text, lexeme.start, dialect)) }
   }
 
   lexemes
@@ -48,7 +49,7 @@ fn find_stray_string(outside: [Lexeme], text: [u8]) -> Size? {
 
 proof fn no_hints_add_nothing(outside: [Lexeme], text: [u8], dialect: Dialect) {
   require text.size <= 1 << 48
-  claim if every lexeme in outside { lexeme.kind != :hint } {
+  claim if every lexeme in outside { lexeme.kind != :hint_start } {
     with_hints(outside, text, dialect) == outside
   }
 }
@@ -62,7 +63,7 @@ fn scan_hint(text: [u8], start: Size, dialect: Dialect) -> List<Lexeme> {
   close = comment_close(text, start, dialect)
   end = close else text.size
   var lexemes = scan_from(text[..end], min(start + hint_mark.size, end), dialect)
-  lexemes.retain(lexeme => lexeme.kind != :hint)
+  lexemes.retain(lexeme => lexeme.kind != :hint_start)
   lexemes = with_sizes(lexemes, text)
   if close is not none { lexemes.push(Lexeme { kind: :hint_end, start: end, end }) }
   lexemes

@@ -109,7 +109,7 @@ inline fn Scanner.step(edit self) -> Lexeme? {
         @at = comment_end(text, @at, comment)
       }
 
-      return if is_hint { Lexeme { kind: :hint, start: at, end: @at } } else { none }
+      return if is_hint { Lexeme { kind: :hint_start, start: at, end: @at } } else { none }
     }
     some(:quote(quote)) => if @continued is some(row) and continues(quote, row) {
       @gap = if @gap == :joined { :same_line } else { :parted }
@@ -183,7 +183,7 @@ spec fn is_in_order(lexemes: [Lexeme], end: Int) -> Bool {
 
 // Nothing is a hint unless the table keeps hints, and it begins with a hint's mark.
 spec fn is_hint_only_if_kept(lexeme: Lexeme, text: [u8], conventions: Conventions) -> Bool {
-  lexeme.kind != :hint
+  lexeme.kind != :hint_start
     or (conventions.keeps_hints
       and lexeme.start <= text.size
       and text[lexeme.start..].starts_with(hint_mark))

@@ -8,11 +8,12 @@ pub data Token {
   text: Str,
   place: Place,
   role: Role = :other,
-  was_keyword: Bool = false,    // Whether it's only a name because a dot follows it.
-  defines_alias: Bool = false,  // Whether it's an alias, and not just a reference to one.
+  was_keyword: Bool = false,       // Whether it's only a name because a dot follows it.
+  defines_alias: Bool = false,     // Whether it's an alias, and not just a reference to one.
+  is_variable_mark: Bool = false,  // Whether it's the @ of @`v`.
 
-  // A number for the hints that follow it, which is the same if they're shown the same.
-  hints: Size = no_hints,
+  // The number of the run of hints that follows it. Runs that are shown the same have one number.
+  hint_run: Size = no_hints,
 }
 
 pub const no_hints = 0

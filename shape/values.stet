@@ -12,7 +12,7 @@ pub data Value { kind: ValueKind, text: Text }
 pub type ValueKind = string | number | constant | parameter | unclosed
 
 // What the later steps may know of a lexeme. A number is told apart, since it can absorb a sign.
-pub type Piece = word(Str) | quoted_name(Str) | symbol(Str) | number | value | hint | hint_end
+pub type Piece = word(Str) | quoted_name(Str) | symbol(Str) | number | value | hint_start | hint_end
 
 // What became of a piece. A `negated` one is a number whose signs made it negative.
 pub type Fate = kept | taken | negated
@@ -28,7 +28,7 @@ pub fn conceal(statement: Str, lexemes: [Lexeme]) -> List<Piece> {
     :symbol => Piece.symbol(statement[lexeme.start..lexeme.end])
     :number => Piece.number
     :string | :unclosed | :parameter => Piece.value
-    :hint => Piece.hint
+    :hint_start => Piece.hint_start
     :hint_end => Piece.hint_end
   })
 }
@@ -40,7 +40,7 @@ pub spec fn stands_for(piece: Piece, lexeme: Lexeme, statement: [u8]) -> Bool {
     :symbol(text) => lexeme.kind == :symbol and text.bytes == text_of(lexeme, statement)
     :number => lexeme.kind == :number
     :value => lexeme.kind is :string | :unclosed | :parameter
-    :hint => lexeme.kind == :hint
+    :hint_start => lexeme.kind == :hint_start
     :hint_end => lexeme.kind == :hint_end
   }
 }
@@ -74,7 +74,7 @@ pub fn values_of(statement: Str, lexemes: [Lexeme], fates: [Fate]) -> List<Value
       :unclosed => :unclosed
       :parameter => :parameter
       :number => :number
-      :word | :quoted_name | :symbol | :hint | :hint_end => :constant
+      :word | :quoted_name | :symbol | :hint_start | :hint_end => :constant
     }
 
     values.push(Value { kind, text: if fates[at] == :negated { "-{text}" } else { text } })

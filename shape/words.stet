@@ -106,7 +106,10 @@ fn Walker.names_item(self, at: Size) -> Bool {
 
   after = @tokens.get(at + 1)
   is_cast = after?.role == :alias and @frame.contents == :expression
-  if not (@ends_item(at) or is_cast or after?.text is some("::" | "[") or after?.role == :label) {
+  if not (@ends_item(at)
+      or is_cast
+      or after?.text is some("::" | "[")
+      or @introduces_label(at + 1)) {
     return false
   }
 
@@ -229,9 +232,14 @@ fn Walker.use_in_expression(self, at: Size) -> Use? {
   is_type = before?.text == "::" or before?.role == :alias or after?.kind == :marker
   is_keyword = token.kind is :keyword(_) and (not token.place.wants_operand or @starts_phrase(at))
   is_label = after?.text is some("=>" | ":=")
-    or before?.role == :label
-    or (before?.text == "(" and @tokens.get(at - 2)?.role == :label)
+    or @introduces_label(at - 1)
+    or (before?.text == "(" and @introduces_label(at - 2))
   if is_type or is_keyword or is_label { none } else { :column }
+}
+
+// Whether the name after this token is a label and not a column, as in COLLATE c and @`v`.
+fn Walker.introduces_label(self, at: Int) -> Bool {
+  @tokens.get(at) is some(token) and (token.role == :label or token.is_variable_mark)
 }
 
 // The CURRENT of CURRENT ROW stands where an operand could, and so does DUPLICATE after ON.
