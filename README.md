@@ -1,26 +1,54 @@
 # queryshape
 
-A Stet package that reduces database statements to their shapes, so that you can group a slow-query log without exposing its values. It drops comments, replaces literals with `?`, collapses repeated list items and rows, and renames aliases in order of appearance.
+A slow-query log can hold millions of statements that differ only in their values. This Stet package reduces each one to its shape, so that you can group the log without exposing those values. It drops comments, replaces literals with `?`, collapses repeated list items and rows, and renames aliases in order of appearance.
 
-Add it to your project with `stet add PATH/TO/queryshape local/queryshape`.
+Some of its rules are [proved](#whats-proved) for every statement, and the others are [only tested](#whats-only-tested).
+
+## Grouping a log
+Add the package to your project with `stet add PATH/TO/queryshape local/queryshape`. Then make a dialect from your database's table of conventions, and count the statements that get each line.
 
 ```stet
 import local/queryshape { Conventions, Dialect, fingerprint }
 
 fn main() {
-  dialect = Dialect.new(Conventions.postgres())  // Make this once, and use it for the whole log.
+  statements = [
+    "UPDATE accounts SET balance = balance -25 WHERE owner = 'ann'",
+    "SELECT u.name FROM users u WHERE u.id IN (1, 2, 3)",
+    "select who.name from users as who where who.id in (-7) -- from the admin page",
+  ]
 
-  shape = fingerprint("select u.n-1 from users u where u.id in (7, -8) and tag='vip'", dialect)
-  Console.print(shape.line)
-  Console.print(shape.values.map(value => value.text).join(" "))
+  dialect = Dialect.new(Conventions.postgres())  // Make this once, and use it for the whole log.
+  var counts = Map<Text, Int>()
+  for statement in statements { counts.increment(fingerprint(statement, dialect).line) }
+
+  for group in counts.entry_list().sorted_by(group => -group.value) {
+    Console.print("{group.value} {group.key}")
+  }
 }
 ```
 ```text
-SELECT t1.n - ? FROM users AS t1 WHERE t1.id IN (?) AND tag = ?
-1 7 -8 'vip'
+2 SELECT t1.name FROM users AS t1 WHERE t1.id IN (?)
+1 UPDATE accounts SET balance = balance - ? WHERE owner = ?
 ```
 
-`line` is what to group by. `values` has everything that was taken out, with its kind, and is as sensitive as the log. A statement needn't be valid or complete. If your log has bytes that aren't UTF-8, such as binary data, pass it through `utf8_lossy()`.
+The demo does the same for a file that has one statement on each line. Run these commands in this package's folder:
+
+```text
+$ stet build demo/main.stet -o tmp/demo
+$ tmp/demo postgres < demo/sample.log
+3	SELECT t1.name FROM users AS t1 WHERE t1.id IN (?)
+2	INSERT INTO logins(email, AT) VALUES (?, now())
+1	UPDATE accounts SET balance = balance - ?, note = ?
+```
+
+**The demo shows the rest of a string that has a line break,** since it takes each line for a statement. If your log may have such strings, pass whole statements to `fingerprint` yourself.
+
+After the database's name, `--repeats` turns [`collapses_parts`](#repeated-conditions-case-arms-and-union-queries) on, and `--hints` turns [`keeps_hints`](#optimizer-hints) on. You can give both, in either order. Two million statements like those in the sample (134 MB) take about 3 seconds.
+
+## What you pass in and get back
+`fingerprint` returns a `line` to group by, and the `values` that it took out, each with its `kind` and its `text`. For the example's UPDATE, those are the number `25` and the string `'ann'`. The values are as sensitive as the log.
+
+A statement needn't be valid or complete. If your log has bytes that aren't UTF-8, such as binary data, pass it through `utf8_lossy()`.
 
 **A log in Shift-JIS, Big5 or GBK must be converted to UTF-8 first,** as with `iconv`. In those, a character's second byte can be that of a backslash, as in 表. `utf8_lossy()` keeps that byte, which can then escape a closing quote, so that the later strings show or the rest of the statement is hidden.
 
@@ -78,7 +106,7 @@ A `*/` inside a hint's string ends the hint, so the rest of that string shows, a
 - **A part is kept if it's in doubt where it begins or ends.** So a term stays if it has one of the table's `loose_operators` outside its brackets. Those are XOR and `:=`, and MySQL's `||` and `&&` too. In `a XOR b AND a XOR b`, for one, `a XOR b` isn't an operand. The last term or query also stays if it runs on into a clause that the table doesn't have, such as QUALIFY.
 - **Following references has a bound,** which keeps memory in proportion to a statement's size. A join or a UNION of two wide subqueries takes about a step for each alias's name that they share, or several if those are scattered among other aliases. A statement may take a million such steps, and two more for each name in it. Past that, as when it joins a thousand different pairs that share a thousand names, all its aliases and their references are left as written.
 
-[NOTES.md](NOTES.md) has the others, under the rule that each one limits.
+[NOTES.md](NOTES.md) has the other limits, under the rule that each one limits.
 
 ## Your own table
 A table is plain data, described in [shape/conventions.stet](shape/conventions.stet). Write one, or add rows to a ready-made one, where a later row replaces an earlier one. `Dialect.new` fails with `InvalidConventions` if it couldn't follow the table. With `Keyword` and `Quote` imported too:
@@ -94,19 +122,8 @@ Console.print(shape.line)  // SELECT TOP ? [first name] FROM people AS t1
 
 [NOTES.md](NOTES.md) has the finer rules, such as which aliases are left alone.
 
-## The demo
-It groups a log that has one statement on each line. Two million statements like those in its sample (134 MB) take about 3 seconds. `--repeats` after the database's name turns `collapses_parts` on, and `--hints` turns `keeps_hints` on. You can give both, in either order.
-
-```text
-$ stet build demo/main.stet -o tmp/demo
-$ tmp/demo postgres < demo/sample.log
-3	SELECT t1.name FROM users AS t1 WHERE t1.id IN (?)
-2	INSERT INTO logins(email, AT) VALUES (?, now())
-1	UPDATE accounts SET balance = balance - ?, note = ?
-```
-
 ## What's proved
-For any statement and any table, unless memory runs out, and trusting Stet's standard library:
+These rules hold for any statement and any table, unless memory runs out. Their proofs trust Stet's standard library.
 - **Every call ends, and none panics.** That covers `Dialect.new` too.
 - **The line is one line.** It has no line feed, carriage return or other ASCII control character.
 - **Quotes and comments begin and end where your table says,** as [shape/meaning.stet](shape/meaning.stet) spells out. An unclosed one takes the rest of the statement, or of the kept hint that it's in. So does a string that has two possible ends after an E string.
@@ -120,17 +137,17 @@ For any statement and any table, unless memory runs out, and trusting Stet's sta
 **A string here is what the table reads as one, which may not be what you meant.** [Stray quotes](#stray-quotes) says what can still show.
 
 ## What's only tested
-- Where a word, number, parameter or operator ends, and which of them it is. So it's only tested that numbers and parameters are found, and hidden. That goes for a hint's sizes too.
-- That the line shows the rest of the statement, and that a number's own sign is absorbed.
-- Where a kept hint's text ends, if a row of your own makes it a comment that holds `code`.
-- That a string written by a table's rules is read back whole, and stays hidden wherever it's cut off. This is tried with the ready-made tables, with runs of strings after an E string, and with drawn tables of one's own.
-- That keyword case, a number's sign, and a number or NULL in place of a string don't change the line, and that numbers and constants come back as written. These are tried on drawn statements, on each form of number, and on written cases.
-- That a column named like a keyword keeps its subtraction. This is tried with every keyword, against written lists of the reserved ones, and in the places where an operand can start.
-- That the names of aliases and the lengths of lists don't split a group, and that another table or column does. These are tried on drawn queries that nest and reuse their aliases' names, with each keyword that may be a name, and on written cases. They have limits, which are at the top of [NOTES.md](NOTES.md).
-- Which alias a name means inside an aggregate or in ON DUPLICATE KEY UPDATE, and that a variable's name is never one. These are tried on each combination of some written forms.
-- That a value's cast doesn't keep a list item or a row, and that other casts do. This is tried on drawn lists and on written cases.
-- That with `collapses_parts` on, every repeated part is dropped and nothing else is. This is tried on drawn statements whose parts nest, have their own aliases or are cut off, and on written cases.
-- That with `keeps_hints` on, a hint shows wherever it stands, changes nothing around it, and is never dropped with a repeat that lacks it. This is tried on drawn statements and on written cases.
-- That the four ready-made tables match their databases. Their quotes and comments are compared with a plain reader for each, which was written from the same knowledge, and not with a running server.
-- That Unicode's own line separators and control characters are escaped too.
-- That a call is quick. The tests include statements of up to 20 MB, which nest 300,000 deep or have as many aliases, parts or hints. Memory is only measured by hand: a 4 MB statement that joins 11,175 pairs of wide subqueries takes 350 MB, and one twice as long takes 640 MB.
+These rules have no proof. The tests try them on written cases, and on statements that are drawn at random.
+- **Words, numbers, parameters and operators are told apart, and end in the right place.** So it's only tested that numbers and parameters are found and hidden. That goes for a hint's sizes too.
+- **The line shows the rest of the statement,** and a number's own sign is absorbed.
+- **A string that's written by a table's rules is read back whole,** and stays hidden wherever it's cut off. This is tried with the ready-made tables, with runs of strings after an E string, and with drawn tables of one's own.
+- **Keyword case and a number's sign don't change the line,** and nor does a number or NULL in place of a string. Numbers and constants come back as written. The tests include each form of number.
+- **A column that's named like a keyword keeps its subtraction.** This is tried with every keyword, against written lists of the reserved ones, and in the places where an operand can start.
+- **The names of aliases and the lengths of lists don't split a group, but another table or column does.** This is tried on drawn queries that nest and reuse their aliases' names, and with each keyword that may be a name. Its limits are under rules 4 and 5 of [NOTES.md](NOTES.md).
+- **A name inside an aggregate or in ON DUPLICATE KEY UPDATE means the right alias,** and a variable's name is never one. These are tried on each combination of some written forms.
+- **A value's cast doesn't keep a list item or a row,** but other casts do.
+- **With `collapses_parts` on, every repeated part is dropped, and nothing else is.** This is tried on drawn statements whose parts nest, have their own aliases or are cut off.
+- **With `keeps_hints` on, a hint shows wherever it stands.** It changes nothing around it, and is never dropped with a repeat that lacks it. If a row of your own makes a hint a comment that holds `code`, where its text ends is only tested too.
+- **The four ready-made tables match their databases.** Their quotes and comments are compared with a plain reader for each, which was written from the same knowledge, and not with a running server.
+- **Unicode's own line separators and control characters are escaped,** as ASCII's are.
+- **A call is quick.** The tests include statements of up to 20 MB, which nest 300,000 deep or have as many aliases, parts or hints. Memory is only measured by hand: a 4 MB statement that joins 11,175 pairs of wide subqueries takes 350 MB, and one twice as long takes 640 MB.
