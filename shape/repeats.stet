@@ -11,7 +11,7 @@ import ./hinted_repeats { can_drop_joint, keep_hints_after }
 import ./levels { Level, may_close_case, opens_case }
 import ./likeness { Comparer, Repeat }
 import ./parts { Enclosure, find_series }
-import ./tokens { Span, Token, no_hints }
+import ./tokens { Span, Token }
 
 // What's known about a pair of brackets or a CASE that's still open, or the statement around them.
 data Group {
