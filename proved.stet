@@ -4,7 +4,7 @@ import ./queryshape { Dialect, fingerprint }
 import ./shape/lexemes { Lexeme }
 import ./shape/meaning { plain_lexemes, plain_scan_from, stray_string, with_hints }
 import ./shape/scan { scan }
-import ./shape/values { conceal, text_of }
+import ./shape/values { text_of }
 
 // The line depends on nothing but a statement's words, names and symbols, and on where its values
 // and its hints' marks stand among them. So it can't tell anything about a string's contents, not

@@ -1,6 +1,6 @@
 // Turns pieces into tokens, with a marker in place of each value.
 
-import ./conventions { Role, Usage }
+import ./conventions { Role }
 import ./dialect { Dialect }
 import ./doubts { may_end_with_column }
 import ./places { Place }
